@@ -1,0 +1,102 @@
+// The body's motion, sampled at even ticks. The planner works from these samples alone.
+import vectors
+
+pub type Vec2 = vectors.Vec2<F64>
+pub type Vec3 = vectors.Vec3<F64>
+
+// Where a body or one of its segments is. In the world, z is up. On the body, x is forward, y is
+// left and z is up. Angles are in radians: a positive heading turns left from the world's x axis, a
+// positive pitch raises the nose, and a positive roll raises the left side.
+pub data Pose { position: Vec3, heading: F64 = 0.0, pitch: F64 = 0.0, roll: F64 = 0.0 }
+
+// Returns the place in the world of a point on the body, such as a hip.
+pub fn Pose.to_world(self, point: Vec3) -> Vec3 { @axes().to_world(point) }
+
+// A pose with its sines and cosines already worked out.
+type Axes { origin: Vec3, forward: Vec3, left: Vec3, up: Vec3 }
+
+fn Pose.axes(self) -> Axes {
+  ahead = Vec3 { x: @heading.cos(), y: @heading.sin(), z: 0.0 }
+  level_left = Vec3 { x: -ahead.y, y: ahead.x, z: 0.0 }
+  forward = ahead * @pitch.cos() + Vec3 { x: 0.0, y: 0.0, z: @pitch.sin() }
+  left = level_left * @roll.cos() + forward.cross(level_left) * @roll.sin()
+  Axes { origin: @position, forward, left, up: forward.cross(left) }
+}
+
+fn Axes.to_world(self, point: Vec3) -> Vec3 {
+  @origin + @forward * point.x + @left * point.y + @up * point.z
+}
+
+fn Pose.is_finite(self) -> Bool {
+  @position.is_finite() and @heading.is_finite() and @pitch.is_finite() and @roll.is_finite()
+}
+
+pub type MotionProblem = no_segments | negative_duration | tick_not_positive | not_finite(Duration)
+
+MotionProblem is Shown {
+  fn text(self) -> Text {
+    match self {
+      :no_segments => "a body needs at least one segment"
+      :negative_duration => "the motion's duration is negative"
+      :tick_not_positive => "the motion's tick has to be longer than 0"
+      :not_finite(time) => "the pose at {time} has a number that isn't finite"
+    }
+  }
+}
+
+// `samples` holds each segment's pose at tick 0, then each segment's at tick 1, and so on.
+pub type Motion {
+  pub readonly tick: Duration,
+  pub readonly segment_count: Size,
+  samples: List<Axes>,
+} where tick > 0s and 1 <= segment_count <= samples.size
+
+// Samples the motion of a rigid body. `pose_at` is given the time in seconds.
+pub fn Motion.rigid(duration: Duration, pose_at: fn(F64) -> Pose, tick: Duration = 10ms) -> Motion
+    fails MotionProblem {
+  Motion.segmented(1, duration, (seconds, _) => pose_at(seconds), tick)
+}
+
+// Samples the motion of a body that bends. `pose_at` is given the time in seconds, and the number
+// of a segment, where 0 is the head.
+pub fn Motion.segmented(
+  segment_count: Int,
+  duration: Duration,
+  pose_at: fn(F64, Int) -> Pose,
+  tick: Duration = 10ms,
+) -> Motion fails MotionProblem {
+  if segment_count < 1 { fail :no_segments }
+  if duration < 0s { fail :negative_duration }
+  if tick <= 0s { fail :tick_not_positive }
+
+  var samples = List<Axes>()
+  for count in 0..=duration.round_up(tick) / tick {
+    time = min(tick * count, duration)
+    for segment in 0..segment_count {
+      pose = pose_at(time.float_seconds(), segment)
+      if not pose.is_finite() { fail :not_finite(time) }
+      samples.push(pose.axes())
+    }
+  }
+
+  Motion { tick, segment_count, samples }
+}
+
+internal fn Motion.last_tick(self) -> Int { @samples.size / @segment_count - 1 }
+
+// Returns the place in the world, at a tick, of a point on a segment.
+internal fn Motion.locate(self, tick: Int, segment: Int, point: Vec3) -> Vec3 {
+  @samples[tick * @segment_count + segment].to_world(point)
+}
+
+// Returns the length of the head's path from the start up to a tick.
+internal fn Motion.distance_to(self, tick: Int) -> F64 {
+  var distance = 0.0
+  for at in 0..tick {
+    from = @samples[at * @segment_count].origin
+    to = @samples[(at + 1) * @segment_count].origin
+    distance += (to - from).length()
+  }
+
+  distance
+}
