@@ -4,9 +4,11 @@
 pub module
 
 import ./src/motion
+import ./src/support
 
 pub type Vec2 = motion.Vec2
 pub type Vec3 = motion.Vec3
 pub type Pose = motion.Pose
 pub type Motion = motion.Motion
 pub type MotionProblem = motion.MotionProblem
+pub type Support = support.Support
