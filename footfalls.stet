@@ -3,6 +3,7 @@
 
 pub module
 
+import ./src/creature
 import ./src/motion
 import ./src/support
 
@@ -12,3 +13,6 @@ pub type Pose = motion.Pose
 pub type Motion = motion.Motion
 pub type MotionProblem = motion.MotionProblem
 pub type Support = support.Support
+pub type Leg = creature.Leg
+pub type Creature = creature.Creature
+pub type CreatureProblem = creature.CreatureProblem
