@@ -1,0 +1,54 @@
+// The tracks of all of a creature's feet. Whatever proposes the steps, legs that wait for each
+// other can't be recorded as up together.
+import ./motion { Vec3 }
+import ./track { Footfall, Track }
+
+pub type Timeline { pub readonly tracks: List<Track>, pub readonly waits: List<(Int, Int)> }
+  claim every pair in @waits {
+    0 <= pair.0 < @tracks.size
+      and 0 <= pair.1 < @tracks.size
+      and pair.0 != pair.1
+      and take_turns(@tracks[pair.0], @tracks[pair.1])
+  }
+
+spec fn take_turns(a: Track, b: Track) -> Bool {
+  every one in a.steps {
+    every other in b.steps { one.land <= other.lift or other.land <= one.lift }
+  }
+}
+
+pub fn Timeline.new(stance: [Vec3], waits: [(Int, Int)]) -> Timeline {
+  require waits.all(((a, b)) => 0 <= a < stance.size and 0 <= b < stance.size and a != b)
+
+  claim result.waits == waits
+
+  Timeline { tracks: stance.map(foot => Track.new(foot)), waits }
+}
+
+// Whether the leg and all those that it waits for have finished their steps by this time.
+pub fn Timeline.may_lift(self, leg: Int, time: Duration) -> Bool {
+  @tracks[leg].is_done_by(time) and @waits.all(((a, b)) => {
+    (a != leg or @tracks[b].is_done_by(time)) and (b != leg or @tracks[a].is_done_by(time))
+  })
+}
+
+pub fn Timeline.add(edit self, step: Footfall) {
+  require @may_lift(step.leg, step.lift)
+
+  @tracks[step.leg].add(step)
+}
+
+// Removes the steps that lift at this time or later, and returns them in order of time.
+pub fn Timeline.rewind(edit self, time: Duration) -> List<Footfall> {
+  var removed = List<Footfall>()
+  for leg in 0..@tracks.size { removed.append(@tracks[leg].rewind(time)) }
+  removed.sort_by(step => step.lift)
+  removed
+}
+
+// Two legs that wait for each other are never up together.
+pub proof fn waiting_legs_take_turns(timeline: Timeline, a: Int, b: Int, time: Duration) {
+  require timeline.waits.has((a, b))
+
+  claim not (timeline.tracks[a].is_up(time) and timeline.tracks[b].is_up(time))
+}

@@ -1,0 +1,87 @@
+// Where one foot is over time. A foot only moves along the arc of a footfall, and each footfall
+// starts where the last one ended.
+import ./motion { Vec3 }
+
+// One step. The foot leaves `from` at the time `lift`, and is planted at `to` from the time `land`.
+// Halfway, it's `height` above the straight line between them.
+pub data Footfall { leg: Int, lift: Duration, land: Duration, from: Vec3, to: Vec3, height: F64 }
+  where 0s <= lift < land
+
+// Returns the foot's place on the swing arc, or the nearer end for a time outside the swing.
+pub fn Footfall.position_at(self, time: Duration) -> Vec3 {
+  if time <= @lift { return @from }
+  if time >= @land { return @to }
+  @arc(F64((time - @lift).micros()) / F64((@land - @lift).micros()))
+}
+
+// Returns the point on the swing arc at a fraction of the swing's time, from 0 to 1. The foot
+// leaves and meets the ground vertically, so that it doesn't scuff.
+pub fn Footfall.arc(self, fraction: F64) -> Vec3 {
+  eased = fraction * fraction * (3.0 - 2.0 * fraction)
+  @from.mix(@to, eased) + Vec3 { x: 0.0, y: 0.0, z: @height * rise(fraction) }
+}
+
+// The share of its height that an arc has at a fraction of its time.
+internal fn rise(fraction: F64) -> F64 { 4.0 * fraction * (1.0 - fraction) }
+
+pub type Track { pub readonly start: Vec3, pub readonly steps: List<Footfall> }
+  claim every later in 0..@steps.size {
+    every earlier in 0..later { @steps[earlier].land <= @steps[later].lift }
+  }
+
+  claim every i, step in @steps {
+    identical(step.from, if i == 0 { @start } else { @steps[i - 1].to })
+  }
+
+pub fn Track.new(start: Vec3) -> Track { Track { start, steps: [] } }
+
+// Where the foot is once all of its steps are done.
+pub fn Track.end(self) -> Vec3 { @steps.last()?.to else @start }
+
+// Whether all of the foot's steps are done by this time.
+pub fn Track.is_done_by(self, time: Duration) -> Bool {
+  claim result == every step in @steps { step.land <= time }
+
+  last = @steps.last() else return true
+  last.land <= time
+}
+
+// Adds a step from wherever the foot is.
+pub fn Track.add(edit self, step: Footfall) {
+  require @is_done_by(step.lift)
+
+  @steps.push(Footfall { ..step, from: @end() })
+}
+
+// Removes and returns the steps that lift at this time or later.
+pub fn Track.rewind(edit self, time: Duration) -> List<Footfall> {
+  @steps.split_off(@steps.partition_point(step => step.lift < time))
+}
+
+pub fn Track.is_up(self, time: Duration) -> Bool {
+  claim result == any step in @steps { step.lift <= time < step.land }
+
+  begun = @count_begun(time)
+  begun > 0 and time < @steps[begun - 1].land
+}
+
+pub fn Track.position_at(self, time: Duration) -> Vec3 {
+  begun = @count_begun(time)
+  if begun == 0 { @start } else { @steps[begun - 1].position_at(time) }
+}
+
+// Returns how many steps have lifted by this time.
+fn Track.count_begun(self, time: Duration) -> Int {
+  claim 0 <= result <= @steps.size
+  claim every i, step in @steps { (i < result) == (step.lift <= time) }
+
+  @steps.partition_point(step => step.lift <= time)
+}
+
+// A planted foot never moves: it's in the same place at any two times with no swing between them.
+pub proof fn planted_foot_never_moves(track: Track, earlier: Duration, later: Duration) {
+  require earlier <= later
+  require every step in track.steps { step.land <= earlier or later <= step.lift }
+
+  claim identical(track.position_at(earlier), track.position_at(later))
+}

@@ -1,0 +1,41 @@
+import vectors { vec3 }
+
+fn at(x: F64) -> Vec3 { vec3(x, 0.0, 0.0) }
+
+fn two_steps() -> Track {
+  var track = Track.new(at(0.0))
+  track.add(Footfall { leg: 0, lift: 1s, land: 2s, from: at(0.0), to: at(4.0), height: 1.0 })
+  track.add(Footfall { leg: 0, lift: 3s, land: 4s, from: at(4.0), to: at(6.0), height: 1.0 })
+  track
+}
+
+test "a foot stays put between its arcs" {
+  expect [-1s, 1s, 1.5s, 2s, 3s, 3.5s, 4s, 9s].map(time => two_steps().position_at(time)) == [
+    at(0.0),
+    at(0.0),
+    vec3(2.0, 0.0, 1.0),
+    at(4.0),
+    at(4.0),
+    vec3(5.0, 0.0, 1.0),
+    at(6.0),
+    at(6.0),
+  ]
+}
+
+test "a foot is up from its lift until just before it lands" {
+  expect [999ms, 1s, 1999ms, 2s].map(time => two_steps().is_up(time)) == [false, true, true, false]
+}
+
+test "an arc leaves and meets the ground vertically" {
+  step = two_steps().steps[0]
+  expect step.arc(0.0) == step.from and step.arc(1.0) == step.to
+  expect step.arc(0.001).z > 100 * step.arc(0.001).x
+  expect step.arc(0.999).z > 100 * (4.0 - step.arc(0.999).x)
+}
+
+test "rewinding keeps a step that's already in the air" {
+  var track = two_steps()
+  expect track.rewind(3001ms).is_empty()
+  expect track.rewind(3s) == two_steps().steps[1..]
+  expect track.end() == at(4.0)
+}
