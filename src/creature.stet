@@ -26,6 +26,9 @@ pub data Creature {
   support: Support = :balanced(0.0),
   // The center of mass of each segment, measured like a hip. All segments weigh the same.
   center_of_mass: Vec3 = Vec3 { x: 0.0, y: 0.0, z: 0.0 },
+  // How far apart the points are that a search for a foothold tries. A smaller patch of ground may
+  // be missed. By default it's a sixteenth of the leg's reach.
+  search_spacing: F64? = none,
 }
 
 // Makes a creature whose legs come in mirrored pairs, from its left legs in order from head to
@@ -81,6 +84,7 @@ pub type CreatureProblem =
   | bad_step_height
   | bad_support
   | bad_center_of_mass
+  | bad_search_spacing
 
 CreatureProblem is Shown {
   fn text(self) -> Text {
@@ -94,6 +98,7 @@ CreatureProblem is Shown {
       :bad_step_height => "the step height has to be finite, and can't be negative"
       :bad_support => "the support's margin or count has to be finite, and can't be negative"
       :bad_center_of_mass => "the center of mass has to be finite"
+      :bad_search_spacing => "the search spacing has to be finite and over 0"
     }
   }
 }
@@ -114,6 +119,7 @@ internal fn Creature.validate(self, segment_count: Int) fails CreatureProblem {
   if @swing_time <= 0s { fail :bad_swing_time }
   if not is_length(@step_height_or_default()) { fail :bad_step_height }
   if not @center_of_mass.is_finite() { fail :bad_center_of_mass }
+  if @search_spacing is some(spacing) and not is_positive(spacing) { fail :bad_search_spacing }
   match @support {
     :balanced(margin) => if not is_length(margin) { fail :bad_support }
     :feet_down(count) => if count < 0 { fail :bad_support }

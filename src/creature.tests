@@ -30,6 +30,7 @@ test "a length that's negative or isn't finite is refused" {
   expect Creature { legs: [left_leg(0.0), left_leg(0.0, bad)] }.validate(1) fails :bad_leg(1)
   expect Creature { ..hexapod(), stride: bad }.validate(1) fails :bad_stride
   expect Creature { ..hexapod(), step_height: bad }.validate(1) fails :bad_step_height
+  expect Creature { ..hexapod(), search_spacing: bad }.validate(1) fails :bad_search_spacing
   expect Creature { ..hexapod(), support: :balanced(bad) }.validate(1) fails :bad_support
 }
 

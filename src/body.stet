@@ -1,0 +1,80 @@
+// A creature carried along a motion: where its hips and its weight are at each tick.
+import ./creature { Creature }
+import ./motion { Motion, Vec2, Vec3 }
+
+pub type Body {
+  pub readonly creature: read Creature,
+  pub readonly motion: read Motion,
+  pub readonly stride: F64,
+  pub readonly swing_ticks: Int,
+  // The body holds still from this tick on.
+  pub readonly last_tick: Int,
+  // How far the body has moved by each tick, measured at whichever leg is carried fastest. All the
+  // legs keep time by this, so that those on the inside of a turn stay in rhythm with the rest.
+  travel: List<F64>,
+}
+
+// The creature has to be valid for the motion.
+pub fn Body.new(creature: Creature, motion: Motion) -> Body {
+  var body = Body {
+    creature,
+    motion,
+    stride: creature.stride_or_default(),
+    swing_ticks: creature.swing_time.micros().ceil_div(motion.tick.micros()),
+    last_tick: motion.last_tick(),
+    travel: [0.0],
+  }
+
+  for tick in 0..body.last_tick {
+    var longest = 0.0
+    for leg in 0..creature.legs.size { longest = max(longest, body.drift(leg, tick).length()) }
+    body.travel.push(body.travel[tick] + longest)
+  }
+
+  body
+}
+
+pub fn Body.time_of(self, tick: Int) -> Duration { @motion.tick * tick }
+
+pub fn Body.tick_of(self, time: Duration) -> Int { time / @motion.tick }
+
+fn Body.locate(self, tick: Int, segment: Int, point: Vec3) -> Vec3 {
+  @motion.locate(min(tick, @last_tick), segment, point)
+}
+
+pub fn Body.hip(self, leg: Int, tick: Int) -> Vec3 {
+  @locate(tick, @creature.legs[leg].segment, @creature.legs[leg].hip)
+}
+
+// Where the foot would be, seen from above, if the leg weren't stretched at all.
+pub fn Body.rest(self, leg: Int, tick: Int) -> Vec2 {
+  @locate(tick, @creature.legs[leg].segment, @creature.legs[leg].rest()).xy()
+}
+
+// How the leg's resting place moves between this tick and the next.
+pub fn Body.drift(self, leg: Int, tick: Int) -> Vec2 { @rest(leg, tick + 1) - @rest(leg, tick) }
+
+pub fn Body.reaches(self, leg: Int, tick: Int, foot: Vec3) -> Bool {
+  (foot - @hip(leg, tick)).length() <= @creature.legs[leg].reach
+}
+
+// Whether these feet hold the body up from this tick until the next.
+pub fn Body.is_supported(self, feet: [Vec2], tick: Int) -> Bool {
+  @creature.support.holds(feet, @center_of_mass(tick), @center_of_mass(tick + 1))
+}
+
+fn Body.center_of_mass(self, tick: Int) -> Vec2 {
+  var sum = Vec2.zero()
+  for segment in 0..@motion.segment_count {
+    sum += @locate(tick, segment, @creature.center_of_mass).xy()
+  }
+
+  sum / F64(@motion.segment_count)
+}
+
+pub fn Body.travel_at(self, tick: Int) -> F64 { @travel[min(tick, @last_tick)] }
+
+// Returns the first tick by which the body has traveled that far, or the last if it never does.
+pub fn Body.tick_at_travel(self, distance: F64) -> Int {
+  @travel[..@last_tick].partition_point(travel => travel < distance)
+}

@@ -1,0 +1,72 @@
+import vectors { vec2, vec3 }
+
+import ./creature { Creature, Leg }
+import ./motion { Motion, Pose }
+
+// One leg, whose hip is 3 above the ground. So it reaches 4 to any side.
+const pogo = Creature { legs: [Leg { hip: vec3(0.0, 0.0, 0.0), reach: 5.0 }], step_height: 0.5 }
+
+fn gliding(speed: F64) -> Motion {
+  Motion.rigid(1s, seconds => Pose { position: vec3(speed * seconds, 0.0, 3.0) })
+}
+
+fn search(aim: Vec2, ground: fn(Vec2) -> F64?, creature: Creature = pogo) -> Vec3? {
+  motion = gliding(0.0)
+  nearest_foothold(Body.new(creature, motion), 0, 0, aim, ground, _ => true)
+}
+
+test "a foot goes where it aims if the ground there is solid" {
+  expect search(vec2(1.0, 2.0), point => point.x) == vec3(1.0, 2.0, 1.0)
+}
+
+test "a foot that aims at a hole gets the nearest edge" {
+  found = search(vec2(1.0, 0.0), point => if -2.0 < point.x < 2.0 { none } else { 0.0 })
+  expect found is some(foot) and 2.0 <= foot.x < 2.32
+}
+
+test "a foot that aims too far gets the edge of its reach" {
+  expect search(vec2(each(4.5, 1e9), 0.0), _ => 0.0) is some(foot) and 3.68 < foot.x <= 4.0
+}
+
+test "ground is found anywhere within reach, and nowhere else" {
+  expect search(vec2(3.0, 0.0), point => if point.x < -3.6 { 0.0 } else { none }) is not none
+  expect search(vec2(3.0, 0.0), point => if point.x < -4.0 { 0.0 } else { none }) is none
+  expect search(vec2(0.0, 0.0), _ => -2.01) is none
+}
+
+fn pebble(point: Vec2) -> F64? {
+  if (point - vec2(0.15, 0.0)).length() < 0.05 { 0.0 } else { none }
+}
+
+test "a finer search finds a smaller stone" {
+  expect search(Vec2.zero(), pebble) is none
+  expect search(Vec2.zero(), pebble, Creature { ..pogo, search_spacing: 0.05 }) is not none
+}
+
+test "a height that isn't finite is reported" {
+  expect search(vec2(1.0, 2.0), _ => 0.0 / 0.0) fails BadGround { at: vec2(1.0, 2.0) }
+}
+
+fn log_on_the_path(point: Vec2) -> F64? {
+  if 0.5 < point.x < 1.5 { 1.0 } else { 0.0 }
+}
+
+test "an arc rises to clear what's in its way" {
+  motion = gliding(0.0)
+  body = Body.new(pogo, motion)
+  from = vec3(-2.0, 0.0, 0.0)
+  to = vec3(2.0, 0.0, 0.0)
+  expect swing(body, 0, 0, from, to, _ => 0.0)?.height == 0.5
+
+  step = swing(body, 0, 0, from, to, log_on_the_path) else panic("the log is low")
+  point = step.arc(F64(each(0..=100)) / 100)
+  expect log_on_the_path(point.xy()) is some(top) and point.z >= top
+}
+
+test "a foot can't lift so late that the hip leaves it behind in the air" {
+  motion = gliding(30.0)
+  creature = Creature { ..pogo, step_height: 0.0 }
+  body = Body.new(creature, motion)
+  expect swing(body, 0, 0, vec3(-3.0, 0.0, 0.0), vec3(8.0, 0.0, 0.0), _ => 0.0) is not none
+  expect swing(body, 0, 0, vec3(-4.0, 0.0, 0.0), vec3(8.0, 0.0, 0.0), _ => 0.0) is none
+}
