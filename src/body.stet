@@ -58,9 +58,9 @@ pub fn Body.reaches(self, leg: Int, tick: Int, foot: Vec3) -> Bool {
   (foot - @hip(leg, tick)).length() <= @creature.legs[leg].reach
 }
 
-// Whether these feet hold the body up from this tick until the next.
-pub fn Body.is_supported(self, feet: [Vec2], tick: Int) -> Bool {
-  @creature.support.holds(feet, @center_of_mass(tick), @center_of_mass(tick + 1))
+// Whether these feet hold the body up as it moves straight from one tick to another.
+pub fn Body.is_supported(self, feet: [Vec2], from: Int, to: Int) -> Bool {
+  @creature.support.holds(feet, @center_of_mass(from), @center_of_mass(to))
 }
 
 fn Body.center_of_mass(self, tick: Int) -> Vec2 {

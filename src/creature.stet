@@ -21,7 +21,8 @@ pub data Creature {
   stride: F64? = none,
   // How long a foot is in the air. It's rounded up to whole ticks of the motion.
   swing_time: Duration = 200ms,
-  // How high a foot rises on level ground. By default it's a fifth of the stride.
+  // How high a foot rises on level ground. By default it's a fifth of the stride, or of the
+  // shortest reach if that's less.
   step_height: F64? = none,
   support: Support = :balanced(0.0),
   // The center of mass of each segment, measured like a hip. All segments weigh the same.
@@ -54,12 +55,14 @@ fn Leg.mirrored(self) -> Leg {
 // The foot's resting place on its segment, at the height of the hip.
 internal fn Leg.rest(self) -> Vec3 { @hip + Vec3.of(@spread, 0.0) }
 
-internal fn Creature.stride_or_default(self) -> F64 {
-  @stride else (@legs.min_by(leg => leg.reach) else panic("a creature has legs")).reach / 2
-}
+internal fn Creature.stride_or_default(self) -> F64 { @stride else (@shortest_reach() / 2) }
 
 internal fn Creature.step_height_or_default(self) -> F64 {
-  @step_height else (@stride_or_default() / 5)
+  @step_height else (min(@stride_or_default(), @shortest_reach()) / 5)
+}
+
+fn Creature.shortest_reach(self) -> F64 {
+  @legs.min_by(leg => leg.reach)?.reach else panic("a valid creature has legs")
 }
 
 // Returns, for each leg, the legs that it waits for.

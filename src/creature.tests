@@ -21,7 +21,7 @@ test "a paired leg waits for its twin and for the next legs on its side" {
 test "the stride and the step height follow the shortest leg unless they're given" {
   creature = Creature.paired([left_leg(1.0, reach: 8.0), left_leg(0.0, reach: 5.0)])
   expect creature.stride_or_default() == 2.5 and creature.step_height_or_default() == 0.5
-  expect Creature { ..creature, stride: 5.0 }.step_height_or_default() == 1.0
+  expect Creature { ..creature, stride: each(5.0, 50.0) }.step_height_or_default() == 1.0
   expect Creature { ..creature, step_height: 0.0 }.step_height_or_default() == 0.0
 }
 

@@ -1,10 +1,13 @@
-// Finds solid ground for a foot, and an arc that takes it there. `ground` is always the caller's
-// test, which returns the height at a point, or none where a foot can't stand.
+// Finds solid ground for a foot, and an arc that takes it there.
 import math { tau }
 
 import ./body { Body }
 import ./motion { Vec2, Vec3 }
 import ./track { Footfall, rise }
+
+// The caller's test for solid ground. It returns the height at a point, or none where a foot can't
+// stand.
+pub type Ground = pure fn(Vec2) -> F64?
 
 const searches_per_reach = 16.0  // This sets the default spacing of a search.
 const arc_samples = 32           // An arc is tested against the ground in this many pieces.
@@ -16,7 +19,7 @@ BadGround is Shown {
   fn text(self) -> Text { "the ground's height at ({@at.x}, {@at.y}) isn't finite" }
 }
 
-fn height_at(point: Vec2, ground: fn(Vec2) -> F64?) -> F64? {
+fn height_at(point: Vec2, ground: Ground) -> F64? {
   height = try ground(point)
   if not height.is_finite() { fail BadGround { at: point } }
   height
@@ -29,7 +32,7 @@ pub fn nearest_foothold(
   leg: Int,
   tick: Int,
   aim: Vec2,
-  ground: fn(Vec2) -> F64?,
+  ground: Ground,
   accepts: fn(Vec3) -> Bool fails BadGround,
 ) -> Vec3? {
   reach = body.creature.legs[leg].reach
@@ -62,14 +65,7 @@ pub fn nearest_foothold(
 
 // Returns a step that lifts at this tick and clears the ground, or none if the leg couldn't reach
 // every part of its arc.
-pub fn swing(
-  body: Body,
-  leg: Int,
-  tick: Int,
-  from: Vec3,
-  to: Vec3,
-  ground: fn(Vec2) -> F64?,
-) -> Footfall? {
+pub fn swing(body: Body, leg: Int, tick: Int, from: Vec3, to: Vec3, ground: Ground) -> Footfall? {
   lift = body.time_of(tick)
   land = body.time_of(tick + body.swing_ticks)
   flat = Footfall { leg, lift, land, from, to, height: 0.0 }
@@ -83,7 +79,7 @@ pub fn swing(
 }
 
 // Returns the height that would just lift a flat arc over the ground beneath it.
-fn height_to_clear(flat: Footfall, ground: fn(Vec2) -> F64?) -> F64 {
+fn height_to_clear(flat: Footfall, ground: Ground) -> F64 {
   var height = 0.0
   for sample in 1..arc_samples {
     fraction = F64(sample) / F64(arc_samples)

@@ -10,7 +10,7 @@ fn gliding(speed: F64) -> Motion {
   Motion.rigid(1s, seconds => Pose { position: vec3(speed * seconds, 0.0, 3.0) })
 }
 
-fn search(aim: Vec2, ground: fn(Vec2) -> F64?, creature: Creature = pogo) -> Vec3? {
+fn search(aim: Vec2, ground: Ground, creature: Creature = pogo) -> Vec3? {
   motion = gliding(0.0)
   nearest_foothold(Body.new(creature, motion), 0, 0, aim, ground, _ => true)
 }

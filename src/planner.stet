@@ -1,0 +1,121 @@
+// Goes through a motion tick by tick, and lifts each leg that wants to lift and safely can.
+import ./body { Body }
+import ./footholds { Ground, nearest_foothold, swing }
+import ./motion { Vec2, Vec3 }
+import ./timeline { Timeline }
+import ./track { Footfall, Track }
+import ./urges { Urge, urges }
+
+// In strides, how much nearer to its aim a step has to take a foot, unless the step is urgent.
+const least_gain = 0.125
+
+// The creature can't stand at the start of the motion.
+pub type CannotStand = no_foothold(Int) | unsupported
+
+CannotStand is Shown {
+  fn text(self) -> Text {
+    match self {
+      :no_foothold(leg) => "leg {leg} can't reach solid ground at the start"
+      :unsupported => "the feet don't support the body at the start"
+    }
+  }
+}
+
+// Plants each foot as near to its resting place as the ground allows.
+pub fn first_stance(body: Body, ground: Ground) -> List<Vec3> {
+  var stance = List<Vec3>()
+  for leg in 0..body.creature.legs.size {
+    foothold = nearest_foothold(body, leg, 0, body.rest(leg, 0), ground, _ => true)
+    stance.push(foothold else fail CannotStand.no_foothold(leg))
+  }
+
+  if not body.is_supported(stance.map(foot => foot.xy()), 0, 0) { fail CannotStand.unsupported }
+  stance
+}
+
+// Adds steps from the tick `from` on, and returns the tick that the body gets to.
+pub fn advance(edit timeline: Timeline, body: Body, from: Int, ground: Ground) -> Int {
+  for tick in from..body.last_tick {
+    for urge in urges(body, timeline.tracks, tick) {
+      if not timeline.may_lift(urge.leg, body.time_of(tick)) { continue }
+      if not can_spare(body, timeline.tracks, urge.leg, tick) { continue }
+      if find_step(body, timeline.tracks[urge.leg], urge, tick, ground) is some(step) {
+        timeline.add(step)
+      }
+    }
+
+    if not can_move_on(body, timeline.tracks, tick) { return tick }
+  }
+
+  body.last_tick
+}
+
+// Whether the body can go from this tick to the next. A foot that's in the air was tested when it
+// lifted.
+fn can_move_on(body: Body, tracks: [Track], tick: Int) -> Bool {
+  overstretched_leg(body, tracks, tick) is none
+    and body.is_supported(planted_feet(body, tracks, tick), tick, tick + 1)
+}
+
+// Returns a leg whose planted foot would be out of reach at the next tick.
+fn overstretched_leg(body: Body, tracks: [Track], tick: Int) -> Int? {
+  for leg, track in tracks {
+    if track.is_done_by(body.time_of(tick)) and not body.reaches(leg, tick + 1, track.end()) {
+      return leg
+    }
+  }
+
+  none
+}
+
+// Whether the other feet would support the body for all of a swing that this leg begins now.
+fn can_spare(body: Body, tracks: [Track], leg: Int, tick: Int) -> Bool {
+  for at in tick..tick + body.swing_ticks {
+    if not body.is_supported(planted_feet(body, tracks, at, leg), at, at + 1) { return false }
+  }
+
+  true
+}
+
+// The tick can't be before the latest lift.
+fn planted_feet(body: Body, tracks: [Track], tick: Int, without: Int? = none) -> List<Vec2> {
+  var feet = List<Vec2>()
+  for leg, track in tracks {
+    if without != leg and track.is_done_by(body.time_of(tick)) { feet.push(track.end().xy()) }
+  }
+
+  feet
+}
+
+// Returns the best step that a leg could begin at this tick, or none if it's better off where it
+// is.
+fn find_step(body: Body, track: Track, urge: Urge, tick: Int, ground: Ground) -> Footfall? {
+  leg = urge.leg
+  from = track.end()
+  landing = tick + body.swing_ticks
+  aim = aim_for(body, leg, landing)
+  farthest = (from.xy() - aim).length() - least_gain * body.stride
+  if farthest < 0.0 and not urge.is_urgent { return none }
+
+  // A good foothold stays within reach while the leg's neighbors take their turn.
+  var to = nearest_foothold(body, leg, landing, aim, ground, foothold => {
+    (urge.is_urgent or (foothold.xy() - aim).length() <= farthest)
+      and body.reaches(leg, landing + body.swing_ticks, foothold)
+      and swing(body, leg, tick, from, foothold, ground) is not none
+  })
+
+  if to is none and urge.is_urgent {
+    to = nearest_foothold(body, leg, landing, aim, ground, foothold => {
+      swing(body, leg, tick, from, foothold, ground) is not none
+    })
+  }
+
+  swing(body, leg, tick, from, try to, ground)
+}
+
+// A foot aims for where its resting place will be halfway through its time on the ground. That's
+// half a stride after it lands, or half a swing if the body is so fast that a stride is shorter.
+fn aim_for(body: Body, leg: Int, landing: Int) -> Vec2 {
+  halfway = body.tick_at_travel(body.travel_at(landing) + body.stride / 2)
+  body.rest(leg, max(halfway, landing + body.swing_ticks / 2))
+}

@@ -1,0 +1,25 @@
+// Creatures, motions and ground that several modules' tests share.
+import vectors { vec2, vec3 }
+
+import ./creature { Creature, Leg }
+import ./motion { Motion, Pose, Vec2 }
+
+// The hips ride 0.5 above level ground, where a foot can be about 0.7 ahead of or behind its hip.
+pub const ride_height = 0.5
+
+// The pairs of legs are 0.8 apart, around the center of mass. The stride is 0.5.
+pub fn with_pairs(count: Int) -> Creature {
+  Creature.paired(List.filled_by(count, pair => Leg {
+    hip: vec3(0.4 * F64(count - 1 - 2 * pair), 0.2, 0.0),
+    reach: 1.0,
+    spread: vec2(0.0, 0.5),
+  }))
+}
+
+pub fn biped() -> Creature { Creature { ..with_pairs(1), support: :feet_down(1) } }
+
+pub fn straight(speed: F64, duration: Duration) -> Motion {
+  Motion.rigid(duration, seconds => Pose { position: vec3(speed * seconds, 0.0, ride_height) })
+}
+
+pub fn level(_point: Vec2) -> F64? { 0.0 }
