@@ -1,18 +1,79 @@
 // Plans the steps of a creature with any number of legs, from local rules about when a leg may
-// lift.
+// lift. Describe a `Creature`, sample its body's `Motion`, and call `walk`.
 
 pub module
 
+import ./src/body { Body }
 import ./src/creature
+import ./src/footholds
+import ./src/journey
 import ./src/motion
+import ./src/planner
 import ./src/support
+import ./src/timeline { Timeline }
+import ./src/track
 
 pub type Vec2 = motion.Vec2
 pub type Vec3 = motion.Vec3
 pub type Pose = motion.Pose
 pub type Motion = motion.Motion
-pub type MotionProblem = motion.MotionProblem
-pub type Support = support.Support
 pub type Leg = creature.Leg
 pub type Creature = creature.Creature
+pub type Support = support.Support
+pub type Ground = footholds.Ground
+
+pub type Footfall = track.Footfall
+pub type Halt = journey.Halt
+pub type Obstacle = planner.Obstacle
+
+pub type MotionProblem = motion.MotionProblem
 pub type CreatureProblem = creature.CreatureProblem
+pub type CannotStand = planner.CannotStand
+pub type BadGround = footholds.BadGround
+
+// The steps that carry a creature along a motion. If it can't go the whole way, `halt` says where
+// the body has to stop, and the steps leave it standing there.
+pub type Walk { timeline: Timeline, pub readonly halt: Halt? }
+
+// Plans a walk. `ground` is given a point as seen from above, and returns the height of the solid
+// ground there, or none where a foot can't stand.
+pub fn walk(walker: Creature, path: Motion, ground: Ground) -> Walk
+    fails CreatureProblem | CannotStand | BadGround {
+  // Two legs that wait for each other are never up together.
+  claim if succeeds {
+    every pair in walker.waits {
+      every time: Duration {
+        not (result.is_up(pair.0, time) and result.is_up(pair.1, time))
+      }
+    }
+  }
+
+  body = Body.new(walker, path)
+  var timeline = Timeline.new(planner.first_stance(body, ground), walker.waits)
+  halt = journey.travel(edit timeline, body, ground)
+  Walk { timeline, halt }
+}
+
+// Returns every step in order of its lift, and then of its leg.
+pub fn Walk.footfalls(self) -> List<Footfall> {
+  @timeline.tracks.flat_map(track => track.steps).sorted_by(step => step.lift)
+}
+
+// Returns one leg's steps in order.
+pub fn Walk.footfalls_of(self, leg: Int) -> [Footfall] { @timeline.tracks[leg].steps }
+
+// Returns where a foot is at any time, whether it's planted or on a swing arc.
+pub fn Walk.foot_at(self, leg: Int, time: Duration) -> Vec3 {
+  @timeline.tracks[leg].position_at(time)
+}
+
+// A foot is up from the moment that it lifts until just before it lands.
+pub fn Walk.is_up(self, leg: Int, time: Duration) -> Bool { @timeline.tracks[leg].is_up(time) }
+
+// A planted foot never moves: it's in the same place at any two times with no swing between them.
+pub proof fn planted_foot_never_moves(plan: Walk, leg: Int, earlier: Duration, later: Duration) {
+  require 0 <= leg < plan.timeline.tracks.size and earlier <= later
+  require every step in plan.footfalls_of(leg) { step.land <= earlier or later <= step.lift }
+
+  claim identical(plan.foot_at(leg, earlier), plan.foot_at(leg, later))
+}

@@ -14,8 +14,9 @@ pub type Body {
   travel: List<F64>,
 }
 
-// The creature has to be valid for the motion.
+// Fails unless the creature's description makes sense for the motion.
 pub fn Body.new(creature: Creature, motion: Motion) -> Body {
+  creature.validate(motion.segment_count)
   var body = Body {
     creature,
     motion,
@@ -32,6 +33,13 @@ pub fn Body.new(creature: Creature, motion: Motion) -> Body {
   }
 
   body
+}
+
+// Cuts the motion short, so that the body holds still from this tick on.
+pub fn Body.stop_at(edit self, tick: Int) {
+  require 0 <= tick <= @last_tick
+
+  @last_tick = tick
 }
 
 pub fn Body.time_of(self, tick: Int) -> Duration { @motion.tick * tick }

@@ -90,6 +90,10 @@ fn planted_feet(body: Body, tracks: [Track], tick: Int, without: Int? = none) ->
 // Returns the best step that a leg could begin at this tick, or none if it's better off where it
 // is.
 fn find_step(body: Body, track: Track, urge: Urge, tick: Int, ground: Ground) -> Footfall? {
+  claim if succeeds and result is some(step) {
+    step.leg == urge.leg and step.lift == body.time_of(tick)
+  }
+
   leg = urge.leg
   from = track.end()
   landing = tick + body.swing_ticks
@@ -118,4 +122,45 @@ fn find_step(body: Body, track: Track, urge: Urge, tick: Int, ground: Ground) ->
 fn aim_for(body: Body, leg: Int, landing: Int) -> Vec2 {
   halfway = body.tick_at_travel(body.travel_at(landing) + body.stride / 2)
   body.rest(leg, max(halfway, landing + body.swing_ticks / 2))
+}
+
+// What keeps the body from going further. A number names the leg that's stuck, which
+// has nowhere to step, or is waiting for another leg to land, or is needed to support the body.
+// `off_balance` means that the center of mass would leave the feet, though they all have ground.
+pub type Obstacle = no_foothold(Int) | kept_waiting(Int) | needed_for_support(Int) | off_balance
+
+Obstacle is Shown {
+  fn text(self) -> Text {
+    match self {
+      :no_foothold(leg) => "leg {leg} can't reach a foothold"
+      :kept_waiting(leg) => "leg {leg} runs out of reach while it waits for another leg"
+      :needed_for_support(leg) => "leg {leg} can't lift without leaving the body unsupported"
+      :off_balance => "the body would lose its balance"
+    }
+  }
+}
+
+// Says why the body can't move on from the tick at which `advance` stopped.
+pub fn obstacle(timeline: Timeline, body: Body, tick: Int, ground: Ground) -> Obstacle {
+  // A lack of ground comes first, since it also keeps legs waiting and tips the body over.
+  for urge in urges(body, timeline.tracks, tick) {
+    if has_no_ground_ahead(body, timeline.tracks[urge.leg], urge, tick, ground) {
+      return :no_foothold(urge.leg)
+    }
+  }
+
+  leg = overstretched_leg(body, timeline.tracks, tick) else return :off_balance
+  if not timeline.may_lift(leg, body.time_of(tick)) { return :kept_waiting(leg) }
+  if not can_spare(body, timeline.tracks, leg, tick) { return :needed_for_support(leg) }
+  :no_foothold(leg)
+}
+
+fn has_no_ground_ahead(body: Body, track: Track, urge: Urge, tick: Int, ground: Ground) -> Bool {
+  landing = tick + body.swing_ticks
+  aim = aim_for(body, urge.leg, landing)
+  farthest = (track.end().xy() - aim).length() - least_gain * body.stride
+  farthest > 0.0
+    and nearest_foothold(body, urge.leg, landing, aim, ground, foothold => {
+      (foothold.xy() - aim).length() <= farthest
+    }) is none
 }

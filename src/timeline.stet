@@ -33,7 +33,7 @@ pub fn Timeline.may_lift(self, leg: Int, time: Duration) -> Bool {
 }
 
 pub fn Timeline.add(edit self, step: Footfall) {
-  require @may_lift(step.leg, step.lift)
+  proved require @may_lift(step.leg, step.lift)
 
   @tracks[step.leg].add(step)
 }

@@ -48,7 +48,7 @@ pub fn Track.is_done_by(self, time: Duration) -> Bool {
 
 // Adds a step from wherever the foot is.
 pub fn Track.add(edit self, step: Footfall) {
-  require @is_done_by(step.lift)
+  proved require @is_done_by(step.lift)
 
   @steps.push(Footfall { ..step, from: @end() })
 }

@@ -1,8 +1,8 @@
 // Creatures, motions and ground that several modules' tests share.
 import vectors { vec2, vec3 }
 
-import ./creature { Creature, Leg }
-import ./motion { Motion, Pose, Vec2 }
+import /src/creature { Creature, Leg }
+import /src/motion { Motion, Pose, Vec2 }
 
 // The hips ride 0.5 above level ground, where a foot can be about 0.7 ahead of or behind its hip.
 pub const ride_height = 0.5
@@ -19,7 +19,9 @@ pub fn with_pairs(count: Int) -> Creature {
 pub fn biped() -> Creature { Creature { ..with_pairs(1), support: :feet_down(1) } }
 
 pub fn straight(speed: F64, duration: Duration) -> Motion {
-  Motion.rigid(duration, seconds => Pose { position: vec3(speed * seconds, 0.0, ride_height) })
+  Motion.rigid(duration, seconds => heading_east(speed * seconds))
 }
 
 pub fn level(_point: Vec2) -> F64? { 0.0 }
+
+pub fn heading_east(distance: F64) -> Pose { Pose { position: vec3(distance, 0.0, ride_height) } }

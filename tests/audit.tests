@@ -1,0 +1,79 @@
+// Checks a finished walk against the rules in NOTES.md. It uses only what a caller can see, and
+// none of the planner's own geometry.
+import footfalls { Creature, Ground, Motion, Pose, Vec2, Walk, walk }
+
+// Plans a walk, and expects it to keep every rule until well after the body has stopped.
+pub fn audited(
+  creature: Creature,
+  duration: Duration,
+  pose_at: pure fn(F64, Int) -> Pose,
+  ground: Ground,
+  tick: Duration = 10ms,
+) -> Walk {
+  segment_count = (creature.legs.map(leg => leg.segment).max() else 0) + 1
+  plan = walk(creature, Motion.segmented(segment_count, duration, pose_at, tick), ground)
+  stop = plan.halt?.time else duration
+  for count in 0..=(stop + creature.swing_time) / tick + 2 {
+    time = tick * count
+    poses =
+      List.filled_by(segment_count, segment => pose_at(min(time, stop).float_seconds(), segment))
+    expect_sound_legs(creature, plan, poses, time, ground)
+
+    // The feet that are down change on the tick, and those before and after both have to do.
+    expect is_supported(creature, plan, poses, time)
+    expect is_supported(creature, plan, poses, time - 1us)
+  }
+
+  for (a, b) in creature.waits {
+    for one in plan.footfalls_of(a) {
+      expect plan.footfalls_of(b).all(other => one.land <= other.lift or other.land <= one.lift)
+    }
+  }
+
+  var feet = List.filled_by(creature.legs.size, leg => plan.foot_at(leg, 0s))
+  for step in plan.footfalls() {
+    expect step.from == feet[step.leg] and plan.foot_at(step.leg, step.lift) == step.from
+    expect step.lift < stop and step.land - step.lift == creature.swing_time.round_up(tick)
+    feet[step.leg] = step.to
+  }
+
+  plan
+}
+
+fn expect_sound_legs(
+  creature: Creature,
+  plan: Walk,
+  poses: [Pose],
+  time: Duration,
+  ground: Ground,
+) {
+  for index, leg in creature.legs {
+    foot = plan.foot_at(index, time)
+    expect (foot - poses[leg.segment].to_world(leg.hip)).length() <= leg.reach
+    if not plan.is_up(index, time) { expect ground(foot.xy()) == foot.z }
+  }
+}
+
+fn is_supported(creature: Creature, plan: Walk, poses: [Pose], time: Duration) -> Bool {
+  var center = Vec2.zero(), feet = List<Vec2>()
+  for pose in poses {
+    center += pose.to_world(creature.center_of_mass).xy() / F64(poses.size)
+  }
+
+  for leg in 0..creature.legs.size {
+    if not plan.is_up(leg, time) { feet.push(plan.foot_at(leg, time).xy()) }
+  }
+
+  match creature.support {
+    :feet_down(count) => feet.size >= count
+    :balanced(margin) => feet.size >= 3 and not can_tip(feet, center, margin)
+  }
+}
+
+// A body tips over the line through two feet if no foot is beyond the line, and its weight is.
+fn can_tip(feet: [Vec2], center: Vec2, margin: F64) -> Bool {
+  feet.any(a => feet.any(b => {
+    inward = (b - a).perpendicular().normalize() else return false
+    inward.dot(center - a) < margin - 1e-9 and feet.all(foot => inward.dot(foot - a) >= -1e-12)
+  }))
+}
