@@ -5,6 +5,7 @@ import ./motion { Motion, Vec2, Vec3 }
 pub type Body {
   pub readonly creature: read Creature,
   pub readonly motion: read Motion,
+  pub readonly neighbors: List<List<Int>>,
   pub readonly stride: F64,
   pub readonly swing_ticks: Int,
   // The body holds still from this tick on.
@@ -20,6 +21,7 @@ pub fn Body.new(creature: Creature, motion: Motion) -> Body {
   var body = Body {
     creature,
     motion,
+    neighbors: creature.neighbors(),
     stride: creature.stride_or_default(),
     swing_ticks: creature.swing_time.micros().ceil_div(motion.tick.micros()),
     last_tick: motion.last_tick(),

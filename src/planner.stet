@@ -33,10 +33,17 @@ pub fn first_stance(body: Body, ground: Ground) -> List<Vec3> {
   stance
 }
 
-// Adds steps from the tick `from` on, and returns the tick that the body gets to.
-pub fn advance(edit timeline: Timeline, body: Body, from: Int, ground: Ground) -> Int {
+// Adds steps from the tick `from` on, and returns the tick that the body gets to. The legs hurry
+// before the tick `hurry_until`.
+pub fn advance(
+  edit timeline: Timeline,
+  body: Body,
+  from: Int,
+  ground: Ground,
+  hurry_until: Int = 0,
+) -> Int {
   for tick in from..body.last_tick {
-    for urge in urges(body, timeline.tracks, tick) {
+    for urge in urges(body, timeline.tracks, tick, is_hurried: tick < hurry_until) {
       if not timeline.may_lift(urge.leg, body.time_of(tick)) { continue }
       if not can_spare(body, timeline.tracks, urge.leg, tick) { continue }
       if find_step(body, timeline.tracks[urge.leg], urge, tick, ground) is some(step) {
@@ -143,7 +150,7 @@ Obstacle is Shown {
 // Says why the body can't move on from the tick at which `advance` stopped.
 pub fn obstacle(timeline: Timeline, body: Body, tick: Int, ground: Ground) -> Obstacle {
   // A lack of ground comes first, since it also keeps legs waiting and tips the body over.
-  for urge in urges(body, timeline.tracks, tick) {
+  for urge in urges(body, timeline.tracks, tick, is_hurried: true) {
     if has_no_ground_ahead(body, timeline.tracks[urge.leg], urge, tick, ground) {
       return :no_foothold(urge.leg)
     }

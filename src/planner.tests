@@ -23,16 +23,18 @@ test "a leg lifts when it's half a stride behind, and lands half a stride ahead"
   expect (steps[0].to - vec3(0.55, -0.7, 0.0)).length() < 0.003
 }
 
+fn first_lifts(creature: Creature) -> List<Duration> {
+  run(creature, straight(1.0, 600ms)).0.map(step => step.lift)
+}
+
 test "a stretched leg waits for its neighbor to land" {
   hopper = Creature { ..biped(), support: :feet_down(0) }
-  expect run(hopper, straight(0.25, 2s)).0.map(step => step.lift) == [1s, 1.2s]
-  expect run(Creature { ..hopper, waits: [] }, straight(0.25, 2s)).0.map(step => step.lift)
-    == [1s, 1s]
+  expect first_lifts(hopper) == [250ms, 450ms]
+  expect first_lifts(Creature { ..hopper, waits: [] }) == [250ms, 250ms]
 }
 
 test "a lift is delayed while it would leave the body unsupported" {
-  expect run(Creature { ..biped(), waits: [] }, straight(0.25, 2s)).0.map(step => step.lift)
-    == [1s, 1.2s]
+  expect first_lifts(Creature { ..biped(), waits: [] }) == [250ms, 450ms]
 }
 
 test "a leg lifts before it's out of reach, even if its stride is longer" {

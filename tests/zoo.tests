@@ -25,3 +25,6 @@ pub fn straight(speed: F64, duration: Duration) -> Motion {
 pub fn level(_point: Vec2) -> F64? { 0.0 }
 
 pub fn heading_east(distance: F64) -> Pose { Pose { position: vec3(distance, 0.0, ride_height) } }
+
+// The distance covered by a body that starts from rest, and soon has a speed of 1.
+pub fn eased(seconds: F64) -> F64 { seconds - 1.0 + (-seconds).exp() }
