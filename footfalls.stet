@@ -55,9 +55,7 @@ pub fn walk(walker: Creature, path: Motion, ground: Ground) -> Walk
 }
 
 // Returns every step in order of its lift, and then of its leg.
-pub fn Walk.footfalls(self) -> List<Footfall> {
-  @timeline.tracks.flat_map(track => track.steps).sorted_by(step => step.lift)
-}
+pub fn Walk.footfalls(self) -> List<Footfall> { @timeline.footfalls() }
 
 // Returns one leg's steps in order.
 pub fn Walk.footfalls_of(self, leg: Int) -> [Footfall] { @timeline.tracks[leg].steps }

@@ -24,7 +24,7 @@ pub fn travel(edit timeline: Timeline, take body: Body, ground: Ground) -> Halt?
 
     body.stop_at(reached)
     resume = earliest_open_lift(timeline, body.time_of(reached))
-    _ = timeline.rewind(resume)
+    timeline.rewind(resume)
     reached = press_on(edit timeline, body, body.tick_of(resume), ground)
   }
 
@@ -56,7 +56,7 @@ fn retry(edit timeline: Timeline, body: Body, stuck: Int, ground: Ground) -> Int
     // A brief hurry only shifts the rhythm, which is often enough. Otherwise it lasts all the way.
     for hurry_until in [from + body.swing_ticks, stuck + body.swing_ticks] {
       var trial = timeline
-      _ = trial.rewind(body.time_of(from))
+      trial.rewind(body.time_of(from))
       reached = advance(edit trial, body, from, ground, hurry_until)
       if reached > stuck {
         timeline = trial

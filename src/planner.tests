@@ -9,7 +9,7 @@ fn run(creature: Creature, motion: Motion) -> (List<Footfall>, Int) {
   body = Body.new(creature, motion)
   var timeline = Timeline.new(first_stance(body, level), creature.waits)
   reached = advance(edit timeline, body, 0, level)
-  (timeline.rewind(0s), reached)
+  (timeline.footfalls(), reached)
 }
 
 test "a body that stands still takes no steps" {

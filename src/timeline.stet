@@ -38,12 +38,14 @@ pub fn Timeline.add(edit self, step: Footfall) {
   @tracks[step.leg].add(step)
 }
 
-// Removes the steps that lift at this time or later, and returns them in order of time.
-pub fn Timeline.rewind(edit self, time: Duration) -> List<Footfall> {
-  var removed = List<Footfall>()
-  for leg in 0..@tracks.size { removed.append(@tracks[leg].rewind(time)) }
-  removed.sort_by(step => step.lift)
-  removed
+// Removes the steps that lift at this time or later.
+pub fn Timeline.rewind(edit self, time: Duration) {
+  for leg in 0..@tracks.size { @tracks[leg].rewind(time) }
+}
+
+// Returns every step in order of its lift, and then of its leg.
+pub fn Timeline.footfalls(self) -> List<Footfall> {
+  @tracks.flat_map(track => track.steps).sorted_by(step => step.lift)
 }
 
 // Two legs that wait for each other are never up together.

@@ -17,12 +17,10 @@ test "legs that don't wait for each other may be up together" {
   expect timeline.may_lift(2, 0s)
 }
 
-test "steps that were rewound can be added again in the order that they're returned" {
+test "steps are listed in order of time, and rewinding drops every leg's later ones" {
   var timeline = chain_of_three()
   for each_step in [step(2, 0s), step(1, 1s), step(0, 2s), step(1, 3s)] { timeline.add(each_step) }
-  whole = timeline.tracks
-  removed = timeline.rewind(1s)
-  expect removed.map(step => step.leg) == [1, 0, 1]
-  for each_step in removed { timeline.add(each_step) }
-  expect timeline.tracks == whole
+  expect timeline.footfalls().map(step => step.leg) == [2, 1, 0, 1]
+  timeline.rewind(1s)
+  expect timeline.footfalls() == [step(2, 0s)]
 }

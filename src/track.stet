@@ -53,9 +53,9 @@ pub fn Track.add(edit self, step: Footfall) {
   @steps.push(Footfall { ..step, from: @end() })
 }
 
-// Removes and returns the steps that lift at this time or later.
-pub fn Track.rewind(edit self, time: Duration) -> List<Footfall> {
-  @steps.split_off(@steps.partition_point(step => step.lift < time))
+// Removes the steps that lift at this time or later.
+pub fn Track.rewind(edit self, time: Duration) {
+  @steps.truncate(@steps.partition_point(step => step.lift < time))
 }
 
 pub fn Track.is_up(self, time: Duration) -> Bool {

@@ -35,7 +35,8 @@ test "an arc leaves and meets the ground vertically" {
 
 test "rewinding keeps a step that's already in the air" {
   var track = two_steps()
-  expect track.rewind(3001ms).is_empty()
-  expect track.rewind(3s) == two_steps().steps[1..]
-  expect track.end() == at(4.0)
+  track.rewind(3001ms)
+  expect track.steps == two_steps().steps
+  track.rewind(3s)
+  expect track.steps == two_steps().steps[..1] and track.end() == at(4.0)
 }
