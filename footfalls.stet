@@ -6,6 +6,7 @@ pub module
 import ./src/body { Body }
 import ./src/creature
 import ./src/footholds
+import ./src/gait
 import ./src/journey
 import ./src/motion
 import ./src/planner
@@ -23,6 +24,8 @@ pub type Support = support.Support
 pub type Ground = footholds.Ground
 
 pub type Footfall = track.Footfall
+pub type Gait = gait.Gait
+pub type GaitKind = gait.GaitKind
 pub type Halt = journey.Halt
 pub type Obstacle = planner.Obstacle
 
@@ -32,8 +35,9 @@ pub type CannotStand = planner.CannotStand
 pub type BadGround = footholds.BadGround
 
 // The steps that carry a creature along a motion. If it can't go the whole way, `halt` says where
-// the body has to stop, and the steps leave it standing there.
-pub type Walk { timeline: Timeline, pub readonly halt: Halt? }
+// the body has to stop, and the steps leave it standing there. `gaits` has each stretch in which
+// the steps repeat, in order.
+pub type Walk { timeline: Timeline, pub readonly halt: Halt?, pub readonly gaits: List<Gait> }
 
 // Plans a walk. `ground` is given a point as seen from above, and returns the height of the solid
 // ground there, or none where a foot can't stand.
@@ -51,7 +55,7 @@ pub fn walk(walker: Creature, path: Motion, ground: Ground) -> Walk
   body = Body.new(walker, path)
   var timeline = Timeline.new(planner.first_stance(body, ground), walker.waits)
   halt = journey.travel(edit timeline, body, ground)
-  Walk { timeline, halt }
+  Walk { timeline, halt, gaits: gait.find_gaits(walker.legs, timeline.tracks, path.tick) }
 }
 
 // Returns every step in order of its lift, and then of its leg.

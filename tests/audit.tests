@@ -1,6 +1,6 @@
 // Checks a finished walk against the rules in NOTES.md. It uses only what a caller can see, and
 // none of the planner's own geometry.
-import footfalls { Creature, Ground, Motion, Pose, Vec2, Walk, walk }
+import footfalls { Creature, Gait, Ground, Motion, Pose, Vec2, Walk, walk }
 
 // Plans a walk, and expects it to keep every rule until well after the body has stopped.
 pub fn audited(
@@ -36,6 +36,8 @@ pub fn audited(
     expect step.lift < stop and step.land - step.lift == creature.swing_time.round_up(tick)
     feet[step.leg] = step.to
   }
+
+  for gait in plan.gaits { expect_repeats(plan, gait, tick) }
 
   plan
 }
@@ -76,4 +78,23 @@ fn can_tip(feet: [Vec2], center: Vec2, margin: F64) -> Bool {
     inward = (b - a).perpendicular().normalize() else return false
     inward.dot(center - a) < margin - 1e-9 and feet.all(foot => inward.dot(foot - a) >= -1e-12)
   }))
+}
+
+// In every cycle of a gait, each leg lifts near its phase. A lift may be off the first cycle's beat
+// in one direction, while the average is off it in the other.
+fn expect_repeats(plan: Walk, gait: Gait, tick: Duration) {
+  starts =
+    plan.footfalls_of(0).map(step => step.lift).filter(lift => gait.from <= lift <= gait.until)
+  slack = 2 * (tick + gait.period / 24).float_seconds()
+  expect starts.size > 3
+  for cycle in 1..starts.size {
+    expect (starts[cycle] - starts[cycle - 1] - gait.period).float_seconds().abs() <= slack
+    for leg, phase in gait.phases {
+      // A leg that's in step with leg 0 may count toward the cycle on either side of its lift.
+      beats = [phase, phase + 1.0].map(turns => turns * gait.period.float_seconds())
+      expect plan.footfalls_of(leg).any(step => {
+        beats.any(beat => ((step.lift - starts[cycle - 1]).float_seconds() - beat).abs() <= slack)
+      })
+    }
+  }
 }
