@@ -9,8 +9,8 @@ import ./track { Footfall, rise }
 // stand.
 pub type Ground = pure fn(Vec2) -> F64?
 
-const searches_per_reach = 16.0  // This sets the default spacing of a search.
-const arc_samples = 32           // An arc is tested against the ground in this many pieces.
+const default_rings = 16.0  // By default, a search has this many rings to the length of a leg.
+const arc_samples = 32      // An arc is tested against the ground in this many pieces.
 
 // The ground's test returned a height that isn't finite.
 pub data BadGround { at: Vec2 }
@@ -36,7 +36,7 @@ pub fn nearest_foothold(
   accepts: fn(Vec3) -> Bool fails BadGround,
 ) -> Vec3? {
   reach = body.creature.legs[leg].reach
-  spacing = body.creature.search_spacing else (reach / searches_per_reach)
+  rings_per_reach = body.creature.search_spacing.map(spacing => reach / spacing) else default_rings
   hip = body.hip(leg, tick).xy()
 
   // An aim that's out of reach is pulled in, so that the rings needn't be wider than the leg's
@@ -44,11 +44,14 @@ pub fn nearest_foothold(
   away = (aim - hip).length()
   center = if away > reach { hip.mix(aim, reach / away) } else { aim }
 
+  // The rings are counted by ratios, since a sum of lengths could overflow, or a spacing round
+  // to 0.
+  last_ring = rings_per_reach * (1.0 + if away > reach { 1.0 } else { away / reach })
   var ring = 0
-  while F64(ring) * spacing <= min(away, reach) + reach {
+  while F64(ring) <= last_ring {
     count = max(6 * ring, 1)
     turn = Vec2 { x: (tau / F64(count)).cos(), y: (tau / F64(count)).sin() }
-    var offset = Vec2 { x: F64(ring) * spacing, y: 0.0 }
+    var offset = Vec2 { x: F64(ring) / rings_per_reach * reach, y: 0.0 }
     for _ in 0..count {
       point = center + offset
       offset = offset.rotate(turn)

@@ -70,3 +70,8 @@ test "a foot can't lift so late that the hip leaves it behind in the air" {
   expect swing(body, 0, 0, vec3(-3.0, 0.0, 0.0), vec3(8.0, 0.0, 0.0), _ => 0.0) is not none
   expect swing(body, 0, 0, vec3(-4.0, 0.0, 0.0), vec3(8.0, 0.0, 0.0), _ => 0.0) is none
 }
+
+test "a search ends, however long or short the leg is" {
+  leg = Leg { hip: Vec3.zero(), reach: each(5e-324, F64.max_value()) }
+  expect search(vec2(1.0, 0.0), _ => none, Creature { legs: [leg], stride: 1.0 }) is none
+}

@@ -90,8 +90,8 @@ fn expect_repeats(plan: Walk, gait: Gait, tick: Duration) {
   for cycle in 1..starts.size {
     expect (starts[cycle] - starts[cycle - 1] - gait.period).float_seconds().abs() <= slack
     for leg, phase in gait.phases {
-      // A leg that's in step with leg 0 may count toward the cycle on either side of its lift.
-      beats = [phase, phase + 1.0].map(turns => turns * gait.period.float_seconds())
+      // Phases go round, so 0.98 may mean just before leg 0, and 0.02 just after its next lift.
+      beats = [phase - 1.0, phase, phase + 1.0].map(turns => turns * gait.period.float_seconds())
       expect plan.footfalls_of(leg).any(step => {
         beats.any(beat => ((step.lift - starts[cycle - 1]).float_seconds() - beat).abs() <= slack)
       })
