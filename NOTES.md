@@ -17,3 +17,25 @@
 4. A foot only lands on solid ground, and no leg is asked to reach further than it can.
 5. If the body can't finish its motion, I'm told how far it gets, and the walk is good up to there.
 6. A gait that's reported really does repeat in the footfalls.
+
+## Other rules that a user would notice
+- The feet start as near to their resting places as the ground allows.
+- In a steady walk, a foot lifts half a stride behind its resting place and lands half a stride ahead.
+- A leg lifts sooner if the leg behind it has just landed, if it's about to run out of reach, or if
+  the body would otherwise get stuck. It waits for its cue until it's three quarters of a stride
+  behind.
+- Rhythm passes only between legs that wait for each other. A wave starts at whichever end of the
+  body trails, and takes up to a cycle to spread to each pair of legs.
+- All the legs keep one rhythm, so those on the inside of a turn take shorter steps.
+- A body that holds still takes no steps to tidy its stance. A step that has begun may land after the
+  motion ends or the body halts.
+- Lifts and landings fall on ticks. Reach is judged at each tick, and support as if the body moved
+  straight from one tick to the next.
+- A center of mass that's exactly on the margin counts as supported.
+- A foot that aims at a hole takes the nearest ground anywhere in its reach, even if that's under the
+  body or where another foot stands. Ground that it can't swing to within reach isn't a foothold.
+- An arc is raised over the ground at 31 points along it, so it may miss a thinner obstacle. A hole
+  is no obstacle, so give a wall its height.
+- A gait needs three cycles in which every leg steps once. A lift may be off the beat by a tick plus
+  a twenty-fifth of the cycle. A pattern in which some leg steps twice isn't reported.
+- The same inputs always give the same walk.
