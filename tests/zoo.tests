@@ -28,3 +28,12 @@ pub fn heading_east(distance: F64) -> Pose { Pose { position: vec3(distance, 0.0
 
 // The distance covered by a body that starts from rest, and soon has a speed of 1.
 pub fn eased(seconds: F64) -> F64 { seconds - 1.0 + (-seconds).exp() }
+
+// README.md's robot, in meters. Its stride is 0.1.
+pub fn robot() -> Creature { Creature.paired([0.16, 0.0, -0.16].map(x => robot_leg(x))) }
+
+pub fn robot_leg(x: F64) -> Leg {
+  Leg { hip: vec3(x, 0.04, 0.0), reach: 0.2, spread: vec2(0.0, 0.1) }
+}
+
+pub fn robot_at(x: F64) -> Pose { Pose { position: vec3(x, 0.0, 0.1) } }
