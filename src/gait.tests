@@ -1,5 +1,6 @@
 import vectors { vec3 }
 
+import ./track { Footfall }
 import /tests/zoo { with_pairs }
 
 // The phases are left and then right, for each pair from the head to the tail.
@@ -32,4 +33,46 @@ test "a limp, an uneven wave and an odd leg have no name" {
 test "the order in which the legs are listed doesn't matter" {
   legs = with_pairs(2).legs
   expect kind_of([legs[0], legs[3], legs[1], legs[2]], [0.0, 0.0, 0.5, 0.5]) == :trot
+}
+
+// Names a walk from each leg's lift times. A swing takes 200 ms.
+fn name_of_lifts(lifts: [List<Duration>]) -> GaitKind? {
+  spot = vec3(0.0, 0.0, 0.0)
+  var tracks = List.filled(lifts.size, Track.new(spot))
+  for leg, times in lifts {
+    for lift in times {
+      if not tracks[leg].is_done_by(lift) { panic("a leg's steps can't overlap") }
+      tracks[leg].add(Footfall { leg, lift, land: lift + 200ms, from: spot, to: spot, height: 0.0 })
+    }
+  }
+
+  find_gaits(with_pairs(lifts.size / 2).legs, tracks, 10ms).first()?.kind
+}
+
+type Pairs = Int where 1 <= it <= 4
+type Swings = Int where -2 <= it <= 2
+
+// A round of steps runs along each side, with `along` swings from each leg to the next, but one leg
+// is `late` by some more. The right side is `across` swings after the left, or else half a cycle.
+data Round { pairs: Pairs, along: Swings, across: Swings?, late: (u8, Swings)? }
+
+fn name_of_round(round: Round, period: Duration) -> GaitKind? {
+  name_of_lifts(List.filled_by(2 * round.pairs, leg => {
+    var lift = period + 200ms * round.along * (leg / 2)
+    if leg % 2 == 1 {
+      lift += round.across.map(swings => 200ms * swings) else (period / 2)
+    }
+
+    // The hind legs are never late, since they set how far apart the sides are.
+    if round.late is some((which, swings)) and Int(which) % 6 == leg and leg / 2 < round.pairs - 1 {
+      lift += 200ms * swings
+    }
+
+    List.filled_by(6, cycle => lift + period * cycle)
+  }))
+}
+
+test "the pause after a round of steps doesn't change its name" (round: Round, pause: u8) {
+  expect name_of_round(round, 3.2s) is not none
+  expect name_of_round(round, 3.2s + 1s * Int(pause)) == name_of_round(round, 3.2s)
 }

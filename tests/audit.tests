@@ -1,6 +1,6 @@
 // Checks a finished walk against the rules in NOTES.md. It uses only what a caller can see, and
 // none of the planner's own geometry.
-import footfalls { Creature, Gait, Ground, Motion, Pose, Vec2, Walk, walk }
+import footfalls { Creature, Gait, GaitKind, Ground, Motion, Pose, Vec2, Walk, walk }
 
 // Plans a walk, and expects it to keep every rule until well after the body has stopped.
 pub fn audited(
@@ -37,7 +37,10 @@ pub fn audited(
     feet[step.leg] = step.to
   }
 
-  for gait in plan.gaits { expect_repeats(plan, gait, tick) }
+  for gait in plan.gaits {
+    expect_repeats(plan, gait, tick)
+    expect_true_name(creature, plan, gait, tick)
+  }
 
   plan
 }
@@ -83,8 +86,7 @@ fn can_tip(feet: [Vec2], center: Vec2, margin: F64) -> Bool {
 // In every cycle of a gait, each leg lifts near its phase. A lift may be off the first cycle's beat
 // in one direction, while the average is off it in the other.
 fn expect_repeats(plan: Walk, gait: Gait, tick: Duration) {
-  starts =
-    plan.footfalls_of(0).map(step => step.lift).filter(lift => gait.from <= lift <= gait.until)
+  starts = cycle_starts(plan, gait)
   slack = 2 * (tick + gait.period / 24).float_seconds()
   expect starts.size > 3
   for cycle in 1..starts.size {
@@ -96,5 +98,41 @@ fn expect_repeats(plan: Walk, gait: Gait, tick: Duration) {
         beats.any(beat => ((step.lift - starts[cycle - 1]).float_seconds() - beat).abs() <= slack)
       })
     }
+  }
+}
+
+// The last of these is where the gait ends.
+fn cycle_starts(plan: Walk, gait: Gait) -> List<Duration> {
+  plan.footfalls_of(0).map(step => step.lift).filter(lift => gait.from <= lift <= gait.until)
+}
+
+// If a gait's name says that some legs step together, every cycle has a tick when they're all up.
+fn expect_true_name(creature: Creature, plan: Walk, gait: Gait, tick: Duration) {
+  legs = List.filled_by(creature.legs.size, leg => leg)
+  groups = legs.map(leg => group_of(creature, gait.kind, leg))
+  starts = cycle_starts(plan, gait)
+  for cycle in 1..starts.size {
+    ticks = (starts[cycle] - starts[cycle - 1]) / tick
+    times = List.filled_by(ticks, count => starts[cycle - 1] + tick * count)
+    for group in groups.filter(group => group is not none) {
+      expect times.any(time => legs.all(leg => groups[leg] != group or plan.is_up(leg, time)))
+    }
+  }
+}
+
+// Legs get the same number if the name says that they step together.
+fn group_of(creature: Creature, kind: GaitKind, leg: Int) -> Int? {
+  sides = creature.legs.map(one => if one.hip.y + one.spread.y > 0.0 { 0 } else { 1 })
+  places = creature.legs.map(one => (-one.segment, one.hip.x + one.spread.x))
+  row = List
+    .filled_by(sides.size, other => other)
+    .count(other => sides[other] == sides[leg] and (places[other], other) < (places[leg], leg))
+
+  match kind {
+    :hop => 0
+    :pace => sides[leg]
+    :bound => row
+    :trot | :tripod => (row + sides[leg]) % 2
+    :alternating | :four_beat | :tetrapod | :wave | :unnamed => none
   }
 }

@@ -1,7 +1,8 @@
 // In a slow walk, a swing is so small a share of the cycle that steps which follow one another have
 // nearly the same phase.
-import footfalls { Creature, GaitKind, Leg, Motion, walk }
+import footfalls { Creature, GaitKind, Leg, Motion, Support, walk }
 
+import ./audit { audited }
 import ./zoo { level, robot, robot_at, robot_leg }
 
 fn quadruped() -> Creature { Creature.paired([robot_leg(0.1), robot_leg(-0.1)]) }
@@ -40,4 +41,34 @@ test "a slow pace and a slow hop keep their names" {
   pacer = Creature { ..quadruped(), support: :feet_down(2), waits: [(0, 1), (2, 3)] }
   expect name_at(pacer, 0.02) == :pace
   expect name_at(Creature { ..quadruped(), support: :feet_down(0), waits: [] }, 0.02) == :hop
+}
+
+type Pairs = Int where 1 <= it <= 4
+type Slowness = Int where 0 <= it <= 5
+
+// `dropped` takes away some of the usual waits, and `added` makes other legs wait.
+data Habits { pairs: Pairs, dropped: [Bool; 10], added: List<(u8, u8)>, feet_down: u8 }
+
+fn creature_with(habits: Habits) -> Creature {
+  count = 2 * habits.pairs
+  usual = Creature.paired(List.filled_by(habits.pairs, pair => robot_leg(-0.16 * F64(pair))))
+  var waits = habits.added.map(((a, b)) => (Int(a) % count, Int(b) % count))
+  for index, wait in usual.waits {
+    if not habits.dropped[index] { waits.push(wait) }
+  }
+
+  support: Support = :feet_down(Int(habits.feet_down) % count)
+  Creature { ..usual, waits: waits.filter(((a, b)) => a != b), support }
+}
+
+test "legs that are said to step together do, at any speed" (habits: Habits, slowness: Slowness) {
+  set_time_limit(120s)
+  stretch = 2.pow(slowness)
+  _ = audited(
+    creature_with(habits),
+    3s * stretch,
+    (seconds, _) => robot_at(0.25 * seconds / F64(stretch)),
+    level,
+    tick: 50ms,
+  )
 }
