@@ -17,6 +17,7 @@
 4. A foot only lands on solid ground, and no leg is asked to reach further than it can.
 5. If the body can't finish its motion, I'm told how far it gets, and the walk is good up to there.
 6. A gait that's reported really does repeat in the footfalls.
+7. If a gait's name says that legs step together, they really are in the air together.
 
 ## Other rules that a user would notice
 - The feet start as near to their resting places as the ground allows.
@@ -38,4 +39,7 @@
   is no obstacle, so give a wall its height.
 - A gait needs three cycles in which every leg steps once. A lift may be off the beat by a tick plus
   a twenty-fifth of the cycle. A pattern in which some leg steps twice isn't reported.
+- Names go by phases, to within 0.06 of the cycle. Steps that follow one another are named as they
+  would be at a middling speed, however long the pause before the next round: a short delay along a
+  side is even only to within half a swing, or a quarter of the delay if that's more.
 - The same inputs always give the same walk.

@@ -68,6 +68,10 @@ or swayed for you, so ease it into a high speed.
 | `gaits` | Each stretch that repeats, with its `kind`, `period`, `phases` and `duty_factor`. The kinds are hop, alternating, trot, pace, bound, four_beat, tripod, tetrapod, wave and unnamed. |
 | `halt` | None if the body gets to the end. Otherwise the `time` and `distance` at which it has to stop, and the `obstacle`. Hold the body still from then on, and the steps leave it standing. |
 
+Five names say that legs step together: hop (all the legs), pace (each side), bound (each pair), and
+trot and tripod (each of their two sets). A gait only gets one of them if, in every cycle, each group
+has a moment when all of its legs are in the air.
+
 `walk` fails if the description makes no sense, if the creature can't stand at the start, or if the
 ground's height isn't finite. It doesn't model knees, joint limits, or legs that hit each other.
 

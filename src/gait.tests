@@ -4,7 +4,10 @@ import ./track { Footfall }
 import /tests/zoo { with_pairs }
 
 // The phases are left and then right, for each pair from the head to the tail.
-fn named(phases: [F64]) -> GaitKind { kind_of(with_pairs(phases.size / 2).legs, phases) }
+fn named(phases: [F64]) -> GaitKind { named_on(with_pairs(phases.size / 2).legs, phases) }
+
+// A swing takes a fifth of the cycle, so legs that have the same phase are up together.
+fn named_on(legs: [Leg], phases: [F64]) -> GaitKind { kind_of(legs, phases, 0.2, _ => true) }
 
 test "the textbook gaits of two and four legs get their names" {
   expect named([0.0, 0.98]) == :hop
@@ -27,12 +30,12 @@ test "a limp, an uneven wave and an odd leg have no name" {
   expect named([0.0, 0.5, 0.9, 0.4, 0.6, 0.1]) == :unnamed
 
   tail = Leg { hip: vec3(-1.0, 0.0, 0.0), reach: 1.0 }
-  expect kind_of(with_pairs(1).legs + [tail], [0.0, 0.5, 0.25]) == :unnamed
+  expect named_on(with_pairs(1).legs + [tail], [0.0, 0.5, 0.25]) == :unnamed
 }
 
 test "the order in which the legs are listed doesn't matter" {
   legs = with_pairs(2).legs
-  expect kind_of([legs[0], legs[3], legs[1], legs[2]], [0.0, 0.0, 0.5, 0.5]) == :trot
+  expect named_on([legs[0], legs[3], legs[1], legs[2]], [0.0, 0.0, 0.5, 0.5]) == :trot
 }
 
 // Names a walk from each leg's lift times. A swing takes 200 ms.
@@ -47,6 +50,38 @@ fn name_of_lifts(lifts: [List<Duration>]) -> GaitKind? {
   }
 
   find_gaits(with_pairs(lifts.size / 2).legs, tracks, 10ms).first()?.kind
+}
+
+// Takes each leg's lift in milliseconds, in a cycle of 10 s.
+fn slow_lifts(offsets: [Int]) -> List<List<Duration>> {
+  offsets.map(offset => List.filled_by(9, cycle => 10s * (cycle + 1) + 1ms * offset))
+}
+
+test "slow legs step together if their swings overlap at all" {
+  lag = each(-190, 0, 190)
+  expect name_of_lifts(slow_lifts([0, lag])) == :hop
+  expect name_of_lifts(slow_lifts([0, 5000, lag, 5000])) == :pace
+  expect name_of_lifts(slow_lifts([0, lag, 5000, 5000])) == :bound
+  expect name_of_lifts(slow_lifts([0, 5000, 5000, lag])) == :trot
+  expect name_of_lifts(slow_lifts([0, 5000, 5000, lag, 0, 5000])) == :tripod
+}
+
+test "a leg that lifts just as another lands isn't together with it" {
+  expect name_of_lifts(slow_lifts([0, 200])) == :unnamed
+  expect name_of_lifts(slow_lifts([0, 5000, 0, 5200])) == :unnamed
+  expect name_of_lifts(slow_lifts([0, 0, 5000, 5200])) == :unnamed
+  expect name_of_lifts(slow_lifts([0, 5000, 4800, -200])) == :four_beat
+  expect name_of_lifts(slow_lifts([0, 5000, 5000, 0, 0, 5200])) == :unnamed
+}
+
+test "a side isn't together if each leg only overlaps the next" {
+  expect name_of_lifts(slow_lifts([0, 5000, -120, 4880, -240, 4760])) == :wave
+}
+
+test "one cycle in which the legs aren't together costs a gait its name" {
+  var lifts = slow_lifts([0, 5000, 0, 5000])
+  lifts[each(2, 3)][each(0..8)] += 200ms
+  expect name_of_lifts(lifts) == :unnamed
 }
 
 type Pairs = Int where 1 <= it <= 4

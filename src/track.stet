@@ -70,6 +70,9 @@ pub fn Track.position_at(self, time: Duration) -> Vec3 {
   if begun == 0 { @start } else { @steps[begun - 1].position_at(time) }
 }
 
+// Returns the first lift that's after this time.
+pub fn Track.next_lift(self, time: Duration) -> Duration? { @steps.get(@count_begun(time))?.lift }
+
 // Returns how many steps have lifted by this time.
 fn Track.count_begun(self, time: Duration) -> Int {
   claim 0 <= result <= @steps.size
