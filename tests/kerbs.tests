@@ -1,7 +1,9 @@
-import footfalls { Ground, Vec2, Walk }
+import footfalls { Creature, Footfall, Ground, Motion, Vec2, walk }
+import math { tau }
+import vectors { vec2 }
 
 import ./audit { audited }
-import ./zoo { robot, robot_at }
+import ./zoo { level, robot, robot_at }
 
 fn kerb_up(edge: F64, point: Vec2) -> F64? {
   if point.x < edge { 0.0 } else { 0.04 }
@@ -30,4 +32,71 @@ test "a foot clears the edge of a kerb on the way down" {
 test "a foot clears the edge of a kerb on the way up" {
   edge = each(0.8, 0.503)
   expect_clean_crossing(point => kerb_up(edge, point))
+}
+
+// A block is a square, with sides of a quarter of a stride or of a whole one.
+type Shape = kerb | stairs | small_block | large_block
+type Turn = Int where 0 <= it < 24
+type Share = Int where 0 <= it <= 100
+type Height = Int where 1 <= it <= 8
+type Digits = Int where 2 <= it <= 12
+
+// Something with level faces, laid where it's hardest to miss. Its edge or corner is on a step that
+// the robot takes over level ground, at `share` of the swing, or else `nudge` digits to one side.
+// If it's sunken, the rest of the ground is raised instead.
+data Hazard {
+  shape: Shape,
+  height: Height,
+  is_sunken: Bool,
+  turn: Turn,
+  step: u8,
+  share: Share,
+  nudge: (Turn, Digits)?,
+}
+
+fn direction(turn: Turn) -> Vec2 {
+  vec2((tau * F64(turn) / 24).cos(), (tau * F64(turn) / 24).sin())
+}
+
+fn corner_of(hazard: Hazard, steps: [Footfall]) -> Vec2 {
+  spot = steps[Int(hazard.step) % steps.size].arc(F64(hazard.share) / 100).xy()
+  (turn, digits) = hazard.nudge else return spot
+  spot + direction(turn) * F64(10).powi(-digits)
+}
+
+fn height_of(hazard: Hazard, corner: Vec2, point: Vec2) -> F64? {
+  x = (point - corner).dot(direction(hazard.turn))
+  y = (point - corner).dot(direction(hazard.turn).perpendicular())
+  share = match hazard.shape {
+    :kerb => if x >= 0.0 { 1.0 } else { 0.0 }
+    :stairs => F64([0.0, 0.03, 0.06].count(riser => x >= riser)) / 3
+    :small_block => if 0.0 <= x <= 0.025 and 0.0 <= y <= 0.025 { 1.0 } else { 0.0 }
+    :large_block => if 0.0 <= x <= 0.1 and 0.0 <= y <= 0.1 { 1.0 } else { 0.0 }
+  }
+
+  0.005 * F64(hazard.height) * if hazard.is_sunken { 1.0 - share } else { share }
+}
+
+test "the robot crosses any kerb, stairs or block, and never touches it" (
+  hazard: Hazard,
+  step_height: Height?,
+) {
+  set_time_limit(120s)
+  creature = Creature { ..robot(), step_height: step_height.map(height => 0.004 * F64(height - 1)) }
+  motion = Motion.rigid(3s, seconds => robot_at(0.1 * seconds))
+  corner = corner_of(hazard, walk(creature, motion, level).footfalls())
+  plan = audited(
+    creature,
+    4s,
+    (seconds, _) => robot_at(0.1 * seconds),
+    point => height_of(hazard, corner, point),
+  )
+
+  expect plan.halt is none
+  for step in plan.footfalls() {
+    for count in 0..=2000 {
+      foot = step.position_at(step.lift + 100us * count)
+      expect height_of(hazard, corner, foot.xy()) is some(top) and foot.z >= top
+    }
+  }
 }
