@@ -18,6 +18,7 @@
 5. If the body can't finish its motion, I'm told how far it gets, and the walk is good up to there.
 6. A gait that's reported really does repeat in the footfalls.
 7. If a gait's name says that legs step together, they really are in the air together.
+8. A swinging foot never passes through a kerb or a stair.
 
 ## Other rules that a user would notice
 - The feet start as near to their resting places as the ground allows.
@@ -35,8 +36,11 @@
 - A center of mass that's exactly on the margin counts as supported.
 - A foot that aims at a hole takes the nearest ground anywhere in its reach, even if that's under the
   body or where another foot stands. Ground that it can't swing to within reach isn't a foothold.
-- An arc is raised over the ground at 31 points along it, so it may miss a thinner obstacle. A hole
-  is no obstacle, so give a wall its height.
+- A step is steep only where a plain arc isn't sure to clear the ground. It then moves only up for
+  the first eighth of its time, and only down for the last. Over level ground, no step is steep.
+- Higher ground beside a foot's path may count as in its way, if it's within about a 600th of the
+  step's length.
+- A hole is no obstacle, so give a wall its height.
 - A gait needs three cycles in which every leg steps once. A lift may be off the beat by a tick plus
   a twenty-fifth of the cycle. A pattern in which some leg steps twice isn't reported.
 - Names go by phases, to within 0.06 of the cycle. Steps that follow one another are named as they

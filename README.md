@@ -68,6 +68,11 @@ or swayed for you, so ease it into a high speed.
 | `gaits` | Each stretch that repeats, with its `kind`, `period`, `phases` and `duty_factor`. The kinds are hop, alternating, trot, pace, bound, four_beat, tripod, tetrapod, wave and unnamed. |
 | `halt` | None if the body gets to the end. Otherwise the `time` and `distance` at which it has to stop, and the `obstacle`. Hold the body still from then on, and the steps leave it standing. |
 
+An arc clears kerbs, stairs and blocks at every moment, between ticks too. Where an edge is close, the
+step `is_steep`: the foot goes straight up before it moves across, and comes straight down. Something
+that's thinner than a sixteenth of the step's length, such as a wire, may be missed. So may the very
+tip of a corner that's sharper than a right angle.
+
 Five names say that legs step together: hop (all the legs), pace (each side), bound (each pair), and
 trot and tripod (each of their two sets). A gait only gets one of them if, in every cycle, each group
 has a moment when all of its legs are in the air.
@@ -86,7 +91,10 @@ every foot is within reach. The tests check both again with geometry of their ow
 
 Only tested: feet land on solid ground, arcs clear it, a halt comes no sooner than it should at a
 cliff, `footfalls()` merges the legs' steps in order, and gaits are found and named correctly.
-Besides the examples, the tests audit the walks of generated creatures over generated ground.
+Besides the examples, the tests audit the walks of generated creatures over generated ground, and
+check that legs which are said to step together do. They also lay generated kerbs, stairs and blocks
+in the robot's way, and look at its feet every 0.1 ms.
 
 Planning a minute's walk for forty legs takes about 60 ms. The time grows with the square of the
-number of legs, so a thousand take about 30 s.
+number of legs, so a thousand take about 30 s. The ground's test is called a few hundred times for
+each step, and more often during a search for a foothold.

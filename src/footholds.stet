@@ -3,7 +3,7 @@ import math { tau }
 
 import ./body { Body }
 import ./motion { Vec2, Vec3 }
-import ./track { Footfall, rise }
+import ./track { Footfall }
 
 // The caller's test for solid ground. It returns the height at a point, or none where a foot can't
 // stand.
@@ -11,6 +11,16 @@ pub type Ground = pure fn(Vec2) -> F64?
 
 const default_rings = 16.0  // By default, a search has this many rings to the length of a leg.
 const arc_samples = 32      // An arc is tested against the ground in this many pieces.
+
+// Where the ground may be in the way, a piece is halved, down to these fractions of the arc.
+const finest_piece = 1.0 / 512
+const finest_end_piece = 1.0 / 1_048_576
+
+// Ground that's higher by less than this share of the step's length is put down to rounding.
+const rounding = 1e-9
+
+const touching = 1e-6              // A wall touches a piece if it's within this share of its width.
+const no_ground = -F64.infinity()  // A hole is lower than any ground.
 
 // The ground's test returned a height that isn't finite.
 pub data BadGround { at: Vec2 }
@@ -67,30 +77,113 @@ pub fn nearest_foothold(
 }
 
 // Returns a step that lifts at this tick and clears the ground, or none if the leg couldn't reach
-// every part of its arc.
+// every part of its arc. The step is steep if an edge could otherwise catch the foot.
 pub fn swing(body: Body, leg: Int, tick: Int, from: Vec3, to: Vec3, ground: Ground) -> Footfall? {
   lift = body.time_of(tick)
   land = body.time_of(tick + body.swing_ticks)
   flat = Footfall { leg, lift, land, from, to, height: 0.0 }
-  height = body.creature.step_height_or_default() + height_to_clear(flat, ground)
-  step = Footfall { ..flat, height }
-  for at in tick..=tick + body.swing_ticks {
-    if not body.reaches(leg, at, step.position_at(body.time_of(at))) { return none }
+  step_height = body.creature.step_height_or_default()
+  plain = Footfall { ..flat, height: step_height + height_to_clear(flat, ground) }
+  steep = Footfall { ..flat, height: step_height, is_steep: true }
+  if not is_within_reach(body, tick, plain) {
+    // A search refuses many footholds, so this avoids the cost of `safe_height`. A steep arc can
+    // only help where an edge near either end has made the plain one too high.
+    if plain.height == step_height { return none }
+    lowest = Footfall { ..steep, height: step_height + height_to_clear(steep, ground) }
+    if not is_within_reach(body, tick, lowest) { return none }
   }
 
-  step
+  step = if safe_height(plain, ground) <= plain.height {
+    plain
+  } else {
+    Footfall { ..steep, height: step_height + safe_height(steep, ground) }
+  }
+
+  if is_within_reach(body, tick, step) { step } else { none }
 }
 
-// Returns the height that would just lift a flat arc over the ground beneath it.
+fn is_within_reach(body: Body, tick: Int, step: Footfall) -> Bool {
+  for at in tick..=tick + body.swing_ticks {
+    if not body.reaches(step.leg, at, step.position_at(body.time_of(at))) { return false }
+  }
+
+  true
+}
+
+// Returns the height that would just lift a flat arc over the ground at the ends of its pieces.
 fn height_to_clear(flat: Footfall, ground: Ground) -> F64 {
   var height = 0.0
   for sample in 1..arc_samples {
     fraction = F64(sample) / F64(arc_samples)
-    point = flat.arc(fraction)
+    point = flat.base(fraction)
     if height_at(point.xy(), ground) is some(top) {
-      height = max(height, (top - point.z) / rise(fraction))
+      height = max(height, (top - point.z) / flat.rise_at(fraction))
     }
   }
 
   height
+}
+
+// Returns a height at which an arc of this shape is sure to clear the ground, between the samples
+// too. It's infinite if there's none, as for a plain arc that starts against a kerb.
+fn safe_height(step: Footfall, ground: Ground) -> F64 {
+  var height = 0.0
+  for piece in 0..arc_samples {
+    start = F64(piece) / F64(arc_samples)
+    height = max(height, safe_height_between(step, start, start + 1.0 / F64(arc_samples), ground))
+  }
+
+  height
+}
+
+// An edge could be anywhere in a piece, so all of the piece has to clear the highest ground that's
+// found around it. The ground is tested at its ends, and half its length to each side of them,
+// since a square corner can't jut into the piece without covering one of those points.
+fn safe_height_between(step: Footfall, start: F64, end: F64, ground: Ground) -> F64 {
+  a = step.base(start)
+  b = step.base(end)
+  aside = (b - a).xy().perpendicular() / 2
+  under = highest([a.xy(), b.xy()], ground)
+  is_finest = end - start <= finest_piece
+  beside = max(
+    highest_beside(a.xy(), b.xy(), aside, is_finest, ground),
+    highest_beside(a.xy(), b.xy(), -aside, is_finest, ground),
+  )
+
+  climb = max(under, beside) - min(a.z, b.z)
+  if climb <= 0.0 or climb <= rounding * (step.to - step.from).length() { return 0.0 }
+
+  // Shorter pieces tell a slope from an edge where the foot is still low, and tell a wall that's
+  // alongside from one that's in the way.
+  least_rise = min(step.rise_at(start), step.rise_at(end))
+  height = climb / least_rise
+  is_worth_halving = if least_rise == 0.0 {
+    end - start > finest_end_piece
+  } else {
+    height > step.height and beside > under and not is_finest
+  }
+
+  if not is_worth_halving { return height }
+  middle = (start + end) / 2
+
+  // allow(may-not-terminate): a piece is only halved while it's longer than `finest_end_piece`.
+  max(
+    safe_height_between(step, start, middle, ground),
+    safe_height_between(step, middle, end, ground),
+  )
+}
+
+// Returns the highest ground on one side of a piece. A wall that touches both ends of one of the
+// finest pieces runs along it, and so doesn't count.
+fn highest_beside(a: Vec2, b: Vec2, aside: Vec2, is_finest: Bool, ground: Ground) -> F64 {
+  top = highest([a + aside, b + aside], ground)
+  is_wall = is_finest and [a, b].all(end => height_at(end + aside * touching, ground) == top)
+  if is_wall { no_ground } else { top }
+}
+
+fn highest(points: [Vec2], ground: Ground) -> F64 {
+  var top = no_ground
+  for point in points { top = max(top, height_at(point, ground) else continue) }
+
+  top
 }

@@ -63,6 +63,53 @@ test "an arc rises to clear what's in its way" {
   expect log_on_the_path(point.xy()) is some(top) and point.z >= top
 }
 
+// Returns a step of length 4, from x = -2 to x = 2.
+fn step_over(ground: Ground) -> Footfall? {
+  motion = gliding(0.0)
+  from = vec3(-2.0, 0.0, try ground(vec2(-2.0, 0.0)))
+  to = vec3(2.0, 0.0, try ground(vec2(2.0, 0.0)))
+  swing(Body.new(pogo, motion), 0, 0, from, to, ground)
+}
+
+fn expect_clears(ground: Ground) {
+  step = step_over(ground) else panic("the ground is low")
+  for count in 0..=2000 {
+    point = step.arc(F64(count) / 2000)
+    expect ground(point.xy()) is some(top) and point.z >= top
+  }
+}
+
+test "an arc over level ground or a slope is plain" {
+  (along, across) = each((0.0, 0.0), (0.25, 0.0), (-0.25, 0.0), (0.0, 1.0))
+  step = step_over(point => along * point.x + across * point.y)
+  expect step is some(found) and not found.is_steep and found.height == 0.5
+}
+
+test "a foot that's right against a kerb gets over it, however low it is" {
+  height = each(1.0, 1e-6)
+  expect_clears(point => if point.x <= -2.0 { 0.0 } else { height })
+  expect_clears(point => if point.x < 2.0 { height } else { 0.0 })
+}
+
+test "a wall that's just alongside isn't in the way" {
+  gap = each(0.01, 0.0)
+  step = step_over(point => if point.y.abs() > gap { 100.0 } else { 0.0 })
+  expect step is some(found) and not found.is_steep and found.height == 0.5
+}
+
+test "a block that's a sixteenth of the step across is never missed" (x: u8, y: u8, turn: u8) {
+  center = vec2(F64(x) / 64 - 2.0, (F64(y) - 128.0) / 700)
+  axis = vec2((F64(turn) / 160).cos(), (F64(turn) / 160).sin())
+  expect_clears(point => {
+    offset = point - center
+    if max(offset.dot(axis).abs(), offset.dot(axis.perpendicular()).abs()) <= 0.125 {
+      1.0
+    } else {
+      0.0
+    }
+  })
+}
+
 test "a foot can't lift so late that the hip leaves it behind in the air" {
   motion = gliding(30.0)
   creature = Creature { ..pogo, step_height: 0.0 }

@@ -109,19 +109,32 @@ fn find_step(body: Body, track: Track, urge: Urge, tick: Int, ground: Ground) ->
   if farthest < 0.0 and not urge.is_urgent { return none }
 
   // A good foothold stays within reach while the leg's neighbors take their turn.
-  var to = nearest_foothold(body, leg, landing, aim, ground, foothold => {
+  good = nearest_step(body, leg, tick, from, aim, ground, foothold => {
     (urge.is_urgent or (foothold.xy() - aim).length() <= farthest)
       and body.reaches(leg, landing + body.swing_ticks, foothold)
-      and swing(body, leg, tick, from, foothold, ground) is not none
   })
 
-  if to is none and urge.is_urgent {
-    to = nearest_foothold(body, leg, landing, aim, ground, foothold => {
-      swing(body, leg, tick, from, foothold, ground) is not none
-    })
-  }
+  if good is not none or not urge.is_urgent { return good }
+  nearest_step(body, leg, tick, from, aim, ground, _ => true)
+}
 
-  swing(body, leg, tick, from, try to, ground)
+// Returns a step to the foothold nearest to `aim` that `accepts` allows and the foot can swing to.
+fn nearest_step(
+  body: Body,
+  leg: Int,
+  tick: Int,
+  from: Vec3,
+  aim: Vec2,
+  ground: Ground,
+  accepts: fn(Vec3) -> Bool,
+) -> Footfall? {
+  var step: Footfall? = none
+  _ = nearest_foothold(body, leg, tick + body.swing_ticks, aim, ground, foothold => {
+    if accepts(foothold) { step = swing(body, leg, tick, from, foothold, ground) }
+    step is not none
+  })
+
+  step
 }
 
 // A foot aims for where its resting place will be halfway through its time on the ground. That's

@@ -2,10 +2,22 @@
 // starts where the last one ended.
 import ./motion { Vec3 }
 
+// A steep step only moves up or down for this share of its time, at each end.
+const upright_share = 0.125
+
 // One step. The foot leaves `from` at the time `lift`, and is planted at `to` from the time `land`.
 // Halfway, it's `height` above the straight line between them.
-pub data Footfall { leg: Int, lift: Duration, land: Duration, from: Vec3, to: Vec3, height: F64 }
-  where 0s <= lift < land
+pub data Footfall {
+  leg: Int,
+  lift: Duration,
+  land: Duration,
+  from: Vec3,
+  to: Vec3,
+  height: F64,
+  // Whether the foot goes straight up before it moves across, and comes straight down afterward.
+  // That takes it over an edge, however near to the edge it stands.
+  is_steep: Bool = false,
+} where 0s <= lift < land
 
 // Returns the foot's place on the swing arc, or the nearer end for a time outside the swing.
 pub fn Footfall.position_at(self, time: Duration) -> Vec3 {
@@ -17,12 +29,29 @@ pub fn Footfall.position_at(self, time: Duration) -> Vec3 {
 // Returns the point on the swing arc at a fraction of the swing's time, from 0 to 1. The foot
 // leaves and meets the ground vertically, so that it doesn't scuff.
 pub fn Footfall.arc(self, fraction: F64) -> Vec3 {
-  eased = fraction * fraction * (3.0 - 2.0 * fraction)
-  @from.mix(@to, eased) + Vec3 { x: 0.0, y: 0.0, z: @height * rise(fraction) }
+  crossing = if @is_steep {
+    ((fraction - upright_share) / (1.0 - 2 * upright_share)).clamp(0.0, 1.0)
+  } else {
+    fraction
+  }
+
+  @base(crossing) + Vec3 { x: 0.0, y: 0.0, z: @height * rise(fraction) }
+}
+
+// Returns the point under the foot on the straight line between the ends, at a fraction of the time
+// in which it moves across.
+internal fn Footfall.base(self, crossing: F64) -> Vec3 {
+  // A mix can be rounded to just past its end, where there may be an edge.
+  if crossing == 1.0 { @to } else { @from.mix(@to, crossing * crossing * (3.0 - 2.0 * crossing)) }
+}
+
+// The share of its height that the foot has at a fraction of the time in which it moves across.
+internal fn Footfall.rise_at(self, crossing: F64) -> F64 {
+  rise(if @is_steep { upright_share + crossing * (1.0 - 2 * upright_share) } else { crossing })
 }
 
 // The share of its height that an arc has at a fraction of its time.
-internal fn rise(fraction: F64) -> F64 { 4.0 * fraction * (1.0 - fraction) }
+fn rise(fraction: F64) -> F64 { 4.0 * fraction * (1.0 - fraction) }
 
 pub type Track { pub readonly start: Vec3, pub readonly steps: List<Footfall> }
   claim every later in 0..@steps.size {

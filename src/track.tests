@@ -40,3 +40,9 @@ test "rewinding keeps a step that's already in the air" {
   track.rewind(3s)
   expect track.steps == two_steps().steps[..1] and track.end() == at(4.0)
 }
+
+test "a steep arc goes straight up, across and straight down" {
+  step = Footfall { ..two_steps().steps[0], is_steep: true }
+  expect [0.0, 0.125, 0.5, 0.875, 1.0].map(fraction => step.arc(fraction))
+    == [at(0.0), vec3(0.0, 0.0, 0.4375), vec3(2.0, 0.0, 1.0), vec3(4.0, 0.0, 0.4375), at(4.0)]
+}

@@ -1,0 +1,34 @@
+// Walks README.md's robot up and down a kerb at 250 places, and looks at each swing every 0.1 ms.
+import footfalls { Creature, Ground, Leg, Motion, Pose, walk }
+import vectors { vec2, vec3 }
+
+fn crosses_cleanly(ground: Ground) -> Bool {
+  robot = Creature.paired([0.16, 0.0, -0.16].map(x => {
+    Leg { hip: vec3(x, 0.04, 0.0), reach: 0.2, spread: vec2(0.0, 0.1) }
+  }))
+
+  motion = Motion.rigid(12s, seconds => Pose { position: vec3(0.1 * seconds, 0.0, 0.1) })
+  plan = walk(robot, motion, ground)
+  for step in plan.footfalls() {
+    for count in 0..=2000 {
+      foot = plan.foot_at(step.leg, step.lift + 100us * count)
+      if ground(foot.xy()) is some(top) and foot.z < top { return false }
+    }
+  }
+
+  plan.halt is none
+}
+
+fn main() -> u8 {
+  for place in 0..250 {
+    edge = F64(50 + 3 * place) / 1000
+    goes_up = crosses_cleanly(point => if point.x < edge { 0.0 } else { 0.04 })
+    goes_down = crosses_cleanly(point => if point.x <= edge { 0.04 } else { 0.0 })
+    if not (goes_up and goes_down) {
+      Console.print("the robot halts or stubs its toe at a kerb at x = {edge}")
+      return 1
+    }
+  }
+
+  0
+}
