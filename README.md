@@ -68,6 +68,8 @@ or swayed for you, so ease it into a high speed.
 | `gaits` | Each stretch that repeats, with its `kind`, `period`, `phases` and `duty_factor`. The kinds are hop, alternating, trot, pace, bound, four_beat, tripod, tetrapod, wave and unnamed. |
 | `halt` | None if the body gets to the end. Otherwise the `time` and `distance` at which it has to stop, and the `obstacle`. Hold the body still from then on, and the steps leave it standing. |
 
+A halt is as far as the local rules get at the given speed. Another order of steps might get further.
+
 An arc clears kerbs, stairs and blocks at every moment, between ticks too. Where an edge is close, the
 step `is_steep`: the foot goes straight up before it moves across, and comes straight down. Something
 that's thinner than a sixteenth of the step's length, such as a wire, may be missed. So may the very
