@@ -1,6 +1,8 @@
 import math { pi }
 import vectors { vec3 }
 
+import /tests/audit { placed }
+
 fn is_near(a: Vec3, b: Vec3) -> Bool { (a - b).length() < 1e-12 }
 
 fn along_x(x: F64) -> Pose { Pose { position: vec3(x, 0.0, 0.0) } }
@@ -22,6 +24,12 @@ test "heading turns left, pitch raises the nose and roll raises the left side" {
 test "a pose keeps lengths" (heading: i8, pitch: i8, roll: i8) {
   pose = Pose { position: Vec3.zero(), heading: F64(heading), pitch: F64(pitch), roll: F64(roll) }
   expect (pose.to_world(vec3(2.0, 3.0, 6.0)).length() - 7.0).abs() < 1e-12
+}
+
+test "a pose rolls a point, then pitches it and then turns it" (heading: i8, pitch: i8, roll: i8) {
+  position = vec3(1.0, 2.0, 3.0)
+  pose = Pose { position, heading: F64(heading), pitch: F64(pitch), roll: F64(roll) }
+  expect is_near(pose.to_world(vec3(2.0, 3.0, 6.0)), placed(pose, vec3(2.0, 3.0, 6.0)))
 }
 
 test "the last tick holds the pose at the end, even if the ticks don't divide the duration" {

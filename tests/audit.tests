@@ -1,6 +1,10 @@
 // Checks a finished walk against the rules in NOTES.md. It uses only what a caller can see, and
 // none of the planner's own geometry.
-import footfalls { Creature, Gait, GaitKind, Ground, Motion, Pose, Vec2, Walk, walk }
+import footfalls { Creature, Gait, GaitKind, Ground, Motion, Pose, Vec2, Vec3, Walk, walk }
+import vectors { vec3 }
+
+// The audit and the planner round differently, so their lengths may differ by this share.
+const rounding = 1e-12
 
 // Plans a walk, and expects it to keep every rule until well after the body has stopped.
 pub fn audited(
@@ -30,10 +34,12 @@ pub fn audited(
     }
   }
 
+  expect_merged_in_order(creature, plan)
   var feet = List.filled_by(creature.legs.size, leg => plan.foot_at(leg, 0s))
   for step in plan.footfalls() {
     expect step.from == feet[step.leg] and plan.foot_at(step.leg, step.lift) == step.from
     expect step.lift < stop and step.land - step.lift == creature.swing_time.round_up(tick)
+    expect step.lift == step.lift.round_up(tick)
     feet[step.leg] = step.to
   }
 
@@ -45,6 +51,30 @@ pub fn audited(
   plan
 }
 
+// Where a point on the body is in the world. It's rolled, then pitched and then turned.
+pub fn placed(pose: Pose, point: Vec3) -> Vec3 {
+  (rolled_y, rolled_z) = turned(point.y, point.z, pose.roll)
+  (pitched_x, z) = turned(point.x, rolled_z, pose.pitch)
+  (x, y) = turned(pitched_x, rolled_y, pose.heading)
+  pose.position + vec3(x, y, z)
+}
+
+// Turns a point from its first axis toward its second.
+fn turned(a: F64, b: F64, angle: F64) -> (F64, F64) {
+  (a * angle.cos() - b * angle.sin(), a * angle.sin() + b * angle.cos())
+}
+
+fn expect_merged_in_order(creature: Creature, plan: Walk) {
+  steps = plan.footfalls()
+  for i in 1..steps.size {
+    expect (steps[i - 1].lift, steps[i - 1].leg) < (steps[i].lift, steps[i].leg)
+  }
+
+  for leg in 0..creature.legs.size {
+    expect steps.filter(step => step.leg == leg) == plan.footfalls_of(leg)
+  }
+}
+
 fn expect_sound_legs(
   creature: Creature,
   plan: Walk,
@@ -54,6 +84,10 @@ fn expect_sound_legs(
 ) {
   for index, leg in creature.legs {
     foot = plan.foot_at(index, time)
+    hip = placed(poses[leg.segment], leg.hip)
+    expect (foot - hip).length() <= leg.reach * (1.0 + rounding)
+
+    // A caller who finds the hip by `to_world` needn't allow for rounding.
     expect (foot - poses[leg.segment].to_world(leg.hip)).length() <= leg.reach
     if not plan.is_up(index, time) { expect ground(foot.xy()) == foot.z }
   }
@@ -62,7 +96,7 @@ fn expect_sound_legs(
 fn is_supported(creature: Creature, plan: Walk, poses: [Pose], time: Duration) -> Bool {
   var center = Vec2.zero(), feet = List<Vec2>()
   for pose in poses {
-    center += pose.to_world(creature.center_of_mass).xy() / F64(poses.size)
+    center += placed(pose, creature.center_of_mass).xy() / F64(poses.size)
   }
 
   for leg in 0..creature.legs.size {
