@@ -1,18 +1,23 @@
 // Checks a finished walk against the rules in NOTES.md. It uses only what a caller can see, and
 // none of the planner's own geometry.
-import footfalls { Creature, Gait, GaitKind, Ground, Motion, Pose, Vec2, Vec3, Walk, walk }
-import vectors { vec3 }
+import footfalls {
+  Creature, Footfall, Gait, GaitKind, Ground, Motion, Pose, Vec2, Vec3, Walk, walk,
+}
+import math { tau }
+import vectors { vec2, vec3 }
 
 // The audit and the planner round differently, so their lengths may differ by this share.
 const rounding = 1e-12
 
-// Plans a walk, and expects it to keep every rule until well after the body has stopped.
+// Plans a walk, and expects it to keep every rule until well after the body has stopped. If the
+// ground `has_slivers`, an arc may go through those that README.md says are too thin to be found.
 pub fn audited(
   creature: Creature,
   duration: Duration,
   pose_at: pure fn(F64, Int) -> Pose,
   ground: Ground,
   tick: Duration = 10ms,
+  has_slivers: Bool = false,
 ) -> Walk {
   segment_count = (creature.legs.map(leg => leg.segment).max() else 0) + 1
   plan = walk(creature, Motion.segmented(segment_count, duration, pose_at, tick), ground)
@@ -40,6 +45,7 @@ pub fn audited(
     expect step.from == feet[step.leg] and plan.foot_at(step.leg, step.lift) == step.from
     expect step.lift < stop and step.land - step.lift == creature.swing_time.round_up(tick)
     expect step.lift == step.lift.round_up(tick)
+    expect_clear_arc(step, ground, has_slivers)
     feet[step.leg] = step.to
   }
 
@@ -91,6 +97,27 @@ fn expect_sound_legs(
     expect (foot - poses[leg.segment].to_world(leg.hip)).length() <= leg.reach
     if not plan.is_up(index, time) { expect ground(foot.xy()) == foot.z }
   }
+}
+
+// The count is a prime, so that these aren't the points that the planner looked at.
+fn expect_clear_arc(step: Footfall, ground: Ground, has_slivers: Bool) {
+  for count in 0..=499 {
+    foot = step.arc(F64(count) / 499)
+    top = ground(foot.xy()) else continue
+    expect foot.z >= top
+      or (has_slivers and is_in_sliver(foot, (step.to - step.from).xy().length() / 16, ground))
+  }
+}
+
+// Whether there's no square of this width, with a corner at the foot, that's all higher than it.
+fn is_in_sliver(foot: Vec3, width: F64, ground: Ground) -> Bool {
+  shares = List.filled_by(9, count => F64(count) / 8)
+  List.filled_by(48, turn => tau * F64(turn) / 48).all(angle => {
+    side = vec2(angle.cos(), angle.sin()) * width
+    not shares.all(along => shares.all(across => {
+      ground(foot.xy() + side * along + side.perpendicular() * across) is some(top) and top > foot.z
+    }))
+  })
 }
 
 fn is_supported(creature: Creature, plan: Walk, poses: [Pose], time: Duration) -> Bool {

@@ -62,7 +62,8 @@ fn pose_on(route: Route, seconds: F64) -> Pose {
   }
 }
 
-// The ground is whole where the walk begins, so that every creature can stand.
+// The ground is whole where the walk begins, so that every creature can stand. The holes cut some
+// of its terraces down to slivers.
 fn height_of(land: Land, point: Vec2) -> F64? {
   ripple = (5 * point.x).sin() * (4 * point.y).cos()
   if point.length() > 1.5 + F64(land.cliff) { return none }
@@ -79,6 +80,7 @@ test "any walk keeps the rules" (anatomy: Anatomy, route: Route, land: Land) {
     (seconds, _) => pose_on(route, seconds),
     point => height_of(land, point),
     tick,
+    has_slivers: true,
   )
 }
 
