@@ -12,7 +12,7 @@ None.
    and the walk is good up to there.
 6. A gait that's reported really does repeat in the footfalls.
 7. If a gait's name says that legs step together, they really are in the air together.
-8. A swinging foot never passes through a kerb or a stair.
+8. A swinging foot never passes through a kerb, a stair or the top of a ramp.
 
 ## Other rules that a user would notice
 - By default, "unsupported" means that the center of mass isn't over the polygon of the planted feet.
@@ -38,6 +38,8 @@ None.
   the first eighth of its time, and only down for the last. Over level ground, no step is steep.
 - Higher ground beside a foot's path may count as in its way, if it's within about a 600th of the
   step's length.
+- Over a slope, an arc allows for the ground to go on rising at 45 degrees between the points that
+  were tested. Ground that's above a foot by a billionth of the step's length is put down to rounding.
 - A hole is no obstacle, so give a wall its height.
 - A gait needs three cycles in which every leg steps once. A lift may be off the beat by a tick plus
   a twenty-fifth of the cycle. A pattern in which some leg steps twice isn't reported.

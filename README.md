@@ -70,10 +70,11 @@ or swayed for you, so ease it into a high speed.
 
 A halt is as far as the local rules get at the given speed. Another order of steps might get further.
 
-An arc clears kerbs, stairs and blocks at every moment, between ticks too. Where an edge is close, the
+An arc clears kerbs, stairs, blocks and ramps at every moment, between ticks too. Where an edge is close, the
 step `is_steep`: the foot goes straight up before it moves across, and comes straight down. Something
 that's thinner than a sixteenth of the step's length, such as a wire, may be missed. So may the very
-tip of a corner that's sharper than a right angle.
+tip of a corner that's sharper than a right angle, and the top edge of a slope that's steeper than
+45 degrees but isn't upright.
 
 Five names say that legs step together: hop (all the legs), pace (each side), bound (each pair), and
 trot and tripod (each of their two sets). A gait only gets one of them if, in every cycle, each group

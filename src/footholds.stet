@@ -19,6 +19,14 @@ const finest_end_piece = 1.0 / 1_048_576
 // Ground that's higher by less than this share of the step's length is put down to rounding.
 const rounding = 1e-9
 
+// Between the points that are tested, a slope is taken to rise by at most this much for each 1
+// across.
+const steepest_slope = 1.0
+
+// To tell a slope from a level face, the ground is tested this share of the step's length away, in
+// a direction that no ramp's contours are likely to have.
+const slope_probe = Vec2 { x: 0.00054, y: 0.00084 }
+
 const touching = 1e-6              // A wall touches a piece if it's within this share of its width.
 const no_ground = -F64.infinity()  // A hole is lower than any ground.
 
@@ -93,7 +101,7 @@ pub fn swing(body: Body, leg: Int, tick: Int, from: Vec3, to: Vec3, ground: Grou
     if not is_within_reach(body, tick, lowest) { return none }
   }
 
-  step = if safe_height(plain, ground) <= plain.height {
+  step = if is_sure_to_clear(plain, ground) {
     plain
   } else {
     Footfall { ..steep, height: step_height + safe_height(steep, ground) }
@@ -124,16 +132,28 @@ fn height_to_clear(flat: Footfall, ground: Ground) -> F64 {
   height
 }
 
-// Returns a height at which an arc of this shape is sure to clear the ground, between the samples
-// too. It's infinite if there's none, as for a plain arc that starts against a kerb.
-fn safe_height(step: Footfall, ground: Ground) -> F64 {
-  var height = 0.0
+// Whether an arc clears the ground, between the samples too. A plain one that starts against a kerb
+// never does, however high it is.
+fn is_sure_to_clear(step: Footfall, ground: Ground) -> Bool {
   for piece in 0..arc_samples {
-    start = F64(piece) / F64(arc_samples)
-    height = max(height, safe_height_between(step, start, start + 1.0 / F64(arc_samples), ground))
+    if not (safe_height_over(step, piece, ground) <= step.height) { return false }
   }
 
+  true
+}
+
+// Returns how much an arc's height has to be raised, at most, for it to be sure to clear the
+// ground.
+fn safe_height(step: Footfall, ground: Ground) -> F64 {
+  var height = 0.0
+  for piece in 0..arc_samples { height = max(height, safe_height_over(step, piece, ground)) }
+
   height
+}
+
+fn safe_height_over(step: Footfall, piece: Int, ground: Ground) -> F64 {
+  start = F64(piece) / F64(arc_samples)
+  safe_height_between(step, start, start + 1.0 / F64(arc_samples), ground)
 }
 
 // An edge could be anywhere in a piece, so all of the piece has to clear the highest ground that's
@@ -150,17 +170,30 @@ fn safe_height_between(step: Footfall, start: F64, end: F64, ground: Ground) -> 
     highest_beside(a.xy(), b.xy(), -aside, is_finest, ground),
   )
 
-  climb = max(under, beside) - min(a.z, b.z)
-  if climb <= 0.0 or climb <= rounding * (step.to - step.from).length() { return 0.0 }
-
-  // Shorter pieces tell a slope from an edge where the foot is still low, and tell a wall that's
-  // alongside from one that's in the way.
   least_rise = min(step.rise_at(start), step.rise_at(end))
+  clearance = step.height * least_rise
+  negligible = rounding * (step.to - step.from).length()
+
+  // A slope may go on rising past those points, as a ramp does up to its edge. Looking for one is
+  // costly, so that's only done where the arc has no room to spare.
+  seen = max(under, beside) - min(a.z, b.z)
+  unseen = steepest_slope * ((b - a).xy() + aside).length()
+  may_hide_top =
+    seen + unseen > max(clearance, negligible) and has_slope(step, a.xy(), b.xy(), aside, ground)
+
+  climb = if may_hide_top { seen + unseen } else { seen }
+  if climb <= 0.0 or climb <= negligible { return 0.0 }
+
+  // Shorter pieces tell a slope from an edge where the foot is still low, tell a wall that's
+  // alongside from one that's in the way, and leave a slope less room to rise unseen.
   height = climb / least_rise
   is_worth_halving = if least_rise == 0.0 {
     end - start > finest_end_piece
+  } else if seen > clearance {
+    beside > under and not is_finest
   } else {
-    height > step.height and beside > under and not is_finest
+    // A steep arc is simply raised.
+    height > step.height and not step.is_steep and not is_finest
   }
 
   if not is_worth_halving { return height }
@@ -171,6 +204,16 @@ fn safe_height_between(step: Footfall, start: F64, end: F64, ground: Ground) -> 
     safe_height_between(step, start, middle, ground),
     safe_height_between(step, middle, end, ground),
   )
+}
+
+// Whether the ground slopes at any of the points around a piece. At the edge of a level face, it's
+// still level to one side.
+fn has_slope(step: Footfall, a: Vec2, b: Vec2, aside: Vec2, ground: Ground) -> Bool {
+  nudge = slope_probe * (step.to - step.from).length()
+  [a, b, a + aside, b + aside, a - aside, b - aside].any(point => {
+    height = height_at(point, ground) else return false
+    height_at(point + nudge, ground) != height and height_at(point - nudge, ground) != height
+  })
 }
 
 // Returns the highest ground on one side of a piece. A wall that touches both ends of one of the

@@ -64,15 +64,16 @@ test "an arc rises to clear what's in its way" {
 }
 
 // Returns a step of length 4, from x = -2 to x = 2.
-fn step_over(ground: Ground) -> Footfall? {
+fn step_over(ground: Ground, step_height: F64 = 0.5) -> Footfall? {
   motion = gliding(0.0)
   from = vec3(-2.0, 0.0, try ground(vec2(-2.0, 0.0)))
   to = vec3(2.0, 0.0, try ground(vec2(2.0, 0.0)))
-  swing(Body.new(pogo, motion), 0, 0, from, to, ground)
+  creature = Creature { ..pogo, step_height }
+  swing(Body.new(creature, motion), 0, 0, from, to, ground)
 }
 
-fn expect_clears(ground: Ground) {
-  step = step_over(ground) else panic("the ground is low")
+fn expect_clears(ground: Ground, step_height: F64 = 0.5) {
+  step = step_over(ground, step_height) else panic("the ground is low")
   for count in 0..=2000 {
     point = step.arc(F64(count) / 2000)
     expect ground(point.xy()) is some(top) and point.z >= top
@@ -89,6 +90,18 @@ test "a foot that's right against a kerb gets over it, however low it is" {
   height = each(1.0, 1e-6)
   expect_clears(point => if point.x <= -2.0 { 0.0 } else { height })
   expect_clears(point => if point.x < 2.0 { height } else { 0.0 })
+}
+
+test "a ridge is cleared, even if the points on both sides of it are equally high" {
+  // The middle of the piece that runs from 16 to 17 thirty-seconds of the arc.
+  flat = step_over(_ => 0.0) else panic("the ground is level")
+  crest = flat.base(17.0 / 32).x / 2
+  expect_clears(point => max(1.0 - (point.x - crest).abs(), 0.0), step_height: 0.0)
+}
+
+test "a low arc stays plain if it only has level ground and holes to cross" {
+  step = step_over(point => if point.x.abs() < 1.0 or point.y > 0.0 { none } else { 0.0 }, 0.0)
+  expect step is some(found) and not found.is_steep and found.height == 0.0
 }
 
 test "a wall that's just alongside isn't in the way" {

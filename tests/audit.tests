@@ -9,6 +9,9 @@ import vectors { vec2, vec3 }
 // The audit and the planner round differently, so their lengths may differ by this share.
 const rounding = 1e-12
 
+// A slope's heights are rounded, so NOTES.md lets a foot be under it by this share of the step.
+pub const graze = 1e-9
+
 // Plans a walk, and expects it to keep every rule until well after the body has stopped. If the
 // ground `has_slivers`, an arc may go through those that README.md says are too thin to be found.
 pub fn audited(
@@ -101,11 +104,12 @@ fn expect_sound_legs(
 
 // The count is a prime, so that these aren't the points that the planner looked at.
 fn expect_clear_arc(step: Footfall, ground: Ground, has_slivers: Bool) {
+  length = (step.to - step.from).length()
   for count in 0..=499 {
     foot = step.arc(F64(count) / 499)
     top = ground(foot.xy()) else continue
-    expect foot.z >= top
-      or (has_slivers and is_in_sliver(foot, (step.to - step.from).xy().length() / 16, ground))
+    expect foot.z >= top - graze * length
+      or (has_slivers and is_in_sliver(foot, length / 16, ground))
   }
 }
 

@@ -2,7 +2,7 @@ import footfalls { Creature, Footfall, Ground, Motion, Vec2, walk }
 import math { tau }
 import vectors { vec2 }
 
-import ./audit { audited }
+import ./audit { audited, graze }
 import ./zoo { level, robot, robot_at }
 
 fn kerb_up(edge: F64, point: Vec2) -> F64? {
@@ -34,19 +34,38 @@ test "a foot clears the edge of a kerb on the way up" {
   expect_clean_crossing(point => kerb_up(edge, point))
 }
 
-// A block is a square, with sides of a quarter of a stride or of a whole one.
-type Shape = kerb | stairs | small_block | large_block
+// It rises 0.3 for each 1 along x, and then drops by 0.03.
+fn ramp_and_drop(edge: F64, point: Vec2) -> F64? {
+  if edge - 0.1 <= point.x < edge { 0.03 - 0.3 * (edge - point.x) } else { 0.0 }
+}
+
+test "a foot clears the top of a ramp that ends in a drop" {
+  set_time_limit(120s)
+  creature = Creature { ..robot(), step_height: each(0.0, none) }
+  for place in 0..40 {
+    ground = ramp_and_drop(0.3 + 0.003 * F64(place), _)
+    plan = audited(creature, 4s, (seconds, _) => robot_at(0.1 * seconds), ground)
+    expect plan.halt is none
+  }
+}
+
+// A block is a square, with sides of a quarter of a stride or of a whole one. A ramp ends in a
+// drop, a jetty is a ramp that ends in a ditch, and a wedge is a block that slopes up to its
+// corner.
+type Shape = kerb | stairs | small_block | large_block | ramp | jetty | ridge | wedge
+type Tenths = Int where 1 <= it <= 10
 type Turn = Int where 0 <= it < 24
 type Share = Int where 0 <= it <= 100
 type Height = Int where 1 <= it <= 8
 type Digits = Int where 2 <= it <= 12
 
-// Something with level faces, laid where it's hardest to miss. Its edge or corner is on a step that
+// Something in the way, laid where it's hardest to miss. Its edge or corner is on a step that
 // the robot takes over level ground, at `share` of the swing, or else `nudge` digits to one side.
 // If it's sunken, the rest of the ground is raised instead.
 data Hazard {
   shape: Shape,
   height: Height,
+  slope: Tenths,
   is_sunken: Bool,
   turn: Turn,
   step: u8,
@@ -67,17 +86,24 @@ fn corner_of(hazard: Hazard, steps: [Footfall]) -> Vec2 {
 fn height_of(hazard: Hazard, corner: Vec2, point: Vec2) -> F64? {
   x = (point - corner).dot(direction(hazard.turn))
   y = (point - corner).dot(direction(hazard.turn).perpendicular())
+  top = 0.005 * F64(hazard.height)
+  run = max(top / (0.1 * F64(hazard.slope)), 0.015)  // A shorter slope would be a sliver.
   share = match hazard.shape {
     :kerb => if x >= 0.0 { 1.0 } else { 0.0 }
     :stairs => F64([0.0, 0.03, 0.06].count(riser => x >= riser)) / 3
     :small_block => if 0.0 <= x <= 0.025 and 0.0 <= y <= 0.025 { 1.0 } else { 0.0 }
     :large_block => if 0.0 <= x <= 0.1 and 0.0 <= y <= 0.1 { 1.0 } else { 0.0 }
+    :jetty if -0.02 < x < 0.0 => return none
+    :ramp | :jetty => if x >= 0.0 { max(1.0 - x / run, 0.0) } else { 0.0 }
+    :ridge => max(1.0 - x.abs() / run, 0.0)
+    :wedge if min(x, y) >= 0.0 and max(x, y) <= run / 1.4 => 1.0 - (0.6 * x + 0.8 * y) / run
+    :wedge => 0.0
   }
 
-  0.005 * F64(hazard.height) * if hazard.is_sunken { 1.0 - share } else { share }
+  top * if hazard.is_sunken { 1.0 - share } else { share }
 }
 
-test "the robot crosses any kerb, stairs or block, and never touches it" (
+test "the robot crosses any kerb, stairs, block or ramp, and never touches it" (
   hazard: Hazard,
   step_height: Height?,
 ) {
@@ -94,9 +120,11 @@ test "the robot crosses any kerb, stairs or block, and never touches it" (
 
   expect plan.halt is none
   for step in plan.footfalls() {
+    is_sloping = hazard.shape is :ramp | :jetty | :ridge | :wedge
+    slack = if is_sloping { graze * (step.to - step.from).length() } else { 0.0 }
     for count in 0..=2000 {
       foot = step.position_at(step.lift + 100us * count)
-      expect height_of(hazard, corner, foot.xy()) is some(top) and foot.z >= top
+      if height_of(hazard, corner, foot.xy()) is some(top) { expect foot.z >= top - slack }
     }
   }
 }
