@@ -39,7 +39,8 @@ None.
 - Higher ground beside a foot's path may count as in its way, if it's within about a 600th of the
   step's length.
 - Over a slope, an arc allows for the ground to go on rising at 45 degrees between the points that
-  were tested. Ground that's above a foot by a billionth of the step's length is put down to rounding.
+  were tested.
+- A foot may slide along a slope or a wall, and be inside it by a billionth of the step's length.
 - A hole is no obstacle, so give a wall its height.
 - A gait needs three cycles in which every leg steps once. A lift may be off the beat by a tick plus
   a twenty-fifth of the cycle. A pattern in which some leg steps twice isn't reported.

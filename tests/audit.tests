@@ -9,7 +9,7 @@ import vectors { vec2, vec3 }
 // The audit and the planner round differently, so their lengths may differ by this share.
 const rounding = 1e-12
 
-// A slope's heights are rounded, so NOTES.md lets a foot be under it by this share of the step.
+// NOTES.md lets a foot be inside the ground by this share of the step's length, for rounding.
 pub const graze = 1e-9
 
 // Plans a walk, and expects it to keep every rule until well after the body has stopped. If the
@@ -105,12 +105,18 @@ fn expect_sound_legs(
 // The count is a prime, so that these aren't the points that the planner looked at.
 fn expect_clear_arc(step: Footfall, ground: Ground, has_slivers: Bool) {
   length = (step.to - step.from).length()
-  for count in 0..=499 {
-    foot = step.arc(F64(count) / 499)
-    top = ground(foot.xy()) else continue
-    expect foot.z >= top - graze * length
+  for count in 0..=1999 {
+    foot = step.arc(F64(count) / 1999)
+    expect not is_buried(foot, graze * length, ground)
       or (has_slivers and is_in_sliver(foot, length / 16, ground))
   }
+}
+
+// Whether the foot is further than this inside the ground, from above and from the sides.
+fn is_buried(foot: Vec3, depth: F64, ground: Ground) -> Bool {
+  [vec2(0.0, 0.0), vec2(depth, 0.0), vec2(0.0, depth), vec2(-depth, 0.0), vec2(0.0, -depth)].all(
+    offset => ground(foot.xy() + offset) is some(top) and foot.z < top - depth
+  )
 }
 
 // Whether there's no square of this width, with a corner at the foot, that's all higher than it.

@@ -1,9 +1,9 @@
-import footfalls { Creature, Footfall, Ground, Motion, Vec2, walk }
+import footfalls { Creature, Footfall, Ground, Leg, Motion, Pose, Vec2, walk }
 import math { tau }
-import vectors { vec2 }
+import vectors { vec2, vec3 }
 
 import ./audit { audited, graze }
-import ./zoo { level, robot, robot_at }
+import ./zoo { eased, level, robot, robot_at, robot_leg }
 
 fn kerb_up(edge: F64, point: Vec2) -> F64? {
   if point.x < edge { 0.0 } else { 0.04 }
@@ -60,7 +60,7 @@ type Height = Int where 1 <= it <= 8
 type Digits = Int where 2 <= it <= 12
 
 // Something in the way, laid where it's hardest to miss. Its edge or corner is on a step that
-// the robot takes over level ground, at `share` of the swing, or else `nudge` digits to one side.
+// the walker takes over level ground, at `share` of the swing, or else `nudge` digits to one side.
 // If it's sunken, the rest of the ground is raised instead.
 data Hazard {
   shape: Shape,
@@ -127,4 +127,53 @@ test "the robot crosses any kerb, stairs, block or ramp, and never touches it" (
       if height_of(hazard, corner, foot.xy()) is some(top) { expect foot.z >= top - slack }
     }
   }
+}
+
+type Species = biped | trotter | hexapod | centipede
+type Pace = Int where 1 <= it <= 5
+type Swerve = Int where -2 <= it <= 2
+
+// The body faces along x, and sets off in any direction.
+data Stroll { species: Species, step_height: Height?, pace: Pace, bearing: Turn, swerve: Swerve }
+
+fn creature_of(stroll: Stroll) -> Creature {
+  creature = match stroll.species {
+    :biped => Creature { ..Creature.paired([robot_leg(0.0)]), support: :feet_down(1) }
+    :trotter => Creature { ..Creature.paired([0.1, -0.1].map(robot_leg)), support: :feet_down(2) }
+    :hexapod => robot()
+    :centipede => Creature.paired(List.filled_by(5, segment => Leg { ..robot_leg(0.0), segment }))
+  }
+
+  Creature {
+    ..creature,
+    stride: 0.06,
+    swing_time: 80ms,
+    step_height: stroll.step_height.map(height => 0.004 * F64(height - 1)),
+  }
+}
+
+fn pose_on(stroll: Stroll, seconds: F64, segment: Int) -> Pose {
+  spot = direction(stroll.bearing) * (0.08 * F64(stroll.pace) * eased(seconds))
+  Pose {
+    position: vec3(spot.x - 0.12 * F64(segment), spot.y, 0.1),
+    heading: 0.1 * F64(stroll.swerve) * eased(seconds),
+  }
+}
+
+test "any creature crosses them too, at any speed and in any direction" (
+  hazard: Hazard,
+  stroll: Stroll,
+) {
+  set_time_limit(120s)
+  creature = creature_of(stroll)
+  on_level = audited(creature, 2s, (seconds, segment) => pose_on(stroll, seconds, segment), level)
+  corner = corner_of(hazard, on_level.footfalls())
+  plan = audited(
+    creature,
+    3s,
+    (seconds, segment) => pose_on(stroll, seconds, segment),
+    point => height_of(hazard, corner, point),
+  )
+
+  expect plan.halt is none
 }
