@@ -1,6 +1,7 @@
-// Odd creatures on odd journeys. Many can't get far, but whatever walk they get has to be sound.
-import footfalls { Creature, Leg, Motion, Pose, Support, Vec2, walk }
+// Odd creatures on odd journeys. Some can't get far, but whatever walk they get has to be sound.
+import footfalls { Creature, Leg, Motion, Pose, Support, Vec2, Walk, walk }
 import math { tau }
+import random
 import vectors { vec2, vec3 }
 
 import ./audit { audited }
@@ -8,7 +9,8 @@ import ./audit { audited }
 type Level = Int where 0 <= it <= 4
 type Swerve = Int where -4 <= it <= 4
 
-// The legs stand in a ring, and each entry of `extras` makes one of them longer.
+// The legs stand in a ring, and each entry of `extras` makes one of them longer. They're dealt
+// out among the segments, of which there's one more than there are `joints`.
 data Anatomy {
   leg_count: Int,
   extras: [Level; 9],
@@ -16,10 +18,21 @@ data Anatomy {
   stride: Level,
   swing: Level,
   margin: Level?,
+  joints: Level,
+  center: [Swerve; 3],
 } where 1 <= leg_count <= 9
 
-data Route { speed: Swerve, turn: Swerve, sway: Level, bob: Level, tick: Level }
-data Land { bumps: Level, holes: Level, cliff: Level }
+data Route {
+  speed: Swerve,
+  turn: Swerve,
+  sway: Level,
+  bob: Level,
+  bend: Level,
+  tick: Level,
+  length: Level,
+}
+
+data Land { bumps: Level, holes: Level, cliff: Level? }
 
 fn creature_of(anatomy: Anatomy) -> Creature {
   count = anatomy.leg_count
@@ -30,6 +43,7 @@ fn creature_of(anatomy: Anatomy) -> Creature {
       hip: vec3(0.4 * outward.x, 0.4 * outward.y, 0.0),
       reach: 1.0 + 0.1 * F64(anatomy.extras[leg]),
       spread: outward * 0.3,
+      segment: leg % (anatomy.joints + 1),
     }
   })
 
@@ -47,16 +61,21 @@ fn creature_of(anatomy: Anatomy) -> Creature {
     stride: 0.2 + 0.3 * F64(anatomy.stride),
     swing_time: 1ms + 70ms * anatomy.swing,
     support,
+    center_of_mass: vec3(F64(anatomy.center[0]), F64(anatomy.center[1]), F64(anatomy.center[2]))
+      * 0.03,
   }
 }
 
-fn pose_on(route: Route, seconds: F64) -> Pose {
+// Each segment goes where the one before it went a moment ago, and writhes from side to side.
+fn pose_on(route: Route, time: F64, segment: Int) -> Pose {
+  seconds = max(time - 0.05 * F64(segment), 0.0)
+  writhe = 0.04 * F64(route.bend) * (2 * time * F64(segment)).sin()
   x = 0.3 * F64(route.speed) * seconds
   y = 0.1 * F64(route.sway) * (3 * seconds).sin()
   tilt = 0.04 * F64(route.bob) * (5 * seconds).sin()
   Pose {
     position: vec3(x, y, 0.5 + tilt),
-    heading: 0.2 * F64(route.turn) * seconds,
+    heading: 0.2 * F64(route.turn) * seconds + writhe,
     pitch: tilt,
     roll: -tilt,
   }
@@ -66,22 +85,72 @@ fn pose_on(route: Route, seconds: F64) -> Pose {
 // of its terraces down to slivers.
 fn height_of(land: Land, point: Vec2) -> F64? {
   ripple = (5 * point.x).sin() * (4 * point.y).cos()
-  if point.length() > 1.5 + F64(land.cliff) { return none }
+  if land.cliff is some(cliff) and point.length() > 1.5 + F64(cliff) { return none }
   if point.length() > 0.8 and ripple > 1.0 - 0.4 * F64(land.holes) { return none }
   0.05 * F64(land.bumps) * (2 * ripple).floor() / 2
 }
 
+fn duration_of(route: Route) -> Duration { 3s + 4s * route.length }
+
+fn audited_walk(anatomy: Anatomy, route: Route, land: Land) -> Walk {
+  audited(
+    creature_of(anatomy),
+    duration_of(route),
+    (seconds, segment) => pose_on(route, seconds, segment),
+    point => height_of(land, point),
+    tick: 20ms + 10ms * route.tick,
+    has_slivers: land.holes > 0 or land.cliff is not none,
+  )
+}
+
 test "any walk keeps the rules" (anatomy: Anatomy, route: Route, land: Land) {
   set_time_limit(120s)
-  tick = 20ms + 10ms * route.tick
-  _ = audited(
-    creature_of(anatomy),
-    3s,
-    (seconds, _) => pose_on(route, seconds),
-    point => height_of(land, point),
-    tick,
-    has_slivers: true,
-  )
+  _ = audited_walk(anatomy, route, land)
+}
+
+fn level_from(edit rng: random.Rng) -> Level { rng.below(5) }
+
+fn swerve_from(edit rng: random.Rng) -> Swerve { rng.below(9) - 4 }
+
+fn anatomy_from(edit rng: random.Rng) -> Anatomy {
+  var extras: [Level; 9] = [0; 9]
+  for edit extra in extras { extra = level_from(edit rng) }
+  Anatomy {
+    leg_count: 1 + rng.below(9),
+    extras,
+    waits: List.filled_by(rng.below(8), _ => (u8(rng.below(256)), u8(rng.below(256)))),
+    stride: level_from(edit rng),
+    swing: level_from(edit rng),
+    margin: if rng.below(2) == 0 { level_from(edit rng) } else { none },
+    joints: level_from(edit rng),
+    center: [swerve_from(edit rng), swerve_from(edit rng), swerve_from(edit rng)],
+  }
+}
+
+fn route_from(edit rng: random.Rng) -> Route {
+  Route {
+    speed: swerve_from(edit rng),
+    turn: swerve_from(edit rng),
+    sway: level_from(edit rng),
+    bob: level_from(edit rng),
+    bend: level_from(edit rng),
+    tick: level_from(edit rng),
+    length: level_from(edit rng),
+  }
+}
+
+// A planner that halted at once would keep every rule. Today, 95 or 96 of this sample finish.
+test "most odd creatures get to the end of their journeys" {
+  set_time_limit(120s)
+  (bumps, holes) = each((0, 0), (4, 0), (2, 2))
+  land = Land { bumps, holes, cliff: none }
+  var rng = random.new(1), finished = 0
+  for _ in 0..100 {
+    plan = audited_walk(anatomy_from(edit rng), route_from(edit rng), land)
+    if plan.halt is none { finished += 1 }
+  }
+
+  expect finished >= 93
 }
 
 test "no number makes the planner panic or hang" (size: F64, stride: F64, speed: F64, height: F64) {
