@@ -1,7 +1,7 @@
 import vectors { vec3 }
 
 import ./creature { Creature }
-import ./motion { Motion }
+import ./motion { Motion, Pose }
 import /tests/zoo { biped, level, straight, with_pairs }
 
 // Returns the steps in order, and the tick that the body got to.
@@ -41,6 +41,16 @@ test "a leg lifts before it's out of reach, even if its stride is longer" {
   (_, reached) =
     run(Creature { ..biped(), waits: [], support: :feet_down(0), stride: 9.0 }, straight(0.5, 10s))
   expect reached == 1000
+}
+
+test "a leg lifts for a jolt that only puts it out of reach for a tick" {
+  // A hip can be 0.866 above its foot. The jolt comes too soon for a head start.
+  motion = Motion.rigid(1s, seconds => Pose {
+    position: vec3(0.0, 0.0, if 0.025 < seconds < 0.035 { 0.875 } else { 0.5 }),
+  })
+
+  (steps, reached) = run(Creature { ..biped(), waits: [], support: :feet_down(0) }, motion)
+  expect reached == 100 and steps.map(step => step.lift) == [20ms, 20ms]
 }
 
 test "the body stops at the last tick that its legs can reach" {

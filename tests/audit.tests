@@ -6,6 +6,9 @@ import footfalls {
 import math { tau }
 import vectors { vec2, vec3 }
 
+import ./audit_halt { expect_true_halt }
+import ./geometry { is_supported, placed }
+
 // The audit and the planner round differently, so their lengths may differ by this share.
 const rounding = 1e-12
 
@@ -52,25 +55,16 @@ pub fn audited(
     feet[step.leg] = step.to
   }
 
+  expect_true_halt(creature, plan, duration, tick, time => {
+    List.filled_by(segment_count, segment => pose_at(time.float_seconds(), segment))
+  }, ground)
+
   for gait in plan.gaits {
     expect_repeats(plan, gait, tick)
     expect_true_name(creature, plan, gait, tick)
   }
 
   plan
-}
-
-// Where a point on the body is in the world. It's rolled, then pitched and then turned.
-pub fn placed(pose: Pose, point: Vec3) -> Vec3 {
-  (rolled_y, rolled_z) = turned(point.y, point.z, pose.roll)
-  (pitched_x, z) = turned(point.x, rolled_z, pose.pitch)
-  (x, y) = turned(pitched_x, rolled_y, pose.heading)
-  pose.position + vec3(x, y, z)
-}
-
-// Turns a point from its first axis toward its second.
-fn turned(a: F64, b: F64, angle: F64) -> (F64, F64) {
-  (a * angle.cos() - b * angle.sin(), a * angle.sin() + b * angle.cos())
 }
 
 fn expect_merged_in_order(creature: Creature, plan: Walk) {
@@ -128,30 +122,6 @@ fn is_in_sliver(foot: Vec3, width: F64, ground: Ground) -> Bool {
       ground(foot.xy() + side * along + side.perpendicular() * across) is some(top) and top > foot.z
     }))
   })
-}
-
-fn is_supported(creature: Creature, plan: Walk, poses: [Pose], time: Duration) -> Bool {
-  var center = Vec2.zero(), feet = List<Vec2>()
-  for pose in poses {
-    center += placed(pose, creature.center_of_mass).xy() / F64(poses.size)
-  }
-
-  for leg in 0..creature.legs.size {
-    if not plan.is_up(leg, time) { feet.push(plan.foot_at(leg, time).xy()) }
-  }
-
-  match creature.support {
-    :feet_down(count) => feet.size >= count
-    :balanced(margin) => feet.size >= 3 and not can_tip(feet, center, margin)
-  }
-}
-
-// A body tips over the line through two feet if no foot is beyond the line, and its weight is.
-fn can_tip(feet: [Vec2], center: Vec2, margin: F64) -> Bool {
-  feet.any(a => feet.any(b => {
-    inward = (b - a).perpendicular().normalize() else return false
-    inward.dot(center - a) < margin - 1e-9 and feet.all(foot => inward.dot(foot - a) >= -1e-12)
-  }))
 }
 
 // In every cycle of a gait, each leg lifts near its phase. A lift may be off the first cycle's beat

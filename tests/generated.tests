@@ -6,12 +6,12 @@ import vectors { vec2, vec3 }
 
 import ./audit { audited }
 
-type Level = Int where 0 <= it <= 4
-type Swerve = Int where -4 <= it <= 4
+pub type Level = Int where 0 <= it <= 4
+pub type Swerve = Int where -4 <= it <= 4
 
 // The legs stand in a ring, and each entry of `extras` makes one of them longer. They're dealt
 // out among the segments, of which there's one more than there are `joints`.
-data Anatomy {
+pub data Anatomy {
   leg_count: Int,
   extras: [Level; 9],
   waits: List<(u8, u8)>,
@@ -22,7 +22,7 @@ data Anatomy {
   center: [Swerve; 3],
 } where 1 <= leg_count <= 9
 
-data Route {
+pub data Route {
   speed: Swerve,
   turn: Swerve,
   sway: Level,
@@ -34,7 +34,7 @@ data Route {
 
 data Land { bumps: Level, holes: Level, cliff: Level? }
 
-fn creature_of(anatomy: Anatomy) -> Creature {
+pub fn creature_of(anatomy: Anatomy) -> Creature {
   count = anatomy.leg_count
   legs = List.filled_by(count, leg => {
     outward = vec2(1.0, 0.0)
@@ -67,7 +67,7 @@ fn creature_of(anatomy: Anatomy) -> Creature {
 }
 
 // Each segment goes where the one before it went a moment ago, and writhes from side to side.
-fn pose_on(route: Route, time: F64, segment: Int) -> Pose {
+pub fn pose_on(route: Route, time: F64, segment: Int) -> Pose {
   seconds = max(time - 0.05 * F64(segment), 0.0)
   writhe = 0.04 * F64(route.bend) * (2 * time * F64(segment)).sin()
   x = 0.3 * F64(route.speed) * seconds
@@ -106,6 +106,48 @@ fn audited_walk(anatomy: Anatomy, route: Route, land: Land) -> Walk {
 test "any walk keeps the rules" (anatomy: Anatomy, route: Route, land: Land) {
   set_time_limit(120s)
   _ = audited_walk(anatomy, route, land)
+}
+
+// Few of those walks halt, so here the body goes faster and faster until it has to.
+fn audited_dash(anatomy: Anatomy, route: Route, land: Land?) -> Walk {
+  audited(
+    creature_of(anatomy),
+    3s,
+    (seconds, segment) => pose_on(route, seconds * seconds * seconds, segment),
+    point => if land is some(rough) { height_of(rough, point) } else { 0.0 },
+    tick: 20ms + 10ms * route.tick,
+    has_slivers: land is not none,
+  )
+}
+
+test "any walk that's too fast halts for a true reason" (
+  anatomy: Anatomy,
+  route: Route,
+  land: Land?,
+) {
+  set_time_limit(120s)
+  _ = audited_dash(anatomy, route, land)
+}
+
+test "a leg isn't said to wait for a neighbor that only lifted after its turn" {
+  extras: [Level; 9] = [1, 0, 0, 0, 0, 0, 0, 0, 0]
+  waits: List<(u8, u8)> = [(0, 2), (4, 3)]
+  plan = audited_dash(
+    Anatomy {
+      leg_count: 8,
+      extras,
+      waits,
+      stride: 0,
+      swing: 0,
+      margin: 0,
+      joints: 0,
+      center: [0, 0, 0],
+    },
+    Route { speed: 2, turn: 0, sway: 4, bob: 0, bend: 0, tick: 2, length: 0 },
+    Land { bumps: 2, holes: 0, cliff: none },
+  )
+
+  expect plan.halt?.obstacle is some(:needed_for_support(_))
 }
 
 fn level_from(edit rng: random.Rng) -> Level { rng.below(5) }

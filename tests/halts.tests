@@ -2,7 +2,7 @@ import footfalls { BadGround, CannotStand, Creature, CreatureProblem, Pose, Vec2
 import vectors { vec3 }
 
 import ./audit { audited }
-import ./zoo { biped, heading_east, level, straight, with_pairs }
+import ./zoo { biped, eased, heading_east, level, straight, with_pairs }
 
 fn cliff(point: Vec2) -> F64? {
   if point.x <= 3.0 { 0.0 } else { none }
@@ -47,10 +47,29 @@ test "a body that rises out of its legs' reach stops" {
   expect plan.halt is some(halt) and halt.obstacle is :no_foothold(_) and halt.time <= 500ms
 }
 
+test "a body that rises slowly as it walks stops when the ground is out of reach" {
+  climb = each(0.05, 0.2)
+  plan = audited(biped(), 12s, (seconds, _) => {
+    Pose { position: vec3(0.2 * seconds, 0.0, 0.5 + climb * seconds) }
+  }, level)
+
+  expect plan.halt is some(halt)
+    and halt.obstacle is :no_foothold(_)
+    and climb * halt.time.float_seconds() > 0.49
+}
+
 test "a body that outruns its legs is told that they're kept waiting" {
   runner = Creature { ..biped(), support: :feet_down(0) }
   plan = audited(runner, 2s, (seconds, _) => heading_east(5.0 * seconds), level)
   expect plan.halt?.obstacle is some(:kept_waiting(_))
+}
+
+test "a leg that's let go too late to step is still said to be kept waiting" {
+  for fifths in 26..60 {
+    plan =
+      audited(biped(), 3s, (seconds, _) => heading_east(F64(fifths) / 5 * eased(seconds)), level)
+    expect plan.halt?.obstacle is none | some(:kept_waiting(_))
+  }
 }
 
 test "a leg that can't be spared is named" {

@@ -1,0 +1,84 @@
+// A finished walk doesn't show the attempt that got stuck, so this looks at one as it was then.
+import ./tests/generated { Anatomy, Level, Route, creature_of, pose_on }
+import ./tests/geometry { is_supported, placed }
+import ./tests/zoo { level }
+
+fn poses_at(route: Route, count: Int, time: Duration) -> List<Pose> {
+  List.filled_by(count, segment => pose_on(route, time.float_seconds().powi(3), segment))
+}
+
+// The body goes faster and faster over level ground.
+fn expect_true_obstacle(anatomy: Anatomy, route: Route) {
+  walker = creature_of(anatomy)
+  count = anatomy.joints + 1
+  tick = 20ms + 10ms * route.tick
+  path = Motion.segmented(count, 3s, (seconds, part) => pose_on(route, seconds.powi(3), part), tick)
+  body = Body.new(walker, path)
+  var timeline = Timeline.new(planner.first_stance(body, level), walker.waits)
+  stuck = planner.advance(edit timeline, body, 0, level)
+  if stuck == body.last_tick { return }
+
+  cause = planner.obstacle(timeline, body, stuck, level)
+  attempt = Walk { timeline, halt: none, gaits: [] }
+  now = tick * stuck
+  next = poses_at(route, count, min(now + tick, 3s))
+  stretched = List.filled_by(walker.legs.size, leg => leg).filter(leg => {
+    hip = placed(next[walker.legs[leg].segment], walker.legs[leg].hip)
+    (attempt.foot_at(leg, now + tick) - hip).length() > walker.legs[leg].reach
+  })
+
+  last_swing = List.filled_by(body.swing_ticks + 1, back => max(now - tick * back, 0s))
+  match cause {
+    :off_balance => {
+      expect stretched.is_empty()
+      expect [poses_at(route, count, now), next].any(
+        poses => not is_supported(walker, attempt, poses, now)
+      )
+    }
+    :kept_waiting(leg) => {
+      expect stretched.has(leg)
+      expect walker.waits.any(
+        ((a, b)) => (a == leg or b == leg) and last_swing.any(time => {
+          attempt.is_up(a + b - leg, time) and not attempt.is_up(leg, time)
+        })
+      )
+    }
+    :needed_for_support(leg) => {
+      expect stretched.has(leg)
+      expect last_swing.any(
+        time => List.filled_by(body.swing_ticks + 1, on => time + tick * on).any(later => {
+          not is_supported(
+            walker,
+            attempt,
+            poses_at(route, count, min(later, 3s)),
+            time,
+            without: leg,
+          )
+        })
+      )
+    }
+    :no_foothold(leg) => { expect stretched.has(leg) }
+  }
+}
+
+test "what's said to have held a leg back really did" (anatomy: Anatomy, route: Route) {
+  set_time_limit(120s)
+  expect_true_obstacle(anatomy, route)
+}
+
+test "a leg that can't keep up with a spin isn't blamed for another that's stuck" {
+  extras: [Level; 9] = [0, 2, 0, 0, 0, 0, 0, 0, 0]
+  expect_true_obstacle(
+    Anatomy {
+      leg_count: 7,
+      extras,
+      waits: [],
+      stride: 0,
+      swing: 3,
+      margin: none,
+      joints: 0,
+      center: [0, 0, 0],
+    },
+    Route { speed: 0, turn: 4, sway: 1, bob: 0, bend: 0, tick: 2, length: 0 },
+  )
+}
