@@ -11,7 +11,7 @@ import ./src/journey
 import ./src/motion
 import ./src/planner
 import ./src/support
-import ./src/timeline { Timeline }
+import ./src/timeline { Timeline, is_in_order }
 import ./src/track
 
 pub type Vec2 = motion.Vec2
@@ -59,10 +59,19 @@ pub fn walk(walker: Creature, path: Motion, ground: Ground) -> Walk
 }
 
 // Returns every step in order of its lift, and then of its leg.
-pub fn Walk.footfalls(self) -> List<Footfall> { @timeline.footfalls() }
+pub fn Walk.footfalls(self) -> List<Footfall> {
+  claim is_permutation(result, @timeline.tracks.flat_map(track => track.steps))
+  claim is_in_order(result)
+
+  @timeline.footfalls()
+}
 
 // Returns one leg's steps in order.
-pub fn Walk.footfalls_of(self, leg: Int) -> [Footfall] { @timeline.tracks[leg].steps }
+pub fn Walk.footfalls_of(self, leg: Int) -> [Footfall] {
+  claim every step in result { step.leg == leg }
+
+  @timeline.tracks[leg].steps
+}
 
 // Returns where a foot is at any time, whether it's planted or on a swing arc.
 pub fn Walk.foot_at(self, leg: Int, time: Duration) -> Vec3 {

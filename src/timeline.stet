@@ -11,6 +11,10 @@ pub type Timeline { pub readonly tracks: List<Track>, pub readonly waits: List<(
       and take_turns(@tracks[pair.0], @tracks[pair.1])
   }
 
+  claim every leg, track in @tracks {
+    every step in track.steps { step.leg == leg }
+  }
+
 spec fn take_turns(a: Track, b: Track) -> Bool {
   every one in a.steps {
     every other in b.steps { one.land <= other.lift or other.land <= one.lift }
@@ -45,7 +49,17 @@ pub fn Timeline.rewind(edit self, time: Duration) {
 
 // Returns every step in order of its lift, and then of its leg.
 pub fn Timeline.footfalls(self) -> List<Footfall> {
-  @tracks.flat_map(track => track.steps).sorted_by(step => step.lift)
+  claim is_permutation(result, @tracks.flat_map(track => track.steps))
+  claim is_in_order(result)
+
+  @tracks.flat_map(track => track.steps).sorted_by(step => (step.lift, step.leg))
+}
+
+pub spec fn is_in_order(steps: [Footfall]) -> Bool {
+  every i in 1..steps.size {
+    steps[i - 1].lift < steps[i].lift
+      or (steps[i - 1].lift == steps[i].lift and steps[i - 1].leg <= steps[i].leg)
+  }
 }
 
 // Two legs that wait for each other are never up together.
