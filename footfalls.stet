@@ -5,7 +5,7 @@ pub module
 
 import ./src/body { Body }
 import ./src/creature
-import ./src/footholds
+import ./src/footholds { is_solid }
 import ./src/gait
 import ./src/journey
 import ./src/motion
@@ -48,6 +48,15 @@ pub fn walk(walker: Creature, path: Motion, ground: Ground) -> Walk
     every pair in walker.waits {
       every time: Duration {
         not (result.is_up(pair.0, time) and result.is_up(pair.1, time))
+      }
+    }
+  }
+
+  // A foot that isn't up is on solid ground.
+  claim if succeeds {
+    every leg in 0..walker.legs.size {
+      every time: Duration {
+        result.is_up(leg, time) or is_solid(result.foot_at(leg, time), ground)
       }
     }
   }

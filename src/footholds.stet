@@ -37,6 +37,9 @@ BadGround is Shown {
   fn text(self) -> Text { "the ground's height at ({@at.x}, {@at.y}) isn't finite" }
 }
 
+// Whether the ground is solid under a foot, and at just the foot's height.
+pub spec fn is_solid(foot: Vec3, ground: Ground) -> Bool { ground(foot.xy()) == foot.z }
+
 fn height_at(point: Vec2, ground: Ground) -> F64? {
   height = try ground(point)
   if not height.is_finite() { fail BadGround { at: point } }
@@ -53,6 +56,8 @@ pub fn nearest_foothold(
   ground: Ground,
   accepts: fn(Vec3) -> Bool fails BadGround,
 ) -> Vec3? {
+  claim if succeeds and result is some(foothold) { is_solid(foothold, ground) }
+
   reach = body.creature.legs[leg].reach
   rings_per_reach = body.creature.search_spacing.map(spacing => reach / spacing) else default_rings
   hip = body.hip(leg, tick).xy()
@@ -87,6 +92,8 @@ pub fn nearest_foothold(
 // Returns a step that lifts at this tick and clears the ground, or none if the leg couldn't reach
 // every part of its arc. The step is steep if an edge could otherwise catch the foot.
 pub fn swing(body: Body, leg: Int, tick: Int, from: Vec3, to: Vec3, ground: Ground) -> Footfall? {
+  claim if succeeds and result is some(step) { identical(step.to, to) }
+
   lift = body.time_of(tick)
   land = body.time_of(tick + body.swing_ticks)
   flat = Footfall { leg, lift, land, from, to, height: 0.0 }

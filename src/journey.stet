@@ -2,6 +2,7 @@
 import ./body { Body }
 import ./footholds { Ground }
 import ./planner { Obstacle, advance, obstacle }
+import ./rules { are_on_ground }
 import ./timeline { Timeline }
 
 // How far back each retry starts, in quarters of a stride.
@@ -13,6 +14,11 @@ pub data Halt { time: Duration, distance: F64, obstacle: Obstacle }
 
 // Adds all of a walk's steps to a timeline that has none. Returns none if the body gets to the end.
 pub fn travel(edit timeline: Timeline, take body: Body, ground: Ground) -> Halt? {
+  proved require are_on_ground(timeline.tracks, ground)
+
+  claim if succeeds { timeline.tracks.size == old timeline.tracks.size }
+  claim if succeeds { are_on_ground(timeline.tracks, ground) }
+
   var reached = press_on(edit timeline, body, 0, ground)
   if reached == body.last_tick { return none }
   cause = obstacle(timeline, body, reached, ground)
@@ -21,6 +27,7 @@ pub fn travel(edit timeline: Timeline, take body: Body, ground: Ground) -> Halt?
   // steps are planned again. If one then has nowhere to land, the body has to stop sooner still.
   while reached < body.last_tick {
     decreases body.last_tick
+    invariant are_on_ground(timeline.tracks, ground)
 
     body.stop_at(reached)
     resume = earliest_open_lift(timeline, body.time_of(reached))
@@ -35,6 +42,11 @@ pub fn travel(edit timeline: Timeline, take body: Body, ground: Ground) -> Halt?
 // be caught out, as when the body starts at full speed and all the legs are stretched at once. So
 // wherever the body gets stuck, the steps that led there are tried again in a hurry.
 fn press_on(edit timeline: Timeline, body: Body, from: Int, ground: Ground) -> Int {
+  proved require are_on_ground(timeline.tracks, ground)
+
+  claim if succeeds { timeline.tracks.size == old timeline.tracks.size }
+  claim if succeeds { are_on_ground(timeline.tracks, ground) }
+
   var reached = advance(edit timeline, body, from, ground)
   while reached < body.last_tick {
     decreases body.last_tick - reached
@@ -47,6 +59,10 @@ fn press_on(edit timeline: Timeline, body: Body, from: Int, ground: Ground) -> I
 
 // Keeps the first retry that gets past the tick `stuck`, and returns the tick that it gets to.
 fn retry(edit timeline: Timeline, body: Body, stuck: Int, ground: Ground) -> Int? {
+  proved require are_on_ground(timeline.tracks, ground)
+
+  claim if succeeds { timeline.tracks.size == old timeline.tracks.size }
+  claim if succeeds { are_on_ground(timeline.tracks, ground) }
   claim if succeeds and result is some(reached) { reached > stuck }
 
   for quarters in retry_spans {

@@ -1,7 +1,8 @@
 // Goes through a motion tick by tick, and lifts each leg that wants to lift and safely can.
 import ./body { Body }
-import ./footholds { Ground, nearest_foothold, swing }
+import ./footholds { Ground, is_solid, nearest_foothold, swing }
 import ./motion { Vec2, Vec3 }
+import ./rules { are_on_ground }
 import ./timeline { Timeline }
 import ./track { Footfall, Track }
 import ./urges { Urge, urges }
@@ -23,6 +24,11 @@ CannotStand is Shown {
 
 // Plants each foot as near to its resting place as the ground allows.
 pub fn first_stance(body: Body, ground: Ground) -> List<Vec3> {
+  claim if succeeds { result.size == body.creature.legs.size }
+  claim if succeeds {
+    every foot in result { is_solid(foot, ground) }
+  }
+
   var stance = List<Vec3>()
   for leg in 0..body.creature.legs.size {
     foothold = nearest_foothold(body, leg, 0, body.rest(leg, 0), ground, _ => true)
@@ -42,6 +48,11 @@ pub fn advance(
   ground: Ground,
   hurry_until: Int = 0,
 ) -> Int {
+  proved require are_on_ground(timeline.tracks, ground)
+
+  claim if succeeds { timeline.tracks.size == old timeline.tracks.size }
+  claim if succeeds { are_on_ground(timeline.tracks, ground) }
+
   for tick in from..body.last_tick {
     for urge in urges(body, timeline.tracks, tick, is_hurried: tick < hurry_until) {
       if not timeline.may_lift(urge.leg, body.time_of(tick)) { continue }
@@ -98,7 +109,7 @@ fn planted_feet(body: Body, tracks: [Track], tick: Int, without: Int? = none) ->
 // is.
 fn find_step(body: Body, track: Track, urge: Urge, tick: Int, ground: Ground) -> Footfall? {
   claim if succeeds and result is some(step) {
-    step.leg == urge.leg and step.lift == body.time_of(tick)
+    step.leg == urge.leg and step.lift == body.time_of(tick) and is_solid(step.to, ground)
   }
 
   leg = urge.leg
@@ -128,6 +139,10 @@ fn nearest_step(
   ground: Ground,
   accepts: fn(Vec3) -> Bool,
 ) -> Footfall? {
+  claim if succeeds and result is some(step) {
+    step.leg == leg and step.lift == body.time_of(tick) and is_solid(step.to, ground)
+  }
+
   var step: Footfall? = none
   _ = nearest_foothold(body, leg, tick + body.swing_ticks, aim, ground, foothold => {
     if accepts(foothold) { step = swing(body, leg, tick, from, foothold, ground) }

@@ -44,7 +44,13 @@ pub fn Timeline.add(edit self, step: Footfall) {
 
 // Removes the steps that lift at this time or later.
 pub fn Timeline.rewind(edit self, time: Duration) {
+  claim @waits == old @waits and is_rewound(@tracks, old @tracks, time)
+
   for leg in 0..@tracks.size { @tracks[leg].rewind(time) }
+}
+
+pub spec fn is_rewound(tracks: [Track], whole: [Track], time: Duration) -> Bool {
+  tracks.size == whole.size and every leg, track in tracks { track.is_rewound(whole[leg], time) }
 }
 
 // Returns every step in order of its lift, and then of its leg.

@@ -84,7 +84,17 @@ pub fn Track.add(edit self, step: Footfall) {
 
 // Removes the steps that lift at this time or later.
 pub fn Track.rewind(edit self, time: Duration) {
+  claim @is_rewound(old self, time)
+
   @steps.truncate(@steps.partition_point(step => step.lift < time))
+}
+
+// Whether this track has just those of another's steps that lift before this time.
+pub spec fn Track.is_rewound(self, whole: Track, time: Duration) -> Bool {
+  identical(@start, whole.start)
+    and @steps.size <= whole.steps.size
+    and identical(@steps, whole.steps[..@steps.size])
+    and every i, step in whole.steps { (i < @steps.size) == (step.lift < time) }
 }
 
 pub fn Track.is_up(self, time: Duration) -> Bool {
