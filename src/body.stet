@@ -1,6 +1,9 @@
 // A creature carried along a motion: where its hips and its weight are at each tick.
-import ./creature { Creature }
+import ./creature { Creature, CreatureProblem }
 import ./motion { Motion, Vec2, Vec3 }
+
+// A later time than this doesn't fit in a Duration.
+const latest_micros = 1 << 60
 
 pub type Body {
   pub readonly creature: read Creature,
@@ -18,12 +21,17 @@ pub type Body {
 // Fails unless the creature's description makes sense for the motion.
 pub fn Body.new(creature: Creature, motion: Motion) -> Body {
   creature.validate(motion.segment_count)
+  swing_ticks = creature.swing_time.micros().ceil_div(motion.tick.micros())
+  if motion.last_tick() + swing_ticks > latest_micros / motion.tick.micros() {
+    fail CreatureProblem.bad_swing_time
+  }
+
   var body = Body {
     creature,
     motion,
     neighbors: creature.neighbors(),
     stride: creature.stride_or_default(),
-    swing_ticks: creature.swing_time.micros().ceil_div(motion.tick.micros()),
+    swing_ticks,
     last_tick: motion.last_tick(),
     travel: [0.0],
   }

@@ -97,7 +97,8 @@ CreatureProblem is Shown {
       :no_such_segment(leg) => "leg {leg} is on a segment that the motion doesn't have"
       :bad_wait(a, b) => "the wait between {a} and {b} doesn't name two different legs"
       :bad_stride => "the stride has to be finite and over 0"
-      :bad_swing_time => "the swing time has to be over 0"
+      :bad_swing_time =>
+        "the swing time has to be over 0, and the walk has to end within 36,000 years"
       :bad_step_height => "the step height has to be finite, and can't be negative"
       :bad_support => "the support's margin or count has to be finite, and can't be negative"
       :bad_center_of_mass => "the center of mass has to be finite"

@@ -1,4 +1,4 @@
-import footfalls { BadGround, CannotStand, Creature, CreatureProblem, Pose, Vec2, walk }
+import footfalls { BadGround, CannotStand, Creature, CreatureProblem, Motion, Pose, Vec2, walk }
 import vectors { vec3 }
 
 import ./audit { audited }
@@ -89,6 +89,14 @@ test "a walk that can't begin fails" {
   expect walk(Creature { legs: [] }, motion, level) fails CreatureProblem(:no_legs)
   expect walk(biped(), motion, _ => none) fails CannotStand(:no_foothold(0))
   expect walk(biped(), motion, _ => F64.infinity()) fails BadGround { .. }
+}
+
+test "a walk whose last step could land too late for a Duration is refused" {
+  age = 24h * 365 * 10_000
+  motion = Motion.rigid(age * 3, seconds => heading_east(seconds / 1e12), tick: age)
+  hopper = Creature { ..biped(), support: :feet_down(0), swing_time: age }
+  expect walk(hopper, motion, level) fails CreatureProblem(:bad_swing_time)
+  expect walk(hopper, Motion.rigid(age * 2, _ => heading_east(0.0), tick: age), level) succeeds
 }
 
 test "a motion that takes no time has a stance and no steps" {
