@@ -3,13 +3,14 @@
 
 pub module
 
-import ./src/body { Body }
+import ./src/body { Body, is_in_reach }
 import ./src/creature
 import ./src/footholds { is_solid }
 import ./src/gait
-import ./src/journey
+import ./src/journey { stop_of }
 import ./src/motion
 import ./src/planner
+import ./src/rules
 import ./src/support
 import ./src/timeline { Timeline, is_in_order }
 import ./src/track
@@ -61,8 +62,21 @@ pub fn walk(walker: Creature, path: Motion, ground: Ground) -> Walk
     }
   }
 
+  // At every tick, every foot is within its leg's reach, whether it's planted or in the air.
+  claim if succeeds {
+    every index, leg in walker.legs {
+      every tick: Int {
+        if tick >= 0 {
+          foot = result.foot_at(index, path.time_at(tick))
+          is_in_reach(leg, path, min(tick, stop_of(result.halt, path)), foot)
+        }
+      }
+    }
+  }
+
   body = Body.new(walker, path)
   var timeline = Timeline.new(planner.first_stance(body, ground), walker.waits)
+  proof rules.standing_is_sound(timeline.tracks, body)
   halt = journey.travel(edit timeline, body, ground)
   Walk { timeline, halt, gaits: gait.find_gaits(walker.legs, timeline.tracks, path.tick) }
 }

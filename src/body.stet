@@ -1,9 +1,6 @@
 // A creature carried along a motion: where its hips and its weight are at each tick.
-import ./creature { Creature, CreatureProblem }
-import ./motion { Motion, Vec2, Vec3 }
-
-// A later time than this doesn't fit in a Duration.
-const latest_micros = 1 << 60
+import ./creature { Creature, CreatureProblem, Leg }
+import ./motion { Motion, Vec2, Vec3, latest_micros }
 
 pub type Body {
   pub readonly creature: read Creature,
@@ -17,9 +14,17 @@ pub type Body {
   // legs keep time by this, so that those on the inside of a turn stay in rhythm with the rest.
   travel: List<F64>,
 }
+  claim @swing_ticks >= 1 and 0 <= @last_tick <= @motion.last_tick()
+  claim @motion.has_time_for(@motion.last_tick() + @swing_ticks)
 
 // Fails unless the creature's description makes sense for the motion.
 pub fn Body.new(creature: Creature, motion: Motion) -> Body {
+  claim if succeeds {
+    identical(result.creature, creature)
+      and identical(result.motion, motion)
+      and result.last_tick == motion.last_tick()
+  }
+
   creature.validate(motion.segment_count)
   swing_ticks = creature.swing_time.micros().ceil_div(motion.tick.micros())
   if motion.last_tick() + swing_ticks > latest_micros / motion.tick.micros() {
@@ -49,12 +54,22 @@ pub fn Body.new(creature: Creature, motion: Motion) -> Body {
 pub fn Body.stop_at(edit self, tick: Int) {
   require 0 <= tick <= @last_tick
 
+  claim identical(self, Body { ..old self, last_tick: tick })
+
   @last_tick = tick
 }
 
-pub fn Body.time_of(self, tick: Int) -> Duration { @motion.tick * tick }
+pub fn Body.time_of(self, tick: Int) -> Duration {
+  claim result == @motion.time_at(tick)
 
-pub fn Body.tick_of(self, time: Duration) -> Int { time / @motion.tick }
+  @motion.tick * tick
+}
+
+pub fn Body.tick_of(self, time: Duration) -> Int {
+  claim result == @motion.tick_at(time)
+
+  time / @motion.tick
+}
 
 fn Body.locate(self, tick: Int, segment: Int, point: Vec3) -> Vec3 {
   @motion.locate(min(tick, @last_tick), segment, point)
@@ -72,7 +87,15 @@ pub fn Body.rest(self, leg: Int, tick: Int) -> Vec2 {
 // How the leg's resting place moves between this tick and the next.
 pub fn Body.drift(self, leg: Int, tick: Int) -> Vec2 { @rest(leg, tick + 1) - @rest(leg, tick) }
 
+// Whether a foot is no further from its hip than the leg is long.
+pub spec fn is_in_reach(leg: Leg, motion: Motion, tick: Int, foot: Vec3) -> Bool {
+  opaque
+  motion.place_of(tick, leg.segment, leg.hip) is some(hip) and (foot - hip).length() <= leg.reach
+}
+
 pub fn Body.reaches(self, leg: Int, tick: Int, foot: Vec3) -> Bool {
+  claim result == is_in_reach(@creature.legs[leg], @motion, min(tick, @last_tick), foot)
+
   (foot - @hip(leg, tick)).length() <= @creature.legs[leg].reach
 }
 

@@ -1,7 +1,7 @@
 // Finds solid ground for a foot, and an arc that takes it there.
 import math { tau }
 
-import ./body { Body }
+import ./body { Body, is_in_reach }
 import ./motion { Vec2, Vec3 }
 import ./track { Footfall }
 
@@ -56,7 +56,9 @@ pub fn nearest_foothold(
   ground: Ground,
   accepts: fn(Vec3) -> Bool fails BadGround,
 ) -> Vec3? {
-  claim if succeeds and result is some(foothold) { is_solid(foothold, ground) }
+  claim if succeeds and result is some(foothold) {
+    is_solid(foothold, ground) and body.reaches(leg, tick, foothold)
+  }
 
   reach = body.creature.legs[leg].reach
   rings_per_reach = body.creature.search_spacing.map(spacing => reach / spacing) else default_rings
@@ -89,10 +91,31 @@ pub fn nearest_foothold(
   none
 }
 
+// Whether a leg's step lifts at this tick, takes a swing's time, and is within reach all along.
+pub spec fn is_swing(step: Footfall, body: Body, leg: Int, tick: Int) -> Bool {
+  step.leg == leg
+    and step.lift == body.motion.time_at(tick)
+    and step.land == body.motion.time_at(tick + body.swing_ticks)
+    and stays_in_reach(step, body, tick)
+}
+
+spec fn stays_in_reach(step: Footfall, body: Body, tick: Int) -> Bool {
+  0 <= step.leg < body.creature.legs.size and every at in tick..=tick + body.swing_ticks {
+    is_in_reach(
+      body.creature.legs[step.leg],
+      body.motion,
+      min(at, body.last_tick),
+      step.position_at(body.motion.time_at(at)),
+    )
+  }
+}
+
 // Returns a step that lifts at this tick and clears the ground, or none if the leg couldn't reach
 // every part of its arc. The step is steep if an edge could otherwise catch the foot.
 pub fn swing(body: Body, leg: Int, tick: Int, from: Vec3, to: Vec3, ground: Ground) -> Footfall? {
-  claim if succeeds and result is some(step) { identical(step.to, to) }
+  claim if succeeds and result is some(step) {
+    identical(step.from, from) and identical(step.to, to) and is_swing(step, body, leg, tick)
+  }
 
   lift = body.time_of(tick)
   land = body.time_of(tick + body.swing_ticks)
@@ -118,6 +141,8 @@ pub fn swing(body: Body, leg: Int, tick: Int, from: Vec3, to: Vec3, ground: Grou
 }
 
 fn is_within_reach(body: Body, tick: Int, step: Footfall) -> Bool {
+  claim if result { stays_in_reach(step, body, tick) }
+
   for at in tick..=tick + body.swing_ticks {
     if not body.reaches(step.leg, at, step.position_at(body.time_of(at))) { return false }
   }

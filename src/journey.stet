@@ -1,9 +1,14 @@
 // Takes the body as far along its motion as it can go, and leaves it standing there.
 import ./body { Body }
 import ./footholds { Ground }
+import ./motion { Motion }
 import ./planner { Obstacle, advance, obstacle }
-import ./rules { are_on_ground }
+import ./rules {
+  are_in_reach, are_on_ground, is_sound, lifts_are_on_ticks, rewinding_keeps_sound,
+  sound_to_the_end, stopping_keeps_sound,
+}
 import ./timeline { Timeline }
+import ./track { Track }
 
 // How far back each retry starts, in quarters of a stride.
 const retry_spans = [1, 2, 3, 4, 6, 8, 12, 16]
@@ -12,29 +17,47 @@ const retry_spans = [1, 2, 3, 4, 6, 8, 12, 16]
 // its head has covered `distance` along its path.
 pub data Halt { time: Duration, distance: F64, obstacle: Obstacle }
 
+// The tick from which the body holds still.
+pub spec fn stop_of(halt: Halt?, motion: Motion) -> Int {
+  if halt is some(early) { motion.tick_at(early.time) } else { motion.last_tick() }
+}
+
 // Adds all of a walk's steps to a timeline that has none. Returns none if the body gets to the end.
 pub fn travel(edit timeline: Timeline, take body: Body, ground: Ground) -> Halt? {
-  proved require are_on_ground(timeline.tracks, ground)
+  proved require are_on_ground(timeline.tracks, ground) and is_sound(timeline.tracks, body, 0)
+  proved require body.last_tick == body.motion.last_tick()
 
-  claim if succeeds { timeline.tracks.size == old timeline.tracks.size }
+  claim if succeeds { timeline.waits == old timeline.waits }
   claim if succeeds { are_on_ground(timeline.tracks, ground) }
+  claim if succeeds {
+    are_in_reach(timeline.tracks, body.creature, body.motion, stop_of(result, body.motion))
+  }
 
   var reached = press_on(edit timeline, body, 0, ground)
-  if reached == body.last_tick { return none }
+  if reached == body.last_tick {
+    proof sound_to_the_end(timeline.tracks, body)
+    return none
+  }
+
   cause = obstacle(timeline, body, reached, ground)
 
   // The feet that are in the air were aimed from poses that the body now won't get to, so their
   // steps are planned again. If one then has nowhere to land, the body has to stop sooner still.
   while reached < body.last_tick {
     decreases body.last_tick
-    invariant are_on_ground(timeline.tracks, ground)
+    invariant are_on_ground(timeline.tracks, ground) and is_sound(timeline.tracks, body, reached)
 
+    resume = earliest_open_lift(timeline, body, reached)
+    spec moving = body
+    spec whole = timeline.tracks
+    timeline.rewind(body.time_of(resume))
+    proof rewinding_keeps_sound(timeline.tracks, whole, body, reached, resume)
     body.stop_at(reached)
-    resume = earliest_open_lift(timeline, body.time_of(reached))
-    timeline.rewind(resume)
-    reached = press_on(edit timeline, body, body.tick_of(resume), ground)
+    proof stopping_keeps_sound(timeline.tracks, moving, body, resume)
+    reached = press_on(edit timeline, body, resume, ground)
   }
 
+  proof sound_to_the_end(timeline.tracks, body)
   Halt { time: body.time_of(reached), distance: body.motion.distance_to(reached), obstacle: cause }
 }
 
@@ -42,14 +65,16 @@ pub fn travel(edit timeline: Timeline, take body: Body, ground: Ground) -> Halt?
 // be caught out, as when the body starts at full speed and all the legs are stretched at once. So
 // wherever the body gets stuck, the steps that led there are tried again in a hurry.
 fn press_on(edit timeline: Timeline, body: Body, from: Int, ground: Ground) -> Int {
-  proved require are_on_ground(timeline.tracks, ground)
+  proved require are_on_ground(timeline.tracks, ground) and is_sound(timeline.tracks, body, from)
 
-  claim if succeeds { timeline.tracks.size == old timeline.tracks.size }
+  claim if succeeds { timeline.waits == old timeline.waits }
   claim if succeeds { are_on_ground(timeline.tracks, ground) }
+  claim if succeeds { is_sound(timeline.tracks, body, result) }
 
   var reached = advance(edit timeline, body, from, ground)
   while reached < body.last_tick {
     decreases body.last_tick - reached
+    invariant are_on_ground(timeline.tracks, ground) and is_sound(timeline.tracks, body, reached)
 
     reached = retry(edit timeline, body, reached, ground) else break
   }
@@ -59,10 +84,11 @@ fn press_on(edit timeline: Timeline, body: Body, from: Int, ground: Ground) -> I
 
 // Keeps the first retry that gets past the tick `stuck`, and returns the tick that it gets to.
 fn retry(edit timeline: Timeline, body: Body, stuck: Int, ground: Ground) -> Int? {
-  proved require are_on_ground(timeline.tracks, ground)
+  proved require are_on_ground(timeline.tracks, ground) and is_sound(timeline.tracks, body, stuck)
 
-  claim if succeeds { timeline.tracks.size == old timeline.tracks.size }
+  claim if succeeds { timeline.waits == old timeline.waits }
   claim if succeeds { are_on_ground(timeline.tracks, ground) }
+  claim if succeeds { is_sound(timeline.tracks, body, result else stuck) }
   claim if succeeds and result is some(reached) { reached > stuck }
 
   for quarters in retry_spans {
@@ -73,6 +99,7 @@ fn retry(edit timeline: Timeline, body: Body, stuck: Int, ground: Ground) -> Int
     for hurry_until in [from + body.swing_ticks, stuck + body.swing_ticks] {
       var trial = timeline
       trial.rewind(body.time_of(from))
+      proof rewinding_keeps_sound(trial.tracks, timeline.tracks, body, stuck, from)
       reached = advance(edit trial, body, from, ground, hurry_until)
       if reached > stuck {
         timeline = trial
@@ -86,12 +113,32 @@ fn retry(edit timeline: Timeline, body: Body, stuck: Int, ground: Ground) -> Int
   none
 }
 
-// Returns the earliest lift of a foot that hasn't landed by this time, or else the time itself.
-fn earliest_open_lift(timeline: Timeline, time: Duration) -> Duration {
-  var earliest = time
-  for track in timeline.tracks {
-    if track.steps.last() is some(step) and step.land > time { earliest = min(earliest, step.lift) }
+// Returns the earliest lift of a foot that hasn't landed by this tick, or else the tick itself.
+fn earliest_open_lift(timeline: Timeline, body: Body, tick: Int) -> Int {
+  proved require is_sound(timeline.tracks, body, tick)
+
+  claim 0 <= result <= tick
+  claim every track in timeline.tracks { lands_or_lifts_late(track, body.motion, tick, result) }
+
+  var earliest = tick
+  for leg, track in timeline.tracks {
+    invariant 0 <= earliest <= tick
+    invariant every done in timeline.tracks[..leg] {
+      lands_or_lifts_late(done, body.motion, tick, earliest)
+    }
+
+    proof lifts_are_on_ticks(timeline.tracks, body, tick, leg)
+    if track.steps.last() is some(step) and step.land > body.time_of(tick) {
+      earliest = min(earliest, body.tick_of(step.lift))
+    }
   }
 
   earliest
+}
+
+// Whether each step either lands by one tick, or doesn't lift before another.
+spec fn lands_or_lifts_late(track: Track, motion: Motion, landed: Int, lifted: Int) -> Bool {
+  every step in track.steps {
+    step.land <= motion.time_at(landed) or step.lift >= motion.time_at(lifted)
+  }
 }

@@ -84,9 +84,70 @@ pub fn Motion.segmented(
 
 internal fn Motion.last_tick(self) -> Int { @samples.size / @segment_count - 1 }
 
+// A later time than this doesn't fit in a Duration.
+internal const latest_micros = 1 << 60
+
+// The time of a tick, for proofs. Like `tick * count`, it stops at the ends of a Duration's range.
+pub spec fn Motion.time_at(self, tick: Int) -> Duration {
+  opaque
+  1us * max(-latest_micros, min(tick * @tick.micros(), latest_micros))
+}
+
+internal spec fn Motion.tick_at(self, time: Duration) -> Int {
+  opaque
+  time / @tick
+}
+
+// Whether the ticks up to this one have times that fit in a Duration.
+internal spec fn Motion.has_time_for(self, tick: Int) -> Bool {
+  opaque
+  tick * @tick.micros() <= latest_micros
+}
+
+internal proof fn time_never_goes_back(motion: Motion, a: Int, b: Int) {
+  about motion.time_at(a), motion.time_at(b)
+
+  require a <= b
+
+  claim motion.time_at(a) <= motion.time_at(b)
+
+  unfold motion.time_at(a)
+  unfold motion.time_at(b)
+}
+
+internal proof fn ticks_have_own_times(motion: Motion, last: Int, tick: Int) {
+  about motion.has_time_for(last), motion.time_at(tick)
+
+  require motion.has_time_for(last) and -1 <= tick <= last
+
+  claim motion.tick_at(motion.time_at(tick)) == tick
+  claim (motion.time_at(tick) < 0s) == (tick < 0)
+
+  unfold motion.has_time_for(last)
+  unfold motion.time_at(tick)
+  unfold motion.tick_at(motion.time_at(tick))
+}
+
+internal proof fn later_tick_has_later_time(motion: Motion, last: Int, a: Int, b: Int) {
+  about motion.has_time_for(last), motion.time_at(a), motion.time_at(b)
+
+  require motion.has_time_for(last) and -1 <= a < b <= last
+
+  claim motion.time_at(a) < motion.time_at(b)
+}
+
 // Returns the place in the world, at a tick, of a point on a segment.
 internal fn Motion.locate(self, tick: Int, segment: Int, point: Vec3) -> Vec3 {
+  claim @place_of(tick, segment, point) is some(place) and identical(result, place)
+
   @samples[tick * @segment_count + segment].to_world(point)
+}
+
+// The same for a proof, where it's none if there's no such sample.
+internal spec fn Motion.place_of(self, tick: Int, segment: Int, point: Vec3) -> Vec3? {
+  opaque
+  at = tick * @segment_count + segment
+  if 0 <= at < @samples.size { @samples[at].to_world(point) } else { none }
 }
 
 // Returns the length of the head's path from the start up to a tick.

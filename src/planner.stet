@@ -1,8 +1,10 @@
 // Goes through a motion tick by tick, and lifts each leg that wants to lift and safely can.
-import ./body { Body }
-import ./footholds { Ground, is_solid, nearest_foothold, swing }
+import ./body { Body, is_in_reach }
+import ./footholds { Ground, is_solid, is_swing, nearest_foothold, swing }
 import ./motion { Vec2, Vec3 }
-import ./rules { are_on_ground }
+import ./rules {
+  adding_keeps_sound, are_on_ground, can_reach_next, is_sound, moving_on_keeps_sound,
+}
 import ./timeline { Timeline }
 import ./track { Footfall, Track }
 import ./urges { Urge, urges }
@@ -26,7 +28,9 @@ CannotStand is Shown {
 pub fn first_stance(body: Body, ground: Ground) -> List<Vec3> {
   claim if succeeds { result.size == body.creature.legs.size }
   claim if succeeds {
-    every foot in result { is_solid(foot, ground) }
+    every leg, foot in result {
+      is_solid(foot, ground) and is_in_reach(body.creature.legs[leg], body.motion, 0, foot)
+    }
   }
 
   var stance = List<Vec3>()
@@ -48,21 +52,30 @@ pub fn advance(
   ground: Ground,
   hurry_until: Int = 0,
 ) -> Int {
-  proved require are_on_ground(timeline.tracks, ground)
+  proved require are_on_ground(timeline.tracks, ground) and is_sound(timeline.tracks, body, from)
 
-  claim if succeeds { timeline.tracks.size == old timeline.tracks.size }
-  claim if succeeds { are_on_ground(timeline.tracks, ground) }
+  claim if succeeds { from <= result and timeline.waits == old timeline.waits }
+  claim if succeeds {
+    are_on_ground(timeline.tracks, ground) and is_sound(timeline.tracks, body, result)
+  }
 
   for tick in from..body.last_tick {
+    invariant are_on_ground(timeline.tracks, ground) and is_sound(timeline.tracks, body, tick)
+
     for urge in urges(body, timeline.tracks, tick, is_hurried: tick < hurry_until) {
+      invariant are_on_ground(timeline.tracks, ground) and is_sound(timeline.tracks, body, tick)
+
       if not timeline.may_lift(urge.leg, body.time_of(tick)) { continue }
       if not can_spare(body, timeline.tracks, urge.leg, tick) { continue }
       if find_step(body, timeline.tracks[urge.leg], urge, tick, ground) is some(step) {
+        spec before = timeline.tracks
         timeline.add(step)
+        proof adding_keeps_sound(timeline.tracks, before, body, step, tick)
       }
     }
 
     if not can_move_on(body, timeline.tracks, tick) { return tick }
+    proof moving_on_keeps_sound(timeline.tracks, body, tick)
   }
 
   body.last_tick
@@ -71,12 +84,16 @@ pub fn advance(
 // Whether the body can go from this tick to the next. A foot that's in the air was tested when it
 // lifted.
 fn can_move_on(body: Body, tracks: [Track], tick: Int) -> Bool {
+  claim if result { can_reach_next(tracks, body, tick) }
+
   overstretched_leg(body, tracks, tick) is none
     and body.is_supported(planted_feet(body, tracks, tick), tick, tick + 1)
 }
 
 // Returns a leg whose planted foot would be out of reach at the next tick.
 fn overstretched_leg(body: Body, tracks: [Track], tick: Int) -> Int? {
+  claim if result is none { can_reach_next(tracks, body, tick) }
+
   for leg, track in tracks {
     if track.is_done_by(body.time_of(tick)) and not body.reaches(leg, tick + 1, track.end()) {
       return leg
@@ -109,7 +126,9 @@ fn planted_feet(body: Body, tracks: [Track], tick: Int, without: Int? = none) ->
 // is.
 fn find_step(body: Body, track: Track, urge: Urge, tick: Int, ground: Ground) -> Footfall? {
   claim if succeeds and result is some(step) {
-    step.leg == urge.leg and step.lift == body.time_of(tick) and is_solid(step.to, ground)
+    identical(step.from, track.end())
+      and is_swing(step, body, urge.leg, tick)
+      and is_solid(step.to, ground)
   }
 
   leg = urge.leg
@@ -140,7 +159,7 @@ fn nearest_step(
   accepts: fn(Vec3) -> Bool,
 ) -> Footfall? {
   claim if succeeds and result is some(step) {
-    step.leg == leg and step.lift == body.time_of(tick) and is_solid(step.to, ground)
+    identical(step.from, from) and is_swing(step, body, leg, tick) and is_solid(step.to, ground)
   }
 
   var step: Footfall? = none

@@ -1,10 +1,222 @@
 // What the planner keeps true of the tracks, however it chooses, rewinds and retries their steps.
-import ./footholds { Ground, is_solid }
-import ./track { Track }
+import ./body { Body, is_in_reach }
+import ./creature { Creature }
+import ./footholds { Ground, is_solid, is_swing }
+import ./motion { Motion }
+import ./timeline { is_extended, is_rewound }
+import ./track { Footfall, Track, rewinding_keeps_the_past }
 
 // Every foot starts and lands on solid ground.
 pub spec fn are_on_ground(tracks: [Track], ground: Ground) -> Bool {
   every track in tracks {
     is_solid(track.start, ground) and every step in track.steps { is_solid(step.to, ground) }
   }
+}
+
+// Every foot is within reach at every tick, if the body holds still from the tick `stop` on.
+pub spec fn are_in_reach(tracks: [Track], creature: Creature, motion: Motion, stop: Int) -> Bool {
+  tracks.size == creature.legs.size and every leg, track in tracks {
+    every tick: Int {
+      if tick >= 0 {
+        is_in_reach(
+          creature.legs[leg],
+          motion,
+          min(tick, stop),
+          track.position_at(motion.time_at(tick)),
+        )
+      }
+    }
+  }
+}
+
+// Whether the tracks are good for the body up to this tick, and have no lifts after it.
+pub spec fn is_sound(tracks: [Track], body: Body, reached: Int) -> Bool {
+  0 <= reached <= body.last_tick
+    and tracks.size == body.creature.legs.size
+    and every leg, track in tracks { is_sound_track(track, body, leg, reached) }
+}
+
+spec fn is_sound_track(track: Track, body: Body, leg: Int, reached: Int) -> Bool {
+  opaque
+  0 <= leg < body.creature.legs.size
+    and (every step in track.steps { is_sound_step(step, body, leg, reached) })
+    and every tick in 0..=reached { has_reach(track, body, leg, tick) }
+}
+
+spec fn is_sound_step(step: Footfall, body: Body, leg: Int, reached: Int) -> Bool {
+  tick = body.motion.tick_at(step.lift)
+  0 <= tick <= reached and tick < body.last_tick and is_swing(step, body, leg, tick)
+}
+
+spec fn has_reach(track: Track, body: Body, leg: Int, tick: Int) -> Bool {
+  require 0 <= leg < body.creature.legs.size
+
+  foot = track.position_at(body.motion.time_at(tick))
+  is_in_reach(body.creature.legs[leg], body.motion, min(tick, body.last_tick), foot)
+}
+
+// Whether the feet that are done with their steps are still within reach at the next tick.
+pub spec fn can_reach_next(tracks: [Track], body: Body, tick: Int) -> Bool {
+  every leg, track in tracks {
+    if leg < body.creature.legs.size and track.is_done_by(body.motion.time_at(tick)) {
+      is_in_reach(body.creature.legs[leg], body.motion, min(tick + 1, body.last_tick), track.end())
+    }
+  }
+}
+
+pub proof fn adding_keeps_sound(
+  tracks: [Track],
+  before: [Track],
+  body: Body,
+  step: Footfall,
+  tick: Int,
+) {
+  require is_sound(before, body, tick) and tick < body.last_tick
+  require is_extended(tracks, before, step) and is_swing(step, body, step.leg, tick)
+
+  claim is_sound(tracks, body, tick)
+
+  leg = step.leg
+  unfold is_sound_track(before[leg], body, leg, tick)
+  unfold is_sound_track(tracks[leg], body, leg, tick)
+  prove before[leg].is_rewound(tracks[leg], step.lift)
+  prove every at in 0..=tick { has_reach(tracks[leg], body, leg, at) } by {
+    rewinding_keeps_the_past(before[leg], tracks[leg], step.lift, body.motion.time_at(at))
+    prove has_reach(before[leg], body, leg, at)
+  }
+}
+
+pub proof fn moving_on_keeps_sound(tracks: [Track], body: Body, tick: Int) {
+  require is_sound(tracks, body, tick)
+    and tick < body.last_tick
+    and can_reach_next(tracks, body, tick)
+
+  claim is_sound(tracks, body, tick + 1)
+
+  prove every leg, track in tracks { is_sound_track(track, body, leg, tick + 1) } by {
+    unfold is_sound_track(track, body, leg, tick)
+    unfold is_sound_track(track, body, leg, tick + 1)
+    if track.steps.last() is some(step) {
+      prove is_sound_step(step, body, leg, tick)
+      prove identical(
+        track.position_at(body.motion.time_at(tick + 1)),
+        step.position_at(body.motion.time_at(tick + 1)),
+      )
+    }
+
+    prove has_reach(track, body, leg, tick + 1)
+  }
+}
+
+pub proof fn rewinding_keeps_sound(
+  tracks: [Track],
+  whole: [Track],
+  body: Body,
+  reached: Int,
+  from: Int,
+) {
+  require is_sound(whole, body, reached) and 0 <= from <= reached
+  require is_rewound(tracks, whole, body.motion.time_at(from))
+
+  claim is_sound(tracks, body, from)
+
+  prove every leg, track in tracks { is_sound_track(track, body, leg, from) } by {
+    unfold is_sound_track(whole[leg], body, leg, reached)
+    unfold is_sound_track(track, body, leg, from)
+    prove every step in track.steps { is_sound_step(step, body, leg, from) } by {
+      prove is_sound_step(step, body, leg, reached)
+    }
+
+    prove every at in 0..=from { has_reach(track, body, leg, at) } by {
+      rewinding_keeps_the_past(
+        track,
+        whole[leg],
+        body.motion.time_at(from),
+        body.motion.time_at(at),
+      )
+      prove has_reach(whole[leg], body, leg, at)
+    }
+  }
+}
+
+// Steps that have landed by the time that the body stops don't depend on where it would have gone.
+pub proof fn stopping_keeps_sound(tracks: [Track], moving: Body, stopped: Body, reached: Int) {
+  require is_sound(tracks, moving, reached) and reached <= stopped.last_tick <= moving.last_tick
+  require identical(stopped.creature, moving.creature) and identical(stopped.motion, moving.motion)
+  require stopped.swing_ticks == moving.swing_ticks
+  require every track in tracks { track.is_done_by(moving.motion.time_at(stopped.last_tick)) }
+
+  claim is_sound(tracks, stopped, reached)
+
+  prove every leg, track in tracks { is_sound_track(track, stopped, leg, reached) } by {
+    unfold is_sound_track(track, moving, leg, reached)
+    unfold is_sound_track(track, stopped, leg, reached)
+    prove every step in track.steps { is_sound_step(step, stopped, leg, reached) } by {
+      prove is_sound_step(step, moving, leg, reached)
+      prove moving.motion.tick_at(step.lift) + moving.swing_ticks <= stopped.last_tick
+    }
+
+    prove every at in 0..=reached { has_reach(track, stopped, leg, at) } by {
+      prove has_reach(track, moving, leg, at)
+    }
+  }
+}
+
+pub proof fn standing_is_sound(tracks: [Track], body: Body) {
+  require tracks.size == body.creature.legs.size
+  require every leg, track in tracks {
+    track.steps.is_empty() and is_in_reach(body.creature.legs[leg], body.motion, 0, track.start)
+  }
+
+  claim is_sound(tracks, body, 0)
+}
+
+// The steps that are in the air when the body stops land within reach, and then nothing moves.
+pub proof fn sound_to_the_end(tracks: [Track], body: Body) {
+  require is_sound(tracks, body, body.last_tick)
+
+  claim are_in_reach(tracks, body.creature, body.motion, body.last_tick)
+
+  prove every leg, track in tracks {
+    every tick: Int {
+      if tick >= 0 { has_reach(track, body, leg, tick) }
+    }
+  } by {
+    reach_lasts(track, body, leg)
+  }
+}
+
+proof fn reach_lasts(track: Track, body: Body, leg: Int) {
+  require 0 <= leg < body.creature.legs.size and is_sound_track(track, body, leg, body.last_tick)
+
+  claim every tick: Int {
+    if tick >= 0 { has_reach(track, body, leg, tick) }
+  } by {
+    unfold is_sound_track(track, body, leg, body.last_tick)
+    prove has_reach(track, body, leg, body.last_tick)
+    if tick > body.last_tick and track.steps.last() is some(step) {
+      prove is_sound_step(step, body, leg, body.last_tick)
+      landing = body.motion.tick_at(step.lift) + body.swing_ticks
+      at = max(body.last_tick, min(tick, landing))
+      prove identical(
+        track.position_at(body.motion.time_at(tick)),
+        step.position_at(body.motion.time_at(at)),
+      )
+      prove identical(
+        track.position_at(body.motion.time_at(at)),
+        step.position_at(body.motion.time_at(at)),
+      )
+    }
+  }
+}
+
+pub proof fn lifts_are_on_ticks(tracks: [Track], body: Body, reached: Int, leg: Int) {
+  require is_sound(tracks, body, reached) and 0 <= leg < tracks.size
+
+  claim every step in tracks[leg].steps {
+    tick = body.motion.tick_at(step.lift)
+    0 <= tick <= reached and step.lift == body.motion.time_at(tick)
+  }
+
+  unfold is_sound_track(tracks[leg], body, leg, reached)
 }

@@ -24,7 +24,10 @@ spec fn take_turns(a: Track, b: Track) -> Bool {
 pub fn Timeline.new(stance: [Vec3], waits: [(Int, Int)]) -> Timeline {
   require waits.all(((a, b)) => 0 <= a < stance.size and 0 <= b < stance.size and a != b)
 
-  claim result.waits == waits
+  claim result.waits == waits and result.tracks.size == stance.size
+  claim every leg, track in result.tracks {
+    identical(track.start, stance[leg]) and track.steps.is_empty()
+  }
 
   Timeline { tracks: stance.map(foot => Track.new(foot)), waits }
 }
@@ -39,7 +42,18 @@ pub fn Timeline.may_lift(self, leg: Int, time: Duration) -> Bool {
 pub fn Timeline.add(edit self, step: Footfall) {
   proved require @may_lift(step.leg, step.lift)
 
+  claim @waits == old @waits
+  claim if identical(step.from, (old @tracks)[step.leg].end()) {
+    is_extended(@tracks, old @tracks, step)
+  }
+
   @tracks[step.leg].add(step)
+}
+
+pub spec fn is_extended(tracks: [Track], part: [Track], step: Footfall) -> Bool {
+  tracks.size == part.size and every leg, track in tracks {
+    if leg == step.leg { track.is_extended(part[leg], step) } else { identical(track, part[leg]) }
+  }
 }
 
 // Removes the steps that lift at this time or later.

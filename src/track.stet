@@ -79,7 +79,14 @@ pub fn Track.is_done_by(self, time: Duration) -> Bool {
 pub fn Track.add(edit self, step: Footfall) {
   proved require @is_done_by(step.lift)
 
+  claim @is_extended(old self, Footfall { ..step, from: (old self).end() })
+
   @steps.push(Footfall { ..step, from: @end() })
+}
+
+// Whether this track is another with one more step.
+pub spec fn Track.is_extended(self, part: Track, step: Footfall) -> Bool {
+  identical(@start, part.start) and identical(@steps, part.steps + [step])
 }
 
 // Removes the steps that lift at this time or later.
@@ -118,6 +125,14 @@ fn Track.count_begun(self, time: Duration) -> Int {
   claim every i, step in @steps { (i < result) == (step.lift <= time) }
 
   @steps.partition_point(step => step.lift <= time)
+}
+
+// A step makes no difference until it has lifted.
+pub proof fn rewinding_keeps_the_past(part: Track, whole: Track, cut: Duration, time: Duration) {
+  require part.is_rewound(whole, cut) and time <= cut
+
+  claim identical(part.position_at(time), whole.position_at(time))
+  claim time == cut or part.is_up(time) == whole.is_up(time)
 }
 
 // A planted foot never moves: it's in the same place at any two times with no swing between them.
