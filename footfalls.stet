@@ -3,7 +3,7 @@
 
 pub module
 
-import ./src/body { Body, is_in_reach }
+import ./src/body { Body, is_held_up, is_in_reach }
 import ./src/creature
 import ./src/footholds { is_solid }
 import ./src/gait
@@ -74,9 +74,19 @@ pub fn walk(walker: Creature, path: Motion, ground: Ground) -> Walk
     }
   }
 
+  // The feet that are down support the body from each tick to the next, until it stops. Tick -1 is
+  // the stance that it starts in.
+  claim if succeeds {
+    every tick in -1..stop_of(result.halt, path) {
+      feet = rules.planted_at(result.timeline.tracks, path.time_at(tick))
+      is_held_up(walker, path, feet, max(tick, 0), tick + 1)
+    }
+  }
+
   body = Body.new(walker, path)
-  var timeline = Timeline.new(planner.first_stance(body, ground), walker.waits)
-  proof rules.standing_is_sound(timeline.tracks, body)
+  stance = planner.first_stance(body, ground)
+  var timeline = Timeline.new(stance, walker.waits)
+  proof rules.standing_is_sound(timeline.tracks, body, stance.map(foot => foot.xy()))
   halt = journey.travel(edit timeline, body, ground)
   Walk { timeline, halt, gaits: gait.find_gaits(walker.legs, timeline.tracks, path.tick) }
 }

@@ -100,13 +100,40 @@ pub fn Body.reaches(self, leg: Int, tick: Int, foot: Vec3) -> Bool {
 }
 
 // Whether these feet hold the body up as it moves straight from one tick to another.
+pub spec fn is_held_up(
+  creature: Creature,
+  motion: Motion,
+  feet: [Vec2],
+  from: Int,
+  to: Int,
+) -> Bool {
+  opaque
+  creature.support.holds(feet, center_at(creature, motion, from), center_at(creature, motion, to))
+}
+
+spec fn center_at(creature: Creature, motion: Motion, tick: Int) -> Vec2 {
+  sum_of_centers(creature, motion, tick, motion.segment_count) / F64(motion.segment_count)
+}
+
+spec fn sum_of_centers(creature: Creature, motion: Motion, tick: Int, count: Int) -> Vec2 {
+  if count <= 0 { return Vec2.zero() }
+  center = motion.place_of(tick, count - 1, creature.center_of_mass) else Vec3.zero()
+  sum_of_centers(creature, motion, tick, count - 1) + center.xy()
+}
+
 pub fn Body.is_supported(self, feet: [Vec2], from: Int, to: Int) -> Bool {
+  claim result == is_held_up(@creature, @motion, feet, min(from, @last_tick), min(to, @last_tick))
+
   @creature.support.holds(feet, @center_of_mass(from), @center_of_mass(to))
 }
 
 fn Body.center_of_mass(self, tick: Int) -> Vec2 {
+  claim identical(result, center_at(@creature, @motion, min(tick, @last_tick)))
+
   var sum = Vec2.zero()
   for segment in 0..@motion.segment_count {
+    invariant identical(sum, sum_of_centers(@creature, @motion, min(tick, @last_tick), segment))
+
     sum += @locate(tick, segment, @creature.center_of_mass).xy()
   }
 

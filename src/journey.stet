@@ -4,7 +4,7 @@ import ./footholds { Ground }
 import ./motion { Motion }
 import ./planner { Obstacle, advance, obstacle }
 import ./rules {
-  are_in_reach, are_on_ground, is_sound, lifts_are_on_ticks, rewinding_keeps_sound,
+  are_in_reach, are_on_ground, are_supporting, is_sound, lifts_are_on_ticks, rewinding_keeps_sound,
   sound_to_the_end, stopping_keeps_sound,
 }
 import ./timeline { Timeline }
@@ -31,6 +31,7 @@ pub fn travel(edit timeline: Timeline, take body: Body, ground: Ground) -> Halt?
   claim if succeeds { are_on_ground(timeline.tracks, ground) }
   claim if succeeds {
     are_in_reach(timeline.tracks, body.creature, body.motion, stop_of(result, body.motion))
+      and are_supporting(timeline.tracks, body.creature, body.motion, stop_of(result, body.motion))
   }
 
   var reached = press_on(edit timeline, body, 0, ground)

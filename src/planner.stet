@@ -1,9 +1,10 @@
 // Goes through a motion tick by tick, and lifts each leg that wants to lift and safely can.
-import ./body { Body, is_in_reach }
+import ./body { Body, is_held_up, is_in_reach }
 import ./footholds { Ground, is_solid, is_swing, nearest_foothold, swing }
 import ./motion { Vec2, Vec3 }
 import ./rules {
-  adding_keeps_sound, are_on_ground, can_reach_next, is_sound, moving_on_keeps_sound,
+  adding_keeps_sound, are_on_ground, can_reach_next, has_no_lift_after, is_sound,
+  moving_on_keeps_sound, planted_at, sound_has_no_later_lift,
 }
 import ./timeline { Timeline }
 import ./track { Footfall, Track }
@@ -31,6 +32,10 @@ pub fn first_stance(body: Body, ground: Ground) -> List<Vec3> {
     every leg, foot in result {
       is_solid(foot, ground) and is_in_reach(body.creature.legs[leg], body.motion, 0, foot)
     }
+  }
+
+  claim if succeeds {
+    is_held_up(body.creature, body.motion, result.map(foot => foot.xy()), 0, 0)
   }
 
   var stance = List<Vec3>()
@@ -74,6 +79,7 @@ pub fn advance(
       }
     }
 
+    proof sound_has_no_later_lift(timeline.tracks, body, tick)
     if not can_move_on(body, timeline.tracks, tick) { return tick }
     proof moving_on_keeps_sound(timeline.tracks, body, tick)
   }
@@ -85,6 +91,17 @@ pub fn advance(
 // lifted.
 fn can_move_on(body: Body, tracks: [Track], tick: Int) -> Bool {
   claim if result { can_reach_next(tracks, body, tick) }
+  claim if result
+      and tick < body.last_tick
+      and has_no_lift_after(tracks, body.motion.time_at(tick)) {
+    is_held_up(
+      body.creature,
+      body.motion,
+      planted_at(tracks, body.motion.time_at(tick)),
+      tick,
+      tick + 1,
+    )
+  }
 
   overstretched_leg(body, tracks, tick) is none
     and body.is_supported(planted_feet(body, tracks, tick), tick, tick + 1)
@@ -114,8 +131,15 @@ fn can_spare(body: Body, tracks: [Track], leg: Int, tick: Int) -> Bool {
 
 // The tick can't be before the latest lift.
 fn planted_feet(body: Body, tracks: [Track], tick: Int, without: Int? = none) -> List<Vec2> {
+  spec time = body.motion.time_at(tick)
+  spec is_exact = without is none and has_no_lift_after(tracks, time)
+
+  claim if is_exact { identical(result, planted_at(tracks, time)) }
+
   var feet = List<Vec2>()
   for leg, track in tracks {
+    invariant if is_exact { identical(feet, planted_at(tracks[..leg], time)) }
+
     if without != leg and track.is_done_by(body.time_of(tick)) { feet.push(track.end().xy()) }
   }
 

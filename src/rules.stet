@@ -1,8 +1,8 @@
 // What the planner keeps true of the tracks, however it chooses, rewinds and retries their steps.
-import ./body { Body, is_in_reach }
+import ./body { Body, is_held_up, is_in_reach }
 import ./creature { Creature }
 import ./footholds { Ground, is_solid, is_swing }
-import ./motion { Motion }
+import ./motion { Motion, Vec2 }
 import ./timeline { is_extended, is_rewound }
 import ./track { Footfall, Track, rewinding_keeps_the_past }
 
@@ -29,10 +29,28 @@ pub spec fn are_in_reach(tracks: [Track], creature: Creature, motion: Motion, st
   }
 }
 
+// The feet that are down hold the body up from each tick to the next, until the tick `stop`.
+// Tick -1 is the stance before the walk begins.
+pub spec fn are_supporting(tracks: [Track], creature: Creature, motion: Motion, stop: Int) -> Bool {
+  every tick in -1..stop {
+    is_held_up(creature, motion, planted_at(tracks, motion.time_at(tick)), max(tick, 0), tick + 1)
+  }
+}
+
+// The feet that aren't up at this time, as seen from above.
+pub spec fn planted_at(tracks: [Track], time: Duration) -> [Vec2] {
+  claim result.size <= tracks.size
+
+  last = tracks.last() else return []
+  others = planted_at(tracks[..tracks.size - 1], time)
+  if last.is_up(time) { others } else { others + [last.position_at(time).xy()] }
+}
+
 // Whether the tracks are good for the body up to this tick, and have no lifts after it.
 pub spec fn is_sound(tracks: [Track], body: Body, reached: Int) -> Bool {
   0 <= reached <= body.last_tick
     and tracks.size == body.creature.legs.size
+    and are_supporting(tracks, body.creature, body.motion, reached)
     and every leg, track in tracks { is_sound_track(track, body, leg, reached) }
 }
 
@@ -84,12 +102,29 @@ pub proof fn adding_keeps_sound(
     rewinding_keeps_the_past(before[leg], tracks[leg], step.lift, body.motion.time_at(at))
     prove has_reach(before[leg], body, leg, at)
   }
+
+  prove every at in -1..tick {
+    identical(
+      planted_at(before, body.motion.time_at(at)),
+      planted_at(tracks, body.motion.time_at(at)),
+    )
+  } by {
+    rewinding_keeps_the_past(before[leg], tracks[leg], step.lift, body.motion.time_at(at))
+    same_feet_are_planted(before, tracks, body.motion.time_at(at))
+  }
 }
 
 pub proof fn moving_on_keeps_sound(tracks: [Track], body: Body, tick: Int) {
   require is_sound(tracks, body, tick)
     and tick < body.last_tick
     and can_reach_next(tracks, body, tick)
+  require is_held_up(
+    body.creature,
+    body.motion,
+    planted_at(tracks, body.motion.time_at(tick)),
+    tick,
+    tick + 1,
+  )
 
   claim is_sound(tracks, body, tick + 1)
 
@@ -119,6 +154,20 @@ pub proof fn rewinding_keeps_sound(
   require is_rewound(tracks, whole, body.motion.time_at(from))
 
   claim is_sound(tracks, body, from)
+
+  prove every at in -1..from {
+    identical(
+      planted_at(tracks, body.motion.time_at(at)),
+      planted_at(whole, body.motion.time_at(at)),
+    )
+  } by {
+    time = body.motion.time_at(at)
+    prove every leg, track in tracks { is_alike(track, whole[leg], time) } by {
+      rewinding_keeps_the_past(track, whole[leg], body.motion.time_at(from), time)
+    }
+
+    same_feet_are_planted(tracks, whole, time)
+  }
 
   prove every leg, track in tracks { is_sound_track(track, body, leg, from) } by {
     unfold is_sound_track(whole[leg], body, leg, reached)
@@ -162,13 +211,18 @@ pub proof fn stopping_keeps_sound(tracks: [Track], moving: Body, stopped: Body, 
   }
 }
 
-pub proof fn standing_is_sound(tracks: [Track], body: Body) {
+pub proof fn standing_is_sound(tracks: [Track], body: Body, stance: [Vec2]) {
   require tracks.size == body.creature.legs.size
   require every leg, track in tracks {
     track.steps.is_empty() and is_in_reach(body.creature.legs[leg], body.motion, 0, track.start)
   }
 
+  require identical(stance, tracks.map(track => track.start.xy()))
+    and is_held_up(body.creature, body.motion, stance, 0, 0)
+
   claim is_sound(tracks, body, 0)
+
+  all_start_planted(tracks, body.motion.time_at(-1))
 }
 
 // The steps that are in the air when the body stops land within reach, and then nothing moves.
@@ -219,4 +273,44 @@ pub proof fn lifts_are_on_ticks(tracks: [Track], body: Body, reached: Int, leg: 
   }
 
   unfold is_sound_track(tracks[leg], body, leg, reached)
+}
+
+spec fn is_alike(a: Track, b: Track, time: Duration) -> Bool {
+  a.is_up(time) == b.is_up(time) and identical(a.position_at(time), b.position_at(time))
+}
+
+proof fn same_feet_are_planted(a: [Track], b: [Track], time: Duration) {
+  require a.size == b.size and every leg, track in a { is_alike(track, b[leg], time) }
+
+  claim identical(planted_at(a, time), planted_at(b, time))
+
+  if a.size > 0 {
+    same_feet_are_planted(a[..a.size - 1], b[..b.size - 1], time)
+  }
+}
+
+proof fn all_start_planted(tracks: [Track], time: Duration) {
+  require every track in tracks { track.steps.is_empty() }
+
+  claim identical(planted_at(tracks, time), tracks.map(track => track.start.xy()))
+
+  if tracks.size > 0 { all_start_planted(tracks[..tracks.size - 1], time) }
+}
+
+pub spec fn has_no_lift_after(tracks: [Track], time: Duration) -> Bool {
+  every track in tracks {
+    every step in track.steps { step.lift <= time }
+  }
+}
+
+pub proof fn sound_has_no_later_lift(tracks: [Track], body: Body, reached: Int) {
+  require is_sound(tracks, body, reached)
+
+  claim has_no_lift_after(tracks, body.motion.time_at(reached))
+
+  prove every leg, track in tracks {
+    every step in track.steps { step.lift <= body.motion.time_at(reached) }
+  } by {
+    lifts_are_on_ticks(tracks, body, reached, leg)
+  }
 }
