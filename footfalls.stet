@@ -7,7 +7,7 @@ import ./src/body { Body, is_held_up, is_in_reach }
 import ./src/creature
 import ./src/footholds { is_solid }
 import ./src/gait
-import ./src/journey { stop_of }
+import ./src/journey { is_on_the_way, stop_of }
 import ./src/motion
 import ./src/planner
 import ./src/rules
@@ -43,7 +43,7 @@ pub type Walk { timeline: Timeline, pub readonly halt: Halt?, pub readonly gaits
 // Plans a walk. `ground` is given a point as seen from above, and returns the height of the solid
 // ground there, or none where a foot can't stand.
 pub fn walk(walker: Creature, path: Motion, ground: Ground) -> Walk
-    fails CreatureProblem | CannotStand | BadGround {
+    fails CreatureProblem | CannotStand | BadGround uses nothing {
   // Two legs that wait for each other are never up together.
   claim if succeeds {
     every pair in walker.waits {
@@ -82,6 +82,15 @@ pub fn walk(walker: Creature, path: Motion, ground: Ground) -> Walk
       is_held_up(walker, path, feet, max(tick, 0), tick + 1)
     }
   }
+
+  // No foot lifts or lands between ticks, and none lifts once the body has stopped. So the feet
+  // that supported it up to then stay where they are.
+  claim if succeeds {
+    rules.are_on_ticks(result.timeline.tracks, path, stop_of(result.halt, path))
+  }
+
+  // A halt is at a tick before the motion's end, and its distance is the head's at that tick.
+  claim if succeeds and result.halt is some(halt) { is_on_the_way(halt, path) }
 
   body = Body.new(walker, path)
   stance = planner.first_stance(body, ground)

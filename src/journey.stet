@@ -4,8 +4,8 @@ import ./footholds { Ground }
 import ./motion { Motion }
 import ./planner { Obstacle, advance, obstacle }
 import ./rules {
-  are_in_reach, are_on_ground, are_supporting, is_sound, lifts_are_on_ticks, rewinding_keeps_sound,
-  sound_to_the_end, stopping_keeps_sound,
+  are_in_reach, are_on_ground, are_supporting, is_sound, sound_is_on_ticks, are_on_ticks,
+  rewinding_keeps_sound, sound_to_the_end, stopping_keeps_sound,
 }
 import ./timeline { Timeline }
 import ./track { Track }
@@ -22,6 +22,14 @@ pub spec fn stop_of(halt: Halt?, motion: Motion) -> Int {
   if halt is some(early) { motion.tick_at(early.time) } else { motion.last_tick() }
 }
 
+// Whether a halt is at a tick before the motion's end, and gives the head's distance at that tick.
+pub spec fn is_on_the_way(halt: Halt, motion: Motion) -> Bool {
+  tick = motion.tick_at(halt.time)
+  0 <= tick < motion.last_tick()
+    and halt.time == motion.time_at(tick)
+    and identical(halt.distance, motion.distance_to(tick))
+}
+
 // Adds all of a walk's steps to a timeline that has none. Returns none if the body gets to the end.
 pub fn travel(edit timeline: Timeline, take body: Body, ground: Ground) -> Halt? {
   proved require are_on_ground(timeline.tracks, ground) and is_sound(timeline.tracks, body, 0)
@@ -33,6 +41,12 @@ pub fn travel(edit timeline: Timeline, take body: Body, ground: Ground) -> Halt?
     are_in_reach(timeline.tracks, body.creature, body.motion, stop_of(result, body.motion))
       and are_supporting(timeline.tracks, body.creature, body.motion, stop_of(result, body.motion))
   }
+
+  claim if succeeds {
+    are_on_ticks(timeline.tracks, body.motion, stop_of(result, body.motion))
+  }
+
+  claim if succeeds and result is some(halt) { is_on_the_way(halt, body.motion) }
 
   var reached = press_on(edit timeline, body, 0, ground)
   if reached == body.last_tick {
@@ -121,6 +135,7 @@ fn earliest_open_lift(timeline: Timeline, body: Body, tick: Int) -> Int {
   claim 0 <= result <= tick
   claim every track in timeline.tracks { lands_or_lifts_late(track, body.motion, tick, result) }
 
+  proof sound_is_on_ticks(timeline.tracks, body, tick)
   var earliest = tick
   for leg, track in timeline.tracks {
     invariant 0 <= earliest <= tick
@@ -128,7 +143,6 @@ fn earliest_open_lift(timeline: Timeline, body: Body, tick: Int) -> Int {
       lands_or_lifts_late(done, body.motion, tick, earliest)
     }
 
-    proof lifts_are_on_ticks(timeline.tracks, body, tick, leg)
     if track.steps.last() is some(step) and step.land > body.time_of(tick) {
       earliest = min(earliest, body.tick_of(step.lift))
     }

@@ -4,7 +4,7 @@ import ./footholds { Ground, is_solid, is_swing, nearest_foothold, swing }
 import ./motion { Vec2, Vec3 }
 import ./rules {
   adding_keeps_sound, are_on_ground, can_reach_next, has_no_lift_after, is_sound,
-  moving_on_keeps_sound, planted_at, sound_has_no_later_lift,
+  moving_on_keeps_sound, planted_at, sound_is_on_ticks,
 }
 import ./timeline { Timeline }
 import ./track { Footfall, Track }
@@ -79,7 +79,7 @@ pub fn advance(
       }
     }
 
-    proof sound_has_no_later_lift(timeline.tracks, body, tick)
+    proof sound_is_on_ticks(timeline.tracks, body, tick)
     if not can_move_on(body, timeline.tracks, tick) { return tick }
     proof moving_on_keeps_sound(timeline.tracks, body, tick)
   }

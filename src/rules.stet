@@ -46,6 +46,17 @@ pub spec fn planted_at(tracks: [Track], time: Duration) -> [Vec2] {
   if last.is_up(time) { others } else { others + [last.position_at(time).xy()] }
 }
 
+// Every step lifts at a tick that's before the tick `stop`, and lands at a tick.
+pub spec fn are_on_ticks(tracks: [Track], motion: Motion, stop: Int) -> Bool {
+  every track in tracks {
+    every step in track.steps {
+      0 <= motion.tick_at(step.lift) < stop
+        and step.lift == motion.time_at(motion.tick_at(step.lift))
+        and step.land == motion.time_at(motion.tick_at(step.land))
+    }
+  }
+}
+
 // Whether the tracks are good for the body up to this tick, and have no lifts after it.
 pub spec fn is_sound(tracks: [Track], body: Body, reached: Int) -> Bool {
   0 <= reached <= body.last_tick
@@ -230,7 +241,9 @@ pub proof fn sound_to_the_end(tracks: [Track], body: Body) {
   require is_sound(tracks, body, body.last_tick)
 
   claim are_in_reach(tracks, body.creature, body.motion, body.last_tick)
+  claim are_on_ticks(tracks, body.motion, body.last_tick)
 
+  sound_is_on_ticks(tracks, body, body.last_tick)
   prove every leg, track in tracks {
     every tick: Int {
       if tick >= 0 { has_reach(track, body, leg, tick) }
@@ -264,17 +277,6 @@ proof fn reach_lasts(track: Track, body: Body, leg: Int) {
   }
 }
 
-pub proof fn lifts_are_on_ticks(tracks: [Track], body: Body, reached: Int, leg: Int) {
-  require is_sound(tracks, body, reached) and 0 <= leg < tracks.size
-
-  claim every step in tracks[leg].steps {
-    tick = body.motion.tick_at(step.lift)
-    0 <= tick <= reached and step.lift == body.motion.time_at(tick)
-  }
-
-  unfold is_sound_track(tracks[leg], body, leg, reached)
-}
-
 spec fn is_alike(a: Track, b: Track, time: Duration) -> Bool {
   a.is_up(time) == b.is_up(time) and identical(a.position_at(time), b.position_at(time))
 }
@@ -303,14 +305,15 @@ pub spec fn has_no_lift_after(tracks: [Track], time: Duration) -> Bool {
   }
 }
 
-pub proof fn sound_has_no_later_lift(tracks: [Track], body: Body, reached: Int) {
+pub proof fn sound_is_on_ticks(tracks: [Track], body: Body, reached: Int) {
   require is_sound(tracks, body, reached)
 
+  claim are_on_ticks(tracks, body.motion, min(reached + 1, body.last_tick))
   claim has_no_lift_after(tracks, body.motion.time_at(reached))
 
   prove every leg, track in tracks {
-    every step in track.steps { step.lift <= body.motion.time_at(reached) }
+    every step in track.steps { is_sound_step(step, body, leg, reached) }
   } by {
-    lifts_are_on_ticks(tracks, body, reached, leg)
+    unfold is_sound_track(track, body, leg, reached)
   }
 }
