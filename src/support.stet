@@ -9,6 +9,14 @@ pub type Support = balanced(F64) | feet_down(Int)
 // Whether these feet hold the body up while its center of mass moves straight from one point to
 // another. The polygon is convex, so it's enough to test the two ends.
 internal fn Support.holds(self, feet: [Vec2], from: Vec2, to: Vec2) -> Bool {
+  claim if self is :feet_down(count) { result == (feet.size >= count) }
+  claim if self is :balanced(margin) and result {
+    is_ringed(from, feet, margin) and is_ringed(to, feet, margin)
+  }
+
+  // However the arithmetic rounds, the weight is never past all of the feet along either axis.
+  claim if self is :balanced(_) and result { not overhangs(from, feet) and not overhangs(to, feet) }
+
   match self {
     :feet_down(count) => feet.size >= count
     :balanced(margin) => {
@@ -18,9 +26,48 @@ internal fn Support.holds(self, feet: [Vec2], from: Vec2, to: Vec2) -> Bool {
   }
 }
 
+// Whether three or more of the feet make a ring that has the point at least this far to the left of
+// each of its edges.
+spec fn is_ringed(point: Vec2, feet: [Vec2], margin: F64) -> Bool {
+  any ring: List<Vec2> { are_among(ring, feet) and goes_around(ring, point, margin) }
+}
+
+spec fn are_among(some_feet: [Vec2], feet: [Vec2]) -> Bool {
+  every one in some_feet {
+    any foot in feet { identical(one, foot) }
+  }
+}
+
+spec fn goes_around(ring: [Vec2], point: Vec2, margin: F64) -> Bool {
+  ring.size >= 3 and every i, corner in ring {
+    edge = ring[(i + 1) % ring.size] - corner
+    edge.cross(point - corner) >= margin * edge.length()
+  }
+}
+
+spec fn overhangs(point: Vec2, feet: [Vec2]) -> Bool {
+  (every foot in feet { point.x < foot.x })
+    or (every foot in feet { point.x > foot.x })
+    or (every foot in feet { point.y < foot.y })
+    or (every foot in feet { point.y > foot.y })
+}
+
+fn is_amid(point: Vec2, feet: [Vec2]) -> Bool {
+  feet.any(foot => foot.x <= point.x)
+    and feet.any(foot => foot.x >= point.x)
+    and feet.any(foot => foot.y <= point.y)
+    and feet.any(foot => foot.y >= point.y)
+}
+
 // The corners go counterclockwise. Fewer than three have no inside.
 fn is_inside(corners: [Vec2], point: Vec2, margin: F64) -> Bool {
-  if corners.size < 3 { return false }
+  claim if result {
+    goes_around(corners, point, margin) and not overhangs(point, corners)
+  }
+
+  // Rounding can turn a row of feet into a sliver, whose edges all pass a point that's in line with
+  // it, however far past its end.
+  if corners.size < 3 or not is_amid(point, corners) { return false }
   for i, corner in corners {
     edge = corners[(i + 1) % corners.size] - corner
     if not (edge.cross(point - corner) >= margin * edge.length()) { return false }
@@ -31,6 +78,8 @@ fn is_inside(corners: [Vec2], point: Vec2, margin: F64) -> Bool {
 
 // Returns the corners counterclockwise, by Andrew's monotone chain.
 fn convex_hull(points: [Vec2]) -> List<Vec2> {
+  claim are_among(result, points)
+
   var sorted = points.sorted_by(point => (point.x, point.y))
   lower = half_hull(sorted)
   sorted.reverse()
@@ -39,6 +88,8 @@ fn convex_hull(points: [Vec2]) -> List<Vec2> {
 
 // Leaves out the last corner, since the other half starts there.
 fn half_hull(sorted: [Vec2]) -> List<Vec2> {
+  claim are_among(result, sorted)
+
   var chain = List<Vec2>()
   for point in sorted {
     while chain.size >= 2 and not turns_left(chain[chain.size - 2], chain[chain.size - 1], point) {

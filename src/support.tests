@@ -45,3 +45,16 @@ test "a point is balanced just when some three feet surround it" (
 
   expect balances(feet, center) == is_surrounded
 }
+
+test "a slanting row of feet doesn't balance a weight that's in line with it but past its end" {
+  for turn in 0..2000 {
+    along = vec2((F64(turn) / 300).cos(), (F64(turn) / 300).sin())
+    for origin in [vec2(0.0, 0.0), vec2(0.3, 0.7)] {
+      row = [0.1, 0.4, 0.7, 1.3].map(place => origin + along * place)
+      for count in 3..=4 {
+        expect not balances(row[..count], origin)
+          and not balances(row[..count], origin + along * 2.0)
+      }
+    }
+  }
+}

@@ -40,7 +40,9 @@ pub fn is_supported(
 }
 
 // A body tips over the line through two feet if no foot is beyond the line, and its weight is.
+// It also tips over the end of a row of feet, if they're all to one side of its weight.
 fn can_tip(feet: [Vec2], center: Vec2, margin: F64) -> Bool {
+  if feet.any(a => feet.all(foot => (foot - center).dot(a - center) > 1e-12)) { return true }
   feet.any(a => feet.any(b => {
     inward = (b - a).perpendicular().normalize() else return false
     inward.dot(center - a) < margin - 1e-9 and feet.all(foot => inward.dot(foot - a) >= -1e-12)
