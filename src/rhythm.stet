@@ -44,7 +44,7 @@ fn repeats_first(lifts: [List<Duration>], firsts: [Int], cycle: Int, tick: Durat
   for leg, times in lifts {
     lift = times.get(firsts[leg] + cycle) else return false
     offset = times[firsts[leg]] - first_begin
-    is_on_beat = offset <= period + slack and (lift - begin - offset).abs() <= slack
+    is_on_beat = lift <= end + slack and (lift - begin - offset).abs() <= slack
     steps_again = times.get(firsts[leg] + cycle + 1) is some(next) and next < end - slack
     if not is_on_beat or steps_again { return false }
   }

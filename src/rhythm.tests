@@ -21,6 +21,12 @@ test "there's no rhythm if a leg is off the beat, skips a step, adds one or star
   expect rhythms_of([[0, 8, 16, 24], other]).is_empty()
 }
 
+test "a leg that's more than a cycle behind isn't in the rhythm, however coarse the ticks are" {
+  lifts: List<List<Int>> = [[24, 28, 31, 34, 37], [23, 29, 33, 37, 40]]
+  expect find_rhythms(lifts.map(ticks => ticks.map(tick => 50ms * tick)), 50ms)
+    .all(rhythm => rhythm.from > 50ms * 24)
+}
+
 test "legs that drift apart have no long rhythm" {
   steady = List.filled_by(40, cycle => 1s * cycle)
   slower = List.filled_by(40, cycle => 1020ms * cycle)

@@ -59,8 +59,10 @@ pub fn audited(
     List.filled_by(segment_count, segment => pose_at(time.float_seconds(), segment))
   }, ground)
 
-  for gait in plan.gaits {
+  for i, gait in plan.gaits {
+    expect i == 0 or plan.gaits[i - 1].until <= gait.from
     expect_repeats(plan, gait, tick)
+    expect_true_figures(creature, plan, gait, tick)
     expect_true_name(creature, plan, gait, tick)
   }
 
@@ -140,6 +142,27 @@ fn expect_repeats(plan: Walk, gait: Gait, tick: Duration) {
       })
     }
   }
+}
+
+// Every leg has a phase, and steps once for each cycle, though its last may be off the beat.
+fn expect_true_figures(creature: Creature, plan: Walk, gait: Gait, tick: Duration) {
+  starts = cycle_starts(plan, gait)
+  cycles = starts.size - 1
+  expect starts.first() == gait.from and starts.last() == gait.until
+  expect gait.period == (gait.until - gait.from) / cycles
+  expect gait.phases.size == creature.legs.size and gait.phases.all(phase => 0.0 <= phase < 1.0)
+
+  slack = tick + (starts[1] - starts[0]) / 25
+  for leg in 0..creature.legs.size {
+    steps = plan.footfalls_of(leg)
+    expect steps.count(step => gait.from <= step.lift <= gait.until + slack) >= cycles
+    expect steps.count(step => gait.from <= step.lift < gait.until - slack) <= cycles
+  }
+
+  ticks = (gait.until - gait.from) / tick
+  down =
+    List.filled_by(ticks, count => gait.from + tick * count).count(time => not plan.is_up(0, time))
+  expect (gait.duty_factor - F64(down) / F64(ticks)).abs() < 1e-4
 }
 
 // The last of these is where the gait ends.
