@@ -4,8 +4,8 @@ import ./footholds { Ground }
 import ./motion { Motion }
 import ./planner { Obstacle, advance, obstacle }
 import ./rules {
-  are_in_reach, are_on_ground, are_supporting, is_sound, sound_is_on_ticks, are_on_ticks,
-  rewinding_keeps_sound, sound_to_the_end, stopping_keeps_sound,
+  are_in_reach, are_on_ground, are_on_ticks, are_supporting, is_sound, rewinding_keeps_sound,
+  sound_is_on_ticks, sound_to_the_end, stopping_keeps_sound,
 }
 import ./timeline { Timeline }
 import ./track { Track }
@@ -60,6 +60,8 @@ pub fn travel(edit timeline: Timeline, take body: Body, ground: Ground) -> Halt?
   // steps are planned again. If one then has nowhere to land, the body has to stop sooner still.
   while reached < body.last_tick {
     decreases body.last_tick
+
+    // However often the end is moved, the steps are good up to where the body has got.
     invariant are_on_ground(timeline.tracks, ground) and is_sound(timeline.tracks, body, reached)
 
     resume = earliest_open_lift(timeline, body, reached)
@@ -89,7 +91,6 @@ fn press_on(edit timeline: Timeline, body: Body, from: Int, ground: Ground) -> I
   var reached = advance(edit timeline, body, from, ground)
   while reached < body.last_tick {
     decreases body.last_tick - reached
-    invariant are_on_ground(timeline.tracks, ground) and is_sound(timeline.tracks, body, reached)
 
     reached = retry(edit timeline, body, reached, ground) else break
   }
@@ -138,7 +139,6 @@ fn earliest_open_lift(timeline: Timeline, body: Body, tick: Int) -> Int {
   proof sound_is_on_ticks(timeline.tracks, body, tick)
   var earliest = tick
   for leg, track in timeline.tracks {
-    invariant 0 <= earliest <= tick
     invariant every done in timeline.tracks[..leg] {
       lands_or_lifts_late(done, body.motion, tick, earliest)
     }

@@ -110,9 +110,6 @@ internal proof fn time_never_goes_back(motion: Motion, a: Int, b: Int) {
   require a <= b
 
   claim motion.time_at(a) <= motion.time_at(b)
-
-  unfold motion.time_at(a)
-  unfold motion.time_at(b)
 }
 
 internal proof fn ticks_have_own_times(motion: Motion, last: Int, tick: Int) {
@@ -122,10 +119,6 @@ internal proof fn ticks_have_own_times(motion: Motion, last: Int, tick: Int) {
 
   claim motion.tick_at(motion.time_at(tick)) == tick
   claim (motion.time_at(tick) < 0s) == (tick < 0)
-
-  unfold motion.has_time_for(last)
-  unfold motion.time_at(tick)
-  unfold motion.tick_at(motion.time_at(tick))
 }
 
 internal proof fn later_tick_has_later_time(motion: Motion, last: Int, a: Int, b: Int) {

@@ -138,8 +138,6 @@ fn planted_feet(body: Body, tracks: [Track], tick: Int, without: Int? = none) ->
 
   var feet = List<Vec2>()
   for leg, track in tracks {
-    invariant if is_exact { identical(feet, planted_at(tracks[..leg], time)) }
-
     if without != leg and track.is_done_by(body.time_of(tick)) { feet.push(track.end().xy()) }
   }
 

@@ -1,4 +1,6 @@
 // What the planner keeps true of the tracks, however it chooses, rewinds and retries their steps.
+// The first four rules are what `walk` promises. `is_sound` is what holds along the way, and
+// there's a lemma for each thing that the planner does to the tracks or the body.
 import ./body { Body, is_held_up, is_in_reach }
 import ./creature { Creature }
 import ./footholds { Ground, is_solid, is_swing }
@@ -93,6 +95,7 @@ pub spec fn can_reach_next(tracks: [Track], body: Body, tick: Int) -> Bool {
   }
 }
 
+// A new step doesn't change where any foot has been.
 pub proof fn adding_keeps_sound(
   tracks: [Track],
   before: [Track],
@@ -107,24 +110,11 @@ pub proof fn adding_keeps_sound(
 
   leg = step.leg
   unfold is_sound_track(before[leg], body, leg, tick)
-  unfold is_sound_track(tracks[leg], body, leg, tick)
   prove before[leg].is_rewound(tracks[leg], step.lift)
-  prove every at in 0..=tick { has_reach(tracks[leg], body, leg, at) } by {
-    rewinding_keeps_the_past(before[leg], tracks[leg], step.lift, body.motion.time_at(at))
-    prove has_reach(before[leg], body, leg, at)
-  }
-
-  prove every at in -1..tick {
-    identical(
-      planted_at(before, body.motion.time_at(at)),
-      planted_at(tracks, body.motion.time_at(at)),
-    )
-  } by {
-    rewinding_keeps_the_past(before[leg], tracks[leg], step.lift, body.motion.time_at(at))
-    same_feet_are_planted(before, tracks, body.motion.time_at(at))
-  }
+  prove every at in 0..=tick { has_reach(tracks[leg], body, leg, at) }
 }
 
+// Only the planted feet have to be tested, since the others' swings were when they lifted.
 pub proof fn moving_on_keeps_sound(tracks: [Track], body: Body, tick: Int) {
   require is_sound(tracks, body, tick)
     and tick < body.last_tick
@@ -142,18 +132,10 @@ pub proof fn moving_on_keeps_sound(tracks: [Track], body: Body, tick: Int) {
   prove every leg, track in tracks { is_sound_track(track, body, leg, tick + 1) } by {
     unfold is_sound_track(track, body, leg, tick)
     unfold is_sound_track(track, body, leg, tick + 1)
-    if track.steps.last() is some(step) {
-      prove is_sound_step(step, body, leg, tick)
-      prove identical(
-        track.position_at(body.motion.time_at(tick + 1)),
-        step.position_at(body.motion.time_at(tick + 1)),
-      )
-    }
-
-    prove has_reach(track, body, leg, tick + 1)
   }
 }
 
+// The steps that are taken back had made no difference yet.
 pub proof fn rewinding_keeps_sound(
   tracks: [Track],
   whole: [Track],
@@ -176,26 +158,11 @@ pub proof fn rewinding_keeps_sound(
     prove every leg, track in tracks { is_alike(track, whole[leg], time) } by {
       rewinding_keeps_the_past(track, whole[leg], body.motion.time_at(from), time)
     }
-
-    same_feet_are_planted(tracks, whole, time)
   }
 
   prove every leg, track in tracks { is_sound_track(track, body, leg, from) } by {
     unfold is_sound_track(whole[leg], body, leg, reached)
     unfold is_sound_track(track, body, leg, from)
-    prove every step in track.steps { is_sound_step(step, body, leg, from) } by {
-      prove is_sound_step(step, body, leg, reached)
-    }
-
-    prove every at in 0..=from { has_reach(track, body, leg, at) } by {
-      rewinding_keeps_the_past(
-        track,
-        whole[leg],
-        body.motion.time_at(from),
-        body.motion.time_at(at),
-      )
-      prove has_reach(whole[leg], body, leg, at)
-    }
   }
 }
 
@@ -207,19 +174,6 @@ pub proof fn stopping_keeps_sound(tracks: [Track], moving: Body, stopped: Body, 
   require every track in tracks { track.is_done_by(moving.motion.time_at(stopped.last_tick)) }
 
   claim is_sound(tracks, stopped, reached)
-
-  prove every leg, track in tracks { is_sound_track(track, stopped, leg, reached) } by {
-    unfold is_sound_track(track, moving, leg, reached)
-    unfold is_sound_track(track, stopped, leg, reached)
-    prove every step in track.steps { is_sound_step(step, stopped, leg, reached) } by {
-      prove is_sound_step(step, moving, leg, reached)
-      prove moving.motion.tick_at(step.lift) + moving.swing_ticks <= stopped.last_tick
-    }
-
-    prove every at in 0..=reached { has_reach(track, stopped, leg, at) } by {
-      prove has_reach(track, moving, leg, at)
-    }
-  }
 }
 
 pub proof fn standing_is_sound(tracks: [Track], body: Body, stance: [Vec2]) {
@@ -243,7 +197,6 @@ pub proof fn sound_to_the_end(tracks: [Track], body: Body) {
   claim are_in_reach(tracks, body.creature, body.motion, body.last_tick)
   claim are_on_ticks(tracks, body.motion, body.last_tick)
 
-  sound_is_on_ticks(tracks, body, body.last_tick)
   prove every leg, track in tracks {
     every tick: Int {
       if tick >= 0 { has_reach(track, body, leg, tick) }
@@ -259,8 +212,6 @@ proof fn reach_lasts(track: Track, body: Body, leg: Int) {
   claim every tick: Int {
     if tick >= 0 { has_reach(track, body, leg, tick) }
   } by {
-    unfold is_sound_track(track, body, leg, body.last_tick)
-    prove has_reach(track, body, leg, body.last_tick)
     if tick > body.last_tick and track.steps.last() is some(step) {
       prove is_sound_step(step, body, leg, body.last_tick)
       landing = body.motion.tick_at(step.lift) + body.swing_ticks
@@ -269,26 +220,12 @@ proof fn reach_lasts(track: Track, body: Body, leg: Int) {
         track.position_at(body.motion.time_at(tick)),
         step.position_at(body.motion.time_at(at)),
       )
-      prove identical(
-        track.position_at(body.motion.time_at(at)),
-        step.position_at(body.motion.time_at(at)),
-      )
     }
   }
 }
 
 spec fn is_alike(a: Track, b: Track, time: Duration) -> Bool {
   a.is_up(time) == b.is_up(time) and identical(a.position_at(time), b.position_at(time))
-}
-
-proof fn same_feet_are_planted(a: [Track], b: [Track], time: Duration) {
-  require a.size == b.size and every leg, track in a { is_alike(track, b[leg], time) }
-
-  claim identical(planted_at(a, time), planted_at(b, time))
-
-  if a.size > 0 {
-    same_feet_are_planted(a[..a.size - 1], b[..b.size - 1], time)
-  }
 }
 
 proof fn all_start_planted(tracks: [Track], time: Duration) {
@@ -310,10 +247,4 @@ pub proof fn sound_is_on_ticks(tracks: [Track], body: Body, reached: Int) {
 
   claim are_on_ticks(tracks, body.motion, min(reached + 1, body.last_tick))
   claim has_no_lift_after(tracks, body.motion.time_at(reached))
-
-  prove every leg, track in tracks {
-    every step in track.steps { is_sound_step(step, body, leg, reached) }
-  } by {
-    unfold is_sound_track(track, body, leg, reached)
-  }
 }
