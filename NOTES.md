@@ -50,4 +50,6 @@ None.
 - Names go by phases, to within 0.06 of the cycle. Steps that follow one another are named as they
   would be at a middling speed, however long the pause before the next round: a short delay along a
   side is even only to within half a swing, or a quarter of the delay if that's more.
+- A walk is refused with `bad_swing_time` if its last step could land too late for a Duration, which
+  is after about 36,000 years.
 - The same inputs always give the same walk.

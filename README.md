@@ -88,15 +88,37 @@ Proved, for every walk that's returned:
 - A planted foot never moves. It's in the same place at any two times with none of its steps between
   them, and each step starts where the last one ended.
 - Two legs that wait for each other are never up together.
+- A foot that isn't up is on solid ground, at just the height that the ground's test gives there.
+- At every tick, every foot is within its leg's reach, whether it's planted or in the air. That goes
+  on after the body has stopped.
+- The feet that are down support the body at the start, and at both ends of every tick until it
+  stops. No foot lifts after that, and none lifts or lands between ticks. For `:feet_down(n)`, at
+  least n feet are down. For `:balanced(margin)`, three or more of them make a ring that has the
+  center of mass at least that far inside each edge.
+- A halt is at a tick before the motion's end, and its distance is the one that's worked out for
+  that tick.
+- `footfalls()` has just the legs' steps, in order of lift and then of leg.
 
-Checked at every tick while a walk is planned, and not proved: the planted feet support the body, and
-every foot is within reach. The tests check both again with geometry of their own.
+Reach and support hold because the planner checks them at every tick, and halts if it can't keep
+them. What's proved is that no step, retry or halt gets past those checks.
 
-Only tested: feet land on solid ground, arcs clear it, a halt comes no sooner than it should at a
-cliff, `footfalls()` merges the legs' steps in order, and gaits are found and named correctly.
-Besides the examples, the tests audit the walks of generated creatures over generated ground, and
-check that legs which are said to step together do. They also lay generated kerbs, stairs and blocks
-in the robot's way, and look at its feet every 0.1 ms.
+Where the proofs stop:
+- They'd allow a planner that always failed, or halted at once. That it gets anywhere is only tested.
+- They take the hips and the center of mass from the package's own sampling and turning of the poses,
+  and a halt's distance from its own sum. Those are only tested, against geometry of the tests' own.
+- Lengths are compared in floating point, so a margin or a reach may be out by a rounding error.
+  Nothing checks reach between ticks, or support if the body swerves between them.
+- They're about calls that return. That `walk` ends and doesn't panic is only tested.
+- Stet proves them for the grounds that the demos and scripts pass in, though no proof step relies on
+  those. To have one proved for your ground, claim it on your own function that calls `walk`.
+
+Only tested: arcs clear the ground, a halt's obstacle is true, a halt comes no sooner than it should
+at a cliff, and gaits are found and named correctly. Besides the examples, the tests:
+- audit the walks of generated creatures over generated ground, against every rule. The creatures
+  bend, are lopsided, and walk for up to 19 s or speed up until they halt.
+- take a fixed sample of 100 of those, and see that at least 93 get to the end.
+- lay generated kerbs, stairs, blocks, ramps and ridges in the way of four creatures, at several
+  speeds and in any direction, and look at 2,000 points of each arc.
 
 Planning a minute's walk for forty legs takes about 60 ms. The time grows with the square of the
 number of legs, so a thousand take about 30 s. The ground's test is called a few hundred times for
