@@ -1,0 +1,29 @@
+// Walls that are thin enough for a leg to reach the floor behind them, but may be too high for its
+// foot to get there.
+import footfalls { Creature, Motion, Vec2, walk }
+
+import ./zoo { robot, robot_at }
+
+fn wall(height: F64, point: Vec2) -> F64? {
+  if 1.0 < point.x < 1.03 { height } else { 0.0 }
+}
+
+test "a robot can't step over a wall that's 3 m high, even if its swing only takes a tick" {
+  (tick, swing_time) = each((200ms, 200ms), (10ms, 10ms))
+  motion = Motion.rigid(20s, seconds => robot_at(0.1 * seconds), tick)
+  plan = walk(Creature { ..robot(), swing_time }, motion, point => wall(3.0, point))
+  expect plan.halt is not none
+}
+
+test "a foot that goes over a wall is within reach between ticks too" {
+  motion = Motion.rigid(20s, seconds => robot_at(0.1 * seconds), each(33ms, 70ms, 100ms))
+  creature = robot()
+  plan = walk(creature, motion, point => wall(0.24, point))
+  for count in 0..20_000 {
+    time = 1ms * count
+    pose = robot_at(0.1 * min(time, plan.halt?.time else time).float_seconds())
+    for index, leg in creature.legs {
+      expect (plan.foot_at(index, time) - pose.to_world(leg.hip)).length() <= leg.reach
+    }
+  }
+}
