@@ -33,6 +33,11 @@ pub fn audited(
     poses =
       List.filled_by(segment_count, segment => pose_at(min(time, stop).float_seconds(), segment))
     expect_sound_legs(creature, plan, poses, time, ground)
+    next = List.filled_by(segment_count, segment => {
+      pose_at(min(time + tick, stop).float_seconds(), segment)
+    })
+
+    expect_in_reach_between(creature, plan, poses, next, time, tick)
 
     // The feet that are down change on the tick, and those before and after both have to do.
     expect is_supported(creature, plan, poses, time)
@@ -95,6 +100,26 @@ fn expect_sound_legs(
     // A caller who finds the hip by `to_world` needn't allow for rounding.
     expect (foot - poses[leg.segment].to_world(leg.hip)).length() <= leg.reach
     if not plan.is_up(index, time) { expect ground(foot.xy()) == foot.z }
+  }
+}
+
+// From one tick to the next, each hip is taken to move straight.
+fn expect_in_reach_between(
+  creature: Creature,
+  plan: Walk,
+  poses: [Pose],
+  next: [Pose],
+  time: Duration,
+  tick: Duration,
+) {
+  for index, leg in creature.legs {
+    from = placed(poses[leg.segment], leg.hip)
+    to = placed(next[leg.segment], leg.hip)
+    for count in 1..25 {
+      passed = tick * count / 25
+      hip = from + (to - from) * (passed.float_seconds() / tick.float_seconds())
+      expect (plan.foot_at(index, time + passed) - hip).length() <= leg.reach * (1.0 + rounding)
+    }
   }
 }
 

@@ -2,6 +2,7 @@
 // foot to get there.
 import footfalls { Creature, Motion, Vec2, walk }
 
+import ./audit { audited }
 import ./zoo { robot, robot_at }
 
 fn wall(height: F64, point: Vec2) -> F64? {
@@ -26,4 +27,23 @@ test "a foot that goes over a wall is within reach between ticks too" {
       expect (plan.foot_at(index, time) - pose.to_world(leg.hip)).length() <= leg.reach
     }
   }
+}
+
+type Centimeters = Int where 10 <= it <= 40
+type Ticks = Int where 1 <= it <= 8
+type Pace = Int where 1 <= it <= 4
+
+test "a walk up to any wall keeps the rules, however few ticks a swing takes" (
+  height: Centimeters,
+  swing: Ticks,
+  pace: Pace,
+) {
+  set_time_limit(120s)
+  _ = audited(
+    robot(),
+    16s / pace,
+    (seconds, _) => robot_at(0.08 * F64(pace) * seconds),
+    point => wall(0.01 * F64(height), point),
+    tick: 200ms / swing,
+  )
 }
