@@ -32,8 +32,8 @@ None.
 - A halt's obstacle is what held the stuck leg back when it last had a step to take. The steps that
   were in the air are then planned again, so the walk may not show the one that was in the way. A body
   that's too fast for a leg to swing at all is told that the leg has no foothold.
-- Lifts and landings fall on ticks. Reach is judged at each tick, and support as if the body moved
-  straight from one tick to the next.
+- Lifts and landings fall on ticks. Reach and support are judged as if the hips and the center of
+  mass moved straight from one tick to the next.
 - A center of mass that's exactly on the margin counts as supported.
 - A foot that aims at a hole takes the nearest ground anywhere in its reach, even if that's under the
   body or where another foot stands. Ground that it can't swing to within reach isn't a foothold.

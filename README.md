@@ -107,13 +107,15 @@ Where the proofs stop:
 - They take the hips and the center of mass from the package's own sampling and turning of the poses,
   and a halt's distance from its own sum. Those are only tested, against geometry of the tests' own.
 - Lengths are compared in floating point, so a margin or a reach may be out by a rounding error.
-  Nothing checks reach between ticks, or support if the body swerves between them.
+- Between ticks, the hips and the center of mass are taken to move straight. If the body swerves
+  there, it may lose its reach or its support, so choose a tick that's short enough to follow it.
 - They're about calls that return. That `walk` ends and doesn't panic is only tested.
 - Stet proves them for the grounds that the demos and scripts pass in, though no proof step relies on
   those. To have one proved for your ground, claim it on your own function that calls `walk`.
 
-Only tested: arcs clear the ground, a halt's obstacle is true, a halt comes no sooner than it should
-at a cliff, and gaits are found and named correctly. Besides the examples, the tests:
+Only tested: arcs clear the ground and stay within reach between ticks, a halt's obstacle is true, a
+halt comes no sooner than it should at a cliff, and gaits are found and named correctly. Besides the
+examples, the tests:
 - audit the walks of generated creatures over generated ground, against every rule. The creatures
   bend, are lopsided, and walk for up to 19 s or speed up until they halt.
 - take a fixed sample of 100 of those, and see that at least 93 get to the end.

@@ -16,6 +16,9 @@ const arc_samples = 32      // An arc is tested against the ground in this many 
 const finest_piece = 1.0 / 512
 const finest_end_piece = 1.0 / 1_048_576
 
+// In this fraction of a swing's time, an arc is straight to within a rounding error.
+const finest_span = 1e-8
+
 // Ground that's higher by less than this share of the step's length is put down to rounding.
 const rounding = 1e-9
 
@@ -147,7 +150,42 @@ fn is_within_reach(body: Body, tick: Int, step: Footfall) -> Bool {
     if not body.reaches(step.leg, at, step.position_at(body.time_of(at))) { return false }
   }
 
+  reach = body.creature.legs[step.leg].reach
+  for passed in 0..body.swing_ticks {
+    start = Instant {
+      fraction: F64(passed) / F64(body.swing_ticks),
+      hip: body.hip(step.leg, tick + passed),
+    }
+
+    end = Instant {
+      fraction: F64(passed + 1) / F64(body.swing_ticks),
+      hip: body.hip(step.leg, tick + passed + 1),
+    }
+
+    if not is_within_reach_between(step, reach, start, end) { return false }
+  }
+
   true
+}
+
+// A moment of a swing, as a fraction of its time, and where the hip is then.
+data Instant { fraction: F64, hip: Vec3 }
+
+// Whether the foot stays within reach while the hip moves straight. If the foot moved straight too,
+// it would be furthest from the hip at one end. So the time is halved until the arc is too straight
+// to stray out of reach.
+fn is_within_reach_between(step: Footfall, reach: F64, start: Instant, end: Instant) -> Bool {
+  span = end.fraction - start.fraction
+  stray = step.stray_during(span)
+  first = (step.arc(start.fraction) - start.hip).length()
+  last = (step.arc(end.fraction) - end.hip).length()
+  if not (first <= reach and last <= reach and stray.is_finite()) { return false }
+  if max(first, last) + stray <= reach or span <= finest_span { return true }
+  middle = Instant { fraction: start.fraction + span / 2, hip: start.hip.mix(end.hip, 0.5) }
+
+  // allow(may-not-terminate): the time is only halved while it's longer than `finest_span`.
+  is_within_reach_between(step, reach, start, middle)
+    and is_within_reach_between(step, reach, middle, end)
 }
 
 // Returns the height that would just lift a flat arc over the ground at the ends of its pieces.

@@ -135,3 +135,10 @@ test "a search ends, however long or short the leg is" {
   leg = Leg { hip: Vec3.zero(), reach: each(5e-324, F64.max_value()) }
   expect search(vec2(1.0, 0.0), _ => none, Creature { legs: [leg], stride: 1.0 }) is none
 }
+
+test "a step that's too long to measure is refused" {
+  motion = Motion.rigid(10ms, seconds => Pose { position: vec3(2e156 * seconds, 0.0, 0.0) })
+  creature = Creature { legs: [Leg { hip: Vec3.zero(), reach: 1e300 }], swing_time: 10ms }
+  body = Body.new(Creature { ..creature, step_height: 0.0 }, motion)
+  expect swing(body, 0, 0, Vec3.zero(), vec3(2e154, 0.0, 0.0), _ => none) is none
+}

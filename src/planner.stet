@@ -250,10 +250,10 @@ fn before_turn(timeline: Timeline, body: Body, leg: Int, tick: Int) -> Timeline 
   earlier
 }
 
-// Returns the latest tick at which a planted leg had a step to take that would land after this one.
+// Returns the latest tick at which a planted leg had a step to take, looking one swing back.
 fn last_chance(body: Body, track: Track, leg: Int, tick: Int, ground: Ground) -> Int? {
   urge = Urge { leg, ticks_left: 0, is_urgent: true }
-  for at in reverse max(tick + 1 - body.swing_ticks, 0)..=tick {
+  for at in reverse max(tick - body.swing_ticks, 0)..=tick {
     if not track.is_done_by(body.time_of(at)) { break }
     if find_step(body, track, urge, at, ground) is not none { return at }
   }

@@ -38,6 +38,16 @@ pub fn Footfall.arc(self, fraction: F64) -> Vec3 {
   @base(crossing) + Vec3 { x: 0.0, y: 0.0, z: @height * rise(fraction) }
 }
 
+// Returns the most that the foot can stray from a straight and steady move, during any part of the
+// swing that takes this fraction of its time.
+internal fn Footfall.stray_during(self, span: F64) -> F64 {
+  // It's at most an eighth of the greatest acceleration, times the square of the span. That
+  // acceleration is 6 for each unit that `base` moves, and 8 for each unit of `rise`.
+  crossing_time = if @is_steep { 1.0 - 2 * upright_share } else { 1.0 }
+  acceleration = 6 * (@to - @from).length() / (crossing_time * crossing_time) + 8 * @height
+  acceleration * span * span / 8
+}
+
 // Returns the point under the foot on the straight line between the ends, at a fraction of the time
 // in which it moves across.
 internal fn Footfall.base(self, crossing: F64) -> Vec3 {

@@ -46,3 +46,23 @@ test "a steep arc goes straight up, across and straight down" {
   expect [0.0, 0.125, 0.5, 0.875, 1.0].map(fraction => step.arc(fraction))
     == [at(0.0), vec3(0.0, 0.0, 0.4375), vec3(2.0, 0.0, 1.0), vec3(4.0, 0.0, 0.4375), at(4.0)]
 }
+
+type Small = Int where 0 <= it <= 8
+
+test "no part of an arc strays further from a straight move than is allowed for" (
+  length: Small,
+  height: Small,
+  is_steep: Bool,
+  part: u8,
+  halvings: Small,
+) {
+  to = vec3(F64(length), 0.0, 1.0)
+  step = Footfall { leg: 0, lift: 0s, land: 1s, from: at(0.0), to, height: F64(height), is_steep }
+  span = 0.5.powi(halvings)
+  start = (1.0 - span) * F64(part) / 255
+  for count in 0..=20 {
+    share = F64(count) / 20
+    straight = step.arc(start).mix(step.arc(start + span), share)
+    expect (step.arc(start + span * share) - straight).length() <= step.stray_during(span) + 1e-12
+  }
+}

@@ -89,7 +89,8 @@ fn opposite_leg(body: Body, leg: Int, tick: Int) -> Int? {
 }
 
 // A foot gathers speed slowly, so it has to lift this many ticks before it would be out of reach.
-fn head_start(body: Body) -> Int { body.swing_ticks / 4 + 1 }
+// That leaves it at least a quarter of a swing to spare.
+fn head_start(body: Body) -> Int { body.swing_ticks.ceil_div(4) + 1 }
 
 // Returns, in strides, how far a planted foot is from its resting place. It's 0 unless the body is
 // moving away from the foot, since otherwise the leg needn't step.

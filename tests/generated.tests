@@ -150,6 +150,24 @@ test "a leg isn't said to wait for a neighbor that only lifted after its turn" {
   expect plan.halt?.obstacle is some(:needed_for_support(_))
 }
 
+// Its legs don't wait for each other, and a swing takes one tick.
+fn quick_stepper(leg_count: Int, extra: Level) -> Anatomy {
+  extras: [Level; 9] = [extra; 9]
+  center: [Swerve; 3] = [0; 3]
+  Anatomy { leg_count, extras, waits: [], stride: 0, swing: 0, margin: none, joints: 0, center }
+}
+
+test "a leg whose swing takes one tick lifts while it still has reach to spare" {
+  route = Route { speed: 2, turn: 1, sway: 1, bob: 0, bend: 0, tick: 3, length: 0 }
+  expect audited_dash(quick_stepper(1, 1), route, none).halt is none
+}
+
+test "a leg whose last chance to lift was a whole swing ago is told what held it back" {
+  route = Route { speed: 3, turn: -1, sway: 0, bob: 0, bend: 0, tick: 1, length: 0 }
+  plan = audited_dash(quick_stepper(2, 0), route, none)
+  expect plan.halt?.obstacle is some(:needed_for_support(_))
+}
+
 fn level_from(edit rng: random.Rng) -> Level { rng.below(5) }
 
 fn swerve_from(edit rng: random.Rng) -> Swerve { rng.below(9) - 4 }
