@@ -1,6 +1,6 @@
 // A finished walk doesn't show the attempt that got stuck, so this looks at one as it was then.
 import ./tests/generated { Anatomy, Level, Route, creature_of, pose_on }
-import ./tests/geometry { is_supported, placed }
+import ./tests/geometry { is_surely_supported, placed }
 import ./tests/zoo { level }
 
 fn poses_at(route: Route, count: Int, time: Duration) -> List<Pose> {
@@ -32,7 +32,7 @@ fn expect_true_obstacle(anatomy: Anatomy, route: Route) {
     :off_balance => {
       expect stretched.is_empty()
       expect [poses_at(route, count, now), next].any(
-        poses => not is_supported(walker, attempt, poses, now)
+        poses => not is_surely_supported(walker, attempt, poses, now)
       )
     }
     :kept_waiting(leg) => {
@@ -47,7 +47,7 @@ fn expect_true_obstacle(anatomy: Anatomy, route: Route) {
       expect stretched.has(leg)
       expect last_swing.any(
         time => List.filled_by(body.swing_ticks + 1, on => time + tick * on).any(later => {
-          not is_supported(
+          not is_surely_supported(
             walker,
             attempt,
             poses_at(route, count, min(later, 3s)),
@@ -80,5 +80,23 @@ test "a leg that can't keep up with a spin isn't blamed for another that's stuck
       center: [0, 0, 0],
     },
     Route { speed: 0, turn: 4, sway: 1, bob: 0, bend: 0, tick: 2, length: 0 },
+  )
+}
+
+test "a center of mass that comes exactly to the edge of the feet may be said to be off balance" {
+  extras: [Level; 9] = [0, 0, 0, 0, 0, 1, 0, 0, 0]
+  waits: List<(u8, u8)> = [(4, 3), (5, 2)]
+  expect_true_obstacle(
+    Anatomy {
+      leg_count: 6,
+      extras,
+      waits,
+      stride: 1,
+      swing: 2,
+      margin: 0,
+      joints: 0,
+      center: [0, 0, 0],
+    },
+    Route { speed: 2, turn: 0, sway: 0, bob: 1, bend: 0, tick: 1, length: 0 },
   )
 }

@@ -4,7 +4,7 @@
 import footfalls { Creature, Ground, Halt, Pose, Vec3, Walk }
 import vectors { vec2, vec3 }
 
-import ./geometry { is_supported, placed }
+import ./geometry { is_surely_supported, placed }
 
 // What the body was doing around a halt.
 data Scene {
@@ -75,7 +75,7 @@ fn runs_out_of_reach(creature: Creature, plan: Walk, scene: Scene, leg: Int) -> 
 
 fn would_fall(creature: Creature, plan: Walk, scene: Scene) -> Bool {
   scene.before.any(time => {
-    scene.ahead.any(poses => not is_supported(creature, plan, poses, time))
+    scene.ahead.any(poses => not is_surely_supported(creature, plan, poses, time))
   })
 }
 

@@ -2,6 +2,9 @@
 import footfalls { Creature, Pose, Vec2, Vec3, Walk }
 import vectors { vec3 }
 
+// A center of mass may be this far over its margin, for rounding.
+const slack = 1e-9
+
 // Where a point on the body is in the world. It's rolled, then pitched and then turned.
 pub fn placed(pose: Pose, point: Vec3) -> Vec3 {
   (rolled_y, rolled_z) = turned(point.y, point.z, pose.roll)
@@ -39,12 +42,26 @@ pub fn is_supported(
   }
 }
 
+// Whether the body is supported by more than a rounding error. Right on its margin, the planner may
+// judge either way.
+pub fn is_surely_supported(
+  creature: Creature,
+  plan: Walk,
+  poses: [Pose],
+  time: Duration,
+  without: Int? = none,
+) -> Bool {
+  var wary = creature
+  if creature.support is :balanced(margin) { wary.support = :balanced(margin + slack + 1e-12) }
+  is_supported(wary, plan, poses, time, without)
+}
+
 // A body tips over the line through two feet if no foot is beyond the line, and its weight is.
 // It also tips over the end of a row of feet, if they're all to one side of its weight.
 fn can_tip(feet: [Vec2], center: Vec2, margin: F64) -> Bool {
   if feet.any(a => feet.all(foot => (foot - center).dot(a - center) > 1e-12)) { return true }
   feet.any(a => feet.any(b => {
     inward = (b - a).perpendicular().normalize() else return false
-    inward.dot(center - a) < margin - 1e-9 and feet.all(foot => inward.dot(foot - a) >= -1e-12)
+    inward.dot(center - a) < margin - slack and feet.all(foot => inward.dot(foot - a) >= -1e-12)
   }))
 }
