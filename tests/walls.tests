@@ -29,6 +29,13 @@ test "a foot that goes over a wall is within reach between ticks too" {
   }
 }
 
+test "a robot that's stopped by a wall is told that a leg has no foothold" {
+  speed = each(0.03, 0.05, 0.1)
+  motion = Motion.rigid(40s, seconds => robot_at(speed * seconds), 20ms)
+  plan = walk(robot(), motion, point => wall(3.0, point))
+  expect plan.halt?.obstacle is some(:no_foothold(_))
+}
+
 type Centimeters = Int where 10 <= it <= 40
 type Ticks = Int where 1 <= it <= 8
 type Pace = Int where 1 <= it <= 4
