@@ -54,9 +54,9 @@ test "a foot clears the top of a ramp that ends in a drop" {
 // corner.
 type Shape = kerb | stairs | small_block | large_block | ramp | jetty | ridge | wedge
 type Tenths = Int where 1 <= it <= 10
-type Turn = Int where 0 <= it < 24
+pub type Turn = Int where 0 <= it < 24
 type Share = Int where 0 <= it <= 100
-type Height = Int where 1 <= it <= 8
+pub type Height = Int where 1 <= it <= 8
 type Digits = Int where 2 <= it <= 12
 
 // Something in the way, laid where it's hardest to miss. Its edge or corner is on a step that
@@ -73,7 +73,7 @@ data Hazard {
   nudge: (Turn, Digits)?,
 }
 
-fn direction(turn: Turn) -> Vec2 {
+pub fn direction(turn: Turn) -> Vec2 {
   vec2((tau * F64(turn) / 24).cos(), (tau * F64(turn) / 24).sin())
 }
 
@@ -129,14 +129,20 @@ test "the robot crosses any kerb, stairs, block or ramp, and never touches it" (
   }
 }
 
-type Species = biped | trotter | hexapod | centipede
-type Pace = Int where 1 <= it <= 5
-type Swerve = Int where -2 <= it <= 2
+pub type Species = biped | trotter | hexapod | centipede
+pub type Pace = Int where 1 <= it <= 5
+pub type Swerve = Int where -2 <= it <= 2
 
 // The body faces along x, and sets off in any direction.
-data Stroll { species: Species, step_height: Height?, pace: Pace, bearing: Turn, swerve: Swerve }
+pub data Stroll {
+  species: Species,
+  step_height: Height?,
+  pace: Pace,
+  bearing: Turn,
+  swerve: Swerve,
+}
 
-fn creature_of(stroll: Stroll) -> Creature {
+pub fn creature_of(stroll: Stroll) -> Creature {
   creature = match stroll.species {
     :biped => Creature { ..Creature.paired([robot_leg(0.0)]), support: :feet_down(1) }
     :trotter => Creature { ..Creature.paired([0.1, -0.1].map(robot_leg)), support: :feet_down(2) }
@@ -152,7 +158,7 @@ fn creature_of(stroll: Stroll) -> Creature {
   }
 }
 
-fn pose_on(stroll: Stroll, seconds: F64, segment: Int) -> Pose {
+pub fn pose_on(stroll: Stroll, seconds: F64, segment: Int) -> Pose {
   spot = direction(stroll.bearing) * (0.08 * F64(stroll.pace) * eased(seconds))
   Pose {
     position: vec3(spot.x - 0.12 * F64(segment), spot.y, 0.1),

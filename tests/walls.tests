@@ -3,6 +3,7 @@
 import footfalls { Creature, Motion, Vec2, walk }
 
 import ./audit { audited }
+import ./kerbs { Stroll, creature_of, direction, pose_on }
 import ./zoo { robot, robot_at }
 
 fn wall(height: F64, point: Vec2) -> F64? {
@@ -53,4 +54,51 @@ test "a walk up to any wall keeps the rules, however few ticks a swing takes" (
     point => wall(0.01 * F64(height), point),
     tick: 200ms / swing,
   )
+}
+
+type Slant = Int where -2 <= it <= 2
+
+// Something that runs right across the way, and that no foot can get past. A wall is `size` thick.
+// A hedge is as thick, and only just higher than a foot can be lifted.
+type Kind = pit | wall | hedge
+
+data Barrier { kind: Kind, size: Centimeters, slant: Slant, shift: u8 }
+
+// Returns how far past the barrier's face a point is.
+fn depth_in(barrier: Barrier, stroll: Stroll, point: Vec2) -> F64 {
+  facing = direction((stroll.bearing + barrier.slant + 24) % 24)
+  point.dot(facing) - 0.7 - 0.0005 * F64(barrier.shift)
+}
+
+fn height_of(barrier: Barrier, depth: F64) -> F64? {
+  if depth < 0.0 { return 0.0 }
+  is_inside = depth < 0.01 * F64(barrier.size - 7)
+  match barrier.kind {
+    :pit => -1.0
+    :wall => if is_inside { 3.0 } else { 0.0 }
+    :hedge => if is_inside { 0.301 } else { 0.0 }
+  }
+}
+
+test "whatever bars the way is blamed for the halt just as a cliff would be" (
+  barrier: Barrier,
+  stroll: Stroll,
+) {
+  set_time_limit(120s)
+  creature = creature_of(stroll)
+  motion = Motion.segmented(
+    (creature.legs.map(leg => leg.segment).max() else 0) + 1,
+    1s + 20s / stroll.pace,
+    (seconds, segment) => pose_on(stroll, seconds, segment),
+    40ms,
+  )
+
+  plan = walk(creature, motion, point => height_of(barrier, depth_in(barrier, stroll, point)))
+  at_cliff = walk(creature, motion, point => {
+    if depth_in(barrier, stroll, point) < 0.0 { 0.0 } else { none }
+  })
+
+  // A foothold that's hard by a wall may be refused, and then the two walks part ways.
+  expect plan.halt is not none
+  if plan.footfalls() == at_cliff.footfalls() { expect plan.halt == at_cliff.halt }
 }
