@@ -29,9 +29,11 @@ None.
 - All the legs keep one rhythm, so those on the inside of a turn take shorter steps.
 - A body that holds still takes no steps to tidy its stance. A step that has begun may land after the
   motion ends or the body halts.
-- A halt's obstacle is what held the stuck leg back when it last had a step to take. The steps that
-  were in the air are then planned again, so the walk may not show the one that was in the way. A body
-  that's too fast for a leg to swing at all is told that the leg has no foothold.
+- If a hole or a wall keeps a stretched leg from getting any nearer to its aim, a halt says that the
+  leg has no foothold. Otherwise its obstacle is what held the stuck leg back when it last had a step
+  to take. The steps that were in the air are then planned again, so the walk may not show the one
+  that was in the way. A body that's too fast for a leg to swing at all is told that the leg has no
+  foothold.
 - Lifts and landings fall on ticks. Reach and support are judged as if the hips and the center of
   mass moved straight from one tick to the next.
 - A center of mass that's exactly on the margin counts as supported.

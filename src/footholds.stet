@@ -143,6 +143,30 @@ pub fn swing(body: Body, leg: Int, tick: Int, from: Vec3, to: Vec3, ground: Grou
   if is_within_reach(body, tick, step) { step } else { none }
 }
 
+// Whether the ground leaves a way for a step that lifts at this tick, even if it's too late for the
+// foot to keep up. Each point of the lowest arc has to be within reach at some tick of the swing.
+pub fn has_way_across(
+  body: Body,
+  leg: Int,
+  tick: Int,
+  from: Vec3,
+  to: Vec3,
+  ground: Ground,
+) -> Bool {
+  landing = tick + body.swing_ticks
+  lift = body.time_of(tick)
+  flat = Footfall { leg, lift, land: body.time_of(landing), from, to, height: 0.0, is_steep: true }
+  height = body.creature.step_height_or_default() + height_to_clear(flat, ground)
+  lowest = Footfall { ..flat, height }
+  ticks = List.filled_by(body.swing_ticks + 1, passed => tick + passed)
+  for sample in 1..arc_samples {
+    foot = lowest.arc(F64(sample) / F64(arc_samples))
+    if not ticks.any(at => body.reaches(leg, at, foot)) { return false }
+  }
+
+  true
+}
+
 fn is_within_reach(body: Body, tick: Int, step: Footfall) -> Bool {
   claim if result { stays_in_reach(step, body, tick) }
 

@@ -1,6 +1,6 @@
 // Goes through a motion tick by tick, and lifts each leg that wants to lift and safely can.
 import ./body { Body, is_held_up, is_in_reach }
-import ./footholds { Ground, is_solid, is_swing, nearest_foothold, swing }
+import ./footholds { Ground, has_way_across, is_solid, is_swing, nearest_foothold, swing }
 import ./motion { Vec2, Vec3 }
 import ./rules {
   adding_keeps_sound, are_on_ground, can_reach_next, has_no_lift_after, is_sound,
@@ -270,19 +270,22 @@ fn has_no_ground_ahead(body: Body, track: Track, leg: Int, tick: Int, ground: Gr
 
   foot = track.end()
   farthest = (foot.xy() - aim).length() - least_gain * body.stride
-  not has_foothold_near(body, leg, landing, aim, farthest, ground)
-    and has_foothold_near(body, leg, landing, aim, farthest, _ => foot.z)
+  not has_foothold_near(body, leg, tick, foot, aim, farthest, ground)
+    and has_foothold_near(body, leg, tick, foot, aim, farthest, _ => foot.z)
 }
 
+// Ground that's behind a wall is no foothold, though the leg is long enough to reach it.
 fn has_foothold_near(
   body: Body,
   leg: Int,
   tick: Int,
+  from: Vec3,
   aim: Vec2,
   farthest: F64,
   ground: Ground,
 ) -> Bool {
-  nearest_foothold(body, leg, tick, aim, ground, foothold => {
+  nearest_foothold(body, leg, tick + body.swing_ticks, aim, ground, foothold => {
     (foothold.xy() - aim).length() <= farthest
+      and has_way_across(body, leg, tick, from, foothold, ground)
   }) is not none
 }
