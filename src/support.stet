@@ -38,10 +38,13 @@ spec fn are_among(some_feet: [Vec2], feet: [Vec2]) -> Bool {
   }
 }
 
+// An edge of no length would pass any point. So each corner has to differ from the next, and the
+// first three from each other.
 spec fn goes_around(ring: [Vec2], point: Vec2, margin: F64) -> Bool {
-  ring.size >= 3 and every i, corner in ring {
-    edge = ring[(i + 1) % ring.size] - corner
-    edge.cross(point - corner) >= margin * edge.length()
+  ring.size >= 3 and ring[0] != ring[2] and every i, corner in ring {
+    next = ring[(i + 1) % ring.size]
+    edge = next - corner
+    next != corner and edge.cross(point - corner) >= margin * edge.length()
   }
 }
 
@@ -59,7 +62,7 @@ fn is_amid(point: Vec2, feet: [Vec2]) -> Bool {
     and feet.any(foot => foot.y >= point.y)
 }
 
-// The corners go counterclockwise. Fewer than three have no inside.
+// The corners go counterclockwise. Fewer than three different ones have no inside.
 fn is_inside(corners: [Vec2], point: Vec2, margin: F64) -> Bool {
   claim if result {
     goes_around(corners, point, margin) and not overhangs(point, corners)
@@ -67,10 +70,11 @@ fn is_inside(corners: [Vec2], point: Vec2, margin: F64) -> Bool {
 
   // Rounding can turn a row of feet into a sliver, whose edges all pass a point that's in line with
   // it, however far past its end.
-  if corners.size < 3 or not is_amid(point, corners) { return false }
+  if corners.size < 3 or corners[0] == corners[2] or not is_amid(point, corners) { return false }
   for i, corner in corners {
-    edge = corners[(i + 1) % corners.size] - corner
-    if not (edge.cross(point - corner) >= margin * edge.length()) { return false }
+    next = corners[(i + 1) % corners.size]
+    edge = next - corner
+    if next == corner or not (edge.cross(point - corner) >= margin * edge.length()) { return false }
   }
 
   true

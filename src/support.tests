@@ -58,3 +58,12 @@ test "a slanting row of feet doesn't balance a weight that's in line with it but
     }
   }
 }
+
+test "a ring that the claims accept can't be made by counting one or two feet again" {
+  a = vec2(1.0, 0.0)
+  b = vec2(-1.0, 0.0)
+  claim not goes_around([a, a, a], vec2(9.0, 9.0), 5.0)
+  claim not goes_around([a, b, b], vec2(0.0, 0.0), 0.0)
+  claim not goes_around([a, b, a, b], vec2(0.0, 0.0), 0.0)
+  claim goes_around([a, vec2(0.0, 1.0), b], vec2(0.0, 0.0), 0.0)
+}
