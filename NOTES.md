@@ -1,7 +1,24 @@
 # Notes
 
 ## Open questions about the spec
-None.
+The figures are for README.md's robot, whose legs are 0.2 m long.
+- **Should thin things stop a foot?** The ground is only tested at points. So the robot walks through
+  a fence that's 5 mm thick and 3 m high, with no halt, and a foot cuts 5 mm into the top of a slope
+  of 72 degrees. A setting for the thinnest thing to look for would narrow that, and cost time.
+- **Should a wall stop the body, and not just its feet?** Only feet are tested. The robot halts with
+  its front hips 15 cm past the face of a wall, and walks through one that's higher than its hips if
+  its feet can get over. Two feet may also share a spot. To prevent those, a creature would need a
+  shape.
+- **Should there be more kinds of obstacle?** On a level floor, "no foothold" is also what a body is
+  told if it's too fast for a leg to swing, or its `step_height` is out of reach. And about one halt
+  in a hundred at a cliff or a wall names balance or support, since a leg could still have edged
+  nearer to its aim. New cases would be clearer, but would break callers' matches.
+- **Should gaits be named for legs that aren't in pairs?** A round hexapod with one leg straight
+  ahead and one straight behind walks on tripods, and its gait is reported as unnamed. Names could go
+  by the waits instead of the sides.
+- **How large or fine a walk has to be quick?** A thousand legs take about 30 s. With a 1 ms tick and
+  a `search_spacing` of 2 mm, the robot's halt at a thin wall takes over a minute to find, against
+  0.3 s with the defaults. No limit is set on any of those.
 
 ## Rules that must always hold
 1. A planted foot never moves.
@@ -49,6 +66,8 @@ None.
 - A hole is no obstacle, so give a wall its height.
 - A gait needs three cycles in which every leg steps once. A lift may be off the beat by a tick plus
   a twenty-fifth of the cycle. A pattern in which some leg steps twice isn't reported.
+- Apart from a hop, a gait only gets a name if the legs rest in equal numbers to the left and right
+  of the body, with none on its center line.
 - Names go by phases, to within 0.06 of the cycle. Steps that follow one another are named as they
   would be at a middling speed, however long the pause before the next round: a short delay along a
   side is even only to within half a swing, or a quarter of the delay if that's more.

@@ -81,7 +81,8 @@ trot and tripod (each of their two sets). A gait only gets one of them if, in ev
 has a moment when all of its legs are in the air.
 
 `walk` fails if the description makes no sense, if the creature can't stand at the start, or if the
-ground's height isn't finite. It doesn't model knees, joint limits, or legs that hit each other.
+ground's height isn't finite. It doesn't model knees, joint limits, legs that hit each other, or a
+body that hits a wall. Only the feet are kept out of the ground.
 
 ## How sure it is
 Proved, for every walk that's returned:
@@ -93,8 +94,8 @@ Proved, for every walk that's returned:
   on after the body has stopped.
 - The feet that are down support the body at the start, and at both ends of every tick until it
   stops. No foot lifts after that, and none lifts or lands between ticks. For `:feet_down(n)`, at
-  least n feet are down. For `:balanced(margin)`, three or more of them make a ring that has the
-  center of mass at least that far inside each edge.
+  least n feet are down. For `:balanced(margin)`, three or more of them, in different places, make
+  a ring that has the center of mass at least that far inside each edge.
 - A halt is at a tick before the motion's end, and its distance is the one that's worked out for
   that tick.
 - `footfalls()` has just the legs' steps, in order of lift and then of leg.
@@ -106,6 +107,7 @@ Where the proofs stop:
 - They'd allow a planner that always failed, or halted at once. That it gets anywhere is only tested.
 - They take the hips and the center of mass from the package's own sampling and turning of the poses,
   and a halt's distance from its own sum. Those are only tested, against geometry of the tests' own.
+- They take the waits from `waits`. That `Creature.paired` lists the right ones is only tested.
 - Lengths are compared in floating point, so a margin or a reach may be out by a rounding error.
 - Between ticks, the hips and the center of mass are taken to move straight. If the body swerves
   there, it may lose its reach or its support, so choose a tick that's short enough to follow it.
@@ -121,7 +123,10 @@ examples, the tests:
 - take a fixed sample of 100 of those, and see that at least 93 get to the end.
 - lay generated kerbs, stairs, blocks, ramps and ridges in the way of four creatures, at several
   speeds and in any direction, and look at 2,000 points of each arc.
+- bar their way with pits and walls, and compare each halt with the one at a cliff.
 
 Planning a minute's walk for forty legs takes about 60 ms. The time grows with the square of the
 number of legs, so a thousand take about 30 s. The ground's test is called a few hundred times for
-each step, and more often during a search for a foothold.
+each step, and more often during a search for a foothold. A halt costs the most, since the search is
+repeated at every tick of every retry: about 0.3 s for the robot above at a wall, but over a
+minute with a tick of 1 ms and a `search_spacing` of a hundredth of the reach.

@@ -199,7 +199,7 @@ fn route_from(edit rng: random.Rng) -> Route {
   }
 }
 
-// A planner that halted at once would keep every rule. Today, 95 or 96 of this sample finish.
+// A planner that halted at once would keep every rule. Today, 95 of this sample finish.
 test "most odd creatures get to the end of their journeys" {
   set_time_limit(120s)
   (bumps, holes) = each((0, 0), (4, 0), (2, 2))
