@@ -1,35 +1,22 @@
 # Notes
 
 ## Open questions about the spec
-The figures are for README.md's robot, whose legs are 0.2 m long.
-- **Should thin things stop a foot?** The ground is only tested at points. So the robot walks through
-  a fence that's 5 mm thick and 3 m high, with no halt, and a foot cuts 5 mm into the top of a slope
-  of 72 degrees. A setting for the thinnest thing to look for would narrow that, and cost time.
-- **Should a wall stop the body, and not just its feet?** Only feet are tested. The robot halts with
-  its front hips 15 cm past the face of a wall, and walks through one that's higher than its hips if
-  its feet can get over. Two feet may also share a spot. To prevent those, a creature would need a
-  shape.
-- **Should there be more kinds of obstacle?** On a level floor, "no foothold" is also what a body is
-  told if it's too fast for a leg to swing, or its `step_height` is out of reach. And about one halt
-  in a hundred at a cliff or a wall names balance or support, since a leg could still have edged
-  nearer to its aim. New cases would be clearer, but would break callers' matches.
-- **Should gaits be named for legs that aren't in pairs?** A round hexapod with one leg straight
-  ahead and one straight behind walks on tripods, and its gait is reported as unnamed. Names could go
-  by the waits instead of the sides.
-- **How large or fine a walk has to be quick?** A thousand legs take about 30 s. With a 1 ms tick and
-  a `search_spacing` of 2 mm, the robot's halt at a thin wall takes over a minute to find, against
-  0.3 s with the defaults. No limit is set on any of those.
+None.
 
 ## Rules that must always hold
 1. A planted foot never moves.
 2. Two legs that wait for each other are never up together.
 3. The body is never left unsupported. A lift waits until it's safe.
 4. A foot only lands on solid ground, and no leg is asked to reach further than it can.
-5. If the body can't finish its motion, I'm told how far the local rules get it at the given speed,
-   and the walk is good up to there.
+5. If the body can't finish its motion, I'm told how far it gets with the leeway that I gave it, and
+   the walk is good up to there.
 6. A gait that's reported really does repeat in the footfalls.
 7. If a gait's name says that legs step together, they really are in the air together.
 8. A swinging foot never passes through a kerb, a stair or the top of a ramp.
+9. The body keeps to my route, and never lags, leans or changes tempo by more than I allowed.
+10. Every rule about feet, waits, reach, support, arcs and gaits holds for the body as it really
+    moves, in the poses that I'm given.
+11. Giving way never gets the body less far along its motion than a walk without leeway.
 
 ## Other rules that a user would notice
 - By default, "unsupported" means that the center of mass isn't over the polygon of the planted feet.
@@ -44,8 +31,8 @@ The figures are for README.md's robot, whose legs are 0.2 m long.
 - Rhythm passes only between legs that wait for each other. A wave starts at whichever end of the
   body trails, and takes up to a cycle to spread to each pair of legs.
 - All the legs keep one rhythm, so those on the inside of a turn take shorter steps.
-- A body that holds still takes no steps to tidy its stance. A step that has begun may land after the
-  motion ends or the body halts.
+- A body that holds still takes no steps to tidy its stance, unless it's waiting for them as it gives
+  way. A step that has begun may land after the motion ends or the body halts.
 - If a hole or a wall keeps a stretched leg from getting any nearer to its aim, a halt says that the
   leg has no foothold. Otherwise its obstacle is what held the stuck leg back when it last had a step
   to take. The steps that were in the air are then planned again, so the walk may not show the one
@@ -73,4 +60,10 @@ The figures are for README.md's robot, whose legs are 0.2 m long.
   side is even only to within half a swing, or a quarter of the delay if that's more.
 - A walk is refused with `bad_swing_time` if its last step could land too late for a Duration, which
   is after about 36,000 years.
+- A walk that gets to the end without giving way is the same whatever its leeway.
+- The body may start at any tempo, and may stop at once at the motion's end or at a halt.
+- A walk that doesn't halt ends in the motion's last pose with no lean, within the longest delay of
+  the motion's length. The body only stops on a tick, so a length that isn't a whole number of ticks
+  is rounded up, even if there's no delay to spare.
+- At a dead end the body halts, and doesn't stand about using up its delay.
 - The same inputs always give the same walk.

@@ -81,8 +81,27 @@ trot and tripod (each of their two sets). A gait only gets one of them if, in ev
 has a moment when all of its legs are in the air.
 
 `walk` fails if the description makes no sense, if the creature can't stand at the start, or if the
-ground's height isn't finite. It doesn't model knees, joint limits, legs that hit each other, or a
-body that hits a wall. Only the feet are kept out of the ground.
+ground's height isn't finite.
+
+## Limits
+The figures are for the robot above, whose legs are 0.2 m long.
+- **Thin things don't stop a foot.** The ground is only tested at points. The robot walks through a
+  fence that's 5 mm thick and 3 m high, with no halt, and a foot cuts 5 mm into the top of a slope of
+  72 degrees.
+- **A wall stops the feet, and not the body.** The robot halts with its front hips 15 cm past the face
+  of a wall, and walks through one that's higher than its hips if its feet can get over. Two feet may
+  share a spot. Knees, joint limits and legs that hit each other aren't modeled.
+- **There are only four obstacles.** On a level floor, "no foothold" is also what a body is told if
+  it's too fast for a leg to swing, or its `step_height` is out of reach. About one halt in a hundred
+  at a cliff or a wall names balance or support, since a leg could still have edged nearer to its aim.
+- **Apart from a hop, gaits are only named for legs in pairs.** A round hexapod with one leg straight
+  ahead and one straight behind walks on tripods, and its gait is reported as unnamed.
+- **A large or fine walk is slow to plan,** and no size is refused. A minute's walk for forty legs
+  takes about 60 ms. The time grows with the square of the number of legs, so a thousand take about
+  30 s. The ground's test is called a few hundred times for each step, and more often during a search
+  for a foothold. A halt costs the most, since the search is repeated at every tick of every retry:
+  about 0.3 s for the robot at a wall, but over a minute with a tick of 1 ms and a `search_spacing` of
+  2 mm.
 
 ## How sure it is
 Proved, for every walk that's returned:
@@ -124,9 +143,3 @@ examples, the tests:
 - lay generated kerbs, stairs, blocks, ramps and ridges in the way of four creatures, at several
   speeds and in any direction, and look at 2,000 points of each arc.
 - bar their way with pits and walls, and compare each halt with the one at a cliff.
-
-Planning a minute's walk for forty legs takes about 60 ms. The time grows with the square of the
-number of legs, so a thousand take about 30 s. The ground's test is called a few hundred times for
-each step, and more often during a search for a foothold. A halt costs the most, since the search is
-repeated at every tick of every retry: about 0.3 s for the robot above at a wall, but over a
-minute with a tick of 1 ms and a `search_spacing` of a hundredth of the reach.
