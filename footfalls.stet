@@ -4,6 +4,7 @@
 pub module
 
 import ./src/body { Body, is_held_up, is_in_reach }
+import ./src/course { Course }
 import ./src/creature
 import ./src/footholds { is_solid }
 import ./src/gait
@@ -38,7 +39,12 @@ pub type BadGround = footholds.BadGround
 // The steps that carry a creature along a motion. If it can't go the whole way, `halt` says where
 // the body has to stop, and the steps leave it standing there. `gaits` has each stretch in which
 // the steps repeat, in order.
-pub type Walk { timeline: Timeline, pub readonly halt: Halt?, pub readonly gaits: List<Gait> }
+pub type Walk {
+  timeline: Timeline,
+  course: Course,
+  pub readonly halt: Halt?,
+  pub readonly gaits: List<Gait>,
+}
 
 // Plans a walk. `ground` is given a point as seen from above, and returns the height of the solid
 // ground there, or none where a foot can't stand.
@@ -97,7 +103,8 @@ pub fn walk(walker: Creature, path: Motion, ground: Ground) -> Walk
   var timeline = Timeline.new(stance, walker.waits)
   proof rules.standing_is_sound(timeline.tracks, body, stance.map(foot => foot.xy()))
   halt = journey.travel(edit timeline, body, ground)
-  Walk { timeline, halt, gaits: gait.find_gaits(walker.legs, timeline.tracks, path.tick) }
+  course = Course.on_time(path, halt?.time)
+  Walk { timeline, course, halt, gaits: gait.find_gaits(walker.legs, timeline.tracks, path.tick) }
 }
 
 // Returns every step in order of its lift, and then of its leg.
@@ -122,6 +129,21 @@ pub fn Walk.foot_at(self, leg: Int, time: Duration) -> Vec3 {
 
 // A foot is up from the moment that it lifts until just before it lands.
 pub fn Walk.is_up(self, leg: Int, time: Duration) -> Bool { @timeline.tracks[leg].is_up(time) }
+
+// Returns a segment's real pose at any time. Segment 0 is the head, or all of a rigid body.
+pub fn Walk.pose_at(self, segment: Int, time: Duration) -> Pose { @course.pose_at(segment, time) }
+
+// Returns the moment of its motion that the body is at. It's in seconds, like the time that a
+// motion's `pose_at` is given.
+pub fn Walk.moment_at(self, time: Duration) -> F64 {
+  @course.route.seconds_at(@course.mark_at(time).moment)
+}
+
+// Returns how far the body is shifted off its route, along the world's x and y.
+pub fn Walk.lean_at(self, time: Duration) -> Vec2 { @course.mark_at(time).lean }
+
+// The body holds still from this time on, whether it has halted or got to the end.
+pub fn Walk.stop_time(self) -> Duration { @course.route.tick * @course.last_tick() }
 
 // A planted foot never moves: it's in the same place at any two times with no swing between them.
 pub proof fn planted_foot_never_moves(plan: Walk, leg: Int, earlier: Duration, later: Duration) {

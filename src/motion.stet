@@ -13,18 +13,18 @@ pub data Pose { position: Vec3, heading: F64 = 0.0, pitch: F64 = 0.0, roll: F64 
 pub fn Pose.to_world(self, point: Vec3) -> Vec3 { @axes().to_world(point) }
 
 // A pose with its sines and cosines already worked out.
-type Axes { origin: Vec3, forward: Vec3, left: Vec3, up: Vec3 }
+type Axes { pose: Pose, forward: Vec3, left: Vec3, up: Vec3 }
 
 fn Pose.axes(self) -> Axes {
   ahead = Vec3 { x: @heading.cos(), y: @heading.sin(), z: 0.0 }
   level_left = Vec3 { x: -ahead.y, y: ahead.x, z: 0.0 }
   forward = ahead * @pitch.cos() + Vec3 { x: 0.0, y: 0.0, z: @pitch.sin() }
   left = level_left * @roll.cos() + forward.cross(level_left) * @roll.sin()
-  Axes { origin: @position, forward, left, up: forward.cross(left) }
+  Axes { pose: self, forward, left, up: forward.cross(left) }
 }
 
 fn Axes.to_world(self, point: Vec3) -> Vec3 {
-  @origin + @forward * point.x + @left * point.y + @up * point.z
+  @pose.position + @forward * point.x + @left * point.y + @up * point.z
 }
 
 fn Pose.is_finite(self) -> Bool {
@@ -44,9 +44,11 @@ MotionProblem is Shown {
   }
 }
 
-// `samples` holds each segment's pose at tick 0, then each segment's at tick 1, and so on.
+// `samples` holds each segment's pose at tick 0, then each segment's at tick 1, and so on. The last
+// are the poses at `duration`, even if that's between two ticks.
 pub type Motion {
   pub readonly tick: Duration,
+  internal readonly duration: Duration,
   pub readonly segment_count: Size,
   samples: List<Axes>,
 } where tick > 0s and 1 <= segment_count <= samples.size
@@ -79,8 +81,10 @@ pub fn Motion.segmented(
     }
   }
 
-  Motion { tick, segment_count, samples }
+  Motion { tick, duration, segment_count, samples }
 }
+
+internal fn Motion.poses(self) -> List<Pose> { @samples.map(sample => sample.pose) }
 
 internal fn Motion.last_tick(self) -> Int { @samples.size / @segment_count - 1 }
 
@@ -147,8 +151,8 @@ internal spec fn Motion.place_of(self, tick: Int, segment: Int, point: Vec3) -> 
 internal fn Motion.distance_to(self, tick: Int) -> F64 {
   var distance = 0.0
   for at in 0..tick {
-    from = @samples[at * @segment_count].origin
-    to = @samples[(at + 1) * @segment_count].origin
+    from = @samples[at * @segment_count].pose.position
+    to = @samples[(at + 1) * @segment_count].pose.position
     distance += (to - from).length()
   }
 

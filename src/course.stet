@@ -1,0 +1,46 @@
+// How the body really moves: where it is on its route at each tick, until it stops.
+import ./motion { Motion, Pose, Vec2, Vec3 }
+import ./route { Route }
+
+// A moment of the route, and how far the body is shifted off the route there.
+pub data Mark { moment: Int, lean: Vec2 }
+
+pub fn Mark.pose(self, route: Route, segment: Int) -> Pose {
+  pose = route.pose_at(segment, @moment)
+  Pose { ..pose, position: pose.position + Vec3.of(@lean, 0.0) }
+}
+
+// There's a mark for each tick, up to the one from which the body holds still.
+pub data Course { route: Route, marks: List<Mark> } where not marks.is_empty()
+
+// The course of a body that keeps to its motion until it halts or gets to the end.
+pub fn Course.on_time(motion: Motion, halt: Duration?) -> Course {
+  stop = if halt is some(time) { time / motion.tick } else { motion.last_tick() }
+  route = Route.of(motion)
+  marks =
+    List.filled_by(stop + 1, tick => Mark { moment: route.moment_of(tick), lean: Vec2.zero() })
+  Course { route, marks }
+}
+
+pub fn Course.last_tick(self) -> Int { @marks.size - 1 }
+
+// From one tick to the next, the moment and the lean change steadily.
+pub fn Course.mark_at(self, time: Duration) -> Mark {
+  if time <= 0s { return @marks[0] }
+  tick = time / @route.tick
+  if tick >= @last_tick() { return @marks[@last_tick()] }
+
+  before = @marks[tick]
+  passed = time.micros() % @route.tick.micros()
+  if passed == 0 { return before }
+  after = @marks[tick + 1]
+  advance = (after.moment - before.moment).mul_div(passed, @route.tick.micros(), :floor)
+  Mark {
+    moment: before.moment + (advance else panic("it's less than a tick's advance")),
+    lean: before.lean + (after.lean - before.lean) * (F64(passed) / F64(@route.tick.micros())),
+  }
+}
+
+pub fn Course.pose_at(self, segment: Int, time: Duration) -> Pose {
+  @mark_at(time).pose(@route, segment)
+}

@@ -1,0 +1,71 @@
+// The poses that the caller gave, read at any moment and not just at ticks.
+//
+// A moment is counted in billionths of a tick. Microseconds would be too coarse, since with a tick
+// of 1 ms a gentle change of tempo adds less than one to each tick's advance.
+import math { tau }
+
+import ./motion { Motion, Pose }
+
+// How far the moment advances in a tick at full tempo.
+pub const whole_tick = 1_000_000_000
+
+// `poses` is in the same order as a motion's samples.
+pub type Route {
+  pub readonly tick: Duration,
+  pub readonly segment_count: Size,
+  // The moment at which the motion ends.
+  pub readonly end: Int,
+  duration: Duration,
+  poses: List<Pose>,
+} where tick > 0s and 1 <= segment_count <= poses.size
+
+pub fn Route.of(motion: Motion) -> Route {
+  end = motion.duration.micros().mul_div(whole_tick, motion.tick.micros(), :ceiling)
+  Route {
+    tick: motion.tick,
+    segment_count: motion.segment_count,
+    end: end else panic("a motion has a sample for each of its ticks"),
+    duration: motion.duration,
+    poses: motion.poses(),
+  }
+}
+
+// Returns the moment of a sample. The last may be less than a tick after the one before.
+pub fn Route.moment_of(self, sample: Int) -> Int { min(sample * whole_tick, @end) }
+
+pub fn Route.seconds_at(self, moment: Int) -> F64 {
+  if moment == @end { return @duration.float_seconds() }
+  (@tick * (moment / whole_tick)).float_seconds()
+    + @tick.float_seconds() * F64(moment % whole_tick) / F64(whole_tick)
+}
+
+// Returns the last sample at or before a moment, and the share of the way from there to the next.
+pub fn Route.locate(self, moment: Int) -> (Int, F64) {
+  require 0 <= moment <= @end
+
+  if moment == @end { return (moment.ceil_div(whole_tick), 0.0) }
+  sample = moment / whole_tick
+  from = @moment_of(sample)
+  (sample, F64(moment - from) / F64(@moment_of(sample + 1) - from))
+}
+
+pub fn Route.pose_at(self, segment: Int, moment: Int) -> Pose {
+  require 0 <= segment < @segment_count
+
+  (sample, share) = @locate(moment)
+  before = @poses[sample * @segment_count + segment]
+  if share == 0.0 { return before }
+  after = @poses[(sample + 1) * @segment_count + segment]
+  Pose {
+    position: before.position + (after.position - before.position) * share,
+    heading: turned(before.heading, after.heading, share),
+    pitch: turned(before.pitch, after.pitch, share),
+    roll: turned(before.roll, after.roll, share),
+  }
+}
+
+// Turns a share of the way from one angle to another, the short way round.
+fn turned(from: F64, to: F64, share: F64) -> F64 {
+  turn = to - from
+  from + (turn - tau * (turn / tau).round()) * share
+}
