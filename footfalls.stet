@@ -9,6 +9,7 @@ import ./src/creature
 import ./src/footholds { is_solid }
 import ./src/gait
 import ./src/journey { is_on_the_way, stop_of }
+import ./src/leeway as settings
 import ./src/motion
 import ./src/planner
 import ./src/rules
@@ -24,6 +25,7 @@ pub type Leg = creature.Leg
 pub type Creature = creature.Creature
 pub type Support = support.Support
 pub type Ground = footholds.Ground
+pub type Leeway = settings.Leeway
 
 pub type Footfall = track.Footfall
 pub type Gait = gait.Gait
@@ -33,6 +35,7 @@ pub type Obstacle = planner.Obstacle
 
 pub type MotionProblem = motion.MotionProblem
 pub type CreatureProblem = creature.CreatureProblem
+pub type LeewayProblem = settings.LeewayProblem
 pub type CannotStand = planner.CannotStand
 pub type BadGround = footholds.BadGround
 
@@ -105,6 +108,14 @@ pub fn walk(walker: Creature, path: Motion, ground: Ground) -> Walk
   halt = journey.travel(edit timeline, body, ground)
   course = Course.on_time(path, halt?.time)
   Walk { timeline, course, halt, gaits: gait.find_gaits(walker.legs, timeline.tracks, path.tick) }
+}
+
+// Plans a walk in which the body may slow down and lean, so that its legs can keep up. If `walk`
+// gets to the end, this is the same walk.
+pub fn walk_with_leeway(walker: Creature, path: Motion, ground: Ground, leeway: Leeway) -> Walk
+    fails LeewayProblem | CreatureProblem | CannotStand | BadGround uses nothing {
+  settings.validate(leeway)
+  walk(walker, path, ground)
 }
 
 // Returns every step in order of its lift, and then of its leg.

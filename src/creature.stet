@@ -61,7 +61,7 @@ internal fn Creature.step_height_or_default(self) -> F64 {
   @step_height else (min(@stride_or_default(), @shortest_reach()) / 5)
 }
 
-fn Creature.shortest_reach(self) -> F64 {
+internal fn Creature.shortest_reach(self) -> F64 {
   @legs.min_by(leg => leg.reach)?.reach else panic("a valid creature has legs")
 }
 
@@ -130,6 +130,6 @@ internal fn Creature.validate(self, segment_count: Int) fails CreatureProblem {
   }
 }
 
-fn is_length(x: F64) -> Bool { x.is_finite() and x >= 0.0 }
+internal fn is_length(x: F64) -> Bool { x.is_finite() and x >= 0.0 }
 
-fn is_positive(x: F64) -> Bool { x.is_finite() and x > 0.0 }
+internal fn is_positive(x: F64) -> Bool { x.is_finite() and x > 0.0 }

@@ -37,3 +37,6 @@ pub fn robot_leg(x: F64) -> Leg {
 }
 
 pub fn robot_at(x: F64) -> Pose { Pose { position: vec3(x, 0.0, 0.1) } }
+
+// It has the robot's legs, but only four of them.
+pub fn quadruped() -> Creature { Creature.paired([0.1, -0.1].map(x => robot_leg(x))) }
