@@ -10,6 +10,13 @@ pub fn Mark.pose(self, route: Route, segment: Int) -> Pose {
   Pose { ..pose, position: pose.position + Vec3.of(@lean, 0.0) }
 }
 
+// Returns the real motion of a body that's at each of these marks in turn.
+pub fn motion_along(route: Route, marks: [Mark]) -> Motion {
+  count = route.segment_count
+  poses = List.filled_by(marks.size * count, at => marks[at / count].pose(route, at % count))
+  Motion.of_poses(route.tick, count, poses)
+}
+
 // There's a mark for each tick, up to the one from which the body holds still.
 pub data Course { route: Route, marks: List<Mark> } where not marks.is_empty()
 

@@ -84,6 +84,12 @@ pub fn Motion.segmented(
   Motion { tick, duration, segment_count, samples }
 }
 
+// Makes a motion of whole ticks from its samples' poses.
+internal fn Motion.of_poses(tick: Duration, segment_count: Size, poses: [Pose]) -> Motion {
+  duration = tick * (poses.size / segment_count - 1)
+  Motion { tick, duration, segment_count, samples: poses.map(pose => pose.axes()) }
+}
+
 internal fn Motion.poses(self) -> List<Pose> { @samples.map(sample => sample.pose) }
 
 internal fn Motion.last_tick(self) -> Int { @samples.size / @segment_count - 1 }

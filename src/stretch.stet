@@ -1,0 +1,76 @@
+// A part of a walk that gives way. Each part is planned as a short walk of its own, which starts
+// with every foot down, so trying one costs the same however long the whole motion is.
+import ./body { Body }
+import ./course { motion_along }
+import ./footholds { Ground }
+import ./journey
+import ./leeway { Leeway }
+import ./motion { Motion, Vec3 }
+import ./pace { Limits, Pace }
+import ./planner { Obstacle }
+import ./route { Route }
+import ./timeline { Timeline }
+import ./track { Footfall }
+
+// The local rules first look this many swings ahead.
+const first_horizon = 16
+
+// What stays the same throughout a walk. `planned` is the body as it would move with no leeway.
+pub data Scene { planned: read Body, route: Route, limits: Limits }
+
+pub fn Scene.new(planned: Body, leeway: Leeway) -> Scene {
+  route = Route.of(planned.motion)
+  Scene { planned, limits: Limits.new(leeway, planned, route), route }
+}
+
+// The real motion of a body that goes through these paces.
+pub fn Scene.motion_of(self, paces: [Pace]) -> Motion {
+  motion_along(@route, paces.map(pace => pace.mark))
+}
+
+// A tick at which every foot is down.
+pub data Stance { pace: Pace, feet: List<Vec3> }
+
+// A step, timed by the real clock of the whole walk.
+pub data Lift { tick: Int, leg: Int, to: Vec3 }
+
+// There's a pace for each tick from the first to the last, and the lifts are in order. If there's
+// an obstacle, the body halts at the last.
+pub data Stretch { paces: List<Pace>, lifts: List<Lift>, obstacle: Obstacle? = none }
+  where not paces.is_empty()
+
+pub fn Stretch.last(self) -> Pace { @paces[@paces.size - 1] }
+
+// Carries on with another stretch from where that one starts, in place of what came after.
+pub fn Stretch.splice(edit self, next: Stretch) {
+  from = next.paces[0].tick
+  @paces.truncate(from - @paces[0].tick + 1)
+  @paces.extend(next.paces[1..])
+  @lifts.truncate(@lifts.partition_point(lift => lift.tick < from))
+  @lifts.extend(next.lifts)
+  @obstacle = next.obstacle
+}
+
+// `steps` are timed from the tick `start`.
+pub fn lifts_of(steps: [Footfall], start: Int, tick: Duration) -> List<Lift> {
+  steps.map(step => Lift { tick: start + step.lift / tick, leg: step.leg, to: step.to })
+}
+
+// Returns how far the local rules get from a stance, while the body goes back to full tempo and no
+// lean. The stretch either halts or finishes the walk.
+pub fn coast(scene: Scene, from: Stance, ground: Ground) -> Stretch {
+  recovery = scene.limits.recovery(from.pace) else panic("a stance always has a way to recover")
+  creature = scene.planned.creature
+  var horizon = first_horizon * scene.planned.swing_ticks
+  loop {
+    var paces = scene.limits.follow(from.pace, recovery, horizon)
+    motion = scene.motion_of(paces)
+    var timeline = Timeline.new(from.feet, creature.waits)
+    halt = journey.travel(edit timeline, Body.new(creature, motion), ground)
+    if halt is some(early) { paces.truncate(early.time / motion.tick + 1) }
+    lifts = lifts_of(timeline.footfalls(), from.pace.tick, motion.tick)
+    stretch = Stretch { paces, lifts, obstacle: halt?.obstacle }
+    if halt is not none or scene.limits.is_finished(stretch.last()) { return stretch }
+    horizon *= 4
+  }
+}
