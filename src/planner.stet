@@ -11,7 +11,7 @@ import ./track { Footfall, Track }
 import ./urges { Urge, urges }
 
 // In strides, how much nearer to its aim a step has to take a foot, unless the step is urgent.
-const least_gain = 0.125
+pub const least_gain = 0.125
 
 // The creature can't stand at the start of the motion.
 pub type CannotStand = no_foothold(Int) | unsupported
@@ -89,7 +89,7 @@ pub fn advance(
 
 // Whether the body can go from this tick to the next. A foot that's in the air was tested when it
 // lifted.
-fn can_move_on(body: Body, tracks: [Track], tick: Int) -> Bool {
+pub fn can_move_on(body: Body, tracks: [Track], tick: Int) -> Bool {
   claim if result { can_reach_next(tracks, body, tick) }
   claim if result
       and tick < body.last_tick
@@ -171,7 +171,7 @@ fn find_step(body: Body, track: Track, urge: Urge, tick: Int, ground: Ground) ->
 }
 
 // Returns a step to the foothold nearest to `aim` that `accepts` allows and the foot can swing to.
-fn nearest_step(
+pub fn nearest_step(
   body: Body,
   leg: Int,
   tick: Int,

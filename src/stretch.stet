@@ -1,11 +1,11 @@
 // A part of a walk that gives way. Each part is planned as a short walk of its own, which starts
 // with every foot down, so trying one costs the same however long the whole motion is.
 import ./body { Body }
-import ./course { motion_along }
+import ./course { Mark, motion_along }
 import ./footholds { Ground }
 import ./journey
 import ./leeway { Leeway }
-import ./motion { Motion, Vec3 }
+import ./motion { Motion, Vec2, Vec3 }
 import ./pace { Limits, Pace }
 import ./planner { Obstacle }
 import ./route { Route }
@@ -16,11 +16,55 @@ import ./track { Footfall }
 const first_horizon = 16
 
 // What stays the same throughout a walk. `planned` is the body as it would move with no leeway.
-pub data Scene { planned: read Body, route: Route, limits: Limits }
+pub data Scene {
+  planned: read Body,
+  route: Route,
+  limits: Limits,
+  // A length that suits the legs, whatever stride the creature asks for.
+  step_length: F64,
+}
 
 pub fn Scene.new(planned: Body, leeway: Leeway) -> Scene {
   route = Route.of(planned.motion)
-  Scene { planned, limits: Limits.new(leeway, planned, route), route }
+  step_length = planned.creature.shortest_reach() / 2
+  Scene { planned, limits: Limits.new(leeway, planned, route), route, step_length }
+}
+
+// Returns how far the body has traveled along its route by a moment, as `Body.travel_at` does.
+pub fn Scene.travel_at(self, moment: Int) -> F64 {
+  (sample, share) = @route.locate(moment)
+  before = @planned.travel_at(sample)
+  before + (@planned.travel_at(sample + 1) - before) * share
+}
+
+// Returns the moment by which the body has traveled this much further, or else the motion's end.
+pub fn Scene.moment_after(self, moment: Int, distance: F64) -> Int {
+  travel = @travel_at(moment) + distance
+  next = @planned.tick_at_travel(travel)
+  if next == 0 or not (travel <= @planned.travel_at(next)) { return @route.moment_of(next) }
+  before = @planned.travel_at(next - 1)
+  share = (travel - before) / (@planned.travel_at(next) - before)
+  from = @route.moment_of(next - 1)
+  span = @route.moment_of(next) - from
+  from + (share * F64(span)).to_int_clamped(0, span)
+}
+
+// Returns a motion that only has a tick 0, at which the body is at this mark.
+pub fn Scene.poses_at(self, mark: Mark) -> Motion { motion_along(@route, [mark]) }
+
+pub fn Scene.hips_at(self, mark: Mark) -> List<Vec3> {
+  poses = @poses_at(mark)
+  @planned.creature.legs.map(leg => poses.locate(0, leg.segment, leg.hip))
+}
+
+// Returns the center of mass, as seen from above.
+pub fn Scene.center_at(self, mark: Mark) -> Vec2 {
+  var sum = Vec2.zero()
+  for segment in 0..@route.segment_count {
+    sum += mark.pose(@route, segment).to_world(@planned.creature.center_of_mass).xy()
+  }
+
+  sum / F64(@route.segment_count)
 }
 
 // The real motion of a body that goes through these paces.

@@ -1,6 +1,5 @@
 import vectors { vec2 }
 
-import ./course { Mark }
 import ./planner { first_stance }
 import ./route { whole_tick }
 import /tests/zoo { level, robot, robot_at }

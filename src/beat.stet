@@ -1,0 +1,219 @@
+// How the legs step while the body gives way. The local rules only react to the body, so they can't
+// make it wait for them. Here the body and the legs move in beats: the body shifts with every foot
+// down, and then a group of legs swings together.
+import ./body { Body }
+import ./course { Mark }
+import ./footholds { Ground }
+import ./motion { Vec2, Vec3 }
+import ./pace { Pace, Shift }
+import ./planner { can_move_on, least_gain, nearest_step }
+import ./route { whole_tick }
+import ./stretch { Lift, Scene, Stance }
+import ./timeline { Timeline }
+import ./track { Footfall }
+
+// How many of the legs that most need a step are each tried as the first of a group.
+const leader_count = 4
+
+// The body makes the shift `before`, and then the shift `during` while the legs swing. The first of
+// the legs is the leader. With no legs, the body just moves on.
+pub data Beat { before: Shift, during: Shift, legs: List<Int> }
+
+// A beat that looks possible. `strain` is what it would leave if every foot landed on its aim.
+pub data Proposal { beat: Beat, end: Pace, strain: F64 }
+
+// Where a foot should go, and where its hip will be when it's halfway through its stay there.
+data Aim { foot: Vec2, hip: Vec3 }
+
+// Returns the beats that are worth trying from a stance. It doesn't look at the ground.
+pub fn proposals(scene: Scene, from: Stance) -> List<Proposal> {
+  needs = needs_of(scene, from.feet, aims_at(scene, from.pace))
+  queue = List.filled_by(needs.size, leg => leg).sorted_by(leg => -needs[leg])
+  var found = List<Proposal>()
+  for tempo in tempos_from(scene, from.pace) {
+    if propose(scene, from, tempo, none, []) is some(proposal) { found.push(proposal) }
+    for leader in queue.first_items(leader_count) {
+      if propose(scene, from, tempo, leader, queue) is some(proposal) { found.push(proposal) }
+    }
+  }
+
+  found
+}
+
+// Returns the tempos to ease toward, leaving out those that a swing is too short to tell apart.
+fn tempos_from(scene: Scene, pace: Pace) -> List<Int> {
+  ticks = scene.planned.swing_ticks
+  moment = pace.mark.moment
+  easy = (scene.moment_after(moment, scene.step_length / 2) - moment) / ticks
+  change = scene.limits.tempo_step * min(ticks, whole_tick)
+  var tempos = [whole_tick, pace.tempo * 4 / 3, pace.tempo, pace.tempo * 3 / 4, easy, easy / 3, 0]
+    .map(tempo => min(tempo, whole_tick))
+    .sorted_by(tempo => -(tempo - pace.tempo).abs())
+    .sorted_by(tempo => tempo.clamp(pace.tempo - change, pace.tempo + change))
+
+  tempos.dedup_by(tempo => tempo.clamp(pace.tempo - change, pace.tempo + change))
+  tempos
+}
+
+// The legs in `queue` join the leader in that order, if they can.
+fn propose(scene: Scene, from: Stance, tempo: Int, leader: Int?, queue: [Int]) -> Proposal? {
+  before = try shift_to_spare(scene, from, tempo, leader)
+  lift = scene.limits.after(from.pace, before, before.ticks)
+  during = Shift { tempo, lean: lift.mark.lean, ticks: scene.planned.swing_ticks }
+  end = scene.limits.after(lift, during, during.ticks)
+  _ = try scene.limits.recovery(end)
+
+  aims = aims_at(scene, end)
+  var needs = needs_of(scene, from.feet, aims), legs = List<Int>()
+  centers = (scene.center_at(lift.mark), scene.center_at(end.mark))
+  if leader is some(first) {
+    if not can_join(scene, from.feet, legs, first, needs[first], centers) { return none }
+    legs.push(first)
+  } else if end.mark == from.pace.mark {
+    return none
+  }
+
+  for leg in queue {
+    if can_join(scene, from.feet, legs, leg, needs[leg], centers) { legs.push(leg) }
+  }
+
+  // A foot gathers speed slowly, so one that swings needs reach to spare when it lifts.
+  early = scene.hips_at(scene.limits.after(lift, during, during.ticks / 4).mark)
+  late = scene.hips_at(end.mark)
+  for index, leg in scene.planned.creature.legs {
+    hip = if legs.has(index) { early[index] } else { late[index] }
+    if not ((from.feet[index] - hip).length() <= leg.reach) { return none }
+  }
+
+  for leg in legs { needs[leg] = 0.0 }
+  strain = needs.sum(need => need * need) / F64(needs.size) / scene.step_length.powi(2)
+  Proposal { beat: Beat { before, during, legs }, end, strain }
+}
+
+// Returns a short shift after which the body doesn't need the leader's foot.
+fn shift_to_spare(scene: Scene, from: Stance, tempo: Int, leader: Int?) -> Shift? {
+  others = planted(from.feet, leg => leg != leader)
+  var ticks = 0
+  while ticks <= scene.planned.swing_ticks {
+    shift = Shift { tempo, lean: from.pace.mark.lean, ticks }
+    center = scene.center_at(scene.limits.after(from.pace, shift, ticks).mark)
+    if scene.planned.creature.support.holds(others, center, center) { return shift }
+    ticks += 1 + ticks / 3
+  }
+
+  none
+}
+
+// `centers` has the center of mass at the lift and at the landing.
+fn can_join(
+  scene: Scene,
+  feet: [Vec3],
+  group: [Int],
+  leg: Int,
+  need: F64,
+  centers: (Vec2, Vec2),
+) -> Bool {
+  body = scene.planned
+  need >= least_gain * body.stride
+    and not group.has(leg)
+    and not body.neighbors[leg].any(other => group.has(other))
+    and body.creature.support.holds(
+      planted(feet, other => other != leg and not group.has(other)),
+      centers.0,
+      centers.1,
+    )
+}
+
+fn planted(feet: [Vec3], is_down: fn(Int) -> Bool) -> List<Vec2> {
+  var down = List<Vec2>()
+  for leg, foot in feet {
+    if is_down(leg) { down.push(foot.xy()) }
+  }
+
+  down
+}
+
+// Returns the aims of feet that land at this pace. As in the local rules, they look half a stride
+// ahead, or half a swing if that's further.
+fn aims_at(scene: Scene, pace: Pace) -> List<Aim> {
+  coasting = Shift { tempo: pace.tempo, lean: Vec2.zero(), ticks: 0 }
+  moment = max(
+    scene.moment_after(pace.mark.moment, scene.planned.stride / 2),
+    scene.limits.after(pace, coasting, scene.planned.swing_ticks / 2).mark.moment,
+  )
+
+  poses = scene.poses_at(Mark { moment, lean: Vec2.zero() })
+  scene.planned.creature.legs.map(leg => Aim {
+    foot: poses.locate(0, leg.segment, leg.rest()).xy(),
+    hip: poses.locate(0, leg.segment, leg.hip),
+  })
+}
+
+// Returns how far each foot is from its aim. One that will be out of reach counts as a step
+// further.
+fn needs_of(scene: Scene, feet: [Vec3], aims: [Aim]) -> List<F64> {
+  List.filled_by(feet.size, leg => {
+    distance = (feet[leg].xy() - aims[leg].foot).length()
+    if will_reach(scene, leg, aims[leg], feet[leg]) {
+      distance
+    } else {
+      distance + scene.step_length
+    }
+  })
+}
+
+fn will_reach(scene: Scene, leg: Int, aim: Aim, foot: Vec3) -> Bool {
+  (foot - aim.hip).length() <= scene.planned.creature.legs[leg].reach
+}
+
+// Returns where the body is at each tick of a beat, unless it finishes the walk sooner.
+pub fn paces_of(scene: Scene, from: Pace, beat: Beat) -> List<Pace> {
+  var paces = scene.limits.follow(from, beat.before, beat.before.ticks)
+  lift = paces.pop() else panic("the first pace is always there")
+  paces + scene.limits.follow(lift, beat.during, beat.during.ticks)
+}
+
+// Finds a beat's steps, and returns none unless it then keeps every rule. A leg with no better
+// foothold stays down, but the leader has to step.
+pub fn perform(scene: Scene, from: Stance, beat: Beat, ground: Ground) -> List<Lift>? {
+  paces = paces_of(scene, from.pace, beat)
+  motion = scene.motion_of(paces)
+  body = Body.new(scene.planned.creature, motion)
+  aims = aims_at(scene, paces[paces.size - 1])
+  var timeline = Timeline.new(from.feet, body.creature.waits), lifts = List<Lift>()
+  for tick in 0..body.last_tick {
+    if tick == beat.before.ticks {
+      for leg in beat.legs {
+        if not timeline.may_lift(leg, body.time_of(tick)) { return none }
+        if better_step(scene, body, leg, tick, from.feet[leg], aims[leg], ground) is some(step) {
+          timeline.add(step)
+          lifts.push(Lift { tick: from.pace.tick + tick, leg, to: step.to })
+        }
+
+        if lifts.is_empty() { return none }
+      }
+    }
+
+    if not can_move_on(body, timeline.tracks, tick) { return none }
+  }
+
+  lifts
+}
+
+// Returns a step that takes a foot nearer to its aim, or to where it will stay within reach.
+fn better_step(
+  scene: Scene,
+  body: Body,
+  leg: Int,
+  tick: Int,
+  from: Vec3,
+  aim: Aim,
+  ground: Ground,
+) -> Footfall? {
+  farthest = (from.xy() - aim.foot).length() - least_gain * body.stride
+  is_urgent = not will_reach(scene, leg, aim, from)
+  nearest_step(body, leg, tick, from, aim.foot, ground, foothold => {
+    (is_urgent or (foothold.xy() - aim.foot).length() <= farthest)
+      and will_reach(scene, leg, aim, foothold)
+  })
+}

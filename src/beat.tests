@@ -1,0 +1,48 @@
+import ./creature { Creature }
+import ./leeway { Leeway }
+import ./motion { Motion }
+import ./planner { first_stance }
+import /tests/zoo { level, quadruped, robot, robot_at }
+
+const patient = Leeway { longest_delay: 20s }
+
+// Returns the beats that can be performed at the start of a walk at 0.2 m/s, and their steps.
+fn first_beats(
+  creature: Creature,
+  leeway: Leeway,
+  ground: Ground = level,
+) -> List<(Beat, List<Lift>)> {
+  motion = Motion.rigid(5s, seconds => robot_at(0.2 * seconds))
+  body = Body.new(creature, motion)
+  scene = Scene.new(body, leeway)
+  pace = Pace { tick: 0, mark: Mark { moment: 0, lean: Vec2.zero() }, tempo: whole_tick }
+  from = Stance { pace, feet: first_stance(body, ground) }
+  proposals(scene, from).filter_map(proposal => {
+    (proposal.beat, try perform(scene, from, proposal.beat, ground))
+  })
+}
+
+test "a hexapod's legs can step as a tripod, and land half a stride ahead" {
+  (_, lifts) = first_beats(robot(), patient)
+      .first_where(((beat, _)) => { beat.legs == [0, 3, 4] and beat.during.tempo == whole_tick })
+    else panic("there's no tripod")
+
+  expect lifts.map(lift => lift.tick) == [0, 0, 0]
+  expect (lifts[0].to.x - (0.16 + 0.04 + 0.05)).abs() < 1e-6
+}
+
+test "a quadruped lifts one leg at a time, once its weight is over the other three" {
+  beats = first_beats(quadruped(), patient).map(((beat, _)) => beat)
+  expect beats.any(beat => not beat.legs.is_empty())
+  expect beats.all(beat => beat.legs.is_empty() or beat.legs == [2] or beat.legs == [3])
+}
+
+test "no beat slows a body that has no delay to spare" {
+  expect first_beats(robot(), Leeway {}).all(((beat, _)) => beat.during.tempo == whole_tick)
+}
+
+test "a leg at the edge of a cliff stays down while the rest of its group steps" {
+  beats = first_beats(robot(), patient, point => if point.x <= 0.16 { 0.0 } else { none })
+  expect beats.any(((beat, lifts)) => beat.legs.size == 3 and lifts.size == 2)
+  expect beats.all(((_, lifts)) => lifts.all(lift => lift.leg >= 2))
+}
