@@ -6,13 +6,16 @@ pub module
 import ./src/body { Body, is_held_up, is_in_reach }
 import ./src/course { Course }
 import ./src/creature
+import ./src/detours
 import ./src/footholds { is_solid }
 import ./src/gait
 import ./src/journey { is_on_the_way, stop_of }
 import ./src/leeway as settings
 import ./src/motion
 import ./src/planner
+import ./src/retrace { retrace }
 import ./src/rules
+import ./src/stretch { Lift, Scene, Stretch }
 import ./src/support
 import ./src/timeline { Timeline, is_in_order }
 import ./src/track
@@ -115,7 +118,40 @@ pub fn walk(walker: Creature, path: Motion, ground: Ground) -> Walk
 pub fn walk_with_leeway(walker: Creature, path: Motion, ground: Ground, leeway: Leeway) -> Walk
     fails LeewayProblem | CreatureProblem | CannotStand | BadGround uses nothing {
   settings.validate(leeway)
-  walk(walker, path, ground)
+  plain = walk(walker, path, ground)
+  early = plain.halt else return plain
+  if leeway.longest_delay == 0s and leeway.greatest_lean == 0.0 { return plain }
+
+  planned = Body.new(walker, path)
+  scene = Scene.new(planned, leeway)
+  stance = plain.timeline.tracks.map(track => track.start)
+  draft = Stretch.on_time(plain.course, plain.footfalls(), early.obstacle)
+  found = detours.give_way(scene, draft, stance, ground) else return plain
+  course = Course { route: scene.route, marks: found.paces.map(pace => pace.mark) }
+  walk_along(walker, course, found.lifts, found.obstacle, ground)
+}
+
+// Makes the walk that takes these steps along a course.
+fn walk_along(
+  walker: Creature,
+  take course: Course,
+  lifts: [Lift],
+  obstacle: Obstacle?,
+  ground: Ground,
+) -> Walk {
+  real = course.motion()
+  body = Body.new(walker, real)
+  stance = planner.first_stance(body, ground)
+  var timeline = Timeline.new(stance, walker.waits)
+  proof rules.standing_is_sound(timeline.tracks, body, stance.map(foot => foot.xy()))
+  if not retrace(edit timeline, body, lifts, ground) { panic("a search's steps break a rule") }
+  halt = obstacle.map(cause => Halt {
+    time: course.stop_time(),
+    distance: course.distance(),
+    obstacle: cause,
+  })
+
+  Walk { timeline, course, halt, gaits: gait.find_gaits(walker.legs, timeline.tracks, real.tick) }
 }
 
 // Returns every step in order of its lift, and then of its leg.
@@ -154,7 +190,7 @@ pub fn Walk.moment_at(self, time: Duration) -> F64 {
 pub fn Walk.lean_at(self, time: Duration) -> Vec2 { @course.mark_at(time).lean }
 
 // The body holds still from this time on, whether it has halted or got to the end.
-pub fn Walk.stop_time(self) -> Duration { @course.route.tick * @course.last_tick() }
+pub fn Walk.stop_time(self) -> Duration { @course.stop_time() }
 
 // A planted foot never moves: it's in the same place at any two times with no swing between them.
 pub proof fn planted_foot_never_moves(plan: Walk, leg: Int, earlier: Duration, later: Duration) {

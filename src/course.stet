@@ -31,6 +31,13 @@ pub fn Course.on_time(motion: Motion, halt: Duration?) -> Course {
 
 pub fn Course.last_tick(self) -> Int { @marks.size - 1 }
 
+pub fn Course.stop_time(self) -> Duration { @route.tick * @last_tick() }
+
+pub fn Course.motion(self) -> Motion { motion_along(@route, @marks) }
+
+// Returns how far along its route the head is when the body stops.
+pub fn Course.distance(self) -> F64 { @route.distance_to(@marks[@last_tick()].moment) }
+
 // From one tick to the next, the moment and the lean change steadily.
 pub fn Course.mark_at(self, time: Duration) -> Mark {
   if time <= 0s { return @marks[0] }

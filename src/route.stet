@@ -64,6 +64,18 @@ pub fn Route.pose_at(self, segment: Int, moment: Int) -> Pose {
   }
 }
 
+// Returns the length of the head's path from the start up to a moment.
+pub fn Route.distance_to(self, moment: Int) -> F64 {
+  var distance = 0.0, from = @pose_at(0, 0).position
+  for sample in 1..=moment.ceil_div(whole_tick) {
+    to = @pose_at(0, min(@moment_of(sample), moment)).position
+    distance += (to - from).length()
+    from = to
+  }
+
+  distance
+}
+
 // Turns a share of the way from one angle to another, the short way round.
 fn turned(from: F64, to: F64, share: F64) -> F64 {
   turn = to - from

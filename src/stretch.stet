@@ -1,14 +1,14 @@
 // A part of a walk that gives way. Each part is planned as a short walk of its own, which starts
 // with every foot down, so trying one costs the same however long the whole motion is.
 import ./body { Body }
-import ./course { Mark, motion_along }
+import ./course { Course, Mark, motion_along }
 import ./footholds { Ground }
 import ./journey
 import ./leeway { Leeway }
 import ./motion { Motion, Vec2, Vec3 }
 import ./pace { Limits, Pace }
 import ./planner { Obstacle }
-import ./route { Route }
+import ./route { Route, whole_tick }
 import ./timeline { Timeline }
 import ./track { Footfall }
 
@@ -83,6 +83,15 @@ pub data Lift { tick: Int, leg: Int, to: Vec3 }
 pub data Stretch { paces: List<Pace>, lifts: List<Lift>, obstacle: Obstacle? = none }
   where not paces.is_empty()
 
+// Returns the whole of a walk that halts without giving way.
+pub fn Stretch.on_time(course: Course, steps: [Footfall], obstacle: Obstacle) -> Stretch {
+  paces = List.filled_by(course.marks.size, tick => {
+    Pace { tick, mark: course.marks[tick], tempo: whole_tick }
+  })
+
+  Stretch { paces, lifts: lifts_of(steps, 0, course.route.tick), obstacle }
+}
+
 pub fn Stretch.last(self) -> Pace { @paces[@paces.size - 1] }
 
 // Carries on with another stretch from where that one starts, in place of what came after.
@@ -96,7 +105,7 @@ pub fn Stretch.splice(edit self, next: Stretch) {
 }
 
 // `steps` are timed from the tick `start`.
-pub fn lifts_of(steps: [Footfall], start: Int, tick: Duration) -> List<Lift> {
+fn lifts_of(steps: [Footfall], start: Int, tick: Duration) -> List<Lift> {
   steps.map(step => Lift { tick: start + step.lift / tick, leg: step.leg, to: step.to })
 }
 

@@ -1,7 +1,6 @@
 import vectors { vec2 }
 
 import ./planner { first_stance }
-import ./route { whole_tick }
 import /tests/zoo { level, robot, robot_at }
 
 // The robot has stood still until tick 300, and leans to its left.

@@ -1,10 +1,10 @@
 // Walks whose body may slow down and lean.
 import footfalls {
-  CannotStand, Creature, Leeway, LeewayProblem, Motion, Vec2, walk, walk_with_leeway,
+  CannotStand, Creature, Leeway, LeewayProblem, Leg, Motion, Pose, Vec2, walk, walk_with_leeway,
 }
-import vectors { vec3 }
+import vectors { vec2, vec3 }
 
-import ./zoo { level, quadruped, robot, robot_at }
+import ./zoo { heading_east, level, quadruped, robot, robot_at }
 
 const roomy = Leeway { longest_delay: 20s, greatest_lean: 0.06 }
 
@@ -45,4 +45,103 @@ test "a setting that makes no sense is refused by name, even if it isn't needed"
 test "a creature can't lean to stand at the start" {
   tipping = Creature { ..quadruped(), center_of_mass: vec3(0.11, 0.0, 0.0) }
   expect walk_with_leeway(tipping, along_x(0.1, 1s), level, roomy) fails CannotStand(:unsupported)
+}
+
+test "a quadruped that sets off too fast eases off, and needn't lean" {
+  expect walk(quadruped(), along_x(0.1, 10s), level).halt?.time == 1s
+  plan = walk_with_leeway(quadruped(), along_x(0.1, 10s), level, Leeway { longest_delay: 20s })
+  expect plan.halt is none and plan.stop_time() <= 13s
+  for count in 0..=1300 { expect plan.pose_at(0, 10ms * count).position.y == 0.0 }
+}
+
+fn dash(seconds: F64) -> Pose {
+  robot_at(0.1 * seconds + 0.9 * (seconds - 5.0).clamp(0.0, 3.0))
+}
+
+test "a hexapod only gives way around a dash" {
+  motion = Motion.rigid(18s, dash)
+  expect walk(robot(), motion, level).halt?.time == 5.14s
+  plan = walk_with_leeway(robot(), motion, level, roomy)
+  expect plan.halt is none and plan.stop_time() <= 26s
+  for count in 0..plan.stop_time() / 10ms {
+    time = 10ms * count
+    moment = plan.moment_at(time)
+    if time <= 2s { expect moment == time.float_seconds() }
+    if time <= 2s or moment >= 13.0 { expect plan.lean_at(time) == Vec2.zero() }
+    if moment >= 13.0 and time + 10ms < plan.stop_time() {
+      expect (plan.moment_at(time + 10ms) - moment - 0.01).abs() < 1e-12
+    }
+  }
+
+  expect plan.gaits.last()?.kind == :wave
+}
+
+fn cliff(point: Vec2) -> F64? {
+  if point.x < 1.5 { 0.0 } else { none }
+}
+
+test "a hexapod halts at a cliff, and doesn't stand about" {
+  plan = walk_with_leeway(robot(), along_x(0.1, 20s), cliff, Leeway { ..roomy, longest_delay: 1h })
+  halt = plan.halt else panic("it walked on air")
+  today = walk(robot(), along_x(0.1, 20s), cliff).halt?.distance else panic("it walked on air")
+  expect today.to_fixed(3) == "1.488" and today <= halt.distance <= 1.56
+  expect halt.time <= 25s and halt.obstacle is :no_foothold(_)
+  expect plan.pose_at(0, halt.time + 1m) == plan.pose_at(0, halt.time)
+}
+
+test "a hexapod that's far too fast halts before it's later than it may be" {
+  plan = walk_with_leeway(robot(), along_x(5.0, 2s), level, Leeway { ..roomy, longest_delay: 1s })
+  halt = plan.halt else panic("it kept up")
+  expect halt.time.float_seconds() - plan.moment_at(halt.time) <= 1.0
+}
+
+fn round_a_circle(seconds: F64) -> Pose {
+  angle = seconds / 0.5
+  Pose {
+    position: vec3(0.5 * angle.sin(), 0.5 - 0.5 * angle.cos(), 0.1),
+    heading: angle.sin().atan2(angle.cos()),
+  }
+}
+
+test "a hexapod that's slowed in a circle turns smoothly where its heading's number jumps" {
+  motion = Motion.rigid(5s, round_a_circle)
+  expect walk(robot(), motion, level).halt?.time == 90ms
+  plan = walk_with_leeway(robot(), motion, level, roomy)
+  expect plan.halt is none
+  for count in 0..plan.stop_time() / 10ms {
+    turn = plan.pose_at(0, 10ms * (count + 1)).heading - plan.pose_at(0, 10ms * count).heading
+    expect turn.sin().atan2(turn.cos()).abs() <= 0.02 + 1e-12
+  }
+}
+
+fn centipede() -> Creature {
+  Creature.paired(List.filled_by(20, segment => {
+    Leg { hip: vec3(0.0, 0.2, 0.0), reach: 1.0, spread: vec2(0.0, 0.5), segment }
+  }))
+}
+
+fn in_a_row(seconds: F64, segment: Int) -> Pose { heading_east(6.0 * seconds - 0.8 * F64(segment)) }
+
+test "a centipede's segments give way together" {
+  motion = Motion.segmented(20, 5s, in_a_row)
+  expect walk(centipede(), motion, level).halt?.time == 110ms
+  plan = walk_with_leeway(centipede(), motion, level, roomy)
+  expect plan.halt is none
+  for count in 0..=plan.stop_time() / 7ms {
+    for segment in 1..20 {
+      gap = plan.pose_at(segment - 1, 7ms * count).position
+        - plan.pose_at(segment, 7ms * count).position
+      expect (gap - vec3(0.8, 0.0, 0.0)).length() < 1e-12
+    }
+  }
+
+  expect walk_with_leeway(centipede(), motion, level, Leeway {
+    ..roomy,
+    greatest_lean: -0.01,
+  }) fails LeewayProblem(:bad_greatest_lean)
+
+  expect walk_with_leeway(centipede(), motion, level, Leeway {
+    ..roomy,
+    lean_speed: 0.0,
+  }) fails LeewayProblem(:bad_lean_speed)
 }

@@ -1,0 +1,181 @@
+// Searches for a run of beats that gets the body past some trouble. It keeps a few runs going side
+// by side, at different tempos, since the one that's ahead now may not be able to slow down in
+// time.
+import ./beat { Beat, Proposal, paces_of, perform, proposals }
+import ./footholds { Ground }
+import ./pace { Pace }
+import ./route { whole_tick }
+import ./stretch { Lift, Scene, Stance, Stretch, coast }
+
+// The runs are spread over this many bands of tempo, and the slowest have one more to themselves.
+const tempo_bands = 3
+
+// Less progress than this is standing about.
+pub const least_progress = 0.125
+
+// What a run is marked down for, in the same unit as its progress.
+const strain_cost = 0.5
+const step_cost = 0.02
+
+// The local rules take over again once they can keep going for this many swings.
+const handover_swings = 16
+
+// A beat that's been performed. `previous` is the position of the link before it.
+data Link { previous: Int?, from: Pace, beat: Beat, lifts: List<Lift> }
+
+data Run {
+  stance: Stance,
+  link: Int? = none,
+  step_count: Int = 0,
+  // Its progress when it last stopped standing about, and how many beats ago that was.
+  milestone: F64,
+  idle_beats: Int = 0,
+}
+
+// `run` is the position of the run that the beat would carry on.
+data Option { run: Int, proposal: Proposal, score: F64 }
+
+// Returns how far along the motion a moment is, in step lengths. Time counts a little too, since
+// the body may pause or only rise.
+pub fn progress_at(scene: Scene, moment: Int) -> F64 {
+  swings = F64(moment) / F64(whole_tick) / F64(scene.planned.swing_ticks)
+  scene.travel_at(moment) / scene.step_length + swings / 4
+}
+
+// Returns the best stretch that it finds from any of `starts`, which either halts or finishes the
+// walk. It keeps up to `width` runs in each band of tempo, at least until the moment `trouble`.
+pub fn search(scene: Scene, starts: [Stance], trouble: Int, width: Int, ground: Ground) -> Stretch {
+  var links = List<Link>()
+  var runs = starts.map(stance => Run { stance, milestone: progress_of(scene, stance) })
+  var furthest = runs[0], rate = 0.0, round = 0
+  while not runs.is_empty() {
+    options = options_of(scene, runs, rate)
+    if options.first() is some(best) {
+      rate += (rate_of(scene, runs[best.run].stance.pace, best.proposal.end) - rate) / 4
+    }
+
+    runs = choose(scene, runs, options, width, edit links, ground)
+    round += 1
+    for run in runs {
+      if scene.limits.is_finished(run.stance.pace) { return stretch_of(scene, links, run) }
+      if progress_of(scene, run.stance) > progress_of(scene, furthest.stance) + least_progress / 4 {
+        furthest = run
+      }
+    }
+
+    if round % 4 == 0 and runs.first_where(run => is_past(run.stance.pace, trouble)) is some(run) {
+      rest = coast(scene, run.stance, ground)
+      if rest.obstacle is none or rest.paces.size > handover_swings * scene.planned.swing_ticks {
+        return joined(stretch_of(scene, links, run), rest)
+      }
+    }
+  }
+
+  joined(stretch_of(scene, links, furthest), coast(scene, furthest.stance, ground))
+}
+
+fn progress_of(scene: Scene, stance: Stance) -> F64 { progress_at(scene, stance.pace.mark.moment) }
+
+// Returns the progress for each tick from one pace to another.
+fn rate_of(scene: Scene, from: Pace, to: Pace) -> F64 {
+  (progress_at(scene, to.mark.moment) - progress_at(scene, from.mark.moment))
+    / F64(to.tick - from.tick)
+}
+
+fn is_past(pace: Pace, trouble: Int) -> Bool {
+  pace.mark.moment > trouble and pace.tempo == whole_tick
+}
+
+// Returns every run's possible beats, best first. Beats differ in length, so their time is charged
+// at the rate of progress that the search has lately managed.
+fn options_of(scene: Scene, runs: [Run], rate: F64) -> List<Option> {
+  leg_count = F64(scene.planned.creature.legs.size)
+  var options = List<Option>()
+  for index, run in runs {
+    for proposal in proposals(scene, run.stance) {
+      score = progress_at(scene, proposal.end.mark.moment)
+        - rate * F64(proposal.end.tick)
+        - strain_cost * proposal.strain
+        - step_cost * F64(run.step_count + proposal.beat.legs.size) / leg_count
+      options.push(Option { run: index, proposal, score })
+    }
+  }
+
+  options.sort_by(option => -option.score)
+  options
+}
+
+// Performs the best options in each band of tempo, and returns the runs that they lead to. Within a
+// band, only a few may have the same leader, or they'd all soon be stuck in the same way.
+fn choose(
+  scene: Scene,
+  runs: [Run],
+  options: [Option],
+  width: Int,
+  edit links: List<Link>,
+  ground: Ground,
+) -> List<Run> {
+  tempos = options.map(option => option.proposal.end.tempo)
+  slowest = tempos.min() else return []
+  fastest = tempos.max() else return []
+  var chosen = List<Run>(), taken = List<(Int, Int?)>()
+  for Option { run, proposal, .. } in options {
+    band = (tempo_bands * (proposal.end.tempo - slowest)).ceil_div(max(fastest - slowest, 1))
+    kind = (band, proposal.beat.legs.first())
+    if taken.count(other => other.0 == band) >= width { continue }
+    if taken.count(other => other == kind) >= width.ceil_div(3) { continue }
+    chosen.push(carry_on(scene, runs[run], proposal, edit links, ground) else continue)
+    taken.push(kind)
+  }
+
+  chosen
+}
+
+// Returns the run with one more beat, or none if that breaks a rule or the run is getting nowhere.
+fn carry_on(
+  scene: Scene,
+  run: Run,
+  proposal: Proposal,
+  edit links: List<Link>,
+  ground: Ground,
+) -> Run? {
+  // Each leg may need two steps of its own before the body can go on.
+  progress = progress_at(scene, proposal.end.mark.moment)
+  is_idle = progress < run.milestone + least_progress
+  if is_idle and run.idle_beats > 2 * scene.planned.creature.legs.size { return none }
+
+  lifts = try perform(scene, run.stance, proposal.beat, ground)
+  var feet = run.stance.feet
+  for lift in lifts { feet[lift.leg] = lift.to }
+  step_count = run.step_count + lifts.size
+  links.push(Link { previous: run.link, from: run.stance.pace, beat: proposal.beat, lifts })
+  Run {
+    stance: Stance { pace: proposal.end, feet },
+    link: links.size - 1,
+    step_count,
+    milestone: if is_idle { run.milestone } else { progress },
+    idle_beats: if is_idle { run.idle_beats + 1 } else { 0 },
+  }
+}
+
+fn stretch_of(scene: Scene, links: [Link], run: Run) -> Stretch {
+  var trail = List<Int>(), next = run.link
+  while next is some(at) {
+    trail.push(at)
+    next = links[at].previous
+  }
+
+  start = if trail.last() is some(first) { links[first].from } else { run.stance.pace }
+  var stretch = Stretch { paces: [start], lifts: [] }
+  for at in trail.reversed() {
+    link = links[at]
+    stretch.splice(Stretch { paces: paces_of(scene, link.from, link.beat), lifts: link.lifts })
+  }
+
+  stretch
+}
+
+fn joined(take first: Stretch, second: Stretch) -> Stretch {
+  first.splice(second)
+  first
+}
