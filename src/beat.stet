@@ -4,6 +4,7 @@
 import ./body { Body }
 import ./course { Mark }
 import ./footholds { Ground }
+import ./lean { Haven, haven_of }
 import ./motion { Vec2, Vec3 }
 import ./pace { Pace, Shift }
 import ./planner { can_move_on, least_gain, nearest_step }
@@ -14,6 +15,10 @@ import ./track { Footfall }
 
 // How many of the legs that most need a step are each tried as the first of a group.
 const leader_count = 4
+
+// In step lengths, how far inside its margin the weight is aimed, since its path isn't quite
+// straight.
+const balance_slack = 0.002
 
 // The body makes the shift `before`, and then the shift `during` while the legs swing. The first of
 // the legs is the leader. With no legs, the body just moves on.
@@ -30,10 +35,14 @@ pub fn proposals(scene: Scene, from: Stance) -> List<Proposal> {
   needs = needs_of(scene, from.feet, aims_at(scene, from.pace))
   queue = List.filled_by(needs.size, leg => leg).sorted_by(leg => -needs[leg])
   var found = List<Proposal>()
-  for tempo in tempos_from(scene, from.pace) {
-    if propose(scene, from, tempo, none, []) is some(proposal) { found.push(proposal) }
-    for leader in queue.first_items(leader_count) {
-      if propose(scene, from, tempo, leader, queue) is some(proposal) { found.push(proposal) }
+  var leaders: List<Int?> = [none]
+  for leg in queue.first_items(leader_count) { leaders.push(leg) }
+  for leader in leaders {
+    others = planted(from.feet, leg => leg != leader)
+    support = scene.planned.creature.support
+    haven = haven_of(support, others, balance_slack * scene.step_length) else continue
+    for tempo in tempos_from(scene, from.pace) {
+      found.push(propose(scene, from, tempo, haven, leader, queue) else continue)
     }
   }
 
@@ -56,10 +65,17 @@ fn tempos_from(scene: Scene, pace: Pace) -> List<Int> {
 }
 
 // The legs in `queue` join the leader in that order, if they can.
-fn propose(scene: Scene, from: Stance, tempo: Int, leader: Int?, queue: [Int]) -> Proposal? {
-  before = try shift_to_spare(scene, from, tempo, leader)
+fn propose(
+  scene: Scene,
+  from: Stance,
+  tempo: Int,
+  haven: Haven,
+  leader: Int?,
+  queue: [Int],
+) -> Proposal? {
+  before = try shift_into(scene, from.pace, tempo, haven)
   lift = scene.limits.after(from.pace, before, before.ticks)
-  during = Shift { tempo, lean: lift.mark.lean, ticks: scene.planned.swing_ticks }
+  during = try shift_within(scene, lift, tempo, haven)
   end = scene.limits.after(lift, during, during.ticks)
   _ = try scene.limits.recovery(end)
 
@@ -69,12 +85,11 @@ fn propose(scene: Scene, from: Stance, tempo: Int, leader: Int?, queue: [Int]) -
   if leader is some(first) {
     if not can_join(scene, from.feet, legs, first, needs[first], centers) { return none }
     legs.push(first)
+    for leg in queue {
+      if can_join(scene, from.feet, legs, leg, needs[leg], centers) { legs.push(leg) }
+    }
   } else if end.mark == from.pace.mark {
     return none
-  }
-
-  for leg in queue {
-    if can_join(scene, from.feet, legs, leg, needs[leg], centers) { legs.push(leg) }
   }
 
   // A foot gathers speed slowly, so one that swings needs reach to spare when it lifts.
@@ -90,15 +105,35 @@ fn propose(scene: Scene, from: Stance, tempo: Int, leader: Int?, queue: [Int]) -
   Proposal { beat: Beat { before, during, legs }, end, strain }
 }
 
-// Returns a short shift after which the body doesn't need the leader's foot.
-fn shift_to_spare(scene: Scene, from: Stance, tempo: Int, leader: Int?) -> Shift? {
-  others = planted(from.feet, leg => leg != leader)
+// Returns a short shift that takes the weight into a haven.
+fn shift_into(scene: Scene, from: Pace, tempo: Int, haven: Haven) -> Shift? {
   var ticks = 0
-  while ticks <= scene.planned.swing_ticks {
-    shift = Shift { tempo, lean: from.pace.mark.lean, ticks }
-    center = scene.center_at(scene.limits.after(from.pace, shift, ticks).mark)
-    if scene.planned.creature.support.holds(others, center, center) { return shift }
+  loop {
+    shift = Shift { tempo, lean: Vec2.zero(), ticks }
+    upright = scene.center_at(scene.limits.after(from, shift, ticks).mark)
+    var lean = haven.lean_near(upright, from.mark.lean)
+    if lean.length() > scene.limits.greatest_lean { lean = haven.lean_near(upright, Vec2.zero()) }
+
+    // A slow lean is worth waiting for. Moving on with every foot down is a beat of its own.
+    if scene.limits.ticks_to_lean(from, lean) is some(needed) {
+      if needed <= ticks { return Shift { ..shift, lean } }
+    } else if ticks >= scene.planned.swing_ticks {
+      return none
+    }
+
     ticks += 1 + ticks / 3
+  }
+}
+
+// Returns a shift that keeps the weight in a haven for a swing, and leans less if it can.
+fn shift_within(scene: Scene, from: Pace, tempo: Int, haven: Haven) -> Shift? {
+  shift = Shift { tempo, lean: Vec2.zero(), ticks: scene.planned.swing_ticks }
+  upright = scene.center_at(scene.limits.after(from, shift, shift.ticks).mark)
+  for share in [0.0, 0.5, 0.9, 1.0] {
+    lean = haven.lean_near(upright, from.mark.lean * share)
+    if scene.limits.ticks_to_lean(from, lean) is some(needed) and needed <= shift.ticks {
+      return Shift { ..shift, lean }
+    }
   }
 
   none

@@ -15,6 +15,7 @@ pub const least_progress = 0.125
 
 // What a run is marked down for, in the same unit as its progress.
 const strain_cost = 0.5
+const lean_cost = 0.2
 const step_cost = 0.02
 
 // The local rules take over again once they can keep going for this many swings.
@@ -96,6 +97,7 @@ fn options_of(scene: Scene, runs: [Run], rate: F64) -> List<Option> {
       score = progress_at(scene, proposal.end.mark.moment)
         - rate * F64(proposal.end.tick)
         - strain_cost * proposal.strain
+        - lean_cost * proposal.end.mark.lean.length() / scene.step_length
         - step_cost * F64(run.step_count + proposal.beat.legs.size) / leg_count
       options.push(Option { run: index, proposal, score })
     }

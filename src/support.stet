@@ -81,7 +81,7 @@ fn is_inside(corners: [Vec2], point: Vec2, margin: F64) -> Bool {
 }
 
 // Returns the corners counterclockwise, by Andrew's monotone chain.
-fn convex_hull(points: [Vec2]) -> List<Vec2> {
+pub fn convex_hull(points: [Vec2]) -> List<Vec2> {
   claim are_among(result, points)
 
   var sorted = points.sorted_by(point => (point.x, point.y))

@@ -54,6 +54,30 @@ test "a quadruped that sets off too fast eases off, and needn't lean" {
   for count in 0..=1300 { expect plan.pose_at(0, 10ms * count).position.y == 0.0 }
 }
 
+fn wary_quadruped() -> Creature { Creature { ..quadruped(), support: :balanced(0.02) } }
+
+test "a quadruped leans to keep its margin, and ends upright" {
+  expect walk(wary_quadruped(), along_x(0.1, 10s), level).halt?.time == 790ms
+  plan = walk_with_leeway(wary_quadruped(), along_x(0.1, 10s), level, roomy)
+  expect plan.halt is none and plan.lean_at(plan.stop_time()) == Vec2.zero()
+  expect plan.pose_at(0, plan.stop_time()) == Pose { position: vec3(1.0, 0.0, 0.1) }
+}
+
+test "a body that may not be late can still lean" {
+  plan =
+    walk_with_leeway(wary_quadruped(), along_x(0.05, 10s), level, Leeway { greatest_lean: 0.06 })
+  expect plan.halt is none and plan.stop_time() == 10s and plan.moment_at(5s) == 5.0
+}
+
+fn ditch(point: Vec2) -> F64? {
+  if 0.7 <= point.x <= 0.85 { none } else { 0.0 }
+}
+
+test "a quadruped crosses a ditch" {
+  expect walk(quadruped(), along_x(0.2, 8s), ditch).halt?.time == 500ms
+  expect walk_with_leeway(quadruped(), along_x(0.2, 8s), ditch, roomy).halt is none
+}
+
 fn dash(seconds: F64) -> Pose {
   robot_at(0.1 * seconds + 0.9 * (seconds - 5.0).clamp(0.0, 3.0))
 }
