@@ -45,8 +45,8 @@ pub fn Route.locate(self, moment: Int) -> (Int, F64) {
 
   if moment == @end { return (moment.ceil_div(whole_tick), 0.0) }
   sample = moment / whole_tick
-  from = @moment_of(sample)
-  (sample, F64(moment - from) / F64(@moment_of(sample + 1) - from))
+  ticks_to_next = F64(min(@duration - @tick * sample, @tick).micros()) / F64(@tick.micros())
+  (sample, F64(moment % whole_tick) / F64(whole_tick) / ticks_to_next)
 }
 
 pub fn Route.pose_at(self, segment: Int, moment: Int) -> Pose {

@@ -28,15 +28,32 @@ pub fn audited(
   segment_count = (creature.legs.map(leg => leg.segment).max() else 0) + 1
   plan = walk(creature, Motion.segmented(segment_count, duration, pose_at, tick), ground)
   stop = plan.halt?.time else duration
+  expect_sound(creature, plan, stop, tick, time => {
+    List.filled_by(segment_count, segment => pose_at(min(time, stop).float_seconds(), segment))
+  }, ground, has_slivers)
+
+  expect_true_halt(creature, plan, duration, tick, time => {
+    List.filled_by(segment_count, segment => pose_at(time.float_seconds(), segment))
+  }, ground)
+
+  plan
+}
+
+// Expects the steps and gaits to keep every rule, for a body that's really in these poses.
+pub fn expect_sound(
+  creature: Creature,
+  plan: Walk,
+  stop: Duration,
+  tick: Duration,
+  poses_at: pure fn(Duration) -> List<Pose>,
+  ground: Ground,
+  has_slivers: Bool,
+) {
   for count in 0..=(stop + creature.swing_time) / tick + 2 {
     time = tick * count
-    poses =
-      List.filled_by(segment_count, segment => pose_at(min(time, stop).float_seconds(), segment))
+    poses = poses_at(time)
     expect_sound_legs(creature, plan, poses, time, ground)
-    next = List.filled_by(segment_count, segment => {
-      pose_at(min(time + tick, stop).float_seconds(), segment)
-    })
-
+    next = poses_at(time + tick)
     expect_in_reach_between(creature, plan, poses, next, time, tick)
 
     // The feet that are down change on the tick, and those before and after both have to do.
@@ -60,18 +77,12 @@ pub fn audited(
     feet[step.leg] = step.to
   }
 
-  expect_true_halt(creature, plan, duration, tick, time => {
-    List.filled_by(segment_count, segment => pose_at(time.float_seconds(), segment))
-  }, ground)
-
   for i, gait in plan.gaits {
     expect i == 0 or plan.gaits[i - 1].until <= gait.from
     expect_repeats(plan, gait, tick)
     expect_true_figures(creature, plan, gait, tick)
     expect_true_name(creature, plan, gait, tick)
   }
-
-  plan
 }
 
 fn expect_merged_in_order(creature: Creature, plan: Walk) {

@@ -33,6 +33,18 @@ pub fn expect_true_halt(
   }
 
   expect (halt.distance - distance).abs() <= 1e-12 * distance
+  expect_true_obstacle(creature, plan, tick, time => poses_at(min(time, duration)), ground)
+}
+
+// `poses_at` gives each segment's pose from the halt on, had the body not halted.
+pub fn expect_true_obstacle(
+  creature: Creature,
+  plan: Walk,
+  tick: Duration,
+  poses_at: pure fn(Duration) -> List<Pose>,
+  ground: Ground,
+) {
+  halt = plan.halt else return
 
   // A body stops short if the feet that are in the air would have nowhere to land. So the obstacle
   // may be a little way ahead.
@@ -40,7 +52,7 @@ pub fn expect_true_halt(
   span = 2 * swing_ticks + 1
   scene = Scene {
     before: List.filled_by(span, count => max(halt.time - tick * count, 0s)),
-    ahead: List.filled_by(span + 1, count => poses_at(min(halt.time + tick * count, duration))),
+    ahead: List.filled_by(span + 1, count => poses_at(halt.time + tick * count)),
   }
 
   match halt.obstacle {

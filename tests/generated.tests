@@ -32,7 +32,7 @@ pub data Route {
   length: Level,
 }
 
-data Land { bumps: Level, holes: Level, cliff: Level? }
+pub data Land { bumps: Level, holes: Level, cliff: Level? }
 
 pub fn creature_of(anatomy: Anatomy) -> Creature {
   count = anatomy.leg_count
@@ -83,7 +83,7 @@ pub fn pose_on(route: Route, time: F64, segment: Int) -> Pose {
 
 // The ground is whole where the walk begins, so that every creature can stand. The holes cut some
 // of its terraces down to slivers.
-fn height_of(land: Land, point: Vec2) -> F64? {
+pub fn height_of(land: Land, point: Vec2) -> F64? {
   ripple = (5 * point.x).sin() * (4 * point.y).cos()
   if land.cliff is some(cliff) and point.length() > 1.5 + F64(cliff) { return none }
   if point.length() > 0.8 and ripple > 1.0 - 0.4 * F64(land.holes) { return none }
@@ -172,7 +172,7 @@ fn level_from(edit rng: random.Rng) -> Level { rng.below(5) }
 
 fn swerve_from(edit rng: random.Rng) -> Swerve { rng.below(9) - 4 }
 
-fn anatomy_from(edit rng: random.Rng) -> Anatomy {
+pub fn anatomy_from(edit rng: random.Rng) -> Anatomy {
   var extras: [Level; 9] = [0; 9]
   for edit extra in extras { extra = level_from(edit rng) }
   Anatomy {
@@ -187,7 +187,7 @@ fn anatomy_from(edit rng: random.Rng) -> Anatomy {
   }
 }
 
-fn route_from(edit rng: random.Rng) -> Route {
+pub fn route_from(edit rng: random.Rng) -> Route {
   Route {
     speed: swerve_from(edit rng),
     turn: swerve_from(edit rng),

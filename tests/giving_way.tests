@@ -1,9 +1,11 @@
 // Walks whose body may slow down and lean.
 import footfalls {
-  CannotStand, Creature, Leeway, LeewayProblem, Leg, Motion, Pose, Vec2, walk, walk_with_leeway,
+  CannotStand, Creature, Ground, Walk, Leeway, LeewayProblem, Leg, Motion, Pose, Vec2, walk,
+  walk_with_leeway,
 }
 import vectors { vec2, vec3 }
 
+import ./audit_leeway { audited_with_leeway }
 import ./zoo { heading_east, level, quadruped, robot, robot_at }
 
 const roomy = Leeway { longest_delay: 20s, greatest_lean: 0.06 }
@@ -12,8 +14,18 @@ fn along_x(speed: F64, duration: Duration) -> Motion {
   Motion.rigid(duration, seconds => robot_at(speed * seconds))
 }
 
+fn audited_along_x(
+  creature: Creature,
+  speed: F64,
+  duration: Duration,
+  leeway: Leeway = roomy,
+  ground: Ground = level,
+) -> Walk {
+  audited_with_leeway(creature, duration, (seconds, _) => robot_at(speed * seconds), ground, leeway)
+}
+
 test "a walk that needs no leeway uses none" {
-  plan = walk_with_leeway(robot(), along_x(0.1, 20s), level, roomy)
+  plan = audited_along_x(robot(), 0.1, 20s)
   plain = walk(robot(), along_x(0.1, 20s), level)
   expect plan.footfalls() == plain.footfalls() and plan.footfalls().size == 98
   expect plan.gaits == plain.gaits and plan.gaits.map(gait => gait.kind) == [:wave]
@@ -49,7 +61,7 @@ test "a creature can't lean to stand at the start" {
 
 test "a quadruped that sets off too fast eases off, and needn't lean" {
   expect walk(quadruped(), along_x(0.1, 10s), level).halt?.time == 1s
-  plan = walk_with_leeway(quadruped(), along_x(0.1, 10s), level, Leeway { longest_delay: 20s })
+  plan = audited_along_x(quadruped(), 0.1, 10s, Leeway { longest_delay: 20s })
   expect plan.halt is none and plan.stop_time() <= 13s
   for count in 0..=1300 { expect plan.pose_at(0, 10ms * count).position.y == 0.0 }
 }
@@ -58,14 +70,13 @@ fn wary_quadruped() -> Creature { Creature { ..quadruped(), support: :balanced(0
 
 test "a quadruped leans to keep its margin, and ends upright" {
   expect walk(wary_quadruped(), along_x(0.1, 10s), level).halt?.time == 790ms
-  plan = walk_with_leeway(wary_quadruped(), along_x(0.1, 10s), level, roomy)
+  plan = audited_along_x(wary_quadruped(), 0.1, 10s)
   expect plan.halt is none and plan.lean_at(plan.stop_time()) == Vec2.zero()
   expect plan.pose_at(0, plan.stop_time()) == Pose { position: vec3(1.0, 0.0, 0.1) }
 }
 
 test "a body that may not be late can still lean" {
-  plan =
-    walk_with_leeway(wary_quadruped(), along_x(0.05, 10s), level, Leeway { greatest_lean: 0.06 })
+  plan = audited_along_x(wary_quadruped(), 0.05, 10s, Leeway { greatest_lean: 0.06 })
   expect plan.halt is none and plan.stop_time() == 10s and plan.moment_at(5s) == 5.0
 }
 
@@ -75,7 +86,7 @@ fn ditch(point: Vec2) -> F64? {
 
 test "a quadruped crosses a ditch" {
   expect walk(quadruped(), along_x(0.2, 8s), ditch).halt?.time == 500ms
-  expect walk_with_leeway(quadruped(), along_x(0.2, 8s), ditch, roomy).halt is none
+  expect audited_along_x(quadruped(), 0.2, 8s, ground: ditch).halt is none
 }
 
 fn dash(seconds: F64) -> Pose {
@@ -85,7 +96,7 @@ fn dash(seconds: F64) -> Pose {
 test "a hexapod only gives way around a dash" {
   motion = Motion.rigid(18s, dash)
   expect walk(robot(), motion, level).halt?.time == 5.14s
-  plan = walk_with_leeway(robot(), motion, level, roomy)
+  plan = audited_with_leeway(robot(), 18s, (seconds, _) => dash(seconds), level, roomy)
   expect plan.halt is none and plan.stop_time() <= 26s
   for count in 0..plan.stop_time() / 10ms {
     time = 10ms * count
@@ -105,7 +116,7 @@ fn cliff(point: Vec2) -> F64? {
 }
 
 test "a hexapod halts at a cliff, and doesn't stand about" {
-  plan = walk_with_leeway(robot(), along_x(0.1, 20s), cliff, Leeway { ..roomy, longest_delay: 1h })
+  plan = audited_along_x(robot(), 0.1, 20s, Leeway { ..roomy, longest_delay: 1h }, ground: cliff)
   halt = plan.halt else panic("it walked on air")
   today = walk(robot(), along_x(0.1, 20s), cliff).halt?.distance else panic("it walked on air")
   expect today.to_fixed(3) == "1.488" and today <= halt.distance <= 1.56
@@ -114,7 +125,7 @@ test "a hexapod halts at a cliff, and doesn't stand about" {
 }
 
 test "a hexapod that's far too fast halts before it's later than it may be" {
-  plan = walk_with_leeway(robot(), along_x(5.0, 2s), level, Leeway { ..roomy, longest_delay: 1s })
+  plan = audited_along_x(robot(), 5.0, 2s, Leeway { ..roomy, longest_delay: 1s })
   halt = plan.halt else panic("it kept up")
   expect halt.time.float_seconds() - plan.moment_at(halt.time) <= 1.0
 }
@@ -130,7 +141,7 @@ fn round_a_circle(seconds: F64) -> Pose {
 test "a hexapod that's slowed in a circle turns smoothly where its heading's number jumps" {
   motion = Motion.rigid(5s, round_a_circle)
   expect walk(robot(), motion, level).halt?.time == 90ms
-  plan = walk_with_leeway(robot(), motion, level, roomy)
+  plan = audited_with_leeway(robot(), 5s, (seconds, _) => round_a_circle(seconds), level, roomy)
   expect plan.halt is none
   for count in 0..plan.stop_time() / 10ms {
     turn = plan.pose_at(0, 10ms * (count + 1)).heading - plan.pose_at(0, 10ms * count).heading
@@ -149,7 +160,7 @@ fn in_a_row(seconds: F64, segment: Int) -> Pose { heading_east(6.0 * seconds - 0
 test "a centipede's segments give way together" {
   motion = Motion.segmented(20, 5s, in_a_row)
   expect walk(centipede(), motion, level).halt?.time == 110ms
-  plan = walk_with_leeway(centipede(), motion, level, roomy)
+  plan = audited_with_leeway(centipede(), 5s, in_a_row, level, roomy)
   expect plan.halt is none
   for count in 0..=plan.stop_time() / 7ms {
     for segment in 1..20 {

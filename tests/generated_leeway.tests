@@ -1,0 +1,82 @@
+// Odd creatures that go faster and faster, with any leeway.
+import footfalls { Creature, Leeway, Leg, Motion, Pose, Walk, walk_with_leeway }
+import random
+import vectors { vec3 }
+
+import ./audit_leeway { audited_with_leeway }
+import ./generated {
+  Anatomy, Land, Level, Route, anatomy_from, creature_of, height_of, pose_on, route_from,
+}
+
+data Slack { delay: Level, easing: Level, lean: Level, lean_speed: Level? }
+
+fn leeway_of(slack: Slack) -> Leeway {
+  Leeway {
+    longest_delay: [0s, 15ms, 333ms, 3s, 1h][slack.delay],
+    easing_time: [0s, 70ms, 500ms, 3s, 1h][slack.easing],
+    greatest_lean: [0.0, 0.01, 0.1, 0.3, 5.0][slack.lean],
+    lean_speed: slack.lean_speed.map(speed => [0.01, 0.1, 0.5, 3.0, 1e9][speed]),
+  }
+}
+
+// The motion's length isn't always a whole number of ticks.
+fn audited_dash(anatomy: Anatomy, route: Route, land: Land?, leeway: Leeway) -> Walk {
+  audited_with_leeway(
+    creature_of(anatomy),
+    1500ms + 125ms * route.length,
+    (seconds, segment) => pose_on(route, 3 * seconds.powi(3), segment),
+    point => if land is some(rough) { height_of(rough, point) } else { 0.0 },
+    leeway,
+    tick: 20ms + 10ms * route.tick,
+    has_slivers: land is not none,
+  )
+}
+
+test "any walk that gives way keeps the rules" (
+  anatomy: Anatomy,
+  route: Route,
+  land: Land?,
+  slack: Slack,
+) {
+  set_time_limit(120s)
+  _ = audited_dash(anatomy, route, land, leeway_of(slack))
+}
+
+// A planner that never gave way would keep every rule. Today, 27 of this sample finish with no
+// leeway, and all of them with it.
+test "most odd creatures get to the end of a dash if they may give way" {
+  set_time_limit(120s)
+  var rng = random.new(1), hurried = 0, finished = 0
+  for _ in 0..100 {
+    (anatomy, route) = (anatomy_from(edit rng), route_from(edit rng))
+    leeway = Leeway { longest_delay: 1m, greatest_lean: 0.3 }
+    if audited_dash(anatomy, route, none, Leeway {}).halt is none { hurried += 1 }
+    if audited_dash(anatomy, route, none, leeway).halt is none { finished += 1 }
+  }
+
+  expect hurried < 40 and finished >= 98
+}
+
+test "no setting makes the planner panic or hang" (
+  size: F64,
+  speed: F64,
+  easing_time: Duration,
+  greatest_lean: F64,
+  lean_speed: F64?,
+) {
+  legs = [size / 2, -size / 2].map(x => Leg { hip: vec3(x, size / 2, 0.0), reach: size })
+  creature = Creature { ..Creature.paired(legs), support: :balanced(size / 10) }
+  leeway = Leeway {
+    longest_delay: 2s,
+    easing_time: easing_time.abs(),
+    greatest_lean: greatest_lean.abs(),
+    lean_speed,
+  }
+
+  _ = {
+    motion = Motion.rigid(1s, seconds => Pose { position: vec3(speed * seconds, 0.0, 0.0) }, 50ms)
+    walk_with_leeway(creature, motion, _ => 0.0, leeway)
+  } catch _ {
+    return
+  }
+}
