@@ -4,7 +4,7 @@ import ./footholds { Ground }
 import ./motion { Vec3 }
 import ./pace { Pace }
 import ./route { whole_tick }
-import ./search { least_progress, progress_at, search }
+import ./search { headway_at, least_progress, search }
 import ./stretch { Scene, Stance, Stretch }
 
 // How far before a halt a search starts, in step lengths or swings, whichever is longer, and how
@@ -39,8 +39,9 @@ fn find_detour(scene: Scene, draft: Stretch, stance: [Vec3], ground: Ground) -> 
     (tick, starts) = starts_by(scene, draft, stance, rewound(scene, draft, effort.span))
     var detour = Stretch { paces: draft.paces[tick..=starts[0].pace.tick], lifts: [] }
     detour.splice(search(scene, starts, trouble, effort.width, ground))
-    gain = progress_at(scene, detour.last().mark.moment) - progress_at(scene, trouble)
-    if detour.obstacle is none or gain >= least_progress { return detour }
+    if detour.obstacle is none { return detour }
+    gain = headway_at(scene, detour.last()) - headway_at(scene, draft.last())
+    if detour.last().mark.moment > trouble and gain >= least_progress { return detour }
   }
 
   none

@@ -2,7 +2,9 @@
 // by side, at different tempos, since the one that's ahead now may not be able to slow down in
 // time.
 import ./beat { Beat, Proposal, paces_of, perform, proposals }
+import ./course { Mark }
 import ./footholds { Ground }
+import ./motion { Vec2 }
 import ./pace { Pace }
 import ./route { whole_tick }
 import ./stretch { Lift, Scene, Stance, Stretch, coast }
@@ -38,16 +40,25 @@ data Option { run: Int, proposal: Proposal, score: F64 }
 
 // Returns how far along the motion a moment is, in step lengths. Time counts a little too, since
 // the body may pause or only rise.
-pub fn progress_at(scene: Scene, moment: Int) -> F64 {
+fn progress_at(scene: Scene, moment: Int) -> F64 {
   swings = F64(moment) / F64(whole_tick) / F64(scene.planned.swing_ticks)
   scene.travel_at(moment) / scene.step_length + swings / 4
+}
+
+// Returns how good a place is to halt at. At a dead end, the body could lean back to let the moment
+// run on, but it would get no further. So a lean costs more than it can gain.
+pub fn headway_at(scene: Scene, pace: Pace) -> F64 {
+  Mark { moment, lean } = pace.mark
+  if lean == Vec2.zero() { return progress_at(scene, moment) }
+  progress_at(scene, scene.moment_after(moment, -2 * lean.length()))
 }
 
 // Returns the best stretch that it finds from any of `starts`, which either halts or finishes the
 // walk. It keeps up to `width` runs in each band of tempo, at least until the moment `trouble`.
 pub fn search(scene: Scene, starts: [Stance], trouble: Int, width: Int, ground: Ground) -> Stretch {
   var links = List<Link>()
-  var runs = starts.map(stance => Run { stance, milestone: progress_of(scene, stance) })
+  var runs =
+    starts.map(stance => Run { stance, milestone: progress_at(scene, stance.pace.mark.moment) })
   var furthest = runs[0], rate = 0.0, round = 0
   while not runs.is_empty() {
     options = options_of(scene, runs, rate)
@@ -59,9 +70,8 @@ pub fn search(scene: Scene, starts: [Stance], trouble: Int, width: Int, ground: 
     round += 1
     for run in runs {
       if scene.limits.is_finished(run.stance.pace) { return stretch_of(scene, links, run) }
-      if progress_of(scene, run.stance) > progress_of(scene, furthest.stance) + least_progress / 4 {
-        furthest = run
-      }
+      gain = headway_at(scene, run.stance.pace) - headway_at(scene, furthest.stance.pace)
+      if gain > least_progress / 4 { furthest = run }
     }
 
     if round % 4 == 0 and runs.first_where(run => is_past(run.stance.pace, trouble)) is some(run) {
@@ -74,8 +84,6 @@ pub fn search(scene: Scene, starts: [Stance], trouble: Int, width: Int, ground: 
 
   joined(stretch_of(scene, links, furthest), coast(scene, furthest.stance, ground))
 }
-
-fn progress_of(scene: Scene, stance: Stance) -> F64 { progress_at(scene, stance.pace.mark.moment) }
 
 // Returns the progress for each tick from one pace to another.
 fn rate_of(scene: Scene, from: Pace, to: Pace) -> F64 {

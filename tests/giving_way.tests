@@ -124,6 +124,13 @@ test "a hexapod halts at a cliff, and doesn't stand about" {
   expect plan.pose_at(0, halt.time + 1m) == plan.pose_at(0, halt.time)
 }
 
+test "a body doesn't lean back at a dead end, just so that its moment can run on" {
+  plan = audited_along_x(robot(), each(0.1, 2.0), 20s, ground: cliff)
+
+  // The front hips are 0.16 ahead, and can pass a foot by 0.174 at most.
+  expect plan.halt is some(halt) and 1.48 <= halt.distance <= 1.5 - 0.16 + 0.174
+}
+
 test "a hexapod that's far too fast halts before it's later than it may be" {
   plan = audited_along_x(robot(), 5.0, 2s, Leeway { ..roomy, longest_delay: 1s })
   halt = plan.halt else panic("it kept up")
