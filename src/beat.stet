@@ -9,7 +9,7 @@ import ./motion { Vec2, Vec3 }
 import ./pace { Pace, Shift }
 import ./planner { can_move_on, least_gain, nearest_step }
 import ./route { whole_tick }
-import ./stretch { Lift, Scene, Stance }
+import ./stretch { Lift, Scene, Stance, Stretch }
 import ./timeline { Timeline }
 import ./track { Footfall }
 
@@ -21,33 +21,50 @@ const leader_count = 4
 const balance_slack = 0.002
 
 // The body makes the shift `before`, and then the shift `during` while the legs swing. The first of
-// the legs is the leader. With no legs, the body just moves on.
-pub data Beat { before: Shift, during: Shift, legs: List<Int> }
+// the legs is the leader. With no legs, the body just moves on. The feet aim `lead` ahead of their
+// resting places.
+pub data Beat { before: Shift, during: Shift, legs: List<Int>, lead: F64 }
 
-// A beat that looks possible. `strain` is what it would leave if every foot landed on its aim.
-pub data Proposal { beat: Beat, end: Pace, strain: F64 }
+// A beat that looks possible. `offsets` has how far from its usual aim it would leave each foot if
+// the ground were whole, and how far below its hip, in step lengths.
+pub data Proposal { beat: Beat, end: Pace, offsets: List<Vec3> }
 
-// Where a foot should go, and where its hip will be when it's halfway through its stay there.
+// Where a foot should go, and where its hip will be a swing after it lands.
 data Aim { foot: Vec2, hip: Vec3 }
 
 // Returns the beats that are worth trying from a stance. It doesn't look at the ground.
 pub fn proposals(scene: Scene, from: Stance) -> List<Proposal> {
-  needs = needs_of(scene, from.feet, aims_at(scene, from.pace))
+  needs = needs_of(scene, from.feet, aims_at(scene, from.pace, usual_lead(scene)))
   queue = List.filled_by(needs.size, leg => leg).sorted_by(leg => -needs[leg])
-  var found = List<Proposal>()
-  var leaders: List<Int?> = [none]
+
+  // A long step gives a creature with few legs more room for its weight.
+  var leads: List<F64> = [usual_lead(scene)]
+  leads.push_unique(scene.step_length)
+
+  var leaders: List<Int?> = [none], found = List<Proposal>()
   for leg in queue.first_items(leader_count) { leaders.push(leg) }
   for leader in leaders {
     others = planted(from.feet, leg => leg != leader)
     support = scene.planned.creature.support
     haven = haven_of(support, others, balance_slack * scene.step_length) else continue
     for tempo in tempos_from(scene, from.pace) {
-      found.push(propose(scene, from, tempo, haven, leader, queue) else continue)
+      before = shift_into(scene, from.pace, tempo, haven) else continue
+      lift = scene.limits.after(from.pace, before, before.ticks)
+      during = shift_within(scene, lift, tempo, haven) else continue
+      for lead in if leader is none { leads[..1] } else { leads } {
+        beat = Beat { before, during, legs: [], lead }
+        found.push(propose(scene, from, beat, leader, queue) else continue)
+      }
     }
   }
 
   found
 }
+
+fn usual_lead(scene: Scene) -> F64 { min(scene.planned.stride / 2, scene.step_length) }
+
+// A step has to take a foot this much nearer to its aim, unless it's urgent.
+fn least_step(scene: Scene) -> F64 { least_gain * 2 * usual_lead(scene) }
 
 // Returns the tempos to ease toward, leaving out those that a swing is too short to tell apart.
 fn tempos_from(scene: Scene, pace: Pace) -> List<Int> {
@@ -64,23 +81,15 @@ fn tempos_from(scene: Scene, pace: Pace) -> List<Int> {
   tempos
 }
 
-// The legs in `queue` join the leader in that order, if they can.
-fn propose(
-  scene: Scene,
-  from: Stance,
-  tempo: Int,
-  haven: Haven,
-  leader: Int?,
-  queue: [Int],
-) -> Proposal? {
-  before = try shift_into(scene, from.pace, tempo, haven)
-  lift = scene.limits.after(from.pace, before, before.ticks)
-  during = try shift_within(scene, lift, tempo, haven)
-  end = scene.limits.after(lift, during, during.ticks)
+// Gives a beat its legs. Those in `queue` join the leader in that order, if they can.
+fn propose(scene: Scene, from: Stance, beat: Beat, leader: Int?, queue: [Int]) -> Proposal? {
+  lift = scene.limits.after(from.pace, beat.before, beat.before.ticks)
+  end = scene.limits.after(lift, beat.during, beat.during.ticks)
   _ = try scene.limits.recovery(end)
 
-  aims = aims_at(scene, end)
-  var needs = needs_of(scene, from.feet, aims), legs = List<Int>()
+  aims = aims_at(scene, end, beat.lead)
+  needs = needs_of(scene, from.feet, aims)
+  var legs = List<Int>()
   centers = (scene.center_at(lift.mark), scene.center_at(end.mark))
   if leader is some(first) {
     if not can_join(scene, from.feet, legs, first, needs[first], centers) { return none }
@@ -93,16 +102,20 @@ fn propose(
   }
 
   // A foot gathers speed slowly, so one that swings needs reach to spare when it lifts.
-  early = scene.hips_at(scene.limits.after(lift, during, during.ticks / 4).mark)
+  early = scene.hips_at(scene.limits.after(lift, beat.during, beat.during.ticks / 4).mark)
   late = scene.hips_at(end.mark)
   for index, leg in scene.planned.creature.legs {
     hip = if legs.has(index) { early[index] } else { late[index] }
     if not ((from.feet[index] - hip).length() <= leg.reach) { return none }
   }
 
-  for leg in legs { needs[leg] = 0.0 }
-  strain = needs.sum(need => need * need) / F64(needs.size) / scene.step_length.powi(2)
-  Proposal { beat: Beat { before, during, legs }, end, strain }
+  usual = aims_at(scene, end, usual_lead(scene))
+  offsets = List.filled_by(usual.size, leg => {
+    foot = if legs.has(leg) { aims[leg].foot } else { from.feet[leg].xy() }
+    Vec3.of(foot - usual[leg].foot, from.feet[leg].z - late[leg].z) / scene.step_length
+  })
+
+  Proposal { beat: Beat { ..beat, legs }, end, offsets }
 }
 
 // Returns a short shift that takes the weight into a haven.
@@ -149,7 +162,7 @@ fn can_join(
   centers: (Vec2, Vec2),
 ) -> Bool {
   body = scene.planned
-  need >= least_gain * body.stride
+  need >= least_step(scene)
     and not group.has(leg)
     and not body.neighbors[leg].any(other => group.has(other))
     and body.creature.support.holds(
@@ -168,19 +181,20 @@ fn planted(feet: [Vec3], is_down: fn(Int) -> Bool) -> List<Vec2> {
   down
 }
 
-// Returns the aims of feet that land at this pace. As in the local rules, they look half a stride
-// ahead, or half a swing if that's further.
-fn aims_at(scene: Scene, pace: Pace) -> List<Aim> {
-  coasting = Shift { tempo: pace.tempo, lean: Vec2.zero(), ticks: 0 }
+// Returns the aims of feet that land at this pace. As in the local rules, they look at least half a
+// swing ahead.
+fn aims_at(scene: Scene, pace: Pace, lead: F64) -> List<Aim> {
+  steady = Shift { tempo: pace.tempo, lean: Vec2.zero(), ticks: 0 }
   moment = max(
-    scene.moment_after(pace.mark.moment, scene.planned.stride / 2),
-    scene.limits.after(pace, coasting, scene.planned.swing_ticks / 2).mark.moment,
+    scene.moment_after(pace.mark.moment, lead),
+    scene.limits.after(pace, steady, scene.planned.swing_ticks / 2).mark.moment,
   )
 
   poses = scene.poses_at(Mark { moment, lean: Vec2.zero() })
-  scene.planned.creature.legs.map(leg => Aim {
-    foot: poses.locate(0, leg.segment, leg.rest()).xy(),
-    hip: poses.locate(0, leg.segment, leg.hip),
+  hips = scene.hips_at(scene.limits.after(pace, steady, scene.planned.swing_ticks).mark)
+  List.filled_by(hips.size, index => {
+    leg = scene.planned.creature.legs[index]
+    Aim { foot: poses.locate(0, leg.segment, leg.rest()).xy(), hip: hips[index] }
   })
 }
 
@@ -210,11 +224,11 @@ pub fn paces_of(scene: Scene, from: Pace, beat: Beat) -> List<Pace> {
 
 // Finds a beat's steps, and returns none unless it then keeps every rule. A leg with no better
 // foothold stays down, but the leader has to step.
-pub fn perform(scene: Scene, from: Stance, beat: Beat, ground: Ground) -> List<Lift>? {
+pub fn perform(scene: Scene, from: Stance, beat: Beat, ground: Ground) -> Stretch? {
   paces = paces_of(scene, from.pace, beat)
   motion = scene.motion_of(paces)
   body = Body.new(scene.planned.creature, motion)
-  aims = aims_at(scene, paces[paces.size - 1])
+  aims = aims_at(scene, paces[paces.size - 1], beat.lead)
   var timeline = Timeline.new(from.feet, body.creature.waits), lifts = List<Lift>()
   for tick in 0..body.last_tick {
     if tick == beat.before.ticks {
@@ -232,7 +246,7 @@ pub fn perform(scene: Scene, from: Stance, beat: Beat, ground: Ground) -> List<L
     if not can_move_on(body, timeline.tracks, tick) { return none }
   }
 
-  lifts
+  Stretch { paces, lifts }
 }
 
 // Returns a step that takes a foot nearer to its aim, or to where it will stay within reach.
@@ -245,7 +259,7 @@ fn better_step(
   aim: Aim,
   ground: Ground,
 ) -> Footfall? {
-  farthest = (from.xy() - aim.foot).length() - least_gain * body.stride
+  farthest = (from.xy() - aim.foot).length() - least_step(scene)
   is_urgent = not will_reach(scene, leg, aim, from)
   nearest_step(body, leg, tick, from, aim.foot, ground, foothold => {
     (is_urgent or (foothold.xy() - aim.foot).length() <= farthest)

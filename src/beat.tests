@@ -18,7 +18,7 @@ fn first_beats(
   pace = Pace { tick: 0, mark: Mark { moment: 0, lean: Vec2.zero() }, tempo: whole_tick }
   from = Stance { pace, feet: first_stance(body, ground) }
   proposals(scene, from).filter_map(proposal => {
-    (proposal.beat, try perform(scene, from, proposal.beat, ground))
+    (proposal.beat, try perform(scene, from, proposal.beat, ground)?.lifts)
   })
 }
 

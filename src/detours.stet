@@ -4,17 +4,16 @@ import ./footholds { Ground }
 import ./motion { Vec3 }
 import ./pace { Pace }
 import ./route { whole_tick }
-import ./search { headway_at, least_progress, search }
+import ./search { Breadth, headway_at, least_progress, search }
 import ./stretch { Scene, Stance, Stretch }
 
-// How far before a halt a search starts, in step lengths or swings, whichever is longer, and how
-// many runs it keeps going.
-data Effort { span: Int, width: Int }
+// `span` is how far before a halt a search starts, in half steps or swings, whichever is longer.
+data Effort { span: Int, breadth: Breadth }
 
 const efforts = [
-  Effort { span: 2, width: 2 },
-  Effort { span: 4, width: 4 },
-  Effort { span: 8, width: 12 },
+  Effort { span: 2, breadth: Breadth { width: 2, likeness: 0.4 } },
+  Effort { span: 4, breadth: Breadth { width: 5, likeness: 0.3 } },
+  Effort { span: 8, breadth: Breadth { width: 16, likeness: 0.2 } },
 ]
 
 // A walk may start at any tempo, so it tries this many, each four fifths of the one before.
@@ -38,7 +37,7 @@ fn find_detour(scene: Scene, draft: Stretch, stance: [Vec3], ground: Ground) -> 
   for effort in efforts {
     (tick, starts) = starts_by(scene, draft, stance, rewound(scene, draft, effort.span))
     var detour = Stretch { paces: draft.paces[tick..=starts[0].pace.tick], lifts: [] }
-    detour.splice(search(scene, starts, trouble, effort.width, ground))
+    detour.splice(search(scene, starts, trouble, effort.breadth, ground))
     if detour.obstacle is none { return detour }
     gain = headway_at(scene, detour.last()) - headway_at(scene, draft.last())
     if detour.last().mark.moment > trouble and gain >= least_progress { return detour }

@@ -16,12 +16,16 @@ const tempo_bands = 3
 pub const least_progress = 0.125
 
 // What a run is marked down for, in the same unit as its progress.
-const strain_cost = 0.5
+const strain_cost = 0.7
 const lean_cost = 0.2
 const step_cost = 0.02
 
 // The local rules take over again once they can keep going for this many swings.
 const handover_swings = 16
+
+// A search keeps up to `width` runs in each band of tempo. Two of them stand alike if each foot's
+// offsets are within `likeness` of each other.
+pub data Breadth { width: Int, likeness: F64 }
 
 // A beat that's been performed. `previous` is the position of the link before it.
 data Link { previous: Int?, from: Pace, beat: Beat, lifts: List<Lift> }
@@ -54,8 +58,14 @@ pub fn headway_at(scene: Scene, pace: Pace) -> F64 {
 }
 
 // Returns the best stretch that it finds from any of `starts`, which either halts or finishes the
-// walk. It keeps up to `width` runs in each band of tempo, at least until the moment `trouble`.
-pub fn search(scene: Scene, starts: [Stance], trouble: Int, width: Int, ground: Ground) -> Stretch {
+// walk. It doesn't hand over to the local rules until it's past the moment `trouble`.
+pub fn search(
+  scene: Scene,
+  starts: [Stance],
+  trouble: Int,
+  breadth: Breadth,
+  ground: Ground,
+) -> Stretch {
   var links = List<Link>()
   var runs =
     starts.map(stance => Run { stance, milestone: progress_at(scene, stance.pace.mark.moment) })
@@ -66,7 +76,7 @@ pub fn search(scene: Scene, starts: [Stance], trouble: Int, width: Int, ground: 
       rate += (rate_of(scene, runs[best.run].stance.pace, best.proposal.end) - rate) / 4
     }
 
-    runs = choose(scene, runs, options, width, edit links, ground)
+    runs = choose(scene, runs, options, breadth, edit links, ground)
     round += 1
     for run in runs {
       if scene.limits.is_finished(run.stance.pace) { return stretch_of(scene, links, run) }
@@ -104,7 +114,7 @@ fn options_of(scene: Scene, runs: [Run], rate: F64) -> List<Option> {
     for proposal in proposals(scene, run.stance) {
       score = progress_at(scene, proposal.end.mark.moment)
         - rate * F64(proposal.end.tick)
-        - strain_cost * proposal.strain
+        - strain_cost * proposal.offsets.sum(offset => offset.xy().length_squared()) / leg_count
         - lean_cost * proposal.end.mark.lean.length() / scene.step_length
         - step_cost * F64(run.step_count + proposal.beat.legs.size) / leg_count
       options.push(Option { run: index, proposal, score })
@@ -116,29 +126,39 @@ fn options_of(scene: Scene, runs: [Run], rate: F64) -> List<Option> {
 }
 
 // Performs the best options in each band of tempo, and returns the runs that they lead to. Within a
-// band, only a few may have the same leader, or they'd all soon be stuck in the same way.
+// band, no two may stand alike, or they'd all soon be stuck in the same way.
 fn choose(
   scene: Scene,
   runs: [Run],
   options: [Option],
-  width: Int,
+  breadth: Breadth,
   edit links: List<Link>,
   ground: Ground,
 ) -> List<Run> {
   tempos = options.map(option => option.proposal.end.tempo)
   slowest = tempos.min() else return []
   fastest = tempos.max() else return []
-  var chosen = List<Run>(), taken = List<(Int, Int?)>()
+  var chosen = List<Run>(), bands = List.filled(tempo_bands + 1, List<Proposal>())
   for Option { run, proposal, .. } in options {
     band = (tempo_bands * (proposal.end.tempo - slowest)).ceil_div(max(fastest - slowest, 1))
-    kind = (band, proposal.beat.legs.first())
-    if taken.count(other => other.0 == band) >= width { continue }
-    if taken.count(other => other == kind) >= width.ceil_div(3) { continue }
+    if bands[band].size >= breadth.width
+        or bands[band].any(other => are_alike(other, proposal, breadth.likeness)) {
+      continue
+    }
+
     chosen.push(carry_on(scene, runs[run], proposal, edit links, ground) else continue)
-    taken.push(kind)
+    bands[band].push(proposal)
   }
 
   chosen
+}
+
+fn are_alike(a: Proposal, b: Proposal, likeness: F64) -> Bool {
+  for leg, offset in a.offsets {
+    if (offset - b.offsets[leg]).length() > likeness { return false }
+  }
+
+  a.beat.legs.is_empty() == b.beat.legs.is_empty()
 }
 
 // Returns the run with one more beat, or none if that breaks a rule or the run is getting nowhere.
@@ -154,13 +174,14 @@ fn carry_on(
   is_idle = progress < run.milestone + least_progress
   if is_idle and run.idle_beats > 2 * scene.planned.creature.legs.size { return none }
 
-  lifts = try perform(scene, run.stance, proposal.beat, ground)
+  done = try perform(scene, run.stance, proposal.beat, ground)
+  lifts = done.lifts
   var feet = run.stance.feet
   for lift in lifts { feet[lift.leg] = lift.to }
   step_count = run.step_count + lifts.size
   links.push(Link { previous: run.link, from: run.stance.pace, beat: proposal.beat, lifts })
   Run {
-    stance: Stance { pace: proposal.end, feet },
+    stance: Stance { pace: done.last(), feet },
     link: links.size - 1,
     step_count,
     milestone: if is_idle { run.milestone } else { progress },

@@ -80,6 +80,24 @@ test "a body that may not be late can still lean" {
   expect plan.halt is none and plan.stop_time() == 10s and plan.moment_at(5s) == 5.0
 }
 
+test "a quadruped that may not lean takes longer steps to keep its margin" {
+  plan = audited_along_x(wary_quadruped(), each(0.05, 0.1, 0.3), 5s, Leeway { longest_delay: 20s })
+  expect plan.halt is none
+}
+
+test "a stride that's too long or too short doesn't keep a body from giving way" {
+  creature = Creature { ..wary_quadruped(), stride: each(0.01, 1.0), step_height: 0.02 }
+  expect audited_along_x(creature, 0.1, 5s).halt is none
+}
+
+test "a body that rises too fast slows down, so that its feet can move in under it" {
+  plan = audited_with_leeway(robot(), 1s, (seconds, _) => {
+    Pose { position: vec3(0.0, 0.0, min(0.1 + seconds, 0.19)) }
+  }, level, roomy)
+
+  expect plan.halt is none and plan.stop_time() > 1s
+}
+
 fn ditch(point: Vec2) -> F64? {
   if 0.7 <= point.x <= 0.85 { none } else { 0.0 }
 }
