@@ -2,22 +2,26 @@
 import ./body { Body }
 import ./footholds { Ground }
 import ./motion { Vec3 }
-import ./pace { Pace }
+import ./pace { Pace, Shift }
 import ./route { whole_tick }
 import ./search { Breadth, headway_at, least_progress, search }
-import ./stretch { Scene, Stance, Stretch }
+import ./stretch { Scene, Stance, Stretch, feet_after, step_along }
 
 // `span` is how far before a halt a search starts, in half steps or swings, whichever is longer.
-data Effort { span: Int, breadth: Breadth }
+data Effort { span: Int, breadth: Breadth, brakes: Bool = false }
 
 const efforts = [
   Effort { span: 2, breadth: Breadth { width: 2, likeness: 0.4 } },
   Effort { span: 4, breadth: Breadth { width: 5, likeness: 0.3 } },
-  Effort { span: 8, breadth: Breadth { width: 16, likeness: 0.2 } },
+  Effort { span: 4, breadth: Breadth { width: 3, likeness: 0.3 }, brakes: true },
+  Effort { span: 8, breadth: Breadth { width: 16, likeness: 0.2 }, brakes: true },
 ]
 
 // A walk may start at any tempo, so it tries this many, each four fifths of the one before.
 const first_tempos = 24
+
+// The stances that a search may start from, and the stretch that leads to them from the draft.
+data Opening { approach: Stretch, starts: List<Stance> }
 
 // Returns a walk that gets further than `draft`, or none if none is found. `stance` has the feet
 // that the draft starts with.
@@ -35,9 +39,11 @@ pub fn give_way(scene: Scene, take draft: Stretch, stance: [Vec3], ground: Groun
 fn find_detour(scene: Scene, draft: Stretch, stance: [Vec3], ground: Ground) -> Stretch? {
   trouble = draft.last().mark.moment
   for effort in efforts {
-    (tick, starts) = starts_by(scene, draft, stance, rewound(scene, draft, effort.span))
-    var detour = Stretch { paces: draft.paces[tick..=starts[0].pace.tick], lifts: [] }
-    detour.splice(search(scene, starts, trouble, effort.breadth, ground))
+    tick = rewound(scene, draft, effort.span)
+    slower = if effort.brakes { braked(scene, draft, stance, tick, ground) } else { none }
+    opening = slower else opening_by(scene, draft, stance, tick)
+    var detour = opening.approach
+    detour.splice(search(scene, opening.starts, trouble, effort.breadth, ground))
     if detour.obstacle is none { return detour }
     gain = headway_at(scene, detour.last()) - headway_at(scene, draft.last())
     if detour.last().mark.moment > trouble and gain >= least_progress { return detour }
@@ -55,11 +61,12 @@ fn rewound(scene: Scene, draft: Stretch, span: Int) -> Int {
   max(0, min(by_travel, halt.tick - span * scene.planned.swing_ticks - easing * span / 4))
 }
 
-// Returns the last tick up to `latest` from which the draft's steps can be dropped, and the stances
-// that a search can then start from.
-fn starts_by(scene: Scene, draft: Stretch, stance: [Vec3], latest: Int) -> (Int, List<Stance>) {
+// Keeps the draft's steps before a tick, which is as late as it can be up to `latest`.
+fn opening_by(scene: Scene, draft: Stretch, stance: [Vec3], latest: Int) -> Opening {
   for tick in reverse 1..=latest {
-    if settle(scene, draft, stance, tick) is some(settled) { return (tick, [settled]) }
+    start = settle(scene, draft, stance, tick) else continue
+    approach = Stretch { paces: draft.paces[tick..=start.pace.tick], lifts: [] }
+    return Opening { approach, starts: [start] }
   }
 
   var starts = List<Stance>(), pace = Pace { ..draft.paces[0], tempo: whole_tick }
@@ -68,15 +75,47 @@ fn starts_by(scene: Scene, draft: Stretch, stance: [Vec3], latest: Int) -> (Int,
     pace.tempo = pace.tempo * 4 / 5
   }
 
-  (0, starts)
+  Opening { approach: Stretch { paces: draft.paces[..1], lifts: [] }, starts }
+}
+
+// Legs that step in a quick wave are never all down, and can't wait for each other to land. So this
+// has the local rules take the same way again, while the body eases to half its tempo from `tick`.
+fn braked(scene: Scene, draft: Stretch, stance: [Vec3], tick: Int, ground: Ground) -> Opening? {
+  swing_ticks = scene.planned.swing_ticks
+  var origin = tick
+  while draft.lifts_before(origin).last() is some(lift) and lift.tick + swing_ticks > origin {
+    origin = lift.tick
+  }
+
+  if origin + 2 * swing_ticks >= tick { return none }
+  pace = draft.paces[tick]
+  shift = Shift { tempo: pace.tempo / 2, lean: pace.mark.lean, ticks: 0 }
+  easing = min(shift.tempo / max(scene.limits.tempo_step, 1), draft.last().tick - tick)
+  paces = draft.paces[origin..tick] + scene.limits.follow(pace, shift, easing + 2 * swing_ticks)
+  _ = try scene.limits.recovery(paces[paces.size - 1])
+
+  feet = feet_after(stance, draft.lifts_before(origin))
+  var slowed = draft
+  slowed.splice(step_along(scene, feet, paces, ground))
+  cut = slowed.last().tick - swing_ticks
+  if slowed.obstacle is not none or cut < tick { return none }
+
+  start = try settle(scene, slowed, stance, cut)
+  approach = Stretch {
+    paces: slowed.paces[origin..=start.pace.tick],
+    lifts: slowed.lifts_before(cut)[slowed.lifts_before(origin).size..],
+  }
+
+  Opening { approach, starts: [start] }
 }
 
 // Returns the stance that the draft comes to if no leg lifts from this tick on, or none if one has
 // to before the others have landed. The tick is at least a swing before the halt.
 fn settle(scene: Scene, draft: Stretch, stance: [Vec3], tick: Int) -> Stance? {
-  var feet = copy stance, landings = List.filled(stance.size, tick)
-  for lift in draft.lifts[..draft.lifts.partition_point(lift => lift.tick < tick)] {
-    feet[lift.leg] = lift.to
+  lifts = draft.lifts_before(tick)
+  feet = feet_after(stance, lifts)
+  var landings = List.filled(feet.size, tick)
+  for lift in lifts {
     landings[lift.leg] = max(lift.tick + scene.planned.swing_ticks, tick)
   }
 

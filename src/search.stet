@@ -7,7 +7,7 @@ import ./footholds { Ground }
 import ./motion { Vec2 }
 import ./pace { Pace }
 import ./route { whole_tick }
-import ./stretch { Lift, Scene, Stance, Stretch, coast }
+import ./stretch { Lift, Scene, Stance, Stretch, coast, feet_after }
 
 // The runs are spread over this many bands of tempo, and the slowest have one more to themselves.
 const tempo_bands = 3
@@ -176,8 +176,7 @@ fn carry_on(
 
   done = try perform(scene, run.stance, proposal.beat, ground)
   lifts = done.lifts
-  var feet = run.stance.feet
-  for lift in lifts { feet[lift.leg] = lift.to }
+  feet = feet_after(run.stance.feet, lifts)
   step_count = run.step_count + lifts.size
   links.push(Link { previous: run.link, from: run.stance.pace, beat: proposal.beat, lifts })
   Run {

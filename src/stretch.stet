@@ -78,6 +78,12 @@ pub data Stance { pace: Pace, feet: List<Vec3> }
 // A step, timed by the real clock of the whole walk.
 pub data Lift { tick: Int, leg: Int, to: Vec3 }
 
+// Returns where the feet are once these steps have landed.
+pub fn feet_after(take feet: List<Vec3>, lifts: [Lift]) -> List<Vec3> {
+  for lift in lifts { feet[lift.leg] = lift.to }
+  feet
+}
+
 // There's a pace for each tick from the first to the last, and the lifts are in order. If there's
 // an obstacle, the body halts at the last.
 pub data Stretch { paces: List<Pace>, lifts: List<Lift>, obstacle: Obstacle? = none }
@@ -94,12 +100,17 @@ pub fn Stretch.on_time(course: Course, steps: [Footfall], obstacle: Obstacle) ->
 
 pub fn Stretch.last(self) -> Pace { @paces[@paces.size - 1] }
 
+// Returns the steps that lift before a tick.
+pub fn Stretch.lifts_before(self, tick: Int) -> [Lift] {
+  @lifts[..@lifts.partition_point(lift => lift.tick < tick)]
+}
+
 // Carries on with another stretch from where that one starts, in place of what came after.
 pub fn Stretch.splice(edit self, next: Stretch) {
   from = next.paces[0].tick
   @paces.truncate(from - @paces[0].tick + 1)
   @paces.extend(next.paces[1..])
-  @lifts.truncate(@lifts.partition_point(lift => lift.tick < from))
+  @lifts.truncate(@lifts_before(from).size)
   @lifts.extend(next.lifts)
   @obstacle = next.obstacle
 }
@@ -113,17 +124,23 @@ fn lifts_of(steps: [Footfall], start: Int, tick: Duration) -> List<Lift> {
 // lean. The stretch either halts or finishes the walk.
 pub fn coast(scene: Scene, from: Stance, ground: Ground) -> Stretch {
   recovery = scene.limits.recovery(from.pace) else panic("a stance always has a way to recover")
-  creature = scene.planned.creature
   var horizon = first_horizon * scene.planned.swing_ticks
   loop {
-    var paces = scene.limits.follow(from.pace, recovery, horizon)
-    motion = scene.motion_of(paces)
-    var timeline = Timeline.new(from.feet, creature.waits)
-    halt = journey.travel(edit timeline, Body.new(creature, motion), ground)
-    if halt is some(early) { paces.truncate(early.time / motion.tick + 1) }
-    lifts = lifts_of(timeline.footfalls(), from.pace.tick, motion.tick)
-    stretch = Stretch { paces, lifts, obstacle: halt?.obstacle }
-    if halt is not none or scene.limits.is_finished(stretch.last()) { return stretch }
+    paces = scene.limits.follow(from.pace, recovery, horizon)
+    stretch = step_along(scene, from.feet, paces, ground)
+    if stretch.obstacle is not none or scene.limits.is_finished(stretch.last()) { return stretch }
     horizon *= 4
   }
+}
+
+// Returns how far the local rules get a body that goes through these paces, and starts on these
+// feet.
+pub fn step_along(scene: Scene, feet: [Vec3], take paces: List<Pace>, ground: Ground) -> Stretch {
+  motion = scene.motion_of(paces)
+  body = Body.new(scene.planned.creature, motion)
+  var timeline = Timeline.new(feet, body.creature.waits)
+  halt = journey.travel(edit timeline, body, ground)
+  if halt is some(early) { paces.truncate(early.time / motion.tick + 1) }
+  lifts = lifts_of(timeline.footfalls(), paces[0].tick, motion.tick)
+  Stretch { paces, lifts, obstacle: halt?.obstacle }
 }

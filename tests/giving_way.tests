@@ -6,7 +6,7 @@ import footfalls {
 import vectors { vec2, vec3 }
 
 import ./audit_leeway { audited_with_leeway }
-import ./zoo { heading_east, level, quadruped, robot, robot_at }
+import ./zoo { eased, heading_east, level, quadruped, robot, robot_at }
 
 const roomy = Leeway { longest_delay: 20s, greatest_lean: 0.06 }
 
@@ -204,4 +204,15 @@ test "a centipede's segments give way together" {
     ..roomy,
     lean_speed: 0.0,
   }) fails LeewayProblem(:bad_lean_speed)
+}
+
+test "a centipede that's in a quick wave gets through a dash, and goes back to its wave" {
+  set_time_limit(120s)
+  plan = audited_with_leeway(centipede(), 40s, (seconds, segment) => {
+    distance = 4.0 * eased(seconds / 2) + 8.0 * (seconds - 14.0).clamp(0.0, 2.0)
+    heading_east(distance - 0.8 * F64(segment))
+  }, level, roomy, tick: 20ms)
+
+  expect plan.halt is none and plan.moment_at(12s) == 12.0
+  expect plan.gaits.first()?.kind == :wave
 }
