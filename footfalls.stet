@@ -15,7 +15,7 @@ import ./src/motion
 import ./src/planner
 import ./src/retrace { retrace }
 import ./src/rules
-import ./src/stretch { Lift, Scene, Stretch }
+import ./src/stretch { Scene, Stretch }
 import ./src/support
 import ./src/timeline { Timeline, is_in_order }
 import ./src/track
@@ -108,7 +108,7 @@ pub fn walk(walker: Creature, path: Motion, ground: Ground) -> Walk
   stance = planner.first_stance(body, ground)
   var timeline = Timeline.new(stance, walker.waits)
   proof rules.standing_is_sound(timeline.tracks, body, stance.map(foot => foot.xy()))
-  halt = journey.travel(edit timeline, body, ground)
+  halt = journey.travel(edit timeline, body, 0, ground)
   course = Course.on_time(path, halt?.time)
   Walk { timeline, course, halt, gaits: gait.find_gaits(walker.legs, timeline.tracks, path.tick) }
 }
@@ -128,24 +128,21 @@ pub fn walk_with_leeway(walker: Creature, path: Motion, ground: Ground, leeway: 
   draft = Stretch.on_time(plain.course, plain.footfalls(), early.obstacle)
   found = detours.give_way(scene, draft, stance, ground) else return plain
   course = Course { route: scene.route, marks: found.paces.map(pace => pace.mark) }
-  walk_along(walker, course, found.lifts, found.obstacle, ground)
+  walk_along(walker, course, stance, found, ground)
 }
 
-// Makes the walk that takes these steps along a course.
+// Makes the walk that a search found, for feet that start in this stance.
 fn walk_along(
   walker: Creature,
   take course: Course,
-  lifts: [Lift],
-  obstacle: Obstacle?,
+  stance: [Vec3],
+  found: Stretch,
   ground: Ground,
 ) -> Walk {
   real = course.motion()
   body = Body.new(walker, real)
-  stance = planner.first_stance(body, ground)
-  var timeline = Timeline.new(stance, walker.waits)
-  proof rules.standing_is_sound(timeline.tracks, body, stance.map(foot => foot.xy()))
-  if not retrace(edit timeline, body, lifts, ground) { panic("a search's steps break a rule") }
-  halt = obstacle.map(cause => Halt {
+  timeline = retrace(body, stance, found, ground) else panic("a search's steps break a rule")
+  halt = found.obstacle.map(cause => Halt {
     time: course.stop_time(),
     distance: course.distance(),
     obstacle: cause,

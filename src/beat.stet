@@ -9,7 +9,7 @@ import ./motion { Vec2, Vec3 }
 import ./pace { Pace, Shift }
 import ./planner { can_move_on, least_gain, nearest_step }
 import ./route { whole_tick }
-import ./stretch { Lift, Scene, Stance, Stretch }
+import ./stretch { Lift, Scene, Stance, Stretch, can_end_on, feet_after }
 import ./timeline { Timeline }
 import ./track { Footfall }
 
@@ -47,18 +47,38 @@ pub fn proposals(scene: Scene, from: Stance) -> List<Proposal> {
     others = planted(from.feet, leg => leg != leader)
     support = scene.planned.creature.support
     haven = haven_of(support, others, balance_slack * scene.step_length) else continue
+    order = joining_order(scene, leader, queue)
     for tempo in tempos_from(scene, from.pace) {
       before = shift_into(scene, from.pace, tempo, haven) else continue
       lift = scene.limits.after(from.pace, before, before.ticks)
       during = shift_within(scene, lift, tempo, haven) else continue
       for lead in if leader is none { leads[..1] } else { leads } {
         beat = Beat { before, during, legs: [], lead }
-        found.push(propose(scene, from, beat, leader, queue) else continue)
+        found.push(propose(scene, from, beat, leader, order) else continue)
       }
     }
   }
 
   found
+}
+
+// Returns the legs in order of how many waits they are from the leader, and then of their place in
+// `queue`. A group that grows outward takes every other leg of a long body, and leaves no gaps.
+fn joining_order(scene: Scene, leader: Int?, queue: [Int]) -> List<Int> {
+  first = leader else return []
+  var distances = List.filled(queue.size, queue.size), found: List<Int> = [first], done = 0
+  distances[first] = 0
+  while done < found.size {
+    leg = found[done]
+    done += 1
+    for other in scene.planned.neighbors[leg] {
+      if distances[other] < queue.size { continue }
+      distances[other] = distances[leg] + 1
+      found.push(other)
+    }
+  }
+
+  queue.sorted_by(leg => distances[leg])
 }
 
 fn usual_lead(scene: Scene) -> F64 { min(scene.planned.stride / 2, scene.step_length) }
@@ -246,7 +266,7 @@ pub fn perform(scene: Scene, from: Stance, beat: Beat, ground: Ground) -> Stretc
     if not can_move_on(body, timeline.tracks, tick) { return none }
   }
 
-  Stretch { paces, lifts }
+  if can_end_on(body, feet_after(from.feet, lifts)) { Stretch { paces, lifts } } else { none }
 }
 
 // Returns a step that takes a foot nearer to its aim, or to where it will stay within reach.

@@ -5,7 +5,7 @@ import ./motion { Vec3 }
 import ./pace { Pace, Shift }
 import ./route { whole_tick }
 import ./search { Breadth, headway_at, least_progress, search }
-import ./stretch { Scene, Stance, Stretch, feet_after, step_along }
+import ./stretch { Scene, Stance, Stretch, can_end_on, feet_after, step_along }
 
 // `span` is how far before a halt a search starts, in half steps or swings, whichever is longer.
 data Effort { span: Int, breadth: Breadth, brakes: Bool = false }
@@ -75,7 +75,7 @@ fn opening_by(scene: Scene, draft: Stretch, stance: [Vec3], latest: Int) -> Open
     pace.tempo = pace.tempo * 4 / 5
   }
 
-  Opening { approach: Stretch { paces: draft.paces[..1], lifts: [] }, starts }
+  Opening { approach: Stretch.at(draft.paces[0]), starts }
 }
 
 // Legs that step in a quick wave are never all down, and can't wait for each other to land. So this
@@ -94,9 +94,9 @@ fn braked(scene: Scene, draft: Stretch, stance: [Vec3], tick: Int, ground: Groun
   paces = draft.paces[origin..tick] + scene.limits.follow(pace, shift, easing + 2 * swing_ticks)
   _ = try scene.limits.recovery(paces[paces.size - 1])
 
-  feet = feet_after(stance, draft.lifts_before(origin))
+  feet = try settle(scene, draft, stance, origin)?.feet
   var slowed = draft
-  slowed.splice(step_along(scene, feet, paces, ground))
+  slowed.splice(step_along(scene, feet, Stretch.at(paces[0]), paces[1..], ground))
   cut = slowed.last().tick - swing_ticks
   if slowed.obstacle is not none or cut < tick { return none }
 
@@ -128,5 +128,5 @@ fn settle(scene: Scene, draft: Stretch, stance: [Vec3], tick: Int) -> Stance? {
     if not body.is_supported(down.map(leg => feet[leg].xy()), at, at + 1) { return none }
   }
 
-  Stance { pace: draft.paces[last], feet }
+  if can_end_on(body, feet) { Stance { pace: draft.paces[last], feet } } else { none }
 }

@@ -30,9 +30,9 @@ pub spec fn is_on_the_way(halt: Halt, motion: Motion) -> Bool {
     and identical(halt.distance, motion.distance_to(tick))
 }
 
-// Adds all of a walk's steps to a timeline that has none. Returns none if the body gets to the end.
-pub fn travel(edit timeline: Timeline, take body: Body, ground: Ground) -> Halt? {
-  proved require are_on_ground(timeline.tracks, ground) and is_sound(timeline.tracks, body, 0)
+// Adds all of a walk's steps from the tick `from` on. Returns none if the body gets to the end.
+pub fn travel(edit timeline: Timeline, take body: Body, from: Int, ground: Ground) -> Halt? {
+  proved require are_on_ground(timeline.tracks, ground) and is_sound(timeline.tracks, body, from)
   proved require body.last_tick == body.motion.last_tick()
 
   claim if succeeds { timeline.waits == old timeline.waits }
@@ -48,7 +48,7 @@ pub fn travel(edit timeline: Timeline, take body: Body, ground: Ground) -> Halt?
 
   claim if succeeds and result is some(halt) { is_on_the_way(halt, body.motion) }
 
-  var reached = press_on(edit timeline, body, 0, ground)
+  var reached = press_on(edit timeline, body, from, ground)
   if reached == body.last_tick {
     proof sound_to_the_end(timeline.tracks, body)
     return none

@@ -1,16 +1,20 @@
 // Searches for a run of beats that gets the body past some trouble. It keeps a few runs going side
-// by side, at different tempos, since the one that's ahead now may not be able to slow down in
+// by side, at different speeds, since the one that's ahead now may not be able to slow down in
 // time.
 import ./beat { Beat, Proposal, paces_of, perform, proposals }
 import ./course { Mark }
 import ./footholds { Ground }
-import ./motion { Vec2 }
-import ./pace { Pace }
+import ./motion { Vec2, Vec3 }
+import ./pace { Pace, Shift }
 import ./route { whole_tick }
 import ./stretch { Lift, Scene, Stance, Stretch, coast, feet_after }
 
-// The runs are spread over this many bands of tempo, and the slowest have one more to themselves.
-const tempo_bands = 3
+// The runs are spread over bands by their rush, and these are the limits between them. The least
+// rushed have one more band to themselves, since it may take many beats to slow down to the next.
+const band_limits = [0.2, 0.45, 0.8, 1.2, 1.6]
+
+// The way to a standstill is looked at in up to this many pieces.
+const braking_pieces = 16
 
 // Less progress than this is standing about.
 pub const least_progress = 0.125
@@ -23,7 +27,7 @@ const step_cost = 0.02
 // The local rules take over again once they can keep going for this many swings.
 const handover_swings = 16
 
-// A search keeps up to `width` runs in each band of tempo. Two of them stand alike if each foot's
+// A search keeps up to `width` runs in each band. Two of them stand alike if each foot's
 // offsets are within `likeness` of each other.
 pub data Breadth { width: Int, likeness: F64 }
 
@@ -32,7 +36,9 @@ data Link { previous: Int?, from: Pace, beat: Beat, lifts: List<Lift> }
 
 data Run {
   stance: Stance,
+  // Its last beat, and where the feet were before that.
   link: Int? = none,
+  earlier_feet: List<Vec3>,
   step_count: Int = 0,
   // Its progress when it last stopped standing about, and how many beats ago that was.
   milestone: F64,
@@ -40,7 +46,7 @@ data Run {
 }
 
 // `run` is the position of the run that the beat would carry on.
-data Option { run: Int, proposal: Proposal, score: F64 }
+data Option { run: Int, proposal: Proposal, score: F64, rush: F64 }
 
 // Returns how far along the motion a moment is, in step lengths. Time counts a little too, since
 // the body may pause or only rise.
@@ -67,8 +73,12 @@ pub fn search(
   ground: Ground,
 ) -> Stretch {
   var links = List<Link>()
-  var runs =
-    starts.map(stance => Run { stance, milestone: progress_at(scene, stance.pace.mark.moment) })
+  var runs = starts.map(stance => Run {
+    stance,
+    earlier_feet: stance.feet,
+    milestone: progress_at(scene, stance.pace.mark.moment),
+  })
+
   var furthest = runs[0], rate = 0.0, round = 0
   while not runs.is_empty() {
     options = options_of(scene, runs, rate)
@@ -85,20 +95,42 @@ pub fn search(
     }
 
     if round % 4 == 0 and runs.first_where(run => is_past(run.stance.pace, trouble)) is some(run) {
-      rest = coast(scene, run.stance, ground)
-      if rest.obstacle is none or rest.paces.size > handover_swings * scene.planned.swing_ticks {
+      rest = coast_from(scene, links, run, ground)
+      swings = (rest.last().tick - run.stance.pace.tick) / scene.planned.swing_ticks
+      if rest.obstacle is none or swings >= handover_swings {
         return joined(stretch_of(scene, links, run), rest)
       }
     }
   }
 
-  joined(stretch_of(scene, links, furthest), coast(scene, furthest.stance, ground))
+  joined(stretch_of(scene, links, furthest), coast_from(scene, links, furthest, ground))
 }
 
 // Returns the progress for each tick from one pace to another.
 fn rate_of(scene: Scene, from: Pace, to: Pace) -> F64 {
   (progress_at(scene, to.mark.moment) - progress_at(scene, from.mark.moment))
     / F64(to.tick - from.tick)
+}
+
+// Returns the most progress in a swing that a body can no longer avoid, however hard it brakes.
+// That's its speed now, unless the motion soon gets faster.
+fn rush_of(scene: Scene, from: Pace) -> F64 {
+  swing_ticks = scene.planned.swing_ticks
+  steady = Shift { tempo: from.tempo, lean: Vec2.zero(), ticks: 0 }
+  var fastest = rate_of(scene, from, scene.limits.after(from, steady, 1)), before = from
+
+  braking = min(
+    from.tempo / max(scene.limits.tempo_step, 1),
+    2 * (scene.route.end - from.mark.moment) / max(from.tempo, 1),
+  )
+  piece = max(braking / braking_pieces, swing_ticks)
+  for count in 1..=braking.ceil_div(piece) {
+    next = scene.limits.after(from, Shift { ..steady, tempo: 0 }, count * piece)
+    fastest = max(fastest, rate_of(scene, before, next))
+    before = next
+  }
+
+  fastest * F64(swing_ticks)
 }
 
 fn is_past(pace: Pace, trouble: Int) -> Bool {
@@ -117,7 +149,7 @@ fn options_of(scene: Scene, runs: [Run], rate: F64) -> List<Option> {
         - strain_cost * proposal.offsets.sum(offset => offset.xy().length_squared()) / leg_count
         - lean_cost * proposal.end.mark.lean.length() / scene.step_length
         - step_cost * F64(run.step_count + proposal.beat.legs.size) / leg_count
-      options.push(Option { run: index, proposal, score })
+      options.push(Option { run: index, proposal, score, rush: rush_of(scene, proposal.end) })
     }
   }
 
@@ -125,7 +157,7 @@ fn options_of(scene: Scene, runs: [Run], rate: F64) -> List<Option> {
   options
 }
 
-// Performs the best options in each band of tempo, and returns the runs that they lead to. Within a
+// Performs the best options in each band, and returns the runs that they lead to. Within a
 // band, no two may stand alike, or they'd all soon be stuck in the same way.
 fn choose(
   scene: Scene,
@@ -135,12 +167,10 @@ fn choose(
   edit links: List<Link>,
   ground: Ground,
 ) -> List<Run> {
-  tempos = options.map(option => option.proposal.end.tempo)
-  slowest = tempos.min() else return []
-  fastest = tempos.max() else return []
-  var chosen = List<Run>(), bands = List.filled(tempo_bands + 1, List<Proposal>())
-  for Option { run, proposal, .. } in options {
-    band = (tempo_bands * (proposal.end.tempo - slowest)).ceil_div(max(fastest - slowest, 1))
+  least = options.min_by(option => option.rush)?.rush
+  var chosen = List<Run>(), bands = List.filled(band_limits.size + 2, List<Proposal>())
+  for Option { run, proposal, rush, .. } in options {
+    band = if rush == least { 0 } else { 1 + band_limits.count(limit => limit <= rush) }
     if bands[band].size >= breadth.width
         or bands[band].any(other => are_alike(other, proposal, breadth.likeness)) {
       continue
@@ -182,6 +212,7 @@ fn carry_on(
   Run {
     stance: Stance { pace: done.last(), feet },
     link: links.size - 1,
+    earlier_feet: run.stance.feet,
     step_count,
     milestone: if is_idle { run.milestone } else { progress },
     idle_beats: if is_idle { run.idle_beats + 1 } else { 0 },
@@ -196,13 +227,19 @@ fn stretch_of(scene: Scene, links: [Link], run: Run) -> Stretch {
   }
 
   start = if trail.last() is some(first) { links[first].from } else { run.stance.pace }
-  var stretch = Stretch { paces: [start], lifts: [] }
-  for at in trail.reversed() {
-    link = links[at]
-    stretch.splice(Stretch { paces: paces_of(scene, link.from, link.beat), lifts: link.lifts })
-  }
-
+  var stretch = Stretch.at(start)
+  for at in trail.reversed() { stretch.splice(links[at].stretch(scene)) }
   stretch
+}
+
+fn Link.stretch(self, scene: Scene) -> Stretch {
+  Stretch { paces: paces_of(scene, @from, @beat), lifts: @lifts }
+}
+
+// Returns a run's last beat, and how far the local rules get after it.
+fn coast_from(scene: Scene, links: [Link], run: Run, ground: Ground) -> Stretch {
+  start = if run.link is some(at) { links[at].stretch(scene) } else { Stretch.at(run.stance.pace) }
+  coast(scene, run.earlier_feet, start, ground)
 }
 
 fn joined(take first: Stretch, second: Stretch) -> Stretch {

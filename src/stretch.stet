@@ -8,8 +8,8 @@ import ./leeway { Leeway }
 import ./motion { Motion, Vec2, Vec3 }
 import ./pace { Limits, Pace }
 import ./planner { Obstacle }
+import ./retrace { retrace }
 import ./route { Route, whole_tick }
-import ./timeline { Timeline }
 import ./track { Footfall }
 
 // The local rules first look this many swings ahead.
@@ -75,6 +75,12 @@ pub fn Scene.motion_of(self, paces: [Pace]) -> Motion {
 // A tick at which every foot is down.
 pub data Stance { pace: Pace, feet: List<Vec3> }
 
+// Whether the body can stand on all these feet at its last tick. Even if fewer of them held it up,
+// a weight that's right on its margin may be judged differently once they're all down.
+pub fn can_end_on(body: Body, feet: [Vec3]) -> Bool {
+  body.is_supported(feet.map(foot => foot.xy()), body.last_tick, body.last_tick)
+}
+
 // A step, timed by the real clock of the whole walk.
 pub data Lift { tick: Int, leg: Int, to: Vec3 }
 
@@ -88,6 +94,8 @@ pub fn feet_after(take feet: List<Vec3>, lifts: [Lift]) -> List<Vec3> {
 // an obstacle, the body halts at the last.
 pub data Stretch { paces: List<Pace>, lifts: List<Lift>, obstacle: Obstacle? = none }
   where not paces.is_empty()
+
+pub fn Stretch.at(pace: Pace) -> Stretch { Stretch { paces: [pace], lifts: [] } }
 
 // Returns the whole of a walk that halts without giving way.
 pub fn Stretch.on_time(course: Course, steps: [Footfall], obstacle: Obstacle) -> Stretch {
@@ -120,26 +128,33 @@ fn lifts_of(steps: [Footfall], start: Int, tick: Duration) -> List<Lift> {
   steps.map(step => Lift { tick: start + step.lift / tick, leg: step.leg, to: step.to })
 }
 
-// Returns how far the local rules get from a stance, while the body goes back to full tempo and no
-// lean. The stretch either halts or finishes the walk.
-pub fn coast(scene: Scene, from: Stance, ground: Ground) -> Stretch {
-  recovery = scene.limits.recovery(from.pace) else panic("a stance always has a way to recover")
+// Carries a stretch on by the local rules, while the body goes back to full tempo and no lean. It
+// starts on these feet. The result either halts or finishes the walk.
+pub fn coast(scene: Scene, feet: [Vec3], start: Stretch, ground: Ground) -> Stretch {
+  recovery = scene.limits.recovery(start.last()) else panic("the body can always recover")
   var horizon = first_horizon * scene.planned.swing_ticks
   loop {
-    paces = scene.limits.follow(from.pace, recovery, horizon)
-    stretch = step_along(scene, from.feet, paces, ground)
+    paces = scene.limits.follow(start.last(), recovery, horizon)
+    stretch = step_along(scene, feet, start, paces[1..], ground)
     if stretch.obstacle is not none or scene.limits.is_finished(stretch.last()) { return stretch }
     horizon *= 4
   }
 }
 
-// Returns how far the local rules get a body that goes through these paces, and starts on these
-// feet.
-pub fn step_along(scene: Scene, feet: [Vec3], take paces: List<Pace>, ground: Ground) -> Stretch {
+// Carries a stretch on through more paces, as far as the local rules get. They can see its steps,
+// so they can tell what held a leg back, and may plan them again.
+pub fn step_along(
+  scene: Scene,
+  feet: [Vec3],
+  start: Stretch,
+  more: [Pace],
+  ground: Ground,
+) -> Stretch {
+  var paces = start.paces + more
   motion = scene.motion_of(paces)
   body = Body.new(scene.planned.creature, motion)
-  var timeline = Timeline.new(feet, body.creature.waits)
-  halt = journey.travel(edit timeline, body, ground)
+  var timeline = retrace(body, feet, start, ground) else panic("these steps were checked before")
+  halt = journey.travel(edit timeline, body, start.paces.size - 1, ground)
   if halt is some(early) { paces.truncate(early.time / motion.tick + 1) }
   lifts = lifts_of(timeline.footfalls(), paces[0].tick, motion.tick)
   Stretch { paces, lifts, obstacle: halt?.obstacle }

@@ -10,7 +10,7 @@ fn coast_for(duration: Duration, ground: Ground) -> Stretch {
   body = Body.new(creature, motion)
   scene = Scene.new(body, Leeway { longest_delay: 20s, greatest_lean: 0.06 })
   pace = Pace { tick: 300, mark: Mark { moment: 0, lean: vec2(0.0, 0.019) }, tempo: 0 }
-  coast(scene, Stance { pace, feet: first_stance(body, ground) }, ground)
+  coast(scene, first_stance(body, ground), Stretch.at(pace), ground)
 }
 
 test "a body that coasts goes back to full tempo and no lean, and on to the end" {

@@ -42,6 +42,28 @@ test "any walk that gives way keeps the rules" (
   _ = audited_dash(anatomy, route, land, leeway_of(slack))
 }
 
+test "a leg that was held back in the last beat before a halt isn't said to lack a foothold" {
+  extras: [Level; 9] = [3, 3, 3, 3, 3, 0, 0, 0, 0]
+  waits: List<(u8, u8)> = [(3, 0), (2, 0)]
+  plan = audited_dash(
+    Anatomy {
+      leg_count: 5,
+      extras,
+      waits,
+      stride: 1,
+      swing: 4,
+      margin: 3,
+      joints: 2,
+      center: [1, 1, 1],
+    },
+    Route { speed: 1, turn: 1, sway: 2, bob: 4, bend: 2, tick: 4, length: 2 },
+    none,
+    Leeway { longest_delay: 3s, easing_time: 3s },
+  )
+
+  expect plan.halt?.obstacle is some(:kept_waiting(_))
+}
+
 // A planner that never gave way would keep every rule. Today, 27 of this sample finish with no
 // leeway, and all of them with it.
 test "most odd creatures get to the end of a dash if they may give way" {

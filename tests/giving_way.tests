@@ -129,6 +129,19 @@ test "a hexapod only gives way around a dash" {
   expect plan.gaits.last()?.kind == :wave
 }
 
+test "a body that's slow to ease starts in time for a dash, and doesn't crawl" {
+  (easing_time, longest_delay) = each((2s, 30s), (10s, 45s), (1m, 1m))
+  leeway = Leeway { ..roomy, longest_delay, easing_time }
+  plan = audited_with_leeway(wary_quadruped(), 18s, (seconds, _) => dash(seconds), level, leeway)
+  expect plan.halt is none
+}
+
+test "a body can ease off even if that changes a tick's advance by less than a microsecond" {
+  leeway = Leeway { ..roomy, easing_time: 2s }
+  plan = audited_with_leeway(robot(), 9s, (seconds, _) => dash(seconds), level, leeway, tick: 1ms)
+  expect plan.halt is none and plan.moment_at(2s) == 2.0
+}
+
 fn cliff(point: Vec2) -> F64? {
   if point.x < 1.5 { 0.0 } else { none }
 }
@@ -214,5 +227,7 @@ test "a centipede that's in a quick wave gets through a dash, and goes back to i
   }, level, roomy, tick: 20ms)
 
   expect plan.halt is none and plan.moment_at(12s) == 12.0
-  expect plan.gaits.first()?.kind == :wave
+  expect plan.stop_time() < 45s
+  expect plan.gaits.any(gait => gait.kind == :wave and gait.from < 12s)
+  expect plan.gaits.last()?.kind == :wave
 }
