@@ -1,6 +1,6 @@
 // A creature carried along a motion: where its hips and its weight are at each tick.
 import ./creature { Creature, CreatureProblem, Leg }
-import ./motion { Motion, Vec2, Vec3, latest_micros }
+import ./motion { Corner, Motion, Vec2, Vec3, latest_micros }
 
 pub type Body {
   pub readonly creature: read Creature,
@@ -99,6 +99,28 @@ pub fn Body.reaches(self, leg: Int, tick: Int, foot: Vec3) -> Bool {
   (foot - @hip(leg, tick)).length() <= @creature.legs[leg].reach
 }
 
+fn Body.corner_after(self, tick: Int) -> read Corner? {
+  if tick < @last_tick { @motion.corner_after(tick) } else { none }
+}
+
+// If the body turns a corner between this tick and the next, returns the share of the tick that has
+// gone by then, and where the hip is.
+pub fn Body.hip_at_corner(self, leg: Int, tick: Int) -> (F64, Vec3)? {
+  corner = try @corner_after(tick)
+  (corner.share, corner.locate(@creature.legs[leg].segment, @creature.legs[leg].hip))
+}
+
+// Whether a planted foot that's within reach at this tick stays so until the next.
+pub fn Body.keeps_reach(self, leg: Int, tick: Int, foot: Vec3) -> Bool {
+  claim if result {
+    is_in_reach(@creature.legs[leg], @motion, min(tick + 1, @last_tick), foot)
+  }
+
+  if not @reaches(leg, tick + 1, foot) { return false }
+  (_, hip) = @hip_at_corner(leg, tick) else return true
+  (foot - hip).length() <= @creature.legs[leg].reach
+}
+
 // Whether these feet hold the body up as it moves straight from one tick to another.
 pub spec fn is_held_up(
   creature: Creature,
@@ -125,6 +147,23 @@ pub fn Body.is_supported(self, feet: [Vec2], from: Int, to: Int) -> Bool {
   claim result == is_held_up(@creature, @motion, feet, min(from, @last_tick), min(to, @last_tick))
 
   @creature.support.holds(feet, @center_of_mass(from), @center_of_mass(to))
+}
+
+// Whether these feet hold the body up from this tick until the next.
+pub fn Body.keeps_support(self, feet: [Vec2], tick: Int) -> Bool {
+  claim if result {
+    is_held_up(@creature, @motion, feet, min(tick, @last_tick), min(tick + 1, @last_tick))
+  }
+
+  if not @is_supported(feet, tick, tick + 1) { return false }
+  corner = @corner_after(tick) else return true
+  var sum = Vec2.zero()
+  for segment in 0..@motion.segment_count {
+    sum += corner.locate(segment, @creature.center_of_mass).xy()
+  }
+
+  center = sum / F64(@motion.segment_count)
+  @creature.support.holds(feet, center, center)
 }
 
 fn Body.center_of_mass(self, tick: Int) -> Vec2 {

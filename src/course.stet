@@ -1,6 +1,6 @@
 // How the body really moves: where it is on its route at each tick, until it stops.
-import ./motion { Motion, Pose, Vec2, Vec3 }
-import ./route { Route }
+import ./motion { Corner, Motion, Pose, Vec2, Vec3 }
+import ./route { Route, whole_tick }
 
 // A moment of the route, and how far the body is shifted off the route there.
 pub data Mark { moment: Int, lean: Vec2 }
@@ -14,7 +14,18 @@ pub fn Mark.pose(self, route: Route, segment: Int) -> Pose {
 pub fn motion_along(route: Route, marks: [Mark]) -> Motion {
   count = route.segment_count
   poses = List.filled_by(marks.size * count, at => marks[at / count].pose(route, at % count))
-  Motion.of_poses(route.tick, count, poses)
+  corners =
+    List.filled_by(marks.size - 1, tick => corner_between(route, marks[tick], marks[tick + 1]))
+  Motion.of_poses(route.tick, count, poses, corners)
+}
+
+// A tick's advance is too short to pass more than one sample.
+fn corner_between(route: Route, from: Mark, to: Mark) -> Corner? {
+  moment = (from.moment + 1).round_up(whole_tick)
+  if moment >= to.moment { return none }
+  share = F64(moment - from.moment) / F64(to.moment - from.moment)
+  mark = Mark { moment, lean: from.lean + (to.lean - from.lean) * share }
+  Corner.new(share, List.filled_by(route.segment_count, segment => mark.pose(route, segment)))
 }
 
 // There's a mark for each tick, up to the one from which the body holds still.

@@ -124,8 +124,8 @@ fn settle(scene: Scene, draft: Stretch, stance: [Vec3], tick: Int) -> Stance? {
   body = Body.new(scene.planned.creature, motion)
   for at in 0..body.last_tick {
     down = List.filled_by(feet.size, leg => leg).filter(leg => landings[leg] <= tick + at)
-    if not down.all(leg => body.reaches(leg, at + 1, feet[leg])) { return none }
-    if not body.is_supported(down.map(leg => feet[leg].xy()), at, at + 1) { return none }
+    if not down.all(leg => body.keeps_reach(leg, at, feet[leg])) { return none }
+    if not body.keeps_support(down.map(leg => feet[leg].xy()), at) { return none }
   }
 
   if can_end_on(body, feet) { Stance { pace: draft.paces[last], feet } } else { none }

@@ -187,6 +187,11 @@ fn is_within_reach(body: Body, tick: Int, step: Footfall) -> Bool {
     }
 
     if not is_within_reach_between(step, reach, start, end) { return false }
+
+    (share, hip) = body.hip_at_corner(step.leg, tick + passed) else continue
+    corner = Instant { fraction: (F64(passed) + share) / F64(body.swing_ticks), hip }
+    if not is_within_reach_between(step, reach, start, corner) { return false }
+    if not is_within_reach_between(step, reach, corner, end) { return false }
   }
 
   true

@@ -44,6 +44,18 @@ MotionProblem is Shown {
   }
 }
 
+// A body that's late passes a sample of its route between two ticks, and the route may bend there.
+// `share` is how much of the tick has gone by then, and there's a pose for each segment.
+internal type Corner { internal readonly share: F64, poses: List<Axes> }
+
+internal fn Corner.new(share: F64, poses: [Pose]) -> Corner {
+  Corner { share, poses: poses.map(pose => pose.axes()) }
+}
+
+internal fn Corner.locate(self, segment: Int, point: Vec3) -> Vec3 {
+  @poses[segment].to_world(point)
+}
+
 // `samples` holds each segment's pose at tick 0, then each segment's at tick 1, and so on. The last
 // are the poses at `duration`, even if that's between two ticks.
 pub type Motion {
@@ -51,6 +63,8 @@ pub type Motion {
   internal readonly duration: Duration,
   pub readonly segment_count: Size,
   samples: List<Axes>,
+  // One for each tick of a body that gives way, and otherwise none.
+  corners: List<Corner?> = [],
 } where tick > 0s and 1 <= segment_count <= samples.size
 
 // Samples the motion of a rigid body. `pose_at` is given the time in seconds.
@@ -85,9 +99,19 @@ pub fn Motion.segmented(
 }
 
 // Makes a motion of whole ticks from its samples' poses.
-internal fn Motion.of_poses(tick: Duration, segment_count: Size, poses: [Pose]) -> Motion {
+internal fn Motion.of_poses(
+  tick: Duration,
+  segment_count: Size,
+  poses: [Pose],
+  take corners: List<Corner?>,
+) -> Motion {
   duration = tick * (poses.size / segment_count - 1)
-  Motion { tick, duration, segment_count, samples: poses.map(pose => pose.axes()) }
+  Motion { tick, duration, segment_count, samples: poses.map(pose => pose.axes()), corners }
+}
+
+// Returns the corner between this tick and the next.
+internal fn Motion.corner_after(self, tick: Int) -> read Corner? {
+  if tick < @corners.size and @corners[tick] is some(corner) { corner } else { none }
 }
 
 internal fn Motion.poses(self) -> List<Pose> { @samples.map(sample => sample.pose) }

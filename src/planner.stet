@@ -104,7 +104,7 @@ pub fn can_move_on(body: Body, tracks: [Track], tick: Int) -> Bool {
   }
 
   overstretched_leg(body, tracks, tick) is none
-    and body.is_supported(planted_feet(body, tracks, tick), tick, tick + 1)
+    and body.keeps_support(planted_feet(body, tracks, tick), tick)
 }
 
 // Returns a leg whose planted foot would be out of reach at the next tick.
@@ -112,7 +112,7 @@ fn overstretched_leg(body: Body, tracks: [Track], tick: Int) -> Int? {
   claim if result is none { can_reach_next(tracks, body, tick) }
 
   for leg, track in tracks {
-    if track.is_done_by(body.time_of(tick)) and not body.reaches(leg, tick + 1, track.end()) {
+    if track.is_done_by(body.time_of(tick)) and not body.keeps_reach(leg, tick, track.end()) {
       return leg
     }
   }
@@ -123,7 +123,7 @@ fn overstretched_leg(body: Body, tracks: [Track], tick: Int) -> Int? {
 // Whether the other feet would support the body for all of a swing that this leg begins now.
 fn can_spare(body: Body, tracks: [Track], leg: Int, tick: Int) -> Bool {
   for at in tick..tick + body.swing_ticks {
-    if not body.is_supported(planted_feet(body, tracks, at, leg), at, at + 1) { return false }
+    if not body.keeps_support(planted_feet(body, tracks, at, leg), at) { return false }
   }
 
   true

@@ -26,7 +26,7 @@ pub fn urges(body: Body, tracks: [Track], tick: Int, is_hurried: Bool) -> List<U
 
     // A body that shakes may take a foot out of reach only briefly, so the next tick counts too.
     is_urgent = not body.reaches(leg, tick + head_start(body), track.end())
-      or not body.reaches(leg, tick + 1, track.end())
+      or not body.keeps_reach(leg, tick, track.end())
     lag = stretch(body, track, leg, tick)
     is_due = lag > 0.0 and (is_hurried or lag >= overdue or has_cue(body, tracks, leg, tick))
     if is_urgent or is_due {

@@ -61,7 +61,7 @@ test "a leg that was held back in the last beat before a halt isn't said to lack
     Leeway { longest_delay: 3s, easing_time: 3s },
   )
 
-  expect plan.halt?.obstacle is some(:kept_waiting(_))
+  expect plan.halt?.obstacle is some(:kept_waiting(_) | :needed_for_support(_))
 }
 
 // A planner that never gave way would keep every rule. Today, 27 of this sample finish with no

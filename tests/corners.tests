@@ -1,0 +1,44 @@
+// A body that's late passes its motion's samples between ticks. If the route bends at one, the body
+// doesn't move straight from tick to tick, and the rules have to hold all the same.
+import footfalls { Creature, Leeway, Pose }
+import vectors { vec3 }
+
+import ./audit_leeway { audited_with_leeway }
+import ./geometry { is_supported, placed }
+import ./zoo { level, quadruped, robot }
+
+type Centimeters = Int where 0 <= it <= 6
+
+// The body never turns, and it's on the other side of its way at each sample.
+fn zigzag(seconds: F64, speed: F64, width: F64) -> Pose {
+  side = (seconds * 10).round() % 2.0
+  Pose { position: vec3(speed * seconds, width * side, 0.1) }
+}
+
+test "reach and support hold between ticks, in the poses that a walk gives" (
+  is_hexapod: Bool,
+  speed: Centimeters,
+  width: Centimeters,
+  margin: Centimeters,
+) {
+  set_time_limit(120s)
+  legs = if is_hexapod { robot() } else { quadruped() }
+  creature = Creature { ..legs, support: :balanced(0.004 * F64(margin)) }
+  plan = audited_with_leeway(
+    creature,
+    2s,
+    (seconds, _) => zigzag(seconds, 0.2 * F64(speed), 0.02 * F64(width)),
+    level,
+    Leeway { longest_delay: 20s, greatest_lean: 0.06 },
+    tick: 100ms,
+  )
+
+  for count in 0..plan.stop_time() / 3ms {
+    time = 3ms * count
+    pose = plan.pose_at(0, time)
+    expect is_supported(creature, plan, [pose], time)
+    for index, leg in creature.legs {
+      expect (plan.foot_at(index, time) - placed(pose, leg.hip)).length() <= leg.reach + 1e-9
+    }
+  }
+}
