@@ -3,6 +3,7 @@
 
 pub module
 
+import ./src/allowance { is_allowed }
 import ./src/body { Body, is_held_up, is_in_reach }
 import ./src/course { Course }
 import ./src/creature
@@ -14,6 +15,7 @@ import ./src/leeway as settings
 import ./src/motion
 import ./src/planner
 import ./src/retrace { retrace }
+import ./src/route as given
 import ./src/rules
 import ./src/stretch { Scene, Stretch }
 import ./src/support
@@ -104,6 +106,9 @@ pub fn walk(walker: Creature, path: Motion, ground: Ground) -> Walk
   // A halt is at a tick before the motion's end, and its distance is the head's at that tick.
   claim if succeeds and result.halt is some(halt) { is_on_the_way(halt, path) }
 
+  // `walk_with_leeway` relies on this.
+  claim if succeeds { result.timeline.waits == walker.waits }
+
   body = Body.new(walker, path)
   stance = planner.first_stance(body, ground)
   var timeline = Timeline.new(stance, walker.waits)
@@ -117,18 +122,67 @@ pub fn walk(walker: Creature, path: Motion, ground: Ground) -> Walk
 // gets to the end, this is the same walk.
 pub fn walk_with_leeway(walker: Creature, path: Motion, ground: Ground, leeway: Leeway) -> Walk
     fails LeewayProblem | CreatureProblem | CannotStand | BadGround uses nothing {
-  settings.validate(leeway)
-  plain = walk(walker, path, ground)
-  early = plain.halt else return plain
-  if leeway.longest_delay == 0s and leeway.greatest_lean == 0.0 { return plain }
+  // The body keeps to its route, and never lags, leans or changes tempo by more than it may.
+  claim if succeeds {
+    identical(result.course.route, given.Route.of(path))
+      and is_allowed(result.course, leeway, walker)
+  }
 
-  planned = Body.new(walker, path)
-  scene = Scene.new(planned, leeway)
-  stance = plain.timeline.tracks.map(track => track.start)
-  draft = Stretch.on_time(plain.course, plain.footfalls(), early.obstacle)
-  found = detours.give_way(scene, draft, stance, ground) else return plain
-  course = Course { route: scene.route, marks: found.paces.map(pace => pace.mark) }
-  walk_along(walker, course, stance, found, ground)
+  // A walk that doesn't halt stops at the motion's end, with no lean.
+  claim if succeeds and result.halt is none { result.course.is_finished() }
+
+  // This is either the walk with no leeway, or that one halts and this one gets further. Then it
+  // keeps the same rules, for the body as it really moves.
+  claim if succeeds and walk(walker, path, ground) returns plain {
+    identical(result, plain)
+      or (plain.halt is not none
+        and result.course.last_moment() > plain.course.last_moment()
+        and keeps_the_rules(result, walker, result.course.motion(), ground)
+        and halts_where_it_stops(result))
+  }
+
+  // Two legs that wait for each other are never up together.
+  claim if succeeds {
+    every pair in walker.waits {
+      every time: Duration {
+        not (result.is_up(pair.0, time) and result.is_up(pair.1, time))
+      }
+    }
+  }
+
+  settings.validate(leeway)
+  var plan = walk(walker, path, ground)
+  if plan.halt is some(halt) and (leeway.longest_delay > 0s or leeway.greatest_lean > 0.0) {
+    planned = Body.new(walker, path)
+    scene = Scene.new(planned, leeway)
+    stance = plan.timeline.tracks.map(track => track.start)
+    draft = Stretch.on_time(plan.course, plan.footfalls(), halt.obstacle)
+    found = detours.give_way(scene, draft, stance, ground)
+    course = Course { route: plan.course.route, marks: found.paces.map(pace => pace.mark) }
+    if course.last_moment() > plan.course.last_moment() {
+      plan = walk_along(walker, course, stance, found, ground)
+    }
+  }
+
+  if not is_allowed(plan.course, leeway, walker) { panic("the body goes past its leeway") }
+  if plan.halt is none and not plan.course.is_finished() { panic("the body stops with no halt") }
+  plan
+}
+
+// The feet are on solid ground, within reach and support the body, just as `walk` claims, but for
+// the motion `real`.
+spec fn keeps_the_rules(plan: Walk, walker: Creature, real: Motion, ground: Ground) -> Bool {
+  tracks = plan.timeline.tracks
+  stop = stop_of(none, real)
+  rules.are_on_ground(tracks, ground)
+    and rules.are_in_reach(tracks, walker, real, stop)
+    and rules.are_supporting(tracks, walker, real, stop)
+    and rules.are_on_ticks(tracks, real, stop)
+}
+
+spec fn halts_where_it_stops(plan: Walk) -> Bool {
+  halt = plan.halt else return true
+  halt.time == plan.stop_time() and identical(halt.distance, plan.course.distance())
 }
 
 // Makes the walk that a search found, for feet that start in this stance.
@@ -139,9 +193,21 @@ fn walk_along(
   found: Stretch,
   ground: Ground,
 ) -> Walk {
+  claim if succeeds {
+    identical(result.course, old course) and result.timeline.waits == walker.waits
+  }
+
+  claim if succeeds {
+    keeps_the_rules(result, walker, result.course.motion(), ground)
+  }
+
+  claim if succeeds { halts_where_it_stops(result) }
+
   real = course.motion()
   body = Body.new(walker, real)
   timeline = retrace(body, stance, found, ground) else panic("a search's steps break a rule")
+  if body.last_tick != found.paces.size - 1 { panic("there's a mark for each tick") }
+  proof rules.sound_to_the_end(timeline.tracks, body)
   halt = found.obstacle.map(cause => Halt {
     time: course.stop_time(),
     distance: course.distance(),

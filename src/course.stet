@@ -12,10 +12,24 @@ pub fn Mark.pose(self, route: Route, segment: Int) -> Pose {
 
 // Returns the real motion of a body that's at each of these marks in turn.
 pub fn motion_along(route: Route, marks: [Mark]) -> Motion {
+  claim every tick, mark in marks {
+    every segment in 0..route.segment_count {
+      result.is_in_pose(tick, segment, mark.pose(route, segment))
+    }
+  }
+
   count = route.segment_count
   poses = List.filled_by(marks.size * count, at => marks[at / count].pose(route, at % count))
   corners =
     List.filled_by(marks.size - 1, tick => corner_between(route, marks[tick], marks[tick + 1]))
+  prove every tick in 0..marks.size {
+    every segment in 0..count {
+      (tick * count + segment) / count == tick
+        and (tick * count + segment) % count == segment
+        and tick * count + segment < marks.size * count
+    }
+  }
+
   Motion.of_poses(route.tick, count, poses, corners)
 }
 
@@ -44,13 +58,24 @@ pub fn Course.last_tick(self) -> Int { @marks.size - 1 }
 
 pub fn Course.stop_time(self) -> Duration { @route.tick * @last_tick() }
 
+pub fn Course.last_moment(self) -> Int { @marks[@last_tick()].moment }
+
+// Whether the body stops at the end of its motion, with no lean.
+pub fn Course.is_finished(self) -> Bool {
+  @last_moment() == @route.end and @marks[@last_tick()].lean == Vec2.zero()
+}
+
 pub fn Course.motion(self) -> Motion { motion_along(@route, @marks) }
 
 // Returns how far along its route the head is when the body stops.
-pub fn Course.distance(self) -> F64 { @route.distance_to(@marks[@last_tick()].moment) }
+pub fn Course.distance(self) -> F64 { @route.distance_to(@last_moment()) }
 
 // From one tick to the next, the moment and the lean change steadily.
 pub fn Course.mark_at(self, time: Duration) -> Mark {
+  claim every tick, mark in @marks {
+    if time.micros() == tick * @route.tick.micros() { identical(result, mark) }
+  }
+
   if time <= 0s { return @marks[0] }
   tick = time / @route.tick
   if tick >= @last_tick() { return @marks[@last_tick()] }

@@ -23,16 +23,13 @@ const first_tempos = 24
 // The stances that a search may start from, and the stretch that leads to them from the draft.
 data Opening { approach: Stretch, starts: List<Stance> }
 
-// Returns a walk that gets further than `draft`, or none if none is found. `stance` has the feet
-// that the draft starts with.
-pub fn give_way(scene: Scene, take draft: Stretch, stance: [Vec3], ground: Ground) -> Stretch? {
-  var is_better = false
+// Returns the draft with as many detours as help it. `stance` has the feet that it starts with.
+pub fn give_way(scene: Scene, take draft: Stretch, stance: [Vec3], ground: Ground) -> Stretch {
   while draft.obstacle is not none {
     draft.splice(find_detour(scene, draft, stance, ground) else break)
-    is_better = true
   }
 
-  if is_better { draft } else { none }
+  draft
 }
 
 // Returns a stretch that starts before the draft's halt, and finishes or gets clearly further.

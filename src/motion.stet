@@ -105,8 +105,16 @@ internal fn Motion.of_poses(
   poses: [Pose],
   take corners: List<Corner?>,
 ) -> Motion {
+  claim result.segment_count == segment_count and result.samples.size == poses.size
+  claim every at, pose in poses { identical(result.samples[at], pose.axes()) }
+
   duration = tick * (poses.size / segment_count - 1)
   Motion { tick, duration, segment_count, samples: poses.map(pose => pose.axes()), corners }
+}
+
+internal spec fn Motion.is_in_pose(self, tick: Int, segment: Int, pose: Pose) -> Bool {
+  at = tick * @segment_count + segment
+  0 <= at < @samples.size and identical(@samples[at], pose.axes())
 }
 
 // Returns the corner between this tick and the next.
