@@ -24,8 +24,6 @@ pub fn retrace(body: Body, feet: [Vec3], stretch: Stretch, ground: Ground) -> Ti
 
   var timeline = try stand(body, feet, ground), next = 0
   for tick in 0..stretch.paces.size - 1 {
-    invariant are_on_ground(timeline.tracks, ground) and is_sound(timeline.tracks, body, tick)
-
     while stretch.lifts.get(next) is some(lift) and lift.tick == stretch.paces[tick].tick {
       invariant are_on_ground(timeline.tracks, ground) and is_sound(timeline.tracks, body, tick)
 
