@@ -12,6 +12,8 @@ data Scene {
   before: List<Duration>,
   // Each segment's pose at the halt, and at the ticks of the next two swings had the body gone on.
   ahead: List<List<Pose>>,
+  // The poses at the motion's samples that a late body would have passed between those ticks.
+  corners: List<List<Pose>>,
 }
 
 // `poses_at` gives each segment's pose, whether or not the body gets that far.
@@ -43,6 +45,7 @@ pub fn expect_true_obstacle(
   tick: Duration,
   poses_at: pure fn(Duration) -> List<Pose>,
   ground: Ground,
+  corners: [List<Pose>] = [],
 ) {
   halt = plan.halt else return
 
@@ -53,6 +56,7 @@ pub fn expect_true_obstacle(
   scene = Scene {
     before: List.filled_by(span, count => max(halt.time - tick * count, 0s)),
     ahead: List.filled_by(span + 1, count => poses_at(halt.time + tick * count)),
+    corners,
   }
 
   match halt.obstacle {
@@ -79,7 +83,7 @@ fn hip_of(creature: Creature, leg: Int, poses: [Pose]) -> Vec3 {
 
 fn runs_out_of_reach(creature: Creature, plan: Walk, scene: Scene, leg: Int) -> Bool {
   scene.before.any(
-    time => not plan.is_up(leg, time) and scene.ahead.any(poses => {
+    time => not plan.is_up(leg, time) and (scene.ahead + scene.corners).any(poses => {
       (plan.foot_at(leg, time) - hip_of(creature, leg, poses)).length() > creature.legs[leg].reach
     })
   )
@@ -87,7 +91,7 @@ fn runs_out_of_reach(creature: Creature, plan: Walk, scene: Scene, leg: Int) -> 
 
 fn would_fall(creature: Creature, plan: Walk, scene: Scene) -> Bool {
   scene.before.any(time => {
-    scene.ahead.any(poses => not is_surely_supported(creature, plan, poses, time))
+    (scene.ahead + scene.corners).any(poses => not is_surely_supported(creature, plan, poses, time))
   })
 }
 

@@ -151,19 +151,34 @@ fn expect_true_ending(
   }
 
   expect halt.time == stop and (halt.distance - distance).abs() <= rounding
+  ticks = 2 * (creature.swing_time.round_up(given.tick) / given.tick) + 1
+  ahead = List.filled_by(
+    ticks + 1,
+    on => had_it_gone_on(creature, leeway, plan, given, stop + given.tick * on),
+  )
+  var corners = List<List<Pose>>()
+  for on in 0..ticks {
+    ((from, from_lean), (to, to_lean)) = (ahead[on], ahead[on + 1])
+    passed = (to / given.tick.float_seconds()).floor() * given.tick.float_seconds()
+    if from < passed < to {
+      corners.push(given.poses_at(passed, from_lean.mix(to_lean, (passed - from) / (to - from))))
+    }
+  }
+
   expect_true_obstacle(creature, plan, given.tick, time => {
-    had_it_gone_on(creature, leeway, plan, given, time)
-  }, ground)
+    (later, lean) = ahead[(time - stop) / given.tick]
+    given.poses_at(later, lean)
+  }, ground, corners)
 }
 
-// The poses after a halt, had the body gone straight back to full tempo and no lean.
+// The moment and the lean after a halt, had the body gone straight back to full tempo and no lean.
 fn had_it_gone_on(
   creature: Creature,
   leeway: Leeway,
   plan: Walk,
   given: Given,
   time: Duration,
-) -> List<Pose> {
+) -> (F64, Vec2) {
   stop = plan.stop_time()
   tick = given.tick.float_seconds()
   var moment = plan.moment_at(stop)
@@ -175,5 +190,5 @@ fn had_it_gone_on(
 
   lean = plan.lean_at(stop)
   left = max(lean.length() - lean_speed_of(creature, leeway) * (time - stop).float_seconds(), 0.0)
-  given.poses_at(moment, lean.normalize_or_zero() * left)
+  (moment, lean.normalize_or_zero() * left)
 }

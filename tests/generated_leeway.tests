@@ -64,6 +64,27 @@ test "a leg that was held back in the last beat before a halt isn't said to lack
   expect plan.halt?.obstacle is some(:kept_waiting(_) | :needed_for_support(_))
 }
 
+test "a leg may halt a body by running out of reach at a corner between two ticks" {
+  extras: [Level; 9] = [3, 0, 2, 0, 0, 0, 0, 0, 0]
+  plan = audited_dash(
+    Anatomy {
+      leg_count: 4,
+      extras,
+      waits: [],
+      stride: 0,
+      swing: 4,
+      margin: 2,
+      joints: 0,
+      center: [0, 0, 1],
+    },
+    Route { speed: 0, turn: 3, sway: 1, bob: 3, bend: 0, tick: 1, length: 3 },
+    none,
+    Leeway { longest_delay: 333ms, easing_time: 0s, greatest_lean: 0.3 },
+  )
+
+  expect plan.halt is not none
+}
+
 // A planner that never gave way would keep every rule. Today, 27 of this sample finish with no
 // leeway, and all of them with it.
 test "most odd creatures get to the end of a dash if they may give way" {
