@@ -4,7 +4,7 @@ import ./footholds { Ground }
 import ./motion { Vec3 }
 import ./pace { Pace, Shift }
 import ./route { whole_tick }
-import ./search { Breadth, headway_at, least_progress, search }
+import ./search { Breadth, is_better_halt, least_progress, search }
 import ./stretch { Scene, Stance, Stretch, can_end_on, feet_after, step_along }
 
 // `span` is how far before a halt a search starts, in half steps or swings, whichever is longer.
@@ -42,8 +42,8 @@ fn find_detour(scene: Scene, draft: Stretch, stance: [Vec3], ground: Ground) -> 
     var detour = opening.approach
     detour.splice(search(scene, opening.starts, trouble, effort.breadth, ground))
     if detour.obstacle is none { return detour }
-    gain = headway_at(scene, detour.last()) - headway_at(scene, draft.last())
-    if detour.last().mark.moment > trouble and gain >= least_progress { return detour }
+    if detour.last().mark.moment <= trouble { continue }
+    if is_better_halt(scene, detour.last(), draft.last(), least_progress) { return detour }
   }
 
   none

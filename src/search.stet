@@ -19,6 +19,9 @@ const braking_pieces = 16
 // Less progress than this is standing about.
 pub const least_progress = 0.125
 
+// How many swings later the body may be at a halt, for the sake of getting a little further.
+const patience_swings = 10
+
 // What a run is marked down for, in the same unit as its progress.
 const strain_cost = 0.7
 const lean_cost = 0.2
@@ -57,10 +60,18 @@ fn progress_at(scene: Scene, moment: Int) -> F64 {
 
 // Returns how good a place is to halt at. At a dead end, the body could lean back to let the moment
 // run on, but it would get no further. So a lean costs more than it can gain.
-pub fn headway_at(scene: Scene, pace: Pace) -> F64 {
+fn headway_at(scene: Scene, pace: Pace) -> F64 {
   Mark { moment, lean } = pace.mark
   if lean == Vec2.zero() { return progress_at(scene, moment) }
   progress_at(scene, scene.moment_after(moment, -2 * lean.length()))
+}
+
+// Whether it's better to halt at `pace` than at `other`. It has to gain at least `least`, and a
+// gain of less than a step length isn't worth a long wait.
+pub fn is_better_halt(scene: Scene, pace: Pace, other: Pace, least: F64) -> Bool {
+  gain = headway_at(scene, pace) - headway_at(scene, other)
+  later = pace.tick - other.tick - (pace.mark.moment - other.mark.moment) / whole_tick
+  gain >= 1.0 or (gain >= least and later <= patience_swings * scene.planned.swing_ticks)
 }
 
 // Returns the best stretch that it finds from any of `starts`, which either halts or finishes the
@@ -90,8 +101,9 @@ pub fn search(
     round += 1
     for run in runs {
       if scene.limits.is_finished(run.stance.pace) { return stretch_of(scene, links, run) }
-      gain = headway_at(scene, run.stance.pace) - headway_at(scene, furthest.stance.pace)
-      if gain > least_progress / 4 { furthest = run }
+      if is_better_halt(scene, run.stance.pace, furthest.stance.pace, least_progress / 4) {
+        furthest = run
+      }
     }
 
     if round % 4 == 0 and runs.first_where(run => is_past(run.stance.pace, trouble)) is some(run) {

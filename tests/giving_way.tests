@@ -155,6 +155,12 @@ test "a hexapod halts at a cliff, and doesn't stand about" {
   expect plan.pose_at(0, halt.time + 1m) == plan.pose_at(0, halt.time)
 }
 
+test "a body that's slow to ease doesn't crawl up to a dead end, to gain a centimeter or two" {
+  leeway = Leeway { ..roomy, longest_delay: 1h, easing_time: each(2s, 10s, 1m) }
+  plan = audited_along_x(robot(), 0.3, 10s, leeway, cliff)
+  expect plan.halt is some(halt) and halt.time <= 8s
+}
+
 test "a body doesn't lean back at a dead end, just so that its moment can run on" {
   plan = audited_along_x(robot(), each(0.1, 2.0), 20s, ground: cliff)
 
