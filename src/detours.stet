@@ -8,13 +8,15 @@ import ./search { Breadth, is_better_halt, least_progress, search }
 import ./stretch { Scene, Stance, Stretch, can_end_on, feet_after, step_along }
 
 // `span` is how far before a halt a search starts, in half steps or swings, whichever is longer.
-data Effort { span: Int, breadth: Breadth, brakes: Bool = false }
+data Effort { span: Int, breadth: Breadth, brakes: Bool = false, is_last_resort: Bool = false }
 
 const efforts = [
   Effort { span: 2, breadth: Breadth { width: 2, likeness: 0.4 } },
   Effort { span: 4, breadth: Breadth { width: 5, likeness: 0.3 } },
   Effort { span: 4, breadth: Breadth { width: 3, likeness: 0.3 }, brakes: true },
   Effort { span: 8, breadth: Breadth { width: 16, likeness: 0.2 }, brakes: true },
+  Effort { span: 16, breadth: Breadth { width: 12, likeness: 0.3 }, is_last_resort: true },
+  Effort { span: 10, breadth: Breadth { width: 48, likeness: 0.15 }, is_last_resort: true },
 ]
 
 // A walk may start at any tempo, so it tries this many, each four fifths of the one before.
@@ -36,6 +38,9 @@ pub fn give_way(scene: Scene, take draft: Stretch, stance: [Vec3], ground: Groun
 fn find_detour(scene: Scene, draft: Stretch, stance: [Vec3], ground: Ground) -> Stretch? {
   trouble = draft.last().mark.moment
   for effort in efforts {
+    // A lack of footholds is seldom down to the order of the steps, and is costly to search.
+    if effort.is_last_resort and draft.obstacle is some(:no_foothold(_)) { break }
+
     tick = rewound(scene, draft, effort.span)
     slower = if effort.brakes { braked(scene, draft, stance, tick, ground) } else { none }
     opening = slower else opening_by(scene, draft, stance, tick)
@@ -117,6 +122,7 @@ fn settle(scene: Scene, draft: Stretch, stance: [Vec3], tick: Int) -> Stance? {
   }
 
   last = landings.max() else tick
+  _ = try scene.limits.recovery(draft.paces[last])
   motion = scene.motion_of(draft.paces[tick..=last])
   body = Body.new(scene.planned.creature, motion)
   for at in 0..body.last_tick {

@@ -3,6 +3,7 @@ import footfalls {
   CannotStand, Creature, Ground, Walk, Leeway, LeewayProblem, Leg, Motion, Pose, Vec2, walk,
   walk_with_leeway,
 }
+import random
 import vectors { vec2, vec3 }
 
 import ./audit_leeway { audited_with_leeway }
@@ -236,4 +237,21 @@ test "a centipede that's in a quick wave gets through a dash, and goes back to i
   expect plan.stop_time() < 45s
   expect plan.gaits.any(gait => gait.kind == :wave and gait.from < 12s)
   expect plan.gaits.last()?.kind == :wave
+}
+
+// The search is chancy, so one walk that gets through says little about those near it.
+test "quadrupeds get across ditches, at many speeds and with many margins" {
+  set_time_limit(120s)
+  var rng = random.new(1)
+  for _ in 0..40 {
+    speed = 0.05 + 0.5 * rng.float()
+    creature = Creature { ..quadruped(), support: :balanced(0.01 * F64(rng.below(4))) }
+    (edge, width) = (0.3 + 0.3 * rng.float(), 0.17 * rng.float())
+    duration = Duration.from_float_seconds(1.2 / speed) else panic("it's at most 24 s")
+    plan = audited_along_x(creature, speed, duration, ground: point => {
+      if edge < point.x < edge + width { none } else { 0.0 }
+    })
+
+    expect plan.halt is none
+  }
 }
