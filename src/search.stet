@@ -24,11 +24,13 @@ const patience_swings = 10
 
 // What a run is marked down for, in the same unit as its progress.
 const strain_cost = 0.7
-const lean_cost = 0.2
+const lean_cost = 0.25
 const step_cost = 0.02
 
-// The local rules take over again once they can keep going for this many swings.
+// The local rules take over again once they can keep going for this many swings. They're tried
+// after every third round, which is at another point of a cycle of two or four beats each time.
 const handover_swings = 16
+const handover_rounds = 3
 
 // A search keeps up to `width` runs in each band. Two of them stand alike if each foot's
 // offsets are within `likeness` of each other.
@@ -42,7 +44,8 @@ data Run {
   // Its last beat, and where the feet were before that.
   link: Int? = none,
   earlier_feet: List<Vec3>,
-  step_count: Int = 0,
+  // What its steps and its leaning have cost so far.
+  cost: F64 = 0.0,
   // Its progress when it last stopped standing about, and how many beats ago that was.
   milestone: F64,
   idle_beats: Int = 0,
@@ -106,16 +109,28 @@ pub fn search(
       }
     }
 
-    if round % 4 == 0 and runs.first_where(run => is_past(run.stance.pace, trouble)) is some(run) {
-      rest = coast_from(scene, links, run, ground)
-      swings = (rest.last().tick - run.stance.pace.tick) / scene.planned.swing_ticks
-      if rest.obstacle is none or swings >= handover_swings {
-        return joined(stretch_of(scene, links, run), rest)
-      }
-    }
+    if round % handover_rounds != 0 { continue }
+    if hand_over(scene, links, runs, trouble, ground) is some(stretch) { return stretch }
   }
 
   joined(stretch_of(scene, links, furthest), coast_from(scene, links, furthest, ground))
+}
+
+// Returns the fastest run that's past the trouble and what follows it, if the local rules can take
+// it back to full tempo and keep it there. They can keep up with some speeds that beats can't.
+fn hand_over(scene: Scene, links: [Link], runs: [Run], trouble: Int, ground: Ground) -> Stretch? {
+  past = runs.filter(run => run.stance.pace.mark.moment > trouble)
+  run = try past.min_by(run => -run.stance.pace.tempo)
+  trial = handover_swings * scene.planned.swing_ticks
+  easing = (whole_tick - run.stance.pace.tempo) / max(scene.limits.tempo_step, 1)
+  if easing > trial { return none }
+
+  rest = coast_from(scene, links, run, ground)
+  if rest.obstacle is not none and rest.last().tick < run.stance.pace.tick + easing + trial {
+    return none
+  }
+
+  joined(stretch_of(scene, links, run), rest)
 }
 
 // Returns the progress for each tick from one pace to another.
@@ -131,10 +146,9 @@ fn rush_of(scene: Scene, from: Pace) -> F64 {
   steady = Shift { tempo: from.tempo, lean: Vec2.zero(), ticks: 0 }
   var fastest = rate_of(scene, from, scene.limits.after(from, steady, 1)), before = from
 
-  braking = min(
-    from.tempo / max(scene.limits.tempo_step, 1),
-    2 * (scene.route.end - from.mark.moment) / max(from.tempo, 1),
-  )
+  // A body that brakes averages at least half its tempo, so it may get to the end first.
+  to_end = 2 * (scene.route.end - from.mark.moment) / max(from.tempo, 1)
+  braking = min(from.tempo / max(scene.limits.tempo_step, 1), to_end)
   piece = max(braking / braking_pieces, swing_ticks)
   for count in 1..=braking.ceil_div(piece) {
     next = scene.limits.after(from, Shift { ..steady, tempo: 0 }, count * piece)
@@ -143,10 +157,6 @@ fn rush_of(scene: Scene, from: Pace) -> F64 {
   }
 
   fastest * F64(swing_ticks)
-}
-
-fn is_past(pace: Pace, trouble: Int) -> Bool {
-  pace.mark.moment > trouble and pace.tempo == whole_tick
 }
 
 // Returns every run's possible beats, best first. Beats differ in length, so their time is charged
@@ -159,14 +169,19 @@ fn options_of(scene: Scene, runs: [Run], rate: F64) -> List<Option> {
       score = progress_at(scene, proposal.end.mark.moment)
         - rate * F64(proposal.end.tick)
         - strain_cost * proposal.offsets.sum(offset => offset.xy().length_squared()) / leg_count
-        - lean_cost * proposal.end.mark.lean.length() / scene.step_length
-        - step_cost * F64(run.step_count + proposal.beat.legs.size) / leg_count
+        - run.cost
+        - cost_of(scene, proposal.beat)
       options.push(Option { run: index, proposal, score, rush: rush_of(scene, proposal.end) })
     }
   }
 
   options.sort_by(option => -option.score)
   options
+}
+
+fn cost_of(scene: Scene, beat: Beat) -> F64 {
+  step_cost * F64(beat.legs.size) / F64(scene.planned.creature.legs.size)
+    + lean_cost * (beat.before.lean.length() + beat.during.lean.length()) / scene.step_length
 }
 
 // Performs the best options in each band, and returns the runs that they lead to. Within a
@@ -219,13 +234,12 @@ fn carry_on(
   done = try perform(scene, run.stance, proposal.beat, ground)
   lifts = done.lifts
   feet = feet_after(run.stance.feet, lifts)
-  step_count = run.step_count + lifts.size
   links.push(Link { previous: run.link, from: run.stance.pace, beat: proposal.beat, lifts })
   Run {
     stance: Stance { pace: done.last(), feet },
     link: links.size - 1,
     earlier_feet: run.stance.feet,
-    step_count,
+    cost: run.cost + cost_of(scene, proposal.beat),
     milestone: if is_idle { run.milestone } else { progress },
     idle_beats: if is_idle { run.idle_beats + 1 } else { 0 },
   }

@@ -67,6 +67,12 @@ test "a quadruped that sets off too fast eases off, and needn't lean" {
   for count in 0..=1300 { expect plan.pose_at(0, 10ms * count).position.y == 0.0 }
 }
 
+test "a quadruped that only needs help to set off soon walks upright and at full tempo" {
+  plan = audited_along_x(quadruped(), 0.01 * F64(each(9..=16)), 15s)
+  expect plan.halt is none and (plan.moment_at(14s) - plan.moment_at(5s) - 9.0).abs() < 1e-9
+  for count in 500..=1500 { expect plan.lean_at(10ms * count) == Vec2.zero() }
+}
+
 fn wary_quadruped() -> Creature { Creature { ..quadruped(), support: :balanced(0.02) } }
 
 test "a quadruped leans to keep its margin, and ends upright" {
@@ -206,7 +212,9 @@ test "a centipede's segments give way together" {
   motion = Motion.segmented(20, 5s, in_a_row)
   expect walk(centipede(), motion, level).halt?.time == 110ms
   plan = audited_with_leeway(centipede(), 5s, in_a_row, level, roomy)
-  expect plan.halt is none
+
+  // Once its legs are in rhythm, they can keep up.
+  expect plan.halt is none and plan.stop_time() < 6s
   for count in 0..=plan.stop_time() / 7ms {
     for segment in 1..20 {
       gap = plan.pose_at(segment - 1, 7ms * count).position
