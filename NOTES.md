@@ -60,10 +60,19 @@ None.
   side is even only to within half a swing, or a quarter of the delay if that's more.
 - A walk is refused with `bad_swing_time` if its last step could land too late for a Duration, which
   is after about 36,000 years.
-- A walk that gets to the end without giving way is the same whatever its leeway.
-- The body may start at any tempo, and may stop at once at the motion's end or at a halt.
-- A walk that doesn't halt ends in the motion's last pose with no lean, within the longest delay of
-  the motion's length. The body only stops on a tick, so a length that isn't a whole number of ticks
-  is rounded up, even if there's no delay to spare.
-- At a dead end the body halts, and doesn't stand about using up its delay.
+- The body only stops on a tick. So a motion whose length isn't a whole number of ticks ends on the
+  next one, even if there's no delay to spare.
+- From one tick to the next, the moment and the lean change steadily. A late body also keeps its reach
+  and support at each sample that it passes between ticks.
+- While the body gives way, the legs don't follow the rules above for when to lift. They step in
+  groups, with every foot down between one group and the next, and may step further than `stride`.
+- The body only leans to keep its weight over its feet, and not to reach a foothold. With
+  `:feet_down`, it never leans.
+- The body always keeps enough delay to get back to full tempo and no lean. So one that runs out of
+  delay speeds up until its legs halt it, and the obstacle is what stopped them.
+- At a dead end the body halts, and doesn't stand about using up its delay. It won't lose more
+  than ten swings on a try that gains under half of the shortest reach, and doesn't lean back just to
+  let the moment run on.
+- A body that gets to the motion's last moment, but can't stand there without its lean, halts there.
+- A walk with leeway may test ground that one without it doesn't, and fails if that isn't finite.
 - The same inputs always give the same walk.

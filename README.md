@@ -57,18 +57,21 @@ To change a setting, write `Creature { ..Creature.paired(left_legs), stride: 0.0
 
 `Motion.rigid(duration, seconds => pose)` samples the body every 10 ms, or every `tick` that you
 give. `Motion.segmented(count, duration, (seconds, segment) => pose)` does so for a body that bends.
-A `Pose` has a `position`, and may have a `heading`, a `pitch` and a `roll`. The body is never slowed
-or swayed for you, so ease it into a high speed.
+A `Pose` has a `position`, and may have a `heading`, a `pitch` and a `roll`. `walk` never slows or
+sways the body for you, so either ease it into a high speed or let it give way.
 
 ## What you get
 | `Walk` | |
 |-|-|
 | `footfalls()`, `footfalls_of(leg)` | The steps in order. Each has its `leg`, its `lift` and `land` times, its `from` and `to` points, and `arc(fraction)` for its swing. |
 | `foot_at(leg, time)`, `is_up(leg, time)` | A foot's place and state at any time, for your inverse kinematics. `Pose.to_world(leg.hip)` gives the hip. |
+| `pose_at(segment, time)` | A segment's real pose at any time. A rigid body is segment 0. |
+| `moment_at(time)`, `lean_at(time)` | The moment of its motion that the body is at, in seconds, and how far it's shifted along the world's x and y. |
+| `stop_time()` | When the body stops, at a halt or at the end. From then on those three stay as they are, and before the start they're the first. |
 | `gaits` | Each stretch that repeats, with its `kind`, `period`, `phases` and `duty_factor`. The kinds are hop, alternating, trot, pace, bound, four_beat, tripod, tetrapod, wave and unnamed. |
 | `halt` | None if the body gets to the end. Otherwise the `time` and `distance` at which it has to stop, and the `obstacle`. Hold the body still from then on, and the steps leave it standing. |
 
-A halt is as far as the local rules get at the given speed. Another order of steps might get further.
+With no leeway, a halt is as far as the local rules get at the given speed. Another order of steps might get further.
 
 An arc clears kerbs, stairs, blocks and ramps at every moment, between ticks too. Where an edge is close, the
 step `is_steep`: the foot goes straight up before it moves across, and comes straight down. Something
@@ -82,6 +85,52 @@ has a moment when all of its legs are in the air.
 
 `walk` fails if the description makes no sense, if the creature can't stand at the start, or if the
 ground's height isn't finite.
+
+## Letting the body give way
+`walk_with_leeway` takes your motion as a route, and lets the body slow down and lean so that its
+legs can keep up. With `walk`, this quadruped loses its balance after 8 cm.
+
+```stet
+import anylegs/footfalls { Creature, Leeway, Leg, Motion, Pose, walk_with_leeway }
+import vectors { vec2, vec3 }
+
+fn main() {
+  legs = [0.1, -0.1].map(x => Leg { hip: vec3(x, 0.04, 0.0), reach: 0.2, spread: vec2(0.0, 0.1) })
+  quadruped = Creature { ..Creature.paired(legs), support: :balanced(0.02) }
+  motion = Motion.rigid(10s, seconds => Pose { position: vec3(0.1 * seconds, 0.0, 0.1) })
+
+  leeway = Leeway { longest_delay: 20s, greatest_lean: 0.06 }
+  plan = walk_with_leeway(quadruped, motion, _ => 0.0, leeway)
+
+  // Move the body by the walk's poses, and not by your own.
+  for time in [1s, 2s, 3s, plan.stop_time()] {
+    position = plan.pose_at(0, time).position
+    Console.print("at {time}, x = {position.x.to_fixed(3)} and y = {position.y.to_fixed(3)}")
+  }
+
+  if plan.halt is some(halt) { Console.print("stop at {halt.time}: {halt.obstacle}") }
+}
+```
+
+| `Leeway` | | Default |
+|-|-|-|
+| `longest_delay` | How far the body may fall behind its motion. | 0 |
+| `easing_time` | The least time from full speed to a standstill, or back. Zero allows any change. | 500 ms |
+| `greatest_lean` | How far the body may shift off its route, in any level direction. | 0 |
+| `lean_speed` | How far that shift may change in a second. | The shortest reach |
+
+A setting that's negative or not finite, or a lean speed of zero, fails with a `LeewayProblem` that
+names it.
+
+If `walk` gets to the end, you get exactly that walk. Otherwise the body gives way around the trouble,
+and goes back to full tempo and no lean where the local rules can carry on.
+- **Slowing.** In each tick, the moment advances by the tick times a tempo from 0 to 1. So the body may
+  wait, but never goes back or makes up lost time. It may start at any tempo, and stop at once at the
+  end or a halt. Between two samples its pose is blended, turning the short way round.
+- **Leaning.** The lean starts at zero, and is added to every segment's position.
+- **Ending.** A walk that doesn't halt ends in the motion's last pose with no lean, within the longest
+  delay. At a halt the body may be leaning, and the `distance` is along your route, without the lean.
+  Footfalls, gaits and halts are timed by the real clock.
 
 ## Limits
 The figures are for the robot above, whose legs are 0.2 m long.
@@ -102,9 +151,15 @@ The figures are for the robot above, whose legs are 0.2 m long.
   for a foothold. A halt costs the most, since the search is repeated at every tick of every retry:
   about 0.3 s for the robot at a wall, but over a minute with a tick of 1 ms and a `search_spacing` of
   2 mm.
+- **Giving way is a search, which can miss.** It may halt, lag or lean where other steps would have
+  done better. With a margin of 3 cm, the quadruped above is sometimes stopped by a ditch that's over
+  17 cm wide, and near its top speed it may go on leaning when it needn't.
+- **Giving way is slower to plan.** Ten minutes of the quadruped take about 2 s, and ten times as long
+  with a 1 ms tick. Forty legs take about 6 s for each minute of real time in which they give way. A
+  dead end is searched several times: about 0.5 s for the robot at a cliff, and 4 s at a wall.
 
 ## How sure it is
-Proved, for every walk that's returned:
+Proved, for every walk that `walk` returns:
 - A planted foot never moves. It's in the same place at any two times with none of its steps between
   them, and each step starts where the last one ended.
 - Two legs that wait for each other are never up together.
@@ -122,24 +177,44 @@ Proved, for every walk that's returned:
 Reach and support hold because the planner checks them at every tick, and halts if it can't keep
 them. What's proved is that no step, retry or halt gets past those checks.
 
+Proved, for every walk that `walk_with_leeway` returns:
+- It's exactly the walk that `walk` returns, unless that one halts and this one gets to a later moment
+  of the motion.
+- The rules above about planted feet, waits, ground, reach, support, ticks and order hold for the body
+  as it really moves, in the poses that `pose_at` gives at each tick. A halt is when the body stops.
+- The body starts at the first moment with no lean. At every tick it's at a moment of your motion, and
+  hasn't gone back, hurried, lagged, leaned, or changed its tempo or its lean by more than you allowed.
+  If it doesn't halt, it stops at the last moment with no lean.
+
+The search isn't proved. Its steps are taken again under the planner's checks, and the last rule is
+checked on every call, by code that shares nothing with the search. If either check failed, the call
+would panic.
+
 Where the proofs stop:
-- They'd allow a planner that always failed, or halted at once. That it gets anywhere is only tested.
+- They'd allow a planner that always failed, halted at once or never gave way. That it gets anywhere is only tested.
 - They take the hips and the center of mass from the package's own sampling and turning of the poses,
   and a halt's distance from its own sum. Those are only tested, against geometry of the tests' own.
+- Blending a pose, adding the lean to it and giving a moment in seconds are only tested. So are the
+  check of the leeway itself, and that a walk which doesn't give way hands back your own poses.
 - They take the waits from `waits`. That `Creature.paired` lists the right ones is only tested.
 - Lengths are compared in floating point, so a margin or a reach may be out by a rounding error.
 - Between ticks, the hips and the center of mass are taken to move straight. If the body swerves
-  there, it may lose its reach or its support, so choose a tick that's short enough to follow it.
-- They're about calls that return. That `walk` ends and doesn't panic is only tested.
+  there, it may lose its reach or its support, so choose a tick that's short enough to follow it. A
+  body that's late passes your samples between ticks. Reach and support are kept there too, but that's
+  only tested.
+- They're about calls that return. That a call ends and doesn't panic is only tested.
 - Stet proves them for the grounds that the demos and scripts pass in, though no proof step relies on
   those. To have one proved for your ground, claim it on your own function that calls `walk`.
 
 Only tested: arcs clear the ground and stay within reach between ticks, a halt's obstacle is true, a
-halt comes no sooner than it should at a cliff, and gaits are found and named correctly. Besides the
-examples, the tests:
+halt comes no sooner than it should at a cliff, gaits are found and named correctly, and a body
+only gives way around its trouble and doesn't stand about at a dead end. Besides the examples, the
+tests:
 - audit the walks of generated creatures over generated ground, against every rule. The creatures
   bend, are lopsided, and walk for up to 19 s or speed up until they halt.
 - take a fixed sample of 100 of those, and see that at least 93 get to the end.
 - lay generated kerbs, stairs, blocks, ramps and ridges in the way of four creatures, at several
   speeds and in any direction, and look at 2,000 points of each arc.
 - bar their way with pits and walls, and compare each halt with the one at a cliff.
+- audit generated dashes with any leeway against their route, their leeway and every rule. A fixed
+  sample of 100 dashes, and one of 40 quadrupeds at ditches, show that giving way gets them through.
