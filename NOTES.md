@@ -17,6 +17,7 @@ None.
 10. Every rule about feet, waits, reach, support, arcs and gaits holds for the body as it really
     moves, in the poses that I'm given.
 11. Giving way never gets the body less far along its motion than a walk without leeway.
+12. Moving a footprint changes only that step and the leg's next one, and no step's times.
 
 ## Other rules that a user would notice
 - By default, "unsupported" means that the center of mass isn't over the polygon of the planted feet.
@@ -75,4 +76,12 @@ None.
   let the moment run on.
 - A body that gets to the motion's last moment, but can't stand there without its lean, halts there.
 - A walk with leeway may test ground that one without it doesn't, and fails if that isn't finite.
+- A move that would break a rule above is refused, and nothing else is changed to make room for it.
+  It's judged by the body as it really moves, which holds still once it has halted or got to the end.
+- A moved footprint needn't suit the stride or the search spacing, and may be where another foot
+  stands. Where a foot starts isn't a step, and can't be moved.
+- A move doesn't look at a halt again. Its obstacle is what stopped the walk as it was planned, even if
+  the moved foot would have let the body go on.
+- A move takes the ground that it's given for the one that the walk was planned on. It only tests it
+  at the new footprint and around the two arcs, and fails if it isn't finite there.
 - The same inputs always give the same walk.
