@@ -67,6 +67,19 @@ pub spec fn is_rewound(tracks: [Track], whole: [Track], time: Duration) -> Bool 
   tracks.size == whole.size and every leg, track in tracks { track.is_rewound(whole[leg], time) }
 }
 
+// No step's times change, so the legs still take turns.
+pub fn Timeline.move_footprint(
+  edit self,
+  leg: Int,
+  number: Int,
+  arrival: Footfall,
+  departure: Footfall?,
+) {
+  proved require 0 <= leg < @tracks.size and @tracks[leg].can_move(number, arrival, departure)
+
+  @tracks[leg].move_footprint(number, arrival, departure)
+}
+
 // Returns every step in order of its lift, and then of its leg.
 pub fn Timeline.footfalls(self) -> List<Footfall> {
   claim is_permutation(result, @tracks.flat_map(track => track.steps))

@@ -24,3 +24,11 @@ test "steps are listed in order of time, and rewinding drops every leg's later o
   timeline.rewind(1s)
   expect timeline.footfalls() == [step(2, 0s)]
 }
+
+test "moving one leg's footprint leaves the other legs' steps alone" {
+  var timeline = chain_of_three()
+  for each_step in [step(0, 0s), step(1, 1s), step(2, 2s)] { timeline.add(each_step) }
+  moved = Footfall { ..step(1, 1s), to: Vec3 { x: 1.0, y: 0.0, z: 0.0 } }
+  timeline.move_footprint(1, 0, moved, none)
+  expect timeline.footfalls() == [step(0, 0s), moved, step(2, 2s)]
+}

@@ -114,6 +114,33 @@ pub spec fn Track.is_rewound(self, whole: Track, time: Duration) -> Bool {
     and every i, step in whole.steps { (i < @steps.size) == (step.lift < time) }
 }
 
+// Moves one footprint, by replacing the step that lands there and the one that leaves, if any.
+pub fn Track.move_footprint(edit self, number: Int, arrival: Footfall, departure: Footfall?) {
+  proved require @can_move(number, arrival, departure)
+
+  @steps[number] = arrival
+  if departure is some(step) { @steps[number + 1] = step }
+}
+
+// Whether these steps differ from the track's own only in the footprint between them, and in their
+// arcs.
+pub spec fn Track.can_move(self, number: Int, arrival: Footfall, departure: Footfall?) -> Bool {
+  0 <= number < @steps.size
+    and is_same_turn(arrival, @steps[number])
+    and identical(arrival.from, @steps[number].from)
+    and (departure is none) == (number + 1 == @steps.size)
+    and if departure is some(step) {
+      is_same_turn(step, @steps[number + 1])
+        and identical(step.from, arrival.to)
+        and identical(step.to, @steps[number + 1].to)
+    }
+}
+
+// Whether two steps are of the same leg, and lift and land at the same times.
+pub fn is_same_turn(a: Footfall, b: Footfall) -> Bool {
+  a.leg == b.leg and a.lift == b.lift and a.land == b.land
+}
+
 pub fn Track.is_up(self, time: Duration) -> Bool {
   claim result == any step in @steps { step.lift <= time < step.land }
 

@@ -41,6 +41,20 @@ test "rewinding keeps a step that's already in the air" {
   expect track.steps == two_steps().steps[..1] and track.end() == at(4.0)
 }
 
+test "a moved footprint is where one step lands and the next one starts" {
+  var track = two_steps()
+  arrival = Footfall { ..track.steps[0], to: at(2.0) }
+  track.move_footprint(0, arrival, Footfall { ..track.steps[1], from: at(2.0) })
+  expect [1s, 1.5s, 2s, 3s, 3.5s, 4s].map(time => track.position_at(time))
+    == [at(0.0), vec3(1.0, 0.0, 1.0), at(2.0), at(2.0), vec3(4.0, 0.0, 1.0), at(6.0)]
+}
+
+test "a foot stays on its last footprint once that's moved" {
+  var track = two_steps()
+  track.move_footprint(1, Footfall { ..track.steps[1], to: at(5.0) }, none)
+  expect track.steps[0] == two_steps().steps[0] and track.position_at(9s) == at(5.0)
+}
+
 test "a steep arc goes straight up, across and straight down" {
   step = Footfall { ..two_steps().steps[0], is_steep: true }
   expect [0.0, 0.125, 0.5, 0.875, 1.0].map(fraction => step.arc(fraction))
