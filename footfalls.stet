@@ -9,6 +9,7 @@ import ./src/course { Course }
 import ./src/creature
 import ./src/detours
 import ./src/footholds { is_solid }
+import ./src/footprint
 import ./src/gait
 import ./src/journey { is_on_the_way, stop_of }
 import ./src/leeway as settings
@@ -41,6 +42,7 @@ pub type Obstacle = planner.Obstacle
 pub type MotionProblem = motion.MotionProblem
 pub type CreatureProblem = creature.CreatureProblem
 pub type LeewayProblem = settings.LeewayProblem
+pub type MoveProblem = footprint.MoveProblem
 pub type CannotStand = planner.CannotStand
 pub type BadGround = footholds.BadGround
 
@@ -48,6 +50,7 @@ pub type BadGround = footholds.BadGround
 // the body has to stop, and the steps leave it standing there. `gaits` has each stretch in which
 // the steps repeat, in order.
 pub type Walk {
+  creature: Creature,
   timeline: Timeline,
   course: Course,
   pub readonly halt: Halt?,
@@ -115,7 +118,8 @@ pub fn walk(walker: Creature, path: Motion, ground: Ground) -> Walk
   proof rules.standing_is_sound(timeline.tracks, body, stance.map(foot => foot.xy()))
   halt = journey.travel(edit timeline, body, 0, ground)
   course = Course.on_time(path, halt?.time)
-  Walk { timeline, course, halt, gaits: gait.find_gaits(walker.legs, timeline.tracks, path.tick) }
+  gaits = gait.find_gaits(walker.legs, timeline.tracks, path.tick)
+  Walk { creature: walker, timeline, course, halt, gaits }
 }
 
 // Plans a walk in which the body may slow down and lean, so that its legs can keep up. If `walk`
@@ -214,7 +218,17 @@ fn walk_along(
     obstacle: cause,
   })
 
-  Walk { timeline, course, halt, gaits: gait.find_gaits(walker.legs, timeline.tracks, real.tick) }
+  gaits = gait.find_gaits(walker.legs, timeline.tracks, real.tick)
+  Walk { creature: walker, timeline, course, halt, gaits }
+}
+
+// Returns a walk in which one of a leg's steps, counting from 0, lands at this point, and the leg's
+// next step starts from there. All else stays as it is. `ground` is the one that the walk is on.
+pub fn move_footprint(plan: Walk, leg: Int, step: Int, point: Vec2, ground: Ground) -> Walk
+    fails MoveProblem | BadGround uses nothing {
+  real = plan.course.motion()
+  body = Body.new(plan.creature, real) catch _ { panic("the creature has walked this course") }
+  Walk { ..plan, timeline: footprint.moved(plan.timeline, body, leg, step, point, ground) }
 }
 
 // Returns every step in order of its lift, and then of its leg.

@@ -19,7 +19,8 @@ fn expect_true_obstacle(anatomy: Anatomy, route: Route) {
   if stuck == body.last_tick { return }
 
   cause = planner.obstacle(timeline, body, stuck, level)
-  attempt = Walk { timeline, course: Course.on_time(path, none), halt: none, gaits: [] }
+  course = Course.on_time(path, none)
+  attempt = Walk { creature: walker, timeline, course, halt: none, gaits: [] }
   now = tick * stuck
   next = poses_at(route, count, min(now + tick, 3s))
   stretched = List.filled_by(walker.legs.size, leg => leg).filter(leg => {

@@ -43,7 +43,7 @@ BadGround is Shown {
 // Whether the ground is solid under a foot, and at just the foot's height.
 pub spec fn is_solid(foot: Vec3, ground: Ground) -> Bool { ground(foot.xy()) == foot.z }
 
-fn height_at(point: Vec2, ground: Ground) -> F64? {
+pub fn height_at(point: Vec2, ground: Ground) -> F64? {
   height = try ground(point)
   if not height.is_finite() { fail BadGround { at: point } }
   height
