@@ -49,7 +49,7 @@ pub fn audited_with_leeway(
   plan
 }
 
-fn poses_of(plan: Walk, count: Int, time: Duration) -> List<Pose> {
+pub fn poses_of(plan: Walk, count: Int, time: Duration) -> List<Pose> {
   List.filled_by(count, segment => plan.pose_at(segment, time))
 }
 

@@ -7,10 +7,10 @@ import ./audit_leeway { audited_with_leeway }
 import ./geometry { is_supported, placed }
 import ./zoo { level, quadruped, robot }
 
-type Centimeters = Int where 0 <= it <= 6
+pub type Centimeters = Int where 0 <= it <= 6
 
 // The body never turns, and it's on the other side of its way at each sample.
-fn zigzag(seconds: F64, speed: F64, width: F64) -> Pose {
+pub fn zigzag(seconds: F64, speed: F64, width: F64) -> Pose {
   side = (seconds * 10).round() % 2.0
   Pose { position: vec3(speed * seconds, width * side, 0.1) }
 }

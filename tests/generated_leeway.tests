@@ -8,9 +8,9 @@ import ./generated {
   Anatomy, Land, Level, Route, anatomy_from, creature_of, height_of, pose_on, route_from,
 }
 
-data Slack { delay: Level, easing: Level, lean: Level, lean_speed: Level? }
+pub data Slack { delay: Level, easing: Level, lean: Level, lean_speed: Level? }
 
-fn leeway_of(slack: Slack) -> Leeway {
+pub fn leeway_of(slack: Slack) -> Leeway {
   Leeway {
     longest_delay: [0s, 15ms, 333ms, 3s, 1h][slack.delay],
     easing_time: [0s, 70ms, 500ms, 3s, 1h][slack.easing],

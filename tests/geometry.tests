@@ -27,13 +27,22 @@ pub fn is_supported(
   time: Duration,
   without: Int? = none,
 ) -> Bool {
-  var center = Vec2.zero(), feet = List<Vec2>()
-  for pose in poses {
-    center += placed(pose, creature.center_of_mass).xy() / F64(poses.size)
-  }
+  is_held_by(creature, feet_down(creature, plan, time, without), poses)
+}
 
+pub fn feet_down(creature: Creature, plan: Walk, time: Duration, without: Int?) -> List<Vec2> {
+  var feet = List<Vec2>()
   for leg in 0..creature.legs.size {
     if without != leg and not plan.is_up(leg, time) { feet.push(plan.foot_at(leg, time).xy()) }
+  }
+
+  feet
+}
+
+fn is_held_by(creature: Creature, feet: [Vec2], poses: [Pose]) -> Bool {
+  var center = Vec2.zero()
+  for pose in poses {
+    center += placed(pose, creature.center_of_mass).xy() / F64(poses.size)
   }
 
   match creature.support {
@@ -51,9 +60,13 @@ pub fn is_surely_supported(
   time: Duration,
   without: Int? = none,
 ) -> Bool {
+  is_surely_held_by(creature, feet_down(creature, plan, time, without), poses)
+}
+
+pub fn is_surely_held_by(creature: Creature, feet: [Vec2], poses: [Pose]) -> Bool {
   var wary = creature
   if creature.support is :balanced(margin) { wary.support = :balanced(margin + slack + 1e-12) }
-  is_supported(wary, plan, poses, time, without)
+  is_held_by(wary, feet, poses)
 }
 
 // A body tips over the line through two feet if no foot is beyond the line, and its weight is.

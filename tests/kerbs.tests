@@ -52,17 +52,17 @@ test "a foot clears the top of a ramp that ends in a drop" {
 // A block is a square, with sides of a quarter of a stride or of a whole one. A ramp ends in a
 // drop, a jetty is a ramp that ends in a ditch, and a wedge is a block that slopes up to its
 // corner.
-type Shape = kerb | stairs | small_block | large_block | ramp | jetty | ridge | wedge
-type Tenths = Int where 1 <= it <= 10
+pub type Shape = kerb | stairs | small_block | large_block | ramp | jetty | ridge | wedge
+pub type Tenths = Int where 1 <= it <= 10
 pub type Turn = Int where 0 <= it < 24
-type Share = Int where 0 <= it <= 100
+pub type Share = Int where 0 <= it <= 100
 pub type Height = Int where 1 <= it <= 8
-type Digits = Int where 2 <= it <= 12
+pub type Digits = Int where 2 <= it <= 12
 
 // Something in the way, laid where it's hardest to miss. Its edge or corner is on a step that
 // the walker takes over level ground, at `share` of the swing, or else `nudge` digits to one side.
 // If it's sunken, the rest of the ground is raised instead.
-data Hazard {
+pub data Hazard {
   shape: Shape,
   height: Height,
   slope: Tenths,
@@ -77,13 +77,13 @@ pub fn direction(turn: Turn) -> Vec2 {
   vec2((tau * F64(turn) / 24).cos(), (tau * F64(turn) / 24).sin())
 }
 
-fn corner_of(hazard: Hazard, steps: [Footfall]) -> Vec2 {
+pub fn corner_of(hazard: Hazard, steps: [Footfall]) -> Vec2 {
   spot = steps[Int(hazard.step) % steps.size].arc(F64(hazard.share) / 100).xy()
   (turn, digits) = hazard.nudge else return spot
   spot + direction(turn) * F64(10).powi(-digits)
 }
 
-fn height_of(hazard: Hazard, corner: Vec2, point: Vec2) -> F64? {
+pub fn height_of(hazard: Hazard, corner: Vec2, point: Vec2) -> F64? {
   x = (point - corner).dot(direction(hazard.turn))
   y = (point - corner).dot(direction(hazard.turn).perpendicular())
   top = 0.005 * F64(hazard.height)

@@ -1,0 +1,160 @@
+// Any footprint of any walk, moved anywhere.
+import footfalls {
+  Creature, Footfall, Ground, Leeway, Motion, Vec2, Walk, move_footprint, walk, walk_with_leeway,
+}
+import random
+
+import ./audit_move { Move, Setting, audited_move }
+import ./corners { Centimeters, zigzag }
+import ./generated { Anatomy, Land, Route, anatomy_from, creature_of, pose_on, route_from }
+import ./generated_leeway { Slack, leeway_of }
+import ./geometry { is_supported, placed }
+import ./kerbs { Digits, Hazard, Turn, corner_of, direction }
+import ./zoo { level, quadruped, robot, robot_at }
+
+type Tenths = Int where 0 <= it <= 10
+
+// The steps are counted from the end, so that those around a halt are often picked.
+data Nudge { step: u8, turn: Turn, length: Tenths }
+
+// `reach` is the furthest that the footprint may go.
+fn move_of(nudge: Nudge, plan: Walk, reach: F64) -> Move? {
+  steps = plan.footfalls().reversed()
+  if steps.is_empty() { return none }
+  step = steps[Int(nudge.step) % steps.size]
+  move_to(plan, step, step.to.xy() + direction(nudge.turn) * (reach * F64(nudge.length) / 10))
+}
+
+fn move_to(plan: Walk, step: Footfall, point: Vec2) -> Move {
+  number = plan.footfalls_of(step.leg).find(step) else panic("it's one of the walk's steps")
+  Move { leg: step.leg, step: number, point }
+}
+
+fn expect_idle_moves(creature: Creature, plan: Walk, ground: Ground) {
+  steps = plan.footfalls()
+  for leg in 0..creature.legs.size {
+    for number, step in plan.footfalls_of(leg) {
+      expect move_footprint(plan, leg, number, step.to.xy(), ground).footfalls() == steps
+    }
+  }
+}
+
+fn ground_of(land: Land?, point: Vec2) -> F64? {
+  if land is some(rough) { generated.height_of(rough, point) } else { 0.0 }
+}
+
+// The body goes faster and faster, so it mostly halts or gives way.
+fn dash(anatomy: Anatomy, route: Route, land: Land?, leeway: Leeway) -> (Setting, Walk) {
+  setting = Setting {
+    creature: creature_of(anatomy),
+    segments: anatomy.joints + 1,
+    tick: 20ms + 10ms * route.tick,
+    has_slivers: land is not none,
+  }
+
+  motion = Motion.segmented(setting.segments, 1500ms + 125ms * route.length, (seconds, segment) => {
+    pose_on(route, 3 * seconds.powi(3), segment)
+  }, setting.tick)
+
+  (setting, walk_with_leeway(setting.creature, motion, x => ground_of(land, x), leeway))
+}
+
+test "any moves keep the rules or are truly refused, and one to the same place changes nothing" (
+  anatomy: Anatomy,
+  route: Route,
+  land: Land?,
+  slack: Slack?,
+  nudges: [Nudge; 4],
+) {
+  set_time_limit(120s)
+  (setting, planned) = dash(anatomy, route, land, slack.map(leeway_of) else Leeway {})
+  ground = ground_of(land, _)
+  var plan = planned
+  for nudge in nudges {
+    move = move_of(nudge, plan, 1.0) else return
+    moved = audited_move(setting, plan, move, ground) else continue
+    from = plan.footfalls_of(move.leg)[move.step].to.xy()
+    expect move_footprint(moved, move.leg, move.step, from, ground).footfalls() == plan.footfalls()
+    plan = moved
+  }
+
+  expect_idle_moves(setting.creature, plan, ground)
+}
+
+// Refusing every move would keep every rule. Today, 93 of this sample are made.
+test "most small moves are made" {
+  set_time_limit(120s)
+  var rng = random.new(1), tried = 0, made = 0
+  while tried < 100 {
+    (setting, plan) = dash(anatomy_from(edit rng), route_from(edit rng), none, Leeway {})
+    nudge = Nudge { step: u8(rng.below(256)), turn: rng.below(24), length: 1 }
+    move = move_of(nudge, plan, 0.5) else continue
+    tried += 1
+    if audited_move(setting, plan, move, level) is not none { made += 1 }
+  }
+
+  expect made >= 90
+}
+
+fn expect_sound_at_corners(is_hexapod: Bool, speed: Centimeters, width: Centimeters, nudge: Nudge) {
+  creature = if is_hexapod { robot() } else { quadruped() }
+  motion = Motion.rigid(2s, seconds => zigzag(seconds, 0.2 * F64(speed), 0.02 * F64(width)), 100ms)
+  leeway = Leeway { longest_delay: 20s, greatest_lean: 0.06 }
+  var plan = walk_with_leeway(creature, motion, level, leeway)
+
+  // The footprint is edged on until it's refused, so it ends up near a limit.
+  var move = move_of(nudge, plan, 0.0) else return
+  loop {
+    move.point += direction(nudge.turn) * 0.002
+    plan = move_footprint(plan, move.leg, move.step, move.point, level) catch _ { break }
+  }
+
+  expect audited_move(Setting { creature, segments: 1, tick: 100ms }, plan, move, level) is none
+  leg = creature.legs[move.leg]
+  for count in 0..plan.stop_time() / 3ms {
+    time = 3ms * count
+    pose = plan.pose_at(0, time)
+    expect is_supported(creature, plan, [pose], time)
+    expect (plan.foot_at(move.leg, time) - placed(pose, leg.hip)).length() <= leg.reach + 1e-9
+  }
+}
+
+test "a moved foot keeps reach and support where a late body turns a corner between ticks" (
+  is_hexapod: Bool,
+  speed: Centimeters,
+  width: Centimeters,
+  nudge: Nudge,
+) {
+  set_time_limit(120s)
+  expect_sound_at_corners(is_hexapod, speed, width, nudge)
+}
+
+test "an arc is refused if it's only within reach because the body turns a corner" {
+  expect_sound_at_corners(true, 4, 4, Nudge { step: 182, turn: 0, length: 0 })
+}
+
+// The planner would seldom choose these places.
+type Spot = at_corner | on_last_footprint | on_next_footprint
+
+test "a foot clears a kerb, stairs, block or ramp, even if it's moved to the very edge" (
+  hazard: Hazard,
+  spot: Spot,
+  miss: (Turn, Digits)?,
+) {
+  set_time_limit(120s)
+  motion = Motion.rigid(4s, seconds => robot_at(0.1 * seconds))
+  corner = corner_of(hazard, walk(robot(), motion, level).footfalls())
+  ground = kerbs.height_of(hazard, corner, _)
+  plan = walk(robot(), motion, ground)
+  step = plan.footfalls().min_by(step => (step.to.xy() - corner).length()) else panic("it walks")
+  var move = move_to(plan, step, corner)
+  move.point = match spot {
+    :at_corner => corner
+    :on_last_footprint => step.from.xy()
+    :on_next_footprint => (plan.footfalls_of(step.leg).get(move.step + 1)?.to else step.to).xy()
+  }
+
+  if miss is some((turn, digits)) { move.point += direction(turn) * F64(10).powi(-digits) }
+
+  _ = audited_move(Setting { creature: robot(), segments: 1, tick: 10ms }, plan, move, ground)
+}
