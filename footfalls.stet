@@ -20,7 +20,7 @@ import ./src/route as given
 import ./src/rules
 import ./src/stretch { Scene, Stretch }
 import ./src/support
-import ./src/timeline { Timeline, is_in_order }
+import ./src/timeline { Timeline, is_in_order, is_moved }
 import ./src/track
 
 pub type Vec2 = motion.Vec2
@@ -226,6 +226,23 @@ fn walk_along(
 // next step starts from there. All else stays as it is. `ground` is the one that the walk is on.
 pub fn move_footprint(plan: Walk, leg: Int, step: Int, point: Vec2, ground: Ground) -> Walk
     fails MoveProblem | BadGround uses nothing {
+  // Only that step and the leg's next one change, and no step's times.
+  claim if succeeds {
+    is_moved(result.timeline.tracks, plan.timeline.tracks, leg, step)
+  }
+
+  // The body's course, the gaits, any halt and the legs that wait for each other are as they were.
+  claim if succeeds {
+    identical(result, Walk { ..plan, timeline: result.timeline })
+      and result.timeline.waits == plan.timeline.waits
+  }
+
+  // The step lands at exactly the point, at the ground's height there.
+  claim if succeeds {
+    foot = result.footfalls_of(leg)[step].to
+    identical(foot.xy(), point) and is_solid(foot, ground)
+  }
+
   real = plan.course.motion()
   body = Body.new(plan.creature, real) catch _ { panic("the creature has walked this course") }
   Walk { ..plan, timeline: footprint.moved(plan.timeline, body, leg, step, point, ground) }

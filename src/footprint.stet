@@ -1,9 +1,9 @@
 // Moves one footprint of a finished walk, if every rule then still holds. The checks are the
 // planner's own, so a footprint can always be put where it already is.
 import ./body { Body }
-import ./footholds { Ground, height_at, swing }
+import ./footholds { Ground, height_at, is_solid, swing }
 import ./motion { Vec2, Vec3 }
-import ./timeline { Timeline }
+import ./timeline { Timeline, is_moved }
 import ./track { Footfall, Track, is_same_turn }
 
 // Why a footprint can't be moved. The planted foot would be `out_of_reach`, or the body
@@ -42,6 +42,15 @@ pub fn moved(
   point: Vec2,
   ground: Ground,
 ) -> Timeline {
+  claim if succeeds {
+    result.waits == timeline.waits and is_moved(result.tracks, timeline.tracks, leg, number)
+  }
+
+  claim if succeeds {
+    landed = result.tracks[leg].steps[number].to
+    identical(landed.xy(), point) and is_solid(landed, ground)
+  }
+
   track = timeline.tracks.get(leg) else fail MoveProblem.no_such_leg
   step = track.steps.get(number) else fail MoveProblem.no_such_step
   if not point.is_finite() { fail MoveProblem.not_finite }

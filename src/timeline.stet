@@ -77,7 +77,17 @@ pub fn Timeline.move_footprint(
 ) {
   proved require 0 <= leg < @tracks.size and @tracks[leg].can_move(number, arrival, departure)
 
+  claim @waits == old @waits and is_moved(@tracks, old @tracks, leg, number)
+  claim identical(@tracks[leg].steps[number], arrival)
+  claim if departure is some(step) { identical(@tracks[leg].steps[number + 1], step) }
+
   @tracks[leg].move_footprint(number, arrival, departure)
+}
+
+pub spec fn is_moved(tracks: [Track], before: [Track], leg: Int, number: Int) -> Bool {
+  0 <= leg < tracks.size and tracks.size == before.size and every other, track in tracks {
+    if other == leg { track.is_moved(before[leg], number) } else { identical(track, before[other]) }
+  }
 }
 
 // Returns every step in order of its lift, and then of its leg.

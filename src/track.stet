@@ -118,6 +118,9 @@ pub spec fn Track.is_rewound(self, whole: Track, time: Duration) -> Bool {
 pub fn Track.move_footprint(edit self, number: Int, arrival: Footfall, departure: Footfall?) {
   proved require @can_move(number, arrival, departure)
 
+  claim @is_moved(old self, number) and identical(@steps[number], arrival)
+  claim if departure is some(step) { identical(@steps[number + 1], step) }
+
   @steps[number] = arrival
   if departure is some(step) { @steps[number + 1] = step }
 }
@@ -133,6 +136,21 @@ pub spec fn Track.can_move(self, number: Int, arrival: Footfall, departure: Foot
       is_same_turn(step, @steps[number + 1])
         and identical(step.from, arrival.to)
         and identical(step.to, @steps[number + 1].to)
+    }
+}
+
+// Whether this track differs from another only in where one step lands and the next one starts, and
+// in those two steps' arcs.
+pub spec fn Track.is_moved(self, before: Track, number: Int) -> Bool {
+  0 <= number < @steps.size
+    and @steps.size == before.steps.size
+    and identical(@start, before.start)
+    and every i, step in @steps {
+      was = before.steps[i]
+      step.lift == was.lift
+        and step.land == was.land
+        and (i == number or identical(step.to, was.to))
+        and (i == number or i == number + 1 or identical(step, was))
     }
 }
 
