@@ -109,8 +109,9 @@ pub fn walk(walker: Creature, path: Motion, ground: Ground) -> Walk
   // A halt is at a tick before the motion's end, and its distance is the head's at that tick.
   claim if succeeds and result.halt is some(halt) { is_on_the_way(halt, path) }
 
-  // `walk_with_leeway` relies on this.
+  // `walk_with_leeway` and `move_footprint` rely on these.
   claim if succeeds { result.timeline.waits == walker.waits }
+  claim if succeeds { identical(result.creature, walker) }
 
   body = Body.new(walker, path)
   stance = planner.first_stance(body, ground)
@@ -153,6 +154,9 @@ pub fn walk_with_leeway(walker: Creature, path: Motion, ground: Ground, leeway: 
       }
     }
   }
+
+  // `move_footprint` relies on this.
+  claim if succeeds { identical(result.creature, walker) }
 
   settings.validate(leeway)
   var plan = walk(walker, path, ground)
@@ -206,6 +210,7 @@ fn walk_along(
   }
 
   claim if succeeds { halts_where_it_stops(result) }
+  claim if succeeds { identical(result.creature, walker) }
 
   real = course.motion()
   body = Body.new(walker, real)
@@ -241,6 +246,20 @@ pub fn move_footprint(plan: Walk, leg: Int, step: Int, point: Vec2, ground: Grou
   claim if succeeds {
     foot = result.footfalls_of(leg)[step].to
     identical(foot.xy(), point) and is_solid(foot, ground)
+  }
+
+  // Two legs that wait for each other are never up together.
+  claim if succeeds {
+    every pair in plan.timeline.waits {
+      every time: Duration {
+        not (result.is_up(pair.0, time) and result.is_up(pair.1, time))
+      }
+    }
+  }
+
+  // A move never puts a foot off the ground or out of reach, or leaves the body unsupported.
+  claim if succeeds and keeps_the_rules(plan, plan.creature, plan.course.motion(), ground) {
+    keeps_the_rules(result, plan.creature, plan.course.motion(), ground)
   }
 
   real = plan.course.motion()

@@ -1,8 +1,9 @@
 // Moves one footprint of a finished walk, if every rule then still holds. The checks are the
 // planner's own, so a footprint can always be put where it already is.
-import ./body { Body }
-import ./footholds { Ground, height_at, is_solid, swing }
+import ./body { Body, is_held_up, is_in_reach }
+import ./footholds { Ground, height_at, is_solid, is_swing, swing }
 import ./motion { Vec2, Vec3 }
+import ./rules { are_in_reach, are_on_ground, are_on_ticks, are_supporting, planted_at }
 import ./timeline { Timeline, is_moved }
 import ./track { Footfall, Track, is_same_turn }
 
@@ -51,6 +52,12 @@ pub fn moved(
     identical(landed.xy(), point) and is_solid(landed, ground)
   }
 
+  claim if succeeds and are_on_ground(timeline.tracks, ground) {
+    are_on_ground(result.tracks, ground)
+  }
+
+  claim if succeeds and is_safe(timeline.tracks, body) { is_safe(result.tracks, body) }
+
   track = timeline.tracks.get(leg) else fail MoveProblem.no_such_leg
   step = track.steps.get(number) else fail MoveProblem.no_such_step
   if not point.is_finite() { fail MoveProblem.not_finite }
@@ -72,11 +79,23 @@ pub fn moved(
   var changed = timeline
   changed.move_footprint(leg, number, arrival, departure)
   check_support(body, changed.tracks, landing, leaving)
+  proof if is_safe(timeline.tracks, body) {
+    moving_keeps_reach(changed.tracks, timeline.tracks, body, leg, number)
+    moving_keeps_support(changed.tracks, timeline.tracks, body, leg, number)
+  }
+
   changed
 }
 
 // Returns a step between other ends, at the same times.
 fn swing_again(body: Body, step: Footfall, from: Vec3, to: Vec3, ground: Ground) -> Footfall? {
+  claim if succeeds and result is some(again) {
+    is_same_turn(again, step)
+      and identical(again.from, from)
+      and identical(again.to, to)
+      and is_swing(again, body, step.leg, body.motion.tick_at(step.lift))
+  }
+
   again = try swing(body, step.leg, body.tick_of(step.lift), from, to, ground)
   if not is_same_turn(again, step) {
     panic("every step lifts on a tick, and takes a swing's time")
@@ -87,6 +106,8 @@ fn swing_again(body: Body, step: Footfall, from: Vec3, to: Vec3, ground: Ground)
 
 // Fails unless a planted foot is within reach from one tick to another.
 fn check_reach(body: Body, leg: Int, foot: Vec3, from: Int, until: Int) {
+  claim if succeeds { stands_in_reach(body, leg, foot, from, until) }
+
   if not body.reaches(leg, from, foot) { fail MoveProblem.out_of_reach(body.time_of(from)) }
   for tick in from..until {
     if not body.keeps_reach(leg, tick, foot) {
@@ -97,6 +118,8 @@ fn check_reach(body: Body, leg: Int, foot: Vec3, from: Int, until: Int) {
 
 // Fails unless the feet that are down hold the body up from one tick to another.
 fn check_support(body: Body, tracks: [Track], from: Int, until: Int) {
+  claim if succeeds { hold_up(tracks, body, from, until) }
+
   for tick in from..until {
     if not body.keeps_support(feet_down_at(tracks, body.time_of(tick)), tick) {
       fail MoveProblem.unsupported(body.time_of(tick + 1))
@@ -105,10 +128,80 @@ fn check_support(body: Body, tracks: [Track], from: Int, until: Int) {
 }
 
 fn feet_down_at(tracks: [Track], time: Duration) -> List<Vec2> {
+  claim identical(result, planted_at(tracks, time))
+
   var feet = List<Vec2>()
   for track in tracks {
     if not track.is_up(time) { feet.push(track.position_at(time).xy()) }
   }
 
   feet
+}
+
+// The feet are within reach and support the body, and they only lift and land on ticks.
+pub spec fn is_safe(tracks: [Track], body: Body) -> Bool {
+  are_in_reach(tracks, body.creature, body.motion, body.last_tick)
+    and are_supporting(tracks, body.creature, body.motion, body.last_tick)
+    and are_on_ticks(tracks, body.motion, body.last_tick)
+}
+
+spec fn stands_in_reach(body: Body, leg: Int, foot: Vec3, from: Int, until: Int) -> Bool {
+  0 <= leg < body.creature.legs.size and every tick in from..=until {
+    is_in_reach(body.creature.legs[leg], body.motion, min(tick, body.last_tick), foot)
+  }
+}
+
+spec fn hold_up(tracks: [Track], body: Body, from: Int, until: Int) -> Bool {
+  every tick in from..min(until, body.last_tick) {
+    feet = planted_at(tracks, body.motion.time_at(tick))
+    is_held_up(body.creature, body.motion, feet, tick, tick + 1)
+  }
+}
+
+spec fn landing_of(track: Track, number: Int, body: Body) -> Int {
+  require 0 <= number < track.steps.size
+
+  body.motion.tick_at(track.steps[number].land)
+}
+
+spec fn leaving_of(track: Track, number: Int, body: Body) -> Int {
+  if track.steps.get(number + 1) is some(next) {
+    body.motion.tick_at(next.lift)
+  } else {
+    body.last_tick
+  }
+}
+
+spec fn swings(track: Track, number: Int, body: Body, leg: Int) -> Bool {
+  if track.steps.get(number) is some(step) {
+    is_swing(step, body, leg, body.motion.tick_at(step.lift))
+  }
+}
+
+// The foot is where it was, except in its two new swings and while it stands between them.
+proof fn moving_keeps_reach(tracks: [Track], before: [Track], body: Body, leg: Int, number: Int) {
+  require is_safe(before, body) and is_moved(tracks, before, leg, number)
+  require swings(tracks[leg], number, body, leg) and swings(tracks[leg], number + 1, body, leg)
+  require stands_in_reach(
+    body,
+    leg,
+    tracks[leg].steps[number].to,
+    landing_of(tracks[leg], number, body),
+    leaving_of(tracks[leg], number, body),
+  )
+
+  claim are_in_reach(tracks, body.creature, body.motion, body.last_tick)
+}
+
+// The same feet are down in the same places, except while the foot stands on its new footprint.
+proof fn moving_keeps_support(tracks: [Track], before: [Track], body: Body, leg: Int, number: Int) {
+  require is_safe(before, body) and is_moved(tracks, before, leg, number)
+  require hold_up(
+    tracks,
+    body,
+    landing_of(tracks[leg], number, body),
+    leaving_of(tracks[leg], number, body),
+  )
+
+  claim are_supporting(tracks, body.creature, body.motion, body.last_tick)
 }
