@@ -131,7 +131,6 @@ pub proof fn moving_on_keeps_sound(tracks: [Track], body: Body, tick: Int) {
 
   prove every leg, track in tracks { is_sound_track(track, body, leg, tick + 1) } by {
     unfold is_sound_track(track, body, leg, tick)
-    unfold is_sound_track(track, body, leg, tick + 1)
   }
 }
 
