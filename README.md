@@ -132,6 +132,48 @@ and goes back to full tempo and no lean where the local rules can carry on.
   delay. At a halt the body may be leaning, and the `distance` is along your route, without the lean.
   Footfalls, gaits and halts are timed by the real clock.
 
+## Moving a footprint
+`move_footprint` takes a walk, a leg, the number of one of that leg's steps, counting from 0, a point
+as seen from above, and the ground again. It returns a new walk, and leaves yours as it was.
+
+```stet
+import anylegs/footfalls { Creature, Leg, Motion, Pose, move_footprint, walk }
+import vectors { vec2, vec3 }
+
+fn main() {
+  robot = Creature.paired([0.16, 0.0, -0.16].map(x => {
+    Leg { hip: vec3(x, 0.04, 0.0), reach: 0.2, spread: vec2(0.0, 0.1) }
+  }))
+
+  motion = Motion.rigid(20s, seconds => Pose { position: vec3(0.1 * seconds, 0.0, 0.1) })
+  plan = walk(robot, motion, _ => 0.0)
+
+  // Leg 2's step 5 was planned to land on (0.8, 0.14).
+  moved = move_footprint(plan, 2, 5, vec2(0.81, 0.15), _ => 0.0) catch problem {
+    Console.print("it can't go there: {problem}")
+    return
+  }
+
+  foot = moved.foot_at(2, 8s)
+  Console.print("at 8s, the foot is on ({foot.x}, {foot.y})")
+}
+```
+
+That step lands at exactly your point, at the ground's height there. The leg's next step starts from
+there and lands where it did, and both get their arcs as any step does. All the other steps, every
+time, the body's poses, the gaits and any halt are as before. It works on any walk, including one
+that halts, gives way or has had footprints moved.
+
+| `MoveProblem` | Why the move is refused |
+|-|-|
+| `no_such_leg`, `no_such_step` | The walk has no such leg, or the leg has no such step. |
+| `not_finite`, `no_ground` | The point isn't finite, or a foot can't stand there. |
+| `out_of_reach(time)` | By that time, the foot that stands there would be too far from its hip. |
+| `no_arc(step)` | That step, which is the moved one or the next, couldn't clear the ground and stay within reach. |
+| `unsupported(time)` | By that time, the feet that are down wouldn't support the body. |
+
+Like `walk`, it also fails if the ground's height isn't finite.
+
 ## Limits
 The figures are for the robot above, whose legs are 0.2 m long.
 - **Thin things don't stop a foot.** The ground is only tested at points. The robot walks through a
@@ -157,6 +199,8 @@ The figures are for the robot above, whose legs are 0.2 m long.
 - **Giving way is slower to plan.** Ten minutes of the quadruped take about 2 s, and ten times as long
   with a 1 ms tick. Forty legs take about 6 s for each minute of real time in which they give way. A
   dead end is searched several times: about 0.5 s for the robot at a cliff, and 4 s at a wall.
+- **A move takes longer in a longer walk,** since it makes a whole new one. That's about 0.1 ms for
+  the robot's 20 s, and 30 ms for five minutes of forty legs.
 
 ## How sure it is
 Proved, for every walk that `walk` returns:
@@ -190,8 +234,22 @@ The search isn't proved. Its steps are taken again under the planner's checks, a
 checked on every call, by code that shares nothing with the search. If either check failed, the call
 would panic.
 
+Proved, for every walk that `move_footprint` returns:
+- The step lands at exactly your point, at the height that the ground's test gives there.
+- Only that step and the leg's next one change. The one starts where it did, and the other lands where
+  it did. No step's times change, and nor do the body's poses, the gaits or the halt.
+- A planted foot never moves, and two legs that wait for each other are never up together.
+- If the walk that you gave keeps the rules above about ground, reach, support and ticks, on the ground
+  that you gave and in the poses that `pose_at` gives, then so does the new one.
+
+That the two new arcs take the old ones' times is checked on every call, which would otherwise panic.
+
 Where the proofs stop:
 - They'd allow a planner that always failed, halted at once or never gave way. That it gets anywhere is only tested.
+- They'd allow every move to be refused. That a move is made when it can be, that a refusal's reason is
+  true, and that a move to the same place changes nothing are only tested.
+- A move is judged by the walk's own poses. So for a walk that doesn't give way, its reach and support
+  rest on those being the poses that you gave, which is only tested.
 - They take the hips and the center of mass from the package's own sampling and turning of the poses,
   and a halt's distance from its own sum. Those are only tested, against geometry of the tests' own.
 - Blending a pose, adding the lean to it and giving a moment in seconds are only tested. So are the
@@ -218,3 +276,5 @@ tests:
 - bar their way with pits and walls, and compare each halt with the one at a cliff.
 - audit generated dashes with any leeway against their route, their leeway and every rule. A fixed
   sample of 100 dashes, and one of 40 quadrupeds at ditches, show that giving way gets them through.
+- move footprints of generated dashes, with and without leeway, and audit each new walk or refusal.
+  They also move them to the very edges of kerbs, and as far as they'll go under a body that zigzags.
