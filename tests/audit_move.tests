@@ -1,5 +1,4 @@
 // Checks a move against the rules in NOTES.md, from what a caller can see.
-import arrays
 import footfalls { Creature, Footfall, Ground, MoveProblem, Pose, Vec2, Vec3, Walk, move_footprint }
 
 import ./audit { expect_sound }
@@ -112,10 +111,9 @@ fn turns_up_to(setting: Setting, plan: Walk, time: Duration) -> List<Duration> {
 fn is_too_far(setting: Setting, plan: Walk, index: Int, foot: Vec3, time: Duration) -> Bool {
   leg = setting.creature.legs[index]
   start = setting.tick * (time / setting.tick)
-  [real, before, after] = arrays.map(
-    [time, start, start + setting.tick],
-    at => placed(plan.pose_at(leg.segment, at), leg.hip),
-  )
+  real = placed(plan.pose_at(leg.segment, time), leg.hip)
+  before = placed(plan.pose_at(leg.segment, start), leg.hip)
+  after = placed(plan.pose_at(leg.segment, start + setting.tick), leg.hip)
   straight = before.mix(after, (time - start).float_seconds() / setting.tick.float_seconds())
   [real, straight].any(hip => (foot - hip).length() > leg.reach * (1.0 - doubt))
 }
