@@ -264,7 +264,7 @@ pub fn move_footprint(plan: Walk, leg: Int, step: Int, point: Vec2, ground: Grou
 
   real = plan.course.motion()
   body = Body.new(plan.creature, real) catch _ { panic("the creature has walked this course") }
-  Walk { ..plan, timeline: footprint.moved(plan.timeline, body, leg, step, point, ground) }
+  Walk { ..copy plan, timeline: footprint.moved(plan.timeline, body, leg, step, point, ground) }
 }
 
 // Returns every step in order of its lift, and then of its leg.

@@ -76,7 +76,7 @@ pub fn moved(
       swing_again(body, later, foot, later.to, ground) else fail MoveProblem.no_arc(number + 1)
   }
 
-  var changed = timeline
+  var changed = copy timeline
   changed.move_footprint(leg, number, arrival, departure)
   check_support(body, changed.tracks, landing, leaving)
   proof if is_safe(timeline.tracks, body) {
