@@ -225,49 +225,53 @@ Proved, for every walk that `walk_with_leeway` returns:
 - It's exactly the walk that `walk` returns, unless that one halts and this one gets to a later moment
   of the motion.
 - The rules above about planted feet, waits, ground, reach, support, ticks and order hold for the body
-  as it really moves, in the poses that `pose_at` gives at each tick. A halt is when the body stops.
+  as it really moves. If the body gives way and still halts, the halt's time is `stop_time()`.
+
+Checked on every call of `walk_with_leeway`, which would otherwise panic:
 - The body starts at the first moment with no lean. At every tick it's at a moment of your motion, and
   hasn't gone back, hurried, lagged, leaned, or changed its tempo or its lean by more than you allowed.
   If it doesn't halt, it stops at the last moment with no lean.
-
-The search isn't proved. Its steps are taken again under the planner's checks, and the last rule is
-checked on every call, by code that shares nothing with the search. If either check failed, the call
-would panic.
+- The steps that the search found pass the planner's checks. The search itself isn't proved.
 
 Proved, for every walk that `move_footprint` returns:
 - The step lands at exactly your point, at the height that the ground's test gives there.
-- Only that step and the leg's next one change. The one starts where it did, and the other lands where
-  it did. No step's times change, and nor do the body's poses, the gaits or the halt.
+- Only that step and the leg's next one change. The moved step starts where it did, and the next one
+  lands where it did. No step's times change, and nor do the body's poses, the gaits or the halt.
 - A planted foot never moves, and two legs that wait for each other are never up together.
-- If the walk that you gave keeps the rules above about ground, reach, support and ticks, on the ground
-  that you gave and in the poses that `pose_at` gives, then so does the new one.
+- If the walk that you gave keeps the rules above about ground, reach, support and ticks, then so does
+  the new one. That needs the ground that the walk was planned on, and a move doesn't check that it is.
 
-That the two new arcs take the old ones' times is checked on every call, which would otherwise panic.
+That the two new steps keep their old times is checked on every call, which would otherwise panic.
 
 Where the proofs stop:
-- They'd allow a planner that always failed, halted at once or never gave way. That it gets anywhere is only tested.
-- They'd allow every move to be refused. That a move is made when it can be, that a refusal's reason is
-  true, and that a move to the same place changes nothing are only tested.
-- A move is judged by the walk's own poses. So for a walk that doesn't give way, its reach and support
-  rest on those being the poses that you gave, which is only tested.
+- They're about calls that return a walk. So they'd allow a planner that always failed, halted at once
+  or never gave way, and they'd allow every move to be refused. That the body gets anywhere, that a move
+  is made when it can be, and that a call ends and doesn't panic are only tested.
+- They're about the poses that a walk records at each tick. That `pose_at`, `moment_at` and `lean_at`
+  report those truly is only tested. So are blending two poses, adding the lean, and the check of the
+  leeway itself.
+- For a walk that doesn't give way, it's only tested that it records the poses that you gave, and that
+  `stop_time()` is the time of its halt. A move in such a walk is judged by that record, so its reach
+  and support rest on those tests.
 - They take the hips and the center of mass from the package's own sampling and turning of the poses,
   and a halt's distance from its own sum. Those are only tested, against geometry of the tests' own.
-- Blending a pose, adding the lean to it and giving a moment in seconds are only tested. So are the
-  check of the leeway itself, and that a walk which doesn't give way hands back your own poses.
 - They take the waits from `waits`. That `Creature.paired` lists the right ones is only tested.
 - Lengths are compared in floating point, so a margin or a reach may be out by a rounding error.
 - Between ticks, the hips and the center of mass are taken to move straight. If the body swerves
   there, it may lose its reach or its support, so choose a tick that's short enough to follow it. A
   body that's late passes your samples between ticks. Reach and support are kept there too, but that's
   only tested.
-- They're about calls that return. That a call ends and doesn't panic is only tested.
-- Stet proves them for the grounds that the demos and scripts pass in, though no proof step relies on
-  those. To have one proved for your ground, claim it on your own function that calls `walk`.
+- Stet has only run the proofs for the grounds in the demos and scripts, though no proof step relies on
+  those. To have a rule proved for your ground, claim it on your own function that calls `walk`.
 
-Only tested: arcs clear the ground and stay within reach between ticks, a halt's obstacle is true, a
-halt comes no sooner than it should at a cliff, gaits are found and named correctly, and a body
-only gives way around its trouble and doesn't stand about at a dead end. Besides the examples, the
-tests:
+Also only tested:
+- Arcs clear the ground and stay within reach between ticks, including a moved footprint's.
+- A halt's obstacle is true, and a halt comes no sooner than it should at a cliff.
+- Gaits are found and named correctly.
+- A body only gives way around its trouble, and doesn't stand about at a dead end.
+- The reason for refusing a move is true, and a move to the same place changes nothing.
+
+Besides the examples, the tests:
 - audit the walks of generated creatures over generated ground, against every rule. The creatures
   bend, are lopsided, and walk for up to 19 s or speed up until they halt.
 - take a fixed sample of 100 of those, and see that at least 93 get to the end.
