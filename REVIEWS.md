@@ -60,3 +60,59 @@ All of it was through a caller in another project.
 - Times. An hour of giving way takes 5 to 13 s to plan, and forty legs at a wall take 3 s. The slowest
   for their length were three random walks with a `step_height` of 0 on hills, at about 30 s for 5 s of
   motion.
+
+## 2027-01-09, a second look at the same code
+One more bug, also in giving way. The one above is still there. The legs, the leeway, the body and the
+ground are as above. The octopod is `Creature.paired` of the robot's legs at x = 0.24, 0.08, -0.08 and
+-0.24, with every default.
+
+### Bug: a creature that has run near its top speed for a while halts, and uses none of its leeway
+**Input.** `walk_with_leeway` for the octopod on a whole, level floor, with 20 s of `x = 0.0375 * t * t`.
+So it speeds up evenly to 1.5 m/s, which is a little more than its legs can do.
+
+**The right answer.** It slows down and gets to the end, a few seconds late. README.md says that leeway
+"lets the body slow down and lean so that its legs can keep up", and NOTES.md that "I'm told how far it
+gets with the leeway that I gave it". The leeway allows a steady tempo of 0.8, and `walk` gets to the
+end of that motion (25 s of `x = 0.024 * t * t`), 5 s late and with no lean. Harder motions get through
+with the same leeway: 10 s of `x = 0.15 * t * t`, which reaches 3 m/s, and 10 s of `x = 1.5 * t`.
+
+**What it did.** It halts at 18.13 s and 12.33 m of 15, since "leg 1 runs out of reach while it waits for
+another leg". That's `walk`'s own halt. The body was never late, and never leaned.
+
+- **It's no rare miss.** With an hour's delay, I took 5, 10, and so on up to 60 s to reach 1.5 m/s. It got
+  to the end for 5, 10 and 15 s, and halted for all nine gentler ones.
+- **Other creatures do the same,** in all twelve: a biped with `:feet_down(1)`, the quadruped with
+  `:feet_down(2)` and the robot with `:feet_down(3)`. The robot with its default support doesn't.
+- **It happens in a steady run too.** Give the octopod an hour's delay, 60 s of `x = t - 1 + exp(-t)`, and
+  a ditch that's 0.25 wide. It crosses one that starts at x = 5, and halts at one that starts at 10, 15,
+  20, 30, 40 or 50. At 0.9 times that speed, it crosses all seven.
+- The first input does get through with an hour's delay and an `easing_time` of 0 or 2 s.
+
+README.md says that giving way "is a search, which can miss", and the owner has accepted that. I count
+this as a bug all the same. That limit's examples are a wide ditch and a needless lean, while here
+nothing is in the way, slowing alone is enough, and the gentler motion is the one that fails.
+
+### A named gap, for the owner to decide
+- **A stone that's wider than `search_spacing` may be missed too.** README.md only warns of a smaller one.
+  Take one leg with its hip at the origin, a reach of 0.2, `:feet_down(1)` and a spacing of 0.02, on a body
+  that's still at x = 0. If the only ground is a round stone that's 0.025 across, at (0.09, 0.095), it
+  can't stand. Over a grid of places within reach, a stone as wide as the spacing was missed at 24%, one
+  1.25 times as wide at 2%, and one 1.4 times as wide at none. Should the search be finer, or README.md
+  give that factor?
+
+### What else was tried
+All of it was through a caller in another project. I looked at names, halts, delays and times, and
+didn't audit the feet again.
+- Gaits' names in 624 walks: 2 to 40 legs at 0.001 to 0.7 m/s, going forward, backward, sideways, aslant,
+  round a circle and on the spot, with the legs listed tail first, and at 60 ticks a second.
+- Where giving way starts and ends, in about 850 walks of one or two minutes with one ditch, ledge or
+  dash. It never started more than 13 s before `walk` would halt.
+- 420 motions with a sudden corner, about-turn or jump in position. With leeway, all got to the end.
+- Each setting of the leeway from its least to its greatest, ticks of 1 to 500 ms and swings of 10 ms to
+  2 s, in 342 walks. None panicked. The slowest took 7 s, for the robot at a dead end with a greatest
+  lean of 0.5 or more.
+- More delay and lean for 60 quadrupeds at ditches. That never turned a finished walk into a halt.
+- Times for 150 s against ten minutes, over stones, ditches, stairs and hills, and for a cliff after up to
+  an hour. They grow about in step with the length. The slowest was 29 s, for ten minutes of a
+  quadruped at 0.6 m/s with a ditch in every meter.
+- Both demos.
