@@ -9,7 +9,7 @@ import vectors { vec2, vec3 }
 import ./audit_leeway { audited_with_leeway }
 import ./zoo { eased, heading_east, level, quadruped, robot, robot_at }
 
-const roomy = Leeway { longest_delay: 20s, greatest_lean: 0.06 }
+pub const roomy = Leeway { longest_delay: 20s, greatest_lean: 0.06 }
 
 fn along_x(speed: F64, duration: Duration) -> Motion {
   Motion.rigid(duration, seconds => robot_at(speed * seconds))
@@ -73,7 +73,7 @@ test "a quadruped that only needs help to set off soon walks upright and at full
   for count in 500..=1500 { expect plan.lean_at(10ms * count) == Vec2.zero() }
 }
 
-fn wary_quadruped() -> Creature { Creature { ..quadruped(), support: :balanced(0.02) } }
+pub fn wary_quadruped() -> Creature { Creature { ..quadruped(), support: :balanced(0.02) } }
 
 test "a quadruped leans to keep its margin, and ends upright" {
   expect walk(wary_quadruped(), along_x(0.1, 10s), level).halt?.time == 790ms
@@ -105,7 +105,7 @@ test "a body that rises too fast slows down, so that its feet can move in under 
   expect plan.halt is none and plan.stop_time() > 1s
 }
 
-fn ditch(point: Vec2) -> F64? {
+pub fn ditch(point: Vec2) -> F64? {
   if 0.7 <= point.x <= 0.85 { none } else { 0.0 }
 }
 
@@ -149,7 +149,7 @@ test "a body can ease off even if that changes a tick's advance by less than a m
   expect plan.halt is none and plan.moment_at(2s) == 2.0
 }
 
-fn cliff(point: Vec2) -> F64? {
+pub fn cliff(point: Vec2) -> F64? {
   if point.x < 1.5 { 0.0 } else { none }
 }
 
