@@ -9,6 +9,9 @@ import ./audit_halt { expect_true_obstacle }
 // Moments are in seconds, so they and all that's worked out from them are rounded.
 const rounding = 1e-9
 
+// The most steps that a leg may take in one pause.
+const few_steps = 6
+
 // `samples` has each segment's pose at each tick, and the last are at `duration`.
 data Given { samples: List<List<Pose>>, duration: Duration, tick: Duration }
 
@@ -36,6 +39,7 @@ pub fn audited_with_leeway(
   expect_on_route(plan, given)
   expect_within(creature, leeway, plan, given)
   expect_true_ending(creature, leeway, plan, given, ground)
+  expect_rests(creature, leeway, plan, given)
 
   plain = walk(creature, motion, ground)
   expect plan.moment_at(stop) >= plain.moment_at(plain.stop_time())
@@ -119,6 +123,47 @@ fn expect_within(creature: Creature, leeway: Leeway, plan: Walk, given: Given) {
       expect (time - leeway.longest_delay).float_seconds() <= plan.moment_at(time) + rounding
     }
   }
+}
+
+// However long the motion holds still, each leg only takes a few steps, and only near either end.
+fn expect_rests(creature: Creature, leeway: Leeway, plan: Walk, given: Given) {
+  // A lean that has begun at the start of a pause takes as long as its speed needs.
+  stirring = 15 * creature.swing_time.round_up(given.tick).float_seconds()
+  leaning = 4 * leeway.greatest_lean / lean_speed_of(creature, leeway)
+  for (from, until) in given.pauses() {
+    steps = plan.footfalls().filter(step => from <= plan.moment_at(step.lift) < until)
+    for leg in 0..creature.legs.size { expect steps.count(step => step.leg == leg) <= few_steps }
+
+    settled = if from == 0.0 { 0.0 } else { from + stirring + leaning }
+    for count in 0..plan.stop_time() / given.tick {
+      time = given.tick * count
+      if not (settled <= plan.moment_at(time) < until - stirring) { continue }
+      expect steps.all(step => step.lift != time)
+      expect plan.lean_at(time + given.tick) == plan.lean_at(time)
+    }
+  }
+}
+
+// Returns the first and last moments of each run of samples that are all alike, but for rounding.
+fn Given.pauses(self) -> List<(F64, F64)> {
+  var pauses = List<(F64, F64)>(), first = 0
+  for sample in 1..=@samples.size {
+    if sample < @samples.size and are_alike(@samples[first], @samples[sample]) { continue }
+    if sample - first > 1 { pauses.push((@seconds_of(first), @seconds_of(sample - 1))) }
+    first = sample
+  }
+
+  pauses
+}
+
+fn are_alike(poses: [Pose], others: [Pose]) -> Bool {
+  for segment, pose in poses {
+    other = others[segment]
+    if (pose.position - other.position).length() > rounding { return false }
+    if (Pose { ..pose, position: other.position }) != other { return false }
+  }
+
+  true
 }
 
 fn expect_true_ending(

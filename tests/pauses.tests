@@ -1,9 +1,11 @@
 // Motions that hold still for a while, in walks that give way.
-import footfalls { Creature, Ground, Walk }
+import footfalls { Creature, Ground, Leeway, Walk }
 
 import ./audit_leeway { audited_with_leeway }
+import ./generated { Anatomy, Land, Level, Route, creature_of, height_of, pose_on }
+import ./generated_leeway { Slack, leeway_of }
 import ./giving_way { cliff, ditch, roomy, wary_quadruped }
-import ./zoo { level, robot, robot_at }
+import ./zoo { level, quadruped, robot, robot_at }
 
 // The body goes at 0.1 m/s for `length` in all, and holds still for a minute from `start`.
 fn paused(creature: Creature, length: Duration, start: F64, ground: Ground) -> Walk {
@@ -42,4 +44,69 @@ test "a quadruped doesn't stir until it's about to set off" {
   plan = paused(wary_quadruped(), 10s, 0.0, level)
   expect_still(plan, 0.0, 55.0)
   expect plan.halt is none
+}
+
+// A pause may come first or last, and there may be two of them.
+type Tenths = Int where 0 <= it <= 10
+data Pause { start: Tenths, length: Level }
+
+fn seconds_of(pause: Pause) -> F64 { [0.3, 1.0, 4.0, 9.0, 20.0][pause.length] }
+
+// Returns how long the body has moved by this time, if it's to move for `length` in all.
+fn time_moved(pauses: [Pause], length: F64, seconds: F64) -> F64 {
+  var moved = seconds
+  for pause in pauses.sorted_by(pause => pause.start) {
+    start = length * F64(pause.start) / 10
+    moved = min(moved, start) + max(moved - start - seconds_of(pause), 0.0)
+  }
+
+  moved
+}
+
+fn duration_of(pauses: [Pause], length: F64) -> Duration {
+  Duration.from_float_seconds(length + pauses.sum(pause => seconds_of(pause)))
+    else panic("it's under a minute")
+}
+
+// The audit looks at every pause. Here the body may also tremble by a rounding error.
+test "a quadruped rests in any pause around a ditch" (
+  pauses: [Pause; 2],
+  margin: Level,
+  width: Level,
+  easing: Level,
+  trembles: Bool,
+) {
+  set_time_limit(120s)
+  creature = Creature { ..quadruped(), support: :balanced(0.007 * F64(margin)) }
+  leeway = Leeway { ..roomy, easing_time: [500ms, 0s, 100ms, 3s, 30s][easing] }
+  _ = audited_with_leeway(
+    creature,
+    duration_of(pauses, 5.0),
+    (seconds, _) => {
+      tremor = if trembles { 1e-15 * (100 * seconds).sin() } else { 0.0 }
+      robot_at(0.1 * time_moved(pauses, 5.0, seconds) + tremor)
+    },
+    point => if 0.2 < point.x < 0.2 + 0.04 * F64(width) { none } else { 0.0 },
+    leeway,
+    tick: 50ms,
+  )
+}
+
+test "any creature rests in any pause in a dash" (
+  anatomy: Anatomy,
+  route: Route,
+  land: Land?,
+  slack: Slack,
+  pause: Pause,
+) {
+  set_time_limit(120s)
+  _ = audited_with_leeway(
+    creature_of(anatomy),
+    duration_of([pause], 1.5),
+    (seconds, segment) => pose_on(route, 3 * time_moved([pause], 1.5, seconds).powi(3), segment),
+    point => if land is some(rough) { height_of(rough, point) } else { 0.0 },
+    leeway_of(slack),
+    tick: 40ms + 10ms * route.tick,
+    has_slivers: land is not none,
+  )
 }
