@@ -18,6 +18,7 @@ None.
     moves, in the poses that I'm given.
 11. Giving way never gets the body less far along its motion than a walk without leeway.
 12. Moving a footprint changes only that step and the leg's next one, and no step's times.
+13. However long my motion holds still, the creature takes only a few steps in that time.
 
 ## Other rules that a user would notice
 - By default, "unsupported" means that the center of mass isn't over the polygon of the planted feet.
@@ -32,8 +33,8 @@ None.
 - Rhythm passes only between legs that wait for each other. A wave starts at whichever end of the
   body trails, and takes up to a cycle to spread to each pair of legs.
 - All the legs keep one rhythm, so those on the inside of a turn take shorter steps.
-- A body that holds still takes no steps to tidy its stance, unless it's waiting for them as it gives
-  way. A step that has begun may land after the motion ends or the body halts.
+- A body that holds still takes no steps to tidy its stance, unless it's giving way. A step that has
+  begun may land after the motion ends or the body halts.
 - If a hole or a wall keeps a stretched leg from getting any nearer to its aim, a halt says that the
   leg has no foothold. Otherwise its obstacle is what held the stuck leg back when it last had a step
   to take. The steps that were in the air are then planned again, so the walk may not show the one
@@ -69,6 +70,10 @@ None.
   groups, with every foot down between one group and the next, and may step further than `stride`.
 - The body only leans to keep its weight over its feet, and not to reach a foothold. With
   `:feet_down`, it never leans.
+- A pause is at least four swings in which every segment's pose stays within a 2,000th of the shortest
+  reach, or a thousandth of a radian. A body that gives way starts at most two steps of each leg at
+  either end of it, besides those that the local rules take.
+- A body that can't stand upright in a pause, or is slow to lean, may hold a lean all through it.
 - The body always keeps enough delay to get back to full tempo and no lean. So one that runs out of
   delay speeds up until its legs halt it, and the obstacle is what stopped them.
 - At a dead end the body halts, and doesn't stand about using up its delay. It won't lose more

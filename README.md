@@ -128,6 +128,10 @@ and goes back to full tempo and no lean where the local rules can carry on.
   wait, but never goes back or makes up lost time. It may start at any tempo, and stop at once at the
   end or a halt. Between two samples its pose is blended, turning the short way round.
 - **Leaning.** The lean starts at zero, and is added to every segment's position.
+- **Pausing.** Where your motion holds still, the creature may finish what it was doing in the first
+  twelve swings, or 2.4 s by default, and get ready to go on in the last twelve. That's a few steps,
+  however long the pause. In between it stands still, once any step or lean that it had set about is
+  done. If the motion begins with the pause, there's nothing to finish.
 - **Ending.** A walk that doesn't halt ends in the motion's last pose with no lean, within the longest
   delay. At a halt the body may be leaning, and the `distance` is along your route, without the lean.
   Footfalls, gaits and halts are timed by the real clock.
@@ -196,6 +200,8 @@ The figures are for the robot above, whose legs are 0.2 m long.
 - **Giving way is a search, which can miss.** It may halt, lag or lean where other steps would have
   done better. With a margin of 3 cm, the quadruped above is sometimes stopped by a ditch that's over
   17 cm wide, and near its top speed it may go on leaning when it needn't.
+- **A body that creeps or sways isn't in a pause.** If it's giving way, it may take needless steps. The
+  robot marches on the spot if it edges toward a cliff at half a millimeter a second.
 - **Giving way is slower to plan.** Ten minutes of the quadruped take about 2 s, and ten times as long
   with a 1 ms tick. Forty legs take about 6 s for each minute of real time in which they give way. A
   dead end is searched several times: about 0.5 s for the robot at a cliff, and 4 s at a wall.
@@ -269,6 +275,7 @@ Also only tested:
 - A halt's obstacle is true, and a halt comes no sooner than it should at a cliff.
 - Gaits are found and named correctly.
 - A body only gives way around its trouble, and doesn't stand about at a dead end.
+- A creature takes only a few steps in a pause, and stands still in the middle of it.
 - The reason for refusing a move is true, and a move to the same place changes nothing.
 
 Besides the examples, the tests:
@@ -280,5 +287,6 @@ Besides the examples, the tests:
 - bar their way with pits and walls, and compare each halt with the one at a cliff.
 - audit generated dashes with any leeway against their route, their leeway and every rule. A fixed
   sample of 100 dashes, and one of 40 quadrupeds at ditches, show that giving way gets them through.
+- put generated pauses into dashes and ditch crossings, and audit the steps and leans in each.
 - move footprints of generated dashes, with and without leeway, and audit each new walk or refusal.
   They also move them to the very edges of kerbs, and as far as they'll go under a body that zigzags.

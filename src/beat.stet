@@ -34,6 +34,8 @@ data Aim { foot: Vec2, hip: Vec3 }
 
 // Returns the beats that are worth trying from a stance. It doesn't look at the ground.
 pub fn proposals(scene: Scene, from: Stance) -> List<Proposal> {
+  if scene.pauses.phase_at(from.pace.mark.moment) == :resting { return rests(scene, from) }
+
   needs = needs_of(scene, from.feet, aims_at(scene, from.pace, usual_lead(scene)))
   queue = List.filled_by(needs.size, leg => leg).sorted_by(leg => -needs[leg])
 
@@ -60,6 +62,15 @@ pub fn proposals(scene: Scene, from: Stance) -> List<Proposal> {
   }
 
   found
+}
+
+// Returns the beats in which the feet and the lean stay as they are, and only the tempo may change.
+fn rests(scene: Scene, from: Stance) -> List<Proposal> {
+  tempos_from(scene, from.pace).filter_map(tempo => {
+    before = Shift { tempo, lean: from.pace.mark.lean, ticks: 0 }
+    during = Shift { ..before, ticks: scene.planned.swing_ticks }
+    propose(scene, from, Beat { before, during, legs: [], lead: usual_lead(scene) }, none, [])
+  })
 }
 
 // Returns the legs in order of how many waits they are from the leader, and then of their place in

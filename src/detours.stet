@@ -41,7 +41,7 @@ fn find_detour(scene: Scene, draft: Stretch, stance: [Vec3], ground: Ground) -> 
     // A lack of footholds is seldom down to the order of the steps, and is costly to search.
     if effort.is_last_resort and draft.obstacle is some(:no_foothold(_)) { break }
 
-    tick = rewound(scene, draft, effort.span)
+    tick = rewound(scene, draft, effort)
     slower = if effort.brakes { braked(scene, draft, stance, tick, ground) } else { none }
     opening = slower else opening_by(scene, draft, stance, tick)
     var detour = opening.approach
@@ -54,11 +54,18 @@ fn find_detour(scene: Scene, draft: Stretch, stance: [Vec3], ground: Ground) -> 
   none
 }
 
-// Returns the tick that's a span before the halt, with time to ease off besides.
-fn rewound(scene: Scene, draft: Stretch, span: Int) -> Int {
+// Returns the tick that's the effort's span before the halt, with time to ease off besides.
+fn rewound(scene: Scene, draft: Stretch, effort: Effort) -> Int {
+  span = effort.span
   halt = draft.last()
   travel = scene.travel_at(halt.mark.moment) - F64(span) * scene.step_length / 2
-  by_travel = draft.paces.partition_point(pace => scene.travel_at(pace.mark.moment) < travel)
+
+  // The end of a pause leaves time to get ready, so there's seldom need to search through it.
+  rested = if effort.is_last_resort { 0 } else { scene.pauses.rested_until(halt.mark.moment) }
+  by_travel = draft.paces.partition_point(pace => {
+    pace.mark.moment < rested or scene.travel_at(pace.mark.moment) < travel
+  })
+
   easing = whole_tick / max(scene.limits.tempo_step, 1)
   max(0, min(by_travel, halt.tick - span * scene.planned.swing_ticks - easing * span / 4))
 }

@@ -19,6 +19,9 @@ const braking_pieces = 16
 // Less progress than this is standing about.
 pub const least_progress = 0.125
 
+// The most steps that a leg takes at either end of a pause.
+const stirring_steps = 2
+
 // How many swings later the body may be at a halt, for the sake of getting a little further.
 const patience_swings = 10
 
@@ -121,6 +124,11 @@ pub fn search(
 fn hand_over(scene: Scene, links: [Link], runs: [Run], trouble: Int, ground: Ground) -> Stretch? {
   past = runs.filter(run => run.stance.pace.mark.moment > trouble)
   run = try past.min_by(run => -run.stance.pace.tempo)
+
+  // The body would come upright, which mustn't break a rest.
+  Mark { moment, lean } = run.stance.pace.mark
+  if lean != Vec2.zero() and scene.pauses.phase_at(moment) == :resting { return none }
+
   trial = handover_swings * scene.planned.swing_ticks
   easing = (whole_tick - run.stance.pace.tempo) / max(scene.limits.tempo_step, 1)
   if easing > trial { return none }
@@ -231,6 +239,12 @@ fn carry_on(
   is_idle = progress < run.milestone + least_progress
   if is_idle and run.idle_beats > 2 * scene.planned.creature.legs.size { return none }
 
+  // In a pause, time alone counts as progress, so that wouldn't keep a leg from going to and fro.
+  if scene.pauses.phase_at(run.stance.pace.mark.moment) is :stirring(since)
+      and proposal.beat.legs.any(leg => steps_since(links, run, leg, since) >= stirring_steps) {
+    return none
+  }
+
   done = try perform(scene, run.stance, proposal.beat, ground)
   lifts = done.lifts
   feet = feet_after(run.stance.feet, lifts)
@@ -243,6 +257,17 @@ fn carry_on(
     milestone: if is_idle { run.milestone } else { progress },
     idle_beats: if is_idle { run.idle_beats + 1 } else { 0 },
   }
+}
+
+// Returns how many steps a leg has taken in the run's beats that start at this moment or later.
+fn steps_since(links: [Link], run: Run, leg: Int, moment: Int) -> Int {
+  var count = 0, next = run.link
+  while next is some(at) and links[at].from.mark.moment >= moment {
+    count += links[at].lifts.count(lift => lift.leg == leg)
+    next = links[at].previous
+  }
+
+  count
 }
 
 fn stretch_of(scene: Scene, links: [Link], run: Run) -> Stretch {

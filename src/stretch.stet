@@ -7,6 +7,7 @@ import ./journey
 import ./leeway { Leeway }
 import ./motion { Motion, Vec2, Vec3 }
 import ./pace { Limits, Pace }
+import ./pause { Pauses }
 import ./planner { Obstacle }
 import ./retrace { retrace }
 import ./route { Route, whole_tick }
@@ -22,12 +23,14 @@ pub data Scene {
   limits: Limits,
   // A length that suits the legs, whatever stride the creature asks for.
   step_length: F64,
+  pauses: Pauses,
 }
 
 pub fn Scene.new(planned: Body, leeway: Leeway) -> Scene {
   route = Route.of(planned.motion)
   step_length = planned.creature.shortest_reach() / 2
-  Scene { planned, limits: Limits.new(leeway, planned, route), route, step_length }
+  pauses = Pauses.of(route, planned.swing_ticks, step_length)
+  Scene { planned, limits: Limits.new(leeway, planned, route), route, step_length, pauses }
 }
 
 // Returns how far the body has traveled along its route by a moment, as `Body.travel_at` does.

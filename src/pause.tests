@@ -1,0 +1,43 @@
+import vectors { vec3 }
+
+import ./motion { Motion, Pose }
+
+// A tick is a second and a swing takes one, so each end of a pause is 12 s long.
+fn pauses_of(pose_at: fn(F64) -> Pose) -> Pauses {
+  Pauses.of(Route.of(Motion.rigid(100s, pose_at, 1s)), 1, 1.0)
+}
+
+fn holding(from: F64, until: F64) -> Pauses {
+  pauses_of(seconds => Pose {
+    position: vec3(min(seconds, from) + max(seconds - until, 0.0), 0.0, 0.0),
+  })
+}
+
+fn phases_of(pauses: Pauses, seconds: [Int]) -> List<Phase> {
+  seconds.map(second => pauses.phase_at(second * whole_tick))
+}
+
+test "a pause has a rest between its two ends" {
+  pauses = holding(10.0, 70.0)
+  start: Phase = :stirring(10 * whole_tick)
+  end: Phase = :stirring(58 * whole_tick)
+  expect phases_of(pauses, [9, 10, 21, 22, 57, 58, 69, 70])
+    == [:moving, start, start, :resting, :resting, end, end, :moving]
+  expect pauses.rested_until(57 * whole_tick) == 0
+  expect pauses.rested_until(each(58, 100) * whole_tick) == 58 * whole_tick
+}
+
+test "a motion that begins with a pause begins with a rest" {
+  expect phases_of(holding(0.0, 13.0), [0, 1]) == [:resting, :stirring(whole_tick)]
+}
+
+test "a short pause has no rest, and a very short one doesn't count" {
+  expect holding(10.0, 34.0).phase_at(each(10..34) * whole_tick) == :stirring(10 * whole_tick)
+  expect holding(10.0, 13.0).changes.is_empty()
+}
+
+test "a body that only rises or turns isn't in a pause" {
+  expect pauses_of(seconds => Pose { position: vec3(0.0, 0.0, seconds / 100) }).changes.is_empty()
+  expect pauses_of(seconds => Pose { position: vec3(0.0, 0.0, 0.0), roll: seconds / 100 }).changes
+    .is_empty()
+}
