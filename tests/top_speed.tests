@@ -1,7 +1,8 @@
 // Creatures that have run near their top speed for a while before they have to give way.
-import footfalls { Creature, Leeway }
+import footfalls { Creature, Leeway, Motion, walk_with_leeway }
 
 import ./audit_leeway { audited_with_leeway }
+import ./generated { Level }
 import ./giving_way { roomy }
 import ./zoo { eased, level, quadruped, robot, robot_at, robot_leg }
 
@@ -47,4 +48,44 @@ test "an octopod in a steady run slows down for a ditch" {
   )
 
   expect plan.halt is none
+}
+
+data Runner { pairs: Level, keeps_balance: Bool, stride: Level, swing: Level }
+
+// The speed grows evenly, or else holds near the top until a last burst.
+data Run { length: Level, is_steady: Bool, speed: Level }
+
+// Any of these creatures can walk on a bare floor if it's slow enough, so none may halt.
+test "a creature that may slow down gets to the end of any run on a bare floor" (
+  runner: Runner,
+  run: Run,
+  easing: Level,
+) {
+  set_time_limit(120s)
+  pairs = runner.pairs + 1
+  creature = Creature {
+    ..with_robot_legs(pairs),
+    support: if runner.keeps_balance and pairs > 1 { :balanced(0.0) } else { :feet_down(pairs) },
+    stride: 0.05 + 0.05 * F64(runner.stride),
+    swing_time: 120ms + 40ms * runner.swing,
+  }
+
+  // The legs can cover about 0.2 in a swing, and the run is measured in swings.
+  length = 60 + 30 * run.length
+  pace = 0.16 + 0.02 * F64(run.speed)
+  motion = Motion.rigid(creature.swing_time * length, seconds => {
+    swings = seconds / creature.swing_time.float_seconds()
+    burst = max(swings - F64(length - 10), 0.0)
+    robot_at(
+      pace
+        * if run.is_steady {
+          5 * eased(swings / 5) + burst
+        } else {
+          0.75 * swings * swings / F64(length)
+        }
+    )
+  }, 40ms)
+
+  leeway = Leeway { longest_delay: 1h, easing_time: [500ms, 0s, 100ms, 2s, 10s][easing] }
+  expect walk_with_leeway(creature, motion, level, leeway).halt is none
 }
