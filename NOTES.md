@@ -68,6 +68,8 @@ None.
   and support at each sample that it passes between ticks.
 - While the body gives way, the legs don't follow the rules above for when to lift. They step in
   groups, with every foot down between one group and the next, and may step further than `stride`.
+- A body that's near its top speed may ease off to half its tempo, or even to a standstill, before it
+  takes on a trouble.
 - The body only leans to keep its weight over its feet, and not to reach a foothold. With
   `:feet_down`, it never leans.
 - A pause is at least four swings in which every segment's pose stays within a 2,000th of the shortest

@@ -198,8 +198,11 @@ The figures are for the robot above, whose legs are 0.2 m long.
   about 0.3 s for the robot at a wall, but over a minute with a tick of 1 ms and a `search_spacing` of
   2 mm.
 - **Giving way is a search, which can miss.** It may halt, lag or lean where other steps would have
-  done better. With a margin of 3 cm, the quadruped above is sometimes stopped by a ditch that's over
-  17 cm wide, and near its top speed it may go on leaning when it needn't.
+  done better. It halts needlessly where ground, balance or leeway is tight. With a margin of 3 cm, the
+  quadruped above is sometimes stopped by a ditch that's over 17 cm wide. With 4 cm, even a bare floor
+  may stop it if it's slow to lean. A body may also run out of a delay that would just have done. Speed
+  alone hasn't halted one that has delay to spare, however long it had been running, though near its
+  top speed it may go on leaning when it needn't.
 - **A body that creeps or sways isn't in a pause.** If it's giving way, it may take needless steps. The
   robot marches on the spot if it edges toward a cliff at half a millimeter a second.
 - **Giving way is slower to plan.** Ten minutes of the quadruped take about 2 s, and ten times as long
@@ -275,6 +278,7 @@ Also only tested:
 - A halt's obstacle is true, and a halt comes no sooner than it should at a cliff.
 - Gaits are found and named correctly.
 - A body only gives way around its trouble, and doesn't stand about at a dead end.
+- A creature that's only too fast slows down, and gets to the end if it has delay to spare.
 - A creature takes only a few steps in a pause, and stands still in the middle of it.
 - The reason for refusing a move is true, and a move to the same place changes nothing.
 
@@ -287,6 +291,7 @@ Besides the examples, the tests:
 - bar their way with pits and walls, and compare each halt with the one at a cliff.
 - audit generated dashes with any leeway against their route, their leeway and every rule. A fixed
   sample of 100 dashes, and one of 40 quadrupeds at ditches, show that giving way gets them through.
+- run generated creatures up to their top speed and past it, and see that each gets to the end.
 - put generated pauses into dashes and ditch crossings, and audit the steps and leans in each.
 - move footprints of generated dashes, with and without leeway, and audit each new walk or refusal.
   They also move them to the very edges of kerbs, and as far as they'll go under a body that zigzags.

@@ -8,13 +8,18 @@ import ./search { Breadth, is_better_halt, least_progress, search }
 import ./stretch { Scene, Stance, Stretch, can_end_on, feet_after, step_along }
 
 // `span` is how far before a halt a search starts, in half steps or swings, whichever is longer.
-data Effort { span: Int, breadth: Breadth, brakes: Bool = false, is_last_resort: Bool = false }
+data Effort { span: Int, breadth: Breadth, braking: Braking? = none, is_last_resort: Bool = false }
+
+// How far the body's tempo comes down before a search starts. Legs with a long stride only lift at
+// the last moment, so they may not be able to wait for each other at any speed.
+type Braking = to_half | to_standstill
 
 const efforts = [
   Effort { span: 2, breadth: Breadth { width: 2, likeness: 0.4 } },
   Effort { span: 4, breadth: Breadth { width: 5, likeness: 0.3 } },
-  Effort { span: 4, breadth: Breadth { width: 3, likeness: 0.3 }, brakes: true },
-  Effort { span: 8, breadth: Breadth { width: 16, likeness: 0.2 }, brakes: true },
+  Effort { span: 4, breadth: Breadth { width: 3, likeness: 0.3 }, braking: :to_half },
+  Effort { span: 8, breadth: Breadth { width: 16, likeness: 0.2 }, braking: :to_half },
+  Effort { span: 6, breadth: Breadth { width: 3, likeness: 0.3 }, braking: :to_standstill },
   Effort { span: 16, breadth: Breadth { width: 12, likeness: 0.3 }, is_last_resort: true },
   Effort { span: 10, breadth: Breadth { width: 48, likeness: 0.15 }, is_last_resort: true },
 ]
@@ -42,7 +47,12 @@ fn find_detour(scene: Scene, draft: Stretch, stance: [Vec3], ground: Ground) -> 
     if effort.is_last_resort and draft.obstacle is some(:no_foothold(_)) { break }
 
     tick = rewound(scene, draft, effort)
-    slower = if effort.brakes { braked(scene, draft, stance, tick, ground) } else { none }
+    slower = if effort.braking is some(braking) {
+      braked(scene, draft, stance, tick, braking, ground)
+    } else {
+      none
+    }
+
     opening = slower else opening_by(scene, draft, stance, tick)
     var detour = opening.approach
     detour.splice(search(scene, opening.starts, trouble, effort.breadth, ground))
@@ -87,35 +97,41 @@ fn opening_by(scene: Scene, draft: Stretch, stance: [Vec3], latest: Int) -> Open
   Opening { approach: Stretch.at(draft.paces[0]), starts }
 }
 
-// Legs that step in a quick wave are never all down, and can't wait for each other to land. So this
-// has the local rules take the same way again, while the body eases to half its tempo from `tick`.
-fn braked(scene: Scene, draft: Stretch, stance: [Vec3], tick: Int, ground: Ground) -> Opening? {
+// Near their top speed, legs can't wait for each other to land, and are too stretched to start on
+// beats. So this has the local rules carry on from `tick`, while the body eases off.
+fn braked(
+  scene: Scene,
+  draft: Stretch,
+  stance: [Vec3],
+  tick: Int,
+  braking: Braking,
+  ground: Ground,
+) -> Opening? {
+  // The feet that are in the air were aimed for the draft's paces, so they land before it brakes.
   swing_ticks = scene.planned.swing_ticks
+  pace = try draft.paces.get(tick + swing_ticks)
+  tempo = if braking == :to_half { pace.tempo / 2 } else { 0 }
+  shift = Shift { tempo, lean: pace.mark.lean, ticks: 0 }
+  easing = min((pace.tempo - tempo) / max(scene.limits.tempo_step, 1), draft.last().tick - tick)
+  paces =
+    draft.paces[tick + 1..pace.tick] + scene.limits.follow(pace, shift, easing + 2 * swing_ticks)
+  _ = try scene.limits.recovery(paces[paces.size - 1])
+
+  // A stretch starts with every foot down. Its steps up to `tick` are kept, since legs that set off
+  // again at this speed might not find their rhythm.
   var origin = tick
   while draft.lifts_before(origin).last() is some(lift) and lift.tick + swing_ticks > origin {
     origin = lift.tick
   }
 
-  if origin + 2 * swing_ticks >= tick { return none }
-  pace = draft.paces[tick]
-  shift = Shift { tempo: pace.tempo / 2, lean: pace.mark.lean, ticks: 0 }
-  easing = min(shift.tempo / max(scene.limits.tempo_step, 1), draft.last().tick - tick)
-  paces = draft.paces[origin..tick] + scene.limits.follow(pace, shift, easing + 2 * swing_ticks)
-  _ = try scene.limits.recovery(paces[paces.size - 1])
-
   feet = try settle(scene, draft, stance, origin)?.feet
   var slowed = draft
-  slowed.splice(step_along(scene, feet, Stretch.at(paces[0]), paces[1..], ground))
+  slowed.splice(step_along(scene, feet, draft.part(origin, tick, tick), paces, ground))
   cut = slowed.last().tick - swing_ticks
   if slowed.obstacle is not none or cut < tick { return none }
 
   start = try settle(scene, slowed, stance, cut)
-  approach = Stretch {
-    paces: slowed.paces[origin..=start.pace.tick],
-    lifts: slowed.lifts_before(cut)[slowed.lifts_before(origin).size..],
-  }
-
-  Opening { approach, starts: [start] }
+  Opening { approach: slowed.part(origin, start.pace.tick, cut), starts: [start] }
 }
 
 // Returns the stance that the draft comes to if no leg lifts from this tick on, or none if one has

@@ -116,6 +116,15 @@ pub fn Stretch.lifts_before(self, tick: Int) -> [Lift] {
   @lifts[..@lifts.partition_point(lift => lift.tick < tick)]
 }
 
+// Returns the paces from one tick to another, and the steps among them that lift before `cut`.
+pub fn Stretch.part(self, from: Int, until: Int, cut: Int) -> Stretch {
+  first = @paces[0].tick
+  Stretch {
+    paces: @paces[from - first..=until - first],
+    lifts: @lifts_before(cut)[@lifts_before(from).size..],
+  }
+}
+
 // Carries on with another stretch from where that one starts, in place of what came after.
 pub fn Stretch.splice(edit self, next: Stretch) {
   from = next.paces[0].tick
