@@ -127,7 +127,9 @@ and goes back to full tempo and no lean where the local rules can carry on.
 - **Slowing.** In each tick, the moment advances by the tick times a tempo from 0 to 1. So the body may
   wait, but never goes back or makes up lost time. It may start at any tempo, and stop at once at the
   end or a halt. Between two samples its pose is blended, turning the short way round.
-- **Leaning.** The lean starts at zero, and is added to every segment's position.
+- **Leaning.** The lean starts at zero, and is added to every segment's position. However long the
+  delay, the body doesn't try a lean that would take over an hour, or one that would take over an hour
+  to undo. It may halt instead.
 - **Pausing.** Where your motion holds still, the creature may finish what it was doing in the first
   twelve swings, or 2.4 s by default, and get ready to go on in the last twelve. That's a few steps,
   however long the pause. In between it stands still, once any step or lean that it had set about is

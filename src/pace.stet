@@ -8,6 +8,9 @@ import ./route { Route, whole_tick }
 // A lean only uses this share of what's allowed, so that rounding can't take it over.
 const lean_share = 0.999999
 
+// A walk has a pose for every tick that the body waits, so a slower lean than this isn't tried.
+const longest_lean = 1h
+
 // Where the body is at a tick. Its tempo is how far the moment advanced in the tick before, so it's
 // `whole_tick` at full speed.
 pub data Pace { tick: Int, mark: Mark, tempo: Int }
@@ -26,6 +29,8 @@ pub data Limits {
   // The most that the tempo and the lean may change in a tick.
   tempo_step: Int,
   lean_step: F64,
+  // The most ticks that a lean may take.
+  lean_ticks: Int,
 }
 
 pub fn Limits.new(leeway: Leeway, body: Body, route: Route) -> Limits {
@@ -42,6 +47,7 @@ pub fn Limits.new(leeway: Leeway, body: Body, route: Route) -> Limits {
     greatest_lean: lean_share * leeway.greatest_lean,
     tempo_step: tempo_step else panic("it's at most the full tempo"),
     lean_step: lean_share * leeway.lean_speed_for(body.creature) * route.tick.float_seconds(),
+    lean_ticks: longest_lean / route.tick,
   }
 }
 
@@ -84,13 +90,13 @@ pub fn Limits.is_finished(self, pace: Pace) -> Bool {
   pace.mark.moment == @end and pace.mark.lean == Vec2.zero()
 }
 
-// Returns the fewest ticks in which the body can move to a lean, or none if that isn't allowed or
-// would take it past the deadline.
+// Returns the fewest ticks in which the body can move to a lean, or none if that isn't allowed, is
+// too slow or would take it past the deadline.
 pub fn Limits.ticks_to_lean(self, pace: Pace, lean: Vec2) -> Int? {
   if not (lean.length() <= @greatest_lean) { return none }
   if lean == pace.mark.lean { return 0 }
   ticks = try ((lean - pace.mark.lean).length() / @lean_step).ceil().to_int()
-  if max(ticks, 1) <= @deadline - pace.tick { max(ticks, 1) } else { none }
+  if max(ticks, 1) <= min(@lean_ticks, @deadline - pace.tick) { max(ticks, 1) } else { none }
 }
 
 // Returns the quickest way back to full tempo and no lean, or none if the body would still finish

@@ -45,6 +45,12 @@ test "a lean takes as long as its speed needs, and no more is allowed than the g
   expect slow.ticks_to_lean(setting_off(0), vec2(0.033, 0.044)) is none
 }
 
+test "a lean that would take over an hour isn't tried, however long the delay" {
+  limits = limits_of(Leeway { longest_delay: 24h, greatest_lean: 0.1, lean_speed: 1e-6 })
+  expect limits.ticks_to_lean(setting_off(0), vec2(0.00359, 0.0)) == 359_001
+  expect limits.ticks_to_lean(setting_off(0), vec2(0.00361, 0.0)) is none
+}
+
 test "a body at the end of its motion has only finished once it's upright" {
   limits = limits_of(Leeway { longest_delay: 1s, greatest_lean: 0.1 }, 20ms)
   start = setting_off(whole_tick, vec2(0.035, 0.0))
