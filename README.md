@@ -209,7 +209,9 @@ The figures are for the robot above, whose legs are 0.2 m long.
   robot marches on the spot if it edges toward a cliff at half a millimeter a second.
 - **Giving way is slower to plan.** Ten minutes of the quadruped take about 2 s, and ten times as long
   with a 1 ms tick. Forty legs take about 6 s for each minute of real time in which they give way. A
-  dead end is searched several times: about 0.5 s for the robot at a cliff, and 4 s at a wall.
+  dead end is searched several times: about 0.5 s for the robot at a cliff, and 4 s at a wall. Time and
+  memory go by how long the walk really takes, waits and all. That's about 100 MB for each hour of the
+  quadruped, so a long motion that needs many slow leans can still use gigabytes.
 - **A move takes longer in a longer walk,** since it makes a whole new one. That's about 0.1 ms for
   the robot's 20 s, and 30 ms for five minutes of forty legs.
 

@@ -9,7 +9,7 @@ import ./motion { Vec2, Vec3 }
 import ./pace { Pace, Shift }
 import ./planner { can_move_on, least_gain, nearest_step }
 import ./route { whole_tick }
-import ./stretch { Lift, Scene, Stance, Stretch, can_end_on, feet_after }
+import ./stretch { Lift, Scene, Stance, can_end_on, feet_after }
 import ./timeline { Timeline }
 import ./track { Footfall }
 
@@ -28,6 +28,9 @@ pub data Beat { before: Shift, during: Shift, legs: List<Int>, lead: F64 }
 // A beat that looks possible. `offsets` has how far from its usual aim it would leave each foot if
 // the ground were whole, and how far below its hip, in step lengths.
 pub data Proposal { beat: Beat, end: Pace, offsets: List<Vec3> }
+
+// The steps that a beat took, and the stance that it ended in.
+pub data Outcome { stance: Stance, lifts: List<Lift> }
 
 // Where a foot should go, and where its hip will be a swing after it lands.
 data Aim { foot: Vec2, hip: Vec3 }
@@ -246,28 +249,40 @@ fn will_reach(scene: Scene, leg: Int, aim: Aim, foot: Vec3) -> Bool {
   (foot - aim.hip).length() <= scene.planned.creature.legs[leg].reach
 }
 
-// Returns where the body is at each tick of a beat, unless it finishes the walk sooner.
-pub fn paces_of(scene: Scene, from: Pace, beat: Beat) -> List<Pace> {
-  var paces = scene.limits.follow(from, beat.before, beat.before.ticks)
-  lift = paces.pop() else panic("the first pace is always there")
-  paces + scene.limits.follow(lift, beat.during, beat.during.ticks)
+// Returns where the body is at each tick of a beat, unless it finishes the walk sooner. If it waits
+// for a lean before the lift, `skips_wait` leaves out all but the two ends of that.
+pub fn paces_of(scene: Scene, from: Pace, beat: Beat, skips_wait: Bool = false) -> List<Pace> {
+  lift = scene.limits.after(from, beat.before, beat.before.ticks)
+  var paces = List<Pace>(), pace = from
+  while pace.tick < lift.tick and not (pace.mark == lift.mark and scene.limits.is_finished(pace)) {
+    paces.push(pace)
+    pace = if skips_wait and pace.mark.moment == lift.mark.moment {
+      lift
+    } else {
+      scene.limits.after(from, beat.before, paces.size)
+    }
+  }
+
+  paces + scene.limits.follow(pace, beat.during, beat.during.ticks)
 }
 
 // Finds a beat's steps, and returns none unless it then keeps every rule. A leg with no better
 // foothold stays down, but the leader has to step.
-pub fn perform(scene: Scene, from: Stance, beat: Beat, ground: Ground) -> Stretch? {
-  paces = paces_of(scene, from.pace, beat)
+pub fn perform(scene: Scene, from: Stance, beat: Beat, ground: Ground) -> Outcome? {
+  // A body that only leans moves straight. So if it keeps its reach and its support at both ends of
+  // the wait, it does in between, however many ticks that takes.
+  paces = paces_of(scene, from.pace, beat, skips_wait: true)
   motion = scene.motion_of(paces)
   body = Body.new(scene.planned.creature, motion)
   aims = aims_at(scene, paces[paces.size - 1], beat.lead)
   var timeline = Timeline.new(from.feet, body.creature.waits), lifts = List<Lift>()
   for tick in 0..body.last_tick {
-    if tick == beat.before.ticks {
+    if paces[tick].tick == from.pace.tick + beat.before.ticks {
       for leg in beat.legs {
         if not timeline.may_lift(leg, body.time_of(tick)) { return none }
         if better_step(scene, body, leg, tick, from.feet[leg], aims[leg], ground) is some(step) {
           timeline.add(step)
-          lifts.push(Lift { tick: from.pace.tick + tick, leg, to: step.to })
+          lifts.push(Lift { tick: paces[tick].tick, leg, to: step.to })
         }
 
         if lifts.is_empty() { return none }
@@ -277,7 +292,9 @@ pub fn perform(scene: Scene, from: Stance, beat: Beat, ground: Ground) -> Stretc
     if not can_move_on(body, timeline.tracks, tick) { return none }
   }
 
-  if can_end_on(body, feet_after(from.feet, lifts)) { Stretch { paces, lifts } } else { none }
+  feet = feet_after(from.feet, lifts)
+  if not can_end_on(body, feet) { return none }
+  Outcome { stance: Stance { pace: paces[paces.size - 1], feet }, lifts }
 }
 
 // Returns a step that takes a foot nearer to its aim, or to where it will stay within reach.

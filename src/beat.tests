@@ -1,3 +1,5 @@
+import vectors { vec2 }
+
 import ./creature { Creature }
 import ./leeway { Leeway }
 import ./motion { Motion }
@@ -45,4 +47,19 @@ test "a leg at the edge of a cliff stays down while the rest of its group steps"
   beats = first_beats(robot(), patient, point => if point.x <= 0.16 { 0.0 } else { none })
   expect beats.any(((beat, lifts)) => beat.legs.size == 3 and lifts.size == 2)
   expect beats.all(((_, lifts)) => lifts.all(lift => lift.leg >= 2))
+}
+
+test "only the ticks in which the body just leans are skipped" {
+  motion = Motion.rigid(5s, seconds => robot_at(0.2 * seconds))
+  creature = quadruped()
+  body = Body.new(creature, motion)
+  scene = Scene.new(body, patient)
+  from = Pace { tick: 0, mark: Mark { moment: 0, lean: Vec2.zero() }, tempo: whole_tick }
+  before = Shift { tempo: 0, lean: vec2(0.01, 0.0), ticks: 1000 }
+  beat = Beat { before, during: Shift { ..before, ticks: 20 }, legs: [0], lead: 0.05 }
+
+  // The moment last advances in tick 49, since easing off takes half a second.
+  all = paces_of(scene, from, beat)
+  expect all.map(pace => pace.tick) == List.filled_by(1021, tick => tick)
+  expect paces_of(scene, from, beat, skips_wait: true) == all[..=49] + all[1000..]
 }

@@ -1,13 +1,13 @@
 // Searches for a run of beats that gets the body past some trouble. It keeps a few runs going side
 // by side, at different speeds, since the one that's ahead now may not be able to slow down in
 // time.
-import ./beat { Beat, Proposal, paces_of, perform, proposals }
+import ./beat { Beat, Outcome, Proposal, paces_of, perform, proposals }
 import ./course { Mark }
 import ./footholds { Ground }
 import ./motion { Vec2, Vec3 }
 import ./pace { Pace, Shift }
 import ./route { whole_tick }
-import ./stretch { Lift, Scene, Stance, Stretch, coast, feet_after }
+import ./stretch { Lift, Scene, Stance, Stretch, coast }
 
 // The runs are spread over bands by their rush, and these are the limits between them. The least
 // rushed have one more band to themselves, since it may take many beats to slow down to the next.
@@ -245,12 +245,10 @@ fn carry_on(
     return none
   }
 
-  done = try perform(scene, run.stance, proposal.beat, ground)
-  lifts = done.lifts
-  feet = feet_after(run.stance.feet, lifts)
+  Outcome { stance, lifts } = try perform(scene, run.stance, proposal.beat, ground)
   links.push(Link { previous: run.link, from: run.stance.pace, beat: proposal.beat, lifts })
   Run {
-    stance: Stance { pace: done.last(), feet },
+    stance,
     link: links.size - 1,
     earlier_feet: run.stance.feet,
     cost: run.cost + cost_of(scene, proposal.beat),

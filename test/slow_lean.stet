@@ -40,5 +40,9 @@ fn main() -> u8 {
     }
   }
 
+  // These leans take many minutes each, but less than the hour, so the search tries them.
+  Console.print("a lean speed of 1e-5")
+  patient = Leeway { longest_delay: 24h, greatest_lean: 0.06, lean_speed: 1e-5 }
+  _ = halt_of(quadruped(0.04), stroll, _ => 0.0, patient)
   0
 }
