@@ -7,14 +7,16 @@ import ./rules { are_in_reach, are_on_ground, are_on_ticks, are_supporting, plan
 import ./timeline { Timeline, is_moved }
 import ./track { Footfall, Track, is_same_turn }
 
-// Why a footprint can't be moved. The planted foot would be `out_of_reach`, or the body
-// `unsupported`, by the time that's given. `no_arc` has the number of a step that couldn't both
-// clear the ground and stay within reach.
+// Why a footprint can't be moved. It's `other_ground` if the footprint before or after it isn't on
+// the ground that was given. The planted foot would be `out_of_reach`, or the body `unsupported`,
+// by the time that's given. `no_arc` has the number of a step that couldn't both clear the ground
+// and stay within reach.
 pub type MoveProblem =
   | no_such_leg
   | no_such_step
   | not_finite
   | no_ground
+  | other_ground
   | out_of_reach(Duration)
   | no_arc(Int)
   | unsupported(Duration)
@@ -26,6 +28,7 @@ MoveProblem is Shown {
       :no_such_step => "the leg has no such step"
       :not_finite => "the point isn't finite"
       :no_ground => "there's no ground at the point"
+      :other_ground => "the footprint before or after isn't on that ground"
       :out_of_reach(time) => "the foot would be out of reach by {time}"
       :no_arc(step) => "step {step} couldn't clear the ground and stay within reach"
       :unsupported(time) => "the body would be unsupported by {time}"

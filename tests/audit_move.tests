@@ -73,7 +73,7 @@ fn is_true_refusal(
   landing = steps[move.step].land
   leaving = steps.get(move.step + 1)?.lift else max(plan.stop_time(), landing)
   match problem {
-    :no_such_leg | :no_such_step | :not_finite | :no_ground => false
+    :no_such_leg | :no_such_step | :not_finite | :no_ground | :other_ground => false
     :out_of_reach(time) => {
       landing <= time <= leaving and turns_up_to(setting, plan, time).any(turn => {
         turn >= landing and is_too_far(setting, plan, move.leg, foot, turn)

@@ -139,6 +139,39 @@ test "a move fails if the ground's height there isn't finite" {
   expect move_footprint(plan, 2, 5, vec2(0.8, 0.16), ground) fails BadGround(_)
 }
 
+fn raised(_point: Vec2) -> F64? { 0.01 }
+
+fn floor_between(from: F64, until: F64, point: Vec2) -> F64? {
+  if from < point.x < until { 0.0 } else { none }
+}
+
+// Step 5 starts at x = 0.68, and step 6 lands at x = 0.92.
+test "a move is refused if the footprints on either side aren't on the ground that it's given" {
+  plan = stroll(level)
+  point = vec2(0.81, 0.15)
+  expect refusal_of(plan, 2, 5, point, raised) == :other_ground
+  expect refusal_of(plan, 2, 5, point, at => floor_between(-1.0, 0.85, at)) == :other_ground
+  expect refusal_of(plan, 2, 5, point, at => floor_between(0.7, 3.0, at)) == :other_ground
+  expect refusal_of(plan, 1, 15, vec2(2.11, -0.15), raised) == :other_ground
+}
+
+test "other ground comes after what's wrong with the point itself, and before its reach" {
+  plan = stroll(level)
+  expect refusal_of(plan, 6, 5, vec2(0.81, 0.15), raised) == :no_such_leg
+  expect refusal_of(plan, 2, 16, vec2(0.81, 0.15), raised) == :no_such_step
+  expect refusal_of(plan, 2, 5, vec2(0.0 / 0.0, 0.15), raised) == :not_finite
+  expect refusal_of(plan, 2, 5, vec2(0.81, 0.15), at => floor_between(-1.0, 0.75, at)) == :no_ground
+  expect refusal_of(plan, 2, 5, vec2(5.0, 0.15), raised) == :other_ground
+}
+
+test "a move doesn't notice ground that only differs elsewhere" {
+  moved = move_footprint(stroll(level), 2, 5, vec2(0.81, 0.15), point => {
+    if 0.805 <= point.x <= 0.815 and 0.145 <= point.y <= 0.155 { 0.01 } else { 0.0 }
+  })
+
+  expect moved.footfalls_of(2)[5].to == vec3(0.81, 0.15, 0.01)
+}
+
 // A foot on the floor can be 0.1732 from under its hip. Leg 2's hip is at (0.75, 0.04) when step 5
 // lands, and at (0.85, 0.04) when the foot lifts again.
 test "a moved foot has to be within reach for as long as it stands" {
