@@ -248,6 +248,15 @@ pub fn move_footprint(plan: Walk, leg: Int, step: Int, point: Vec2, ground: Grou
     identical(foot.xy(), point) and is_solid(foot, ground)
   }
 
+  // Every step that changes starts and lands on the ground that was given, whatever that is.
+  claim if succeeds {
+    every number, changed in result.footfalls_of(leg) {
+      if step <= number <= step + 1 {
+        is_solid(changed.from, ground) and is_solid(changed.to, ground)
+      }
+    }
+  }
+
   // Two legs that wait for each other are never up together.
   claim if succeeds {
     every pair in plan.timeline.waits {

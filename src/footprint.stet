@@ -55,6 +55,12 @@ pub fn moved(
     identical(landed.xy(), point) and is_solid(landed, ground)
   }
 
+  claim if succeeds {
+    every at, step in result.tracks[leg].steps {
+      if number <= at <= number + 1 { is_solid(step.from, ground) and is_solid(step.to, ground) }
+    }
+  }
+
   claim if succeeds and are_on_ground(timeline.tracks, ground) {
     are_on_ground(result.tracks, ground)
   }

@@ -1,12 +1,13 @@
 // Any footprint of any walk, moved anywhere.
 import footfalls {
-  Creature, Footfall, Ground, Leeway, Motion, Vec2, Walk, move_footprint, walk, walk_with_leeway,
+  Creature, Footfall, Ground, Leeway, Motion, MoveProblem, Vec2, Walk, move_footprint, walk,
+  walk_with_leeway,
 }
 import random
 
 import ./audit_move { Move, Setting, audited_move }
 import ./corners { Centimeters, zigzag }
-import ./generated { Anatomy, Land, Route, anatomy_from, creature_of, pose_on, route_from }
+import ./generated { Anatomy, Land, Route, Swerve, anatomy_from, creature_of, pose_on, route_from }
 import ./generated_leeway { Slack, leeway_of }
 import ./geometry { is_supported, placed }
 import ./kerbs { Digits, Hazard, Turn, corner_of, direction }
@@ -79,6 +80,33 @@ test "any moves keep the rules or are truly refused, and one to the same place c
   }
 
   expect_idle_moves(setting.creature, plan, ground)
+}
+
+// The floor is lower, higher or missing on one side of a line, but not at the point itself.
+test "a move is refused for other ground just when a footprint next to it is off that ground" (
+  nudge: Nudge,
+  across: Turn,
+  gap: Tenths,
+  rise: Swerve?,
+) {
+  plan = walk(robot(), Motion.rigid(4s, seconds => robot_at(0.1 * seconds)), level)
+  move = move_of(nudge, plan, 0.05) else panic("it walks")
+  height = rise.map(sign => F64(sign) * 1e-12)
+  ground = floor_up_to(move.point, direction(across), 0.02 * F64(gap), height, _)
+  steps = plan.footfalls_of(move.leg)
+  is_off = ground(steps[move.step].from.xy()) != 0.0
+    or (steps.get(move.step + 1) is some(next) and ground(next.to.xy()) != 0.0)
+
+  _ = move_footprint(plan, move.leg, move.step, move.point, ground) catch MoveProblem(problem) {
+    expect (problem == :other_ground) == is_off
+    return
+  }
+
+  expect not is_off
+}
+
+fn floor_up_to(origin: Vec2, across: Vec2, gap: F64, beyond: F64?, point: Vec2) -> F64? {
+  if (point - origin).dot(across) <= gap { 0.0 } else { beyond }
 }
 
 // Refusing every move would keep every rule. Today, 93 of this sample are made.
