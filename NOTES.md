@@ -19,6 +19,7 @@ None.
 11. Giving way never gets the body less far along its motion than a walk without leeway.
 12. Moving a footprint changes only that step and the leg's next one, and no step's times.
 13. However long my motion holds still, the creature takes only a few steps in that time.
+14. No move is made between footprints that aren't on the ground that I gave.
 
 ## Other rules that a user would notice
 - By default, "unsupported" means that the center of mass isn't over the polygon of the planted feet.
@@ -89,6 +90,6 @@ None.
   stands. Where a foot starts isn't a step, and can't be moved.
 - A move doesn't look at a halt again. Its obstacle is what stopped the walk as it was planned, even if
   the moved foot would have let the body go on.
-- A move takes the ground that it's given for the one that the walk was planned on. It only tests it
-  at the new footprint and around the two arcs, and fails if it isn't finite there.
+- A move only tests the ground at the new footprint, at the two next to it and around the two arcs. It
+  fails with `BadGround`, and not `other_ground`, if the height isn't finite there.
 - The same inputs always give the same walk.

@@ -174,11 +174,13 @@ that halts, gives way or has had footprints moved.
 |-|-|
 | `no_such_leg`, `no_such_step` | The walk has no such leg, or the leg has no such step. |
 | `not_finite`, `no_ground` | The point isn't finite, or a foot can't stand there. |
+| `other_ground` | The footprint that the step starts from, or the one that the leg's next step lands on, isn't on the ground that you gave, at exactly its height. |
 | `out_of_reach(time)` | By that time, the foot that stands there would be too far from its hip. |
 | `no_arc(step)` | That step, which is the moved one or the next, couldn't clear the ground and stay within reach. |
 | `unsupported(time)` | By that time, the feet that are down wouldn't support the body. |
 
-Like `walk`, it also fails if the ground's height isn't finite.
+You get the first of those that applies. Like `walk`, it also fails if the ground's height isn't finite.
+Give it the ground that the walk was planned on, since one that only differs elsewhere isn't noticed.
 
 ## Limits
 The figures are for the robot above, whose legs are 0.2 m long.
@@ -248,11 +250,13 @@ Checked on every call of `walk_with_leeway`, which would otherwise panic:
 
 Proved, for every walk that `move_footprint` returns:
 - The step lands at exactly your point, at the height that the ground's test gives there.
+- That step and the leg's next one both start and land on the ground that you gave, at just its height.
 - Only that step and the leg's next one change. The moved step starts where it did, and the next one
   lands where it did. No step's times change, and nor do the body's poses, the gaits or the halt.
 - A planted foot never moves, and two legs that wait for each other are never up together.
 - If the walk that you gave keeps the rules above about ground, reach, support and ticks, then so does
-  the new one. That needs the ground that the walk was planned on, and a move doesn't check that it is.
+  the new one. That needs the ground that the walk was planned on, and a move only checks that at the
+  two footprints next to yours.
 
 That the two new steps keep their old times is checked on every call, which would otherwise panic.
 

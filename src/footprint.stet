@@ -71,9 +71,11 @@ pub fn moved(
   step = track.steps.get(number) else fail MoveProblem.no_such_step
   if not point.is_finite() { fail MoveProblem.not_finite }
   foot = Vec3.of(point, height_at(point, ground) else fail MoveProblem.no_ground)
+  next = track.steps.get(number + 1)
+  check_ground(step.from, ground)
+  if next is some(later) { check_ground(later.to, ground) }
 
   // The foot stands there until it lifts again, or else for good.
-  next = track.steps.get(number + 1)
   landing = body.tick_of(step.land)
   leaving = if next is some(later) { body.tick_of(later.lift) } else { body.last_tick }
   check_reach(body, leg, foot, landing, leaving)
@@ -111,6 +113,13 @@ fn swing_again(body: Body, step: Footfall, from: Vec3, to: Vec3, ground: Ground)
   }
 
   again
+}
+
+// Fails unless a footprint is on the ground, at exactly its height.
+fn check_ground(foot: Vec3, ground: Ground) {
+  claim if succeeds { is_solid(foot, ground) }
+
+  if height_at(foot.xy(), ground) != foot.z { fail MoveProblem.other_ground }
 }
 
 // Fails unless a planted foot is within reach from one tick to another.

@@ -60,7 +60,7 @@ fn expect_same_body(setting: Setting, plan: Walk, moved: Walk) {
   }
 }
 
-// The move's leg and step are there, and its point is finite.
+// The move's leg and step are there, its point is finite, and its ground is the walk's own.
 fn is_true_refusal(
   setting: Setting,
   plan: Walk,
