@@ -51,7 +51,7 @@ left. A leg is known by its position in `legs`.
 | `step_height` | How high a foot rises on level ground. | A fifth of the stride, or of the shortest reach if that's less |
 | `support` | `:balanced(margin)` keeps the center of mass that far inside the planted feet. `:feet_down(n)` only keeps n feet down, and is what a biped, a hopper or a trot needs. | `:balanced(0.0)` |
 | `center_of_mass` | Where each segment's weight is. | Its origin |
-| `search_spacing` | How finely the ground is searched. A smaller stone may be missed. | A sixteenth of the reach |
+| `search_spacing` | How finely the ground is searched. A round stone that's 1.5 times as wide as this, and wholly within reach, is never missed. A smaller one may be. | A sixteenth of the reach |
 
 To change a setting, write `Creature { ..Creature.paired(left_legs), stride: 0.08 }`.
 
@@ -285,6 +285,7 @@ Also only tested:
 - Arcs clear the ground and stay within reach between ticks, including a moved footprint's.
 - A halt's obstacle is true, and a halt comes no sooner than it should at a cliff.
 - Gaits are found and named correctly.
+- A round stone that's 1.5 times as wide as `search_spacing` is found.
 - A body only gives way around its trouble, and doesn't stand about at a dead end.
 - A creature that's only too fast slows down, and gets to the end if it has delay to spare.
 - A creature takes only a few steps in a pause, and stands still in the middle of it.

@@ -27,8 +27,9 @@ pub data Creature {
   support: Support = :balanced(0.0),
   // The center of mass of each segment, measured like a hip. All segments weigh the same.
   center_of_mass: Vec3 = Vec3 { x: 0.0, y: 0.0, z: 0.0 },
-  // How far apart the points are that a search for a foothold tries. A smaller patch of ground may
-  // be missed. By default it's a sixteenth of the leg's reach.
+  // How far apart the points are that a search for a foothold tries. A round stone that's 1.5
+  // times as wide, and wholly within reach, is never missed. By default it's a sixteenth of the
+  // leg's reach.
   search_spacing: F64? = none,
 }
 
