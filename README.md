@@ -202,11 +202,11 @@ The figures are for the robot above, whose legs are 0.2 m long.
   about 0.3 s for the robot at a wall, but over a minute with a tick of 1 ms and a `search_spacing` of
   2 mm.
 - **Giving way is a search, which can miss.** It may halt, lag or lean where other steps would have
-  done better. It halts needlessly where ground, balance or leeway is tight. With a margin of 3 cm, the
+  done better. Those halts come where ground, balance or leeway is tight. With a margin of 3 cm, the
   quadruped above is sometimes stopped by a ditch that's over 17 cm wide. With 4 cm, even a bare floor
-  may stop it if it's slow to lean. A body may also run out of a delay that would just have done. Speed
-  alone hasn't halted one that has delay to spare, however long it had been running, though near its
-  top speed it may go on leaning when it needn't.
+  may stop it if it's slow to lean. A body may also run out of a delay that better steps would have
+  kept within. No test has seen speed alone halt one that has delay to spare, however long it had been
+  running. Near its top speed, it may go on leaning when it needn't.
 - **A body that creeps or sways isn't in a pause.** If it's giving way, it may take needless steps. The
   robot marches on the spot if it edges toward a cliff at half a millimeter a second.
 - **Giving way is slower to plan.** Ten minutes of the quadruped take about 2 s, and ten times as long
