@@ -1,7 +1,7 @@
 // A finished walk doesn't show the attempt that got stuck, so this looks at one as it was then.
 import ./tests/generated { Anatomy, Level, Route, creature_of, pose_on }
 import ./tests/geometry { is_surely_supported, placed }
-import ./tests/zoo { level }
+import ./tests/fixtures/zoo { level }
 
 fn poses_at(route: Route, count: Int, time: Duration) -> List<Pose> {
   List.filled_by(count, segment => pose_on(route, time.float_seconds().powi(3), segment))

@@ -2,7 +2,7 @@ import vectors { vec2 }
 
 import ./motion { Motion }
 import ./route { Route }
-import /tests/zoo { robot, robot_at }
+import /tests/fixtures/zoo { robot, robot_at }
 
 // A tick is 100 ms, so the tempo may change by 20% and the lean by 0.02. The motion takes 3.5
 // ticks.

@@ -2,11 +2,10 @@ import vectors { vec2 }
 
 import ./creature { Creature }
 import ./leeway { Leeway }
-import ./motion { Motion }
 import ./planner { first_stance }
-import /tests/zoo { level, quadruped, robot, robot_at }
+import /tests/fixtures/zoo { level, quadruped, robot, robot_motion }
 
-const patient = Leeway { longest_delay: 20s }
+const upright = Leeway { longest_delay: 20s }
 
 // Returns the beats that can be performed at the start of a walk at 0.2 m/s, and their steps.
 fn first_beats(
@@ -14,7 +13,7 @@ fn first_beats(
   leeway: Leeway,
   ground: Ground = level,
 ) -> List<(Beat, List<Lift>)> {
-  motion = Motion.rigid(5s, seconds => robot_at(0.2 * seconds))
+  motion = robot_motion(0.2, 5s)
   body = Body.new(creature, motion)
   scene = Scene.new(body, leeway)
   pace = Pace { tick: 0, mark: Mark { moment: 0, lean: Vec2.zero() }, tempo: whole_tick }
@@ -25,7 +24,7 @@ fn first_beats(
 }
 
 test "a hexapod's legs can step as a tripod, and land half a stride ahead" {
-  (_, lifts) = first_beats(robot(), patient)
+  (_, lifts) = first_beats(robot(), upright)
       .first_where(((beat, _)) => { beat.legs == [0, 3, 4] and beat.during.tempo == whole_tick })
     else panic("there's no tripod")
 
@@ -34,7 +33,7 @@ test "a hexapod's legs can step as a tripod, and land half a stride ahead" {
 }
 
 test "a quadruped lifts one leg at a time, once its weight is over the other three" {
-  beats = first_beats(quadruped(), patient).map(((beat, _)) => beat)
+  beats = first_beats(quadruped(), upright).map(((beat, _)) => beat)
   expect beats.any(beat => not beat.legs.is_empty())
   expect beats.all(beat => beat.legs.is_empty() or beat.legs == [2] or beat.legs == [3])
 }
@@ -44,16 +43,16 @@ test "no beat slows a body that has no delay to spare" {
 }
 
 test "a leg at the edge of a cliff stays down while the rest of its group steps" {
-  beats = first_beats(robot(), patient, point => if point.x <= 0.16 { 0.0 } else { none })
+  beats = first_beats(robot(), upright, point => if point.x <= 0.16 { 0.0 } else { none })
   expect beats.any(((beat, lifts)) => beat.legs.size == 3 and lifts.size == 2)
   expect beats.all(((_, lifts)) => lifts.all(lift => lift.leg >= 2))
 }
 
 test "only the ticks in which the body just leans are skipped" {
-  motion = Motion.rigid(5s, seconds => robot_at(0.2 * seconds))
+  motion = robot_motion(0.2, 5s)
   creature = quadruped()
   body = Body.new(creature, motion)
-  scene = Scene.new(body, patient)
+  scene = Scene.new(body, upright)
   from = Pace { tick: 0, mark: Mark { moment: 0, lean: Vec2.zero() }, tempo: whole_tick }
   before = Shift { tempo: 0, lean: vec2(0.01, 0.0), ticks: 1000 }
   beat = Beat { before, during: Shift { ..before, ticks: 20 }, legs: [0], lead: 0.05 }

@@ -1,7 +1,7 @@
 import vectors { vec3 }
 
 import ./track { Footfall }
-import /tests/zoo { with_pairs }
+import /tests/fixtures/zoo { with_pairs }
 
 // The phases are left and then right, for each pair from the head to the tail.
 fn named(phases: [F64]) -> GaitKind { named_on(with_pairs(phases.size / 2).legs, phases) }

@@ -1,6 +1,6 @@
 import vectors { vec2 }
 
-import /tests/zoo { straight, with_pairs }
+import /tests/fixtures/zoo { straight, with_pairs }
 
 // The legs' reach is 1, and a tick is 10 ms.
 fn limits_of(leeway: Leeway, duration: Duration = 10s) -> Limits {

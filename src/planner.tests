@@ -2,7 +2,7 @@ import vectors { vec3 }
 
 import ./creature { Creature }
 import ./motion { Motion, Pose }
-import /tests/zoo { biped, level, straight, with_pairs }
+import /tests/fixtures/zoo { biped, level, straight, with_pairs }
 
 // Returns the steps in order, and the tick that the body got to.
 fn run(creature: Creature, motion: Motion) -> (List<Footfall>, Int) {

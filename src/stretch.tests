@@ -1,14 +1,14 @@
 import vectors { vec2 }
 
 import ./planner { first_stance }
-import /tests/zoo { level, robot, robot_at }
+import /tests/fixtures/zoo { cliff, level, robot, robot_motion, roomy }
 
 // The robot has stood still until tick 300, and leans to its left.
 fn coast_for(duration: Duration, ground: Ground) -> Stretch {
   creature = robot()
-  motion = Motion.rigid(duration, seconds => robot_at(0.1 * seconds))
+  motion = robot_motion(0.1, duration)
   body = Body.new(creature, motion)
-  scene = Scene.new(body, Leeway { longest_delay: 20s, greatest_lean: 0.06 })
+  scene = Scene.new(body, roomy)
   pace = Pace { tick: 300, mark: Mark { moment: 0, lean: vec2(0.0, 0.019) }, tempo: 0 }
   coast(scene, first_stance(body, ground), Stretch.at(pace), ground)
 }
@@ -22,7 +22,7 @@ test "a body that coasts goes back to full tempo and no lean, and on to the end"
 }
 
 test "a body that coasts up to a cliff halts there" {
-  stretch = coast_for(20s, point => if point.x < 1.5 { 0.0 } else { none })
+  stretch = coast_for(20s, cliff)
   expect stretch.obstacle is some(:no_foothold(_))
   expect 1480 <= stretch.last().mark.moment / whole_tick <= 1513
 }

@@ -1,14 +1,10 @@
 // Walks README.md's robot up and down a kerb at 250 places, and looks at each swing every 0.1 ms.
-import footfalls { Creature, Ground, Leg, Motion, Pose, walk }
-import vectors { vec2, vec3 }
+import footfalls { Ground, walk }
+
+import /tests/fixtures/zoo { robot, robot_motion }
 
 fn crosses_cleanly(ground: Ground) -> Bool {
-  robot = Creature.paired([0.16, 0.0, -0.16].map(x => {
-    Leg { hip: vec3(x, 0.04, 0.0), reach: 0.2, spread: vec2(0.0, 0.1) }
-  }))
-
-  motion = Motion.rigid(12s, seconds => Pose { position: vec3(0.1 * seconds, 0.0, 0.1) })
-  plan = walk(robot, motion, ground)
+  plan = walk(robot(), robot_motion(0.1, 12s), ground)
   for step in plan.footfalls() {
     for count in 0..=2000 {
       foot = plan.foot_at(step.leg, step.lift + 100us * count)

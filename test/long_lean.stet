@@ -1,15 +1,14 @@
 // Has a quadruped lean its way through ten minutes of motion, which has to be planned within 10 s.
-import footfalls { Creature, Leeway, Leg, Motion, Pose, walk_with_leeway }
-import vectors { vec2, vec3 }
+import footfalls { Leeway, walk_with_leeway }
+import vectors { vec3 }
+
+import /tests/fixtures/zoo { level, robot_motion, roomy, wary_quadruped }
 
 fn main() -> u8 {
-  legs = [0.1, -0.1].map(x => Leg { hip: vec3(x, 0.04, 0.0), reach: 0.2, spread: vec2(0.0, 0.1) })
-  quadruped = Creature { ..Creature.paired(legs), support: :balanced(0.02) }
-  leeway = Leeway { longest_delay: 20m, greatest_lean: 0.06 }
+  leeway = Leeway { ..roomy, longest_delay: 20m }
 
   start = Clock.monotonic()
-  motion = Motion.rigid(10m, seconds => Pose { position: vec3(0.1 * seconds, 0.0, 0.1) })
-  plan = walk_with_leeway(quadruped, motion, _ => 0.0, leeway)
+  plan = walk_with_leeway(wary_quadruped(), robot_motion(0.1, 10m), level, leeway)
   taken = Clock.monotonic() - start
   Console.print("{plan.footfalls().size} steps up to {plan.stop_time()}, planned in {taken}")
 

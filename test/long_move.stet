@@ -1,20 +1,18 @@
 // Moves the first, a middle and the last footprint of a leg, in five minutes' walk on forty legs.
 // Each move has to be made within 5 s.
-import footfalls { Creature, Leg, Motion, Pose, Vec2, move_footprint, walk }
-import vectors { vec2, vec3 }
+import footfalls { Motion, Vec2, move_footprint, walk }
+import vectors { vec2 }
+
+import /tests/fixtures/zoo { centipede, heading_east }
 
 fn hills(point: Vec2) -> F64? { 0.1 * point.x.sin() }
 
 fn main() -> u8 {
-  centipede = Creature.paired(List.filled_by(20, segment => {
-    Leg { hip: vec3(0.0, 0.2, 0.0), reach: 1.0, spread: vec2(0.0, 0.5), segment }
-  }))
-
   motion = Motion.segmented(20, 5m, (seconds, segment) => {
-    Pose { position: vec3(0.5 * seconds - 0.8 * F64(segment), 0.0, 0.5) }
+    heading_east(0.5 * seconds - 0.8 * F64(segment))
   })
 
-  var plan = walk(centipede, motion, hills)
+  var plan = walk(centipede(), motion, hills)
   count = plan.footfalls_of(7).size
   for number in [0, count / 2, count - 1] {
     point = plan.footfalls_of(7)[number].to.xy() + vec2(0.01, 0.01)

@@ -1,19 +1,8 @@
 // Has a hexapod pause on its way to a cliff, and a quadruped at a ditch, at many places. Each has
 // to be still but for the first and last 5 s of its pause, and to get as far as it should.
-import footfalls { Creature, Ground, Leeway, Leg, Motion, Pose, Vec2, walk_with_leeway }
-import vectors { vec2, vec3 }
+import footfalls { Creature, Ground, Motion, walk_with_leeway }
 
-fn leg_at(x: F64) -> Leg {
-  Leg { hip: vec3(x, 0.04, 0.0), reach: 0.2, spread: vec2(0.0, 0.1) }
-}
-
-fn cliff(point: Vec2) -> F64? {
-  if point.x < 1.5 { 0.0 } else { none }
-}
-
-fn ditch(point: Vec2) -> F64? {
-  if 0.7 <= point.x <= 0.85 { none } else { 0.0 }
-}
+import /tests/fixtures/zoo { cliff, ditch, robot, robot_at, roomy, wary_quadruped }
 
 // The body goes at 0.1 m/s for `length` in all. It should halt at the cliff, or else get to the
 // end.
@@ -22,11 +11,10 @@ data Trip { creature: Creature, length: Duration, halts: Bool }
 fn is_good(trip: Trip, start: F64, pause: Duration, ground: Ground) -> Bool {
   end = start + pause.float_seconds()
   motion = Motion.rigid(trip.length + pause, seconds => {
-    Pose { position: vec3(0.1 * (min(seconds, start) + max(seconds - end, 0.0)), 0.0, 0.1) }
+    robot_at(0.1 * (min(seconds, start) + max(seconds - end, 0.0)))
   })
 
-  leeway = Leeway { longest_delay: 20s, greatest_lean: 0.06 }
-  plan = walk_with_leeway(trip.creature, motion, ground, leeway)
+  plan = walk_with_leeway(trip.creature, motion, ground, roomy)
   times = List
     .filled_by(plan.stop_time() / 10ms, count => 10ms * count)
     .filter(time => start + 5.0 <= plan.moment_at(time) <= end - 5.0)
@@ -51,14 +39,8 @@ fn is_good(trip: Trip, start: F64, pause: Duration, ground: Ground) -> Bool {
 }
 
 fn main() -> u8 {
-  hexapod = Creature.paired([0.16, 0.0, -0.16].map(x => leg_at(x)))
-  quadruped = Creature {
-    ..Creature.paired([0.1, -0.1].map(x => leg_at(x))),
-    support: :balanced(0.02),
-  }
-
-  to_cliff = Trip { creature: hexapod, length: 20s, halts: true }
-  over_ditch = Trip { creature: quadruped, length: 16s, halts: false }
+  to_cliff = Trip { creature: robot(), length: 20s, halts: true }
+  over_ditch = Trip { creature: wary_quadruped(), length: 16s, halts: false }
 
   var results: List<Bool> = [is_good(to_cliff, 14.0, 10m, cliff)]
   for tenths in 110..=148 { results.push(is_good(to_cliff, F64(tenths) / 10, 1m, cliff)) }

@@ -1,10 +1,8 @@
 // Checks a finished walk against the rules in NOTES.md. It uses only what a caller can see, and
 // none of the planner's own geometry.
-import footfalls {
-  Creature, Footfall, Gait, GaitKind, Ground, Motion, Pose, Vec2, Vec3, Walk, walk,
-}
+import footfalls { Creature, Footfall, Gait, GaitKind, Ground, Motion, Pose, Vec3, Walk, walk }
 import math { tau }
-import vectors { vec2, vec3 }
+import vectors { vec2 }
 
 import ./audit_halt { expect_true_halt }
 import ./geometry { is_supported, placed }

@@ -1,8 +1,8 @@
 // Checks that a halt's time, distance and obstacle are true, from what a caller can see. The last
 // steps before a halt are planned again, so the one that held a leg back may be gone.
 // footfalls.tests looks for that one.
-import footfalls { Creature, Ground, Halt, Pose, Vec3, Walk }
-import vectors { vec2, vec3 }
+import footfalls { Creature, Ground, Pose, Vec3, Walk }
+import vectors { vec2 }
 
 import ./geometry { is_surely_supported, placed }
 

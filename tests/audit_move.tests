@@ -1,5 +1,5 @@
 // Checks a move against the rules in NOTES.md, from what a caller can see.
-import footfalls { Creature, Footfall, Ground, MoveProblem, Pose, Vec2, Vec3, Walk, move_footprint }
+import footfalls { Creature, Footfall, Ground, MoveProblem, Vec2, Vec3, Walk, move_footprint }
 
 import ./audit { expect_sound }
 import ./audit_leeway { poses_of }

@@ -1,11 +1,11 @@
 // A body that's late passes its motion's samples between ticks. If the route bends at one, the body
 // doesn't move straight from tick to tick, and the rules have to hold all the same.
-import footfalls { Creature, Leeway, Pose }
+import footfalls { Creature, Pose }
 import vectors { vec3 }
 
 import ./audit_leeway { audited_with_leeway }
 import ./geometry { is_supported, placed }
-import ./zoo { level, quadruped, robot }
+import ./fixtures/zoo { level, quadruped, robot, roomy }
 
 pub type Centimeters = Int where 0 <= it <= 6
 
@@ -29,7 +29,7 @@ test "reach and support hold between ticks, in the poses that a walk gives" (
     2s,
     (seconds, _) => zigzag(seconds, 0.2 * F64(speed), 0.02 * F64(width)),
     level,
-    Leeway { longest_delay: 20s, greatest_lean: 0.06 },
+    roomy,
     tick: 100ms,
   )
 

@@ -1,8 +1,8 @@
 import footfalls { Creature, GaitKind, Leg, Pose, Walk }
-import vectors { vec2, vec3 }
+import vectors { vec3 }
 
 import ./audit { audited }
-import ./zoo { biped, eased, heading_east, level, ride_height, with_pairs }
+import ./fixtures/zoo { biped, centipede, eased, heading_east, level, ride_height, with_pairs }
 
 fn cruise(creature: Creature, speed: F64) -> Walk {
   plan = audited(creature, 20s, (seconds, _) => heading_east(speed * eased(seconds)), level)
@@ -56,11 +56,7 @@ test "standing still isn't a gait" { expect cruise(with_pairs(3), 0.0).gaits.is_
 
 test "forty legs on a body that bends walk in waves" {
   set_time_limit(120s)
-  centipede = Creature.paired(List.filled_by(20, segment => {
-    Leg { hip: vec3(0.0, 0.2, 0.0), reach: 1.0, spread: vec2(0.0, 0.5), segment }
-  }))
-
-  plan = audited(centipede, 16s, (seconds, segment) => {
+  plan = audited(centipede(), 16s, (seconds, segment) => {
     angle = (0.6 * seconds - 0.8 * F64(segment)) / 6
     Pose { position: vec3(6 * angle.sin(), -6 * angle.cos(), ride_height), heading: angle }
   }, level, tick: 25ms)

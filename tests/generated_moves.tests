@@ -11,7 +11,7 @@ import ./generated { Anatomy, Land, Route, Swerve, anatomy_from, creature_of, po
 import ./generated_leeway { Slack, leeway_of }
 import ./geometry { is_supported, placed }
 import ./kerbs { Digits, Hazard, Turn, corner_of, direction }
-import ./zoo { level, quadruped, robot, robot_at }
+import ./fixtures/zoo { level, quadruped, robot, robot_motion, roomy }
 
 type Tenths = Int where 0 <= it <= 10
 
@@ -89,7 +89,7 @@ test "a move is refused for other ground just when a footprint next to it is off
   gap: Tenths,
   rise: Swerve?,
 ) {
-  plan = walk(robot(), Motion.rigid(4s, seconds => robot_at(0.1 * seconds)), level)
+  plan = walk(robot(), robot_motion(0.1, 4s), level)
   move = move_of(nudge, plan, 0.05) else panic("it walks")
   height = rise.map(sign => F64(sign) * 1e-12)
   ground = floor_up_to(move.point, direction(across), 0.02 * F64(gap), height, _)
@@ -127,8 +127,7 @@ test "most small moves are made" {
 fn expect_sound_at_corners(is_hexapod: Bool, speed: Centimeters, width: Centimeters, nudge: Nudge) {
   creature = if is_hexapod { robot() } else { quadruped() }
   motion = Motion.rigid(2s, seconds => zigzag(seconds, 0.2 * F64(speed), 0.02 * F64(width)), 100ms)
-  leeway = Leeway { longest_delay: 20s, greatest_lean: 0.06 }
-  var plan = walk_with_leeway(creature, motion, level, leeway)
+  var plan = walk_with_leeway(creature, motion, level, roomy)
 
   // The footprint is edged on until it's refused, so it ends up near a limit.
   var move = move_of(nudge, plan, 0.0) else return
@@ -170,7 +169,7 @@ test "a foot clears a kerb, stairs, block or ramp, even if it's moved to the ver
   miss: (Turn, Digits)?,
 ) {
   set_time_limit(120s)
-  motion = Motion.rigid(4s, seconds => robot_at(0.1 * seconds))
+  motion = robot_motion(0.1, 4s)
   corner = corner_of(hazard, walk(robot(), motion, level).footfalls())
   ground = kerbs.height_of(hazard, corner, _)
   plan = walk(robot(), motion, ground)

@@ -1,18 +1,15 @@
 // Walks whose body may slow down and lean.
 import footfalls {
-  CannotStand, Creature, Ground, Walk, Leeway, LeewayProblem, Leg, Motion, Pose, Vec2, walk,
+  CannotStand, Creature, Ground, Walk, Leeway, LeewayProblem, Motion, Pose, Vec2, walk,
   walk_with_leeway,
 }
 import random
-import vectors { vec2, vec3 }
+import vectors { vec3 }
 
 import ./audit_leeway { audited_with_leeway }
-import ./zoo { eased, heading_east, level, quadruped, robot, robot_at }
-
-pub const roomy = Leeway { longest_delay: 20s, greatest_lean: 0.06 }
-
-fn along_x(speed: F64, duration: Duration) -> Motion {
-  Motion.rigid(duration, seconds => robot_at(speed * seconds))
+import ./fixtures/zoo {
+  centipede, cliff, ditch, eased, heading_east, level, patient, quadruped, robot, robot_at,
+  robot_motion, roomy, wary_quadruped,
 }
 
 fn audited_along_x(
@@ -27,7 +24,7 @@ fn audited_along_x(
 
 test "a walk that needs no leeway uses none" {
   plan = audited_along_x(robot(), 0.1, 20s)
-  plain = walk(robot(), along_x(0.1, 20s), level)
+  plain = walk(robot(), robot_motion(0.1, 20s), level)
   expect plan.footfalls() == plain.footfalls() and plan.footfalls().size == 98
   expect plan.gaits == plain.gaits and plan.gaits.map(gait => gait.kind) == [:wave]
   expect plan.halt is none and plan.stop_time() == 20s
@@ -38,7 +35,7 @@ test "a walk that needs no leeway uses none" {
 }
 
 fn refusal_of(leeway: Leeway) -> LeewayProblem? {
-  _ = walk_with_leeway(robot(), along_x(0.1, 1s), level, leeway) catch LeewayProblem(problem) {
+  _ = walk_with_leeway(robot(), robot_motion(0.1, 1s), level, leeway) catch LeewayProblem(problem) {
     return problem
   }
 
@@ -57,11 +54,12 @@ test "a setting that makes no sense is refused by name, even if it isn't needed"
 
 test "a creature can't lean to stand at the start" {
   tipping = Creature { ..quadruped(), center_of_mass: vec3(0.11, 0.0, 0.0) }
-  expect walk_with_leeway(tipping, along_x(0.1, 1s), level, roomy) fails CannotStand(:unsupported)
+  motion = robot_motion(0.1, 1s)
+  expect walk_with_leeway(tipping, motion, level, roomy) fails CannotStand(:unsupported)
 }
 
 test "a quadruped that sets off too fast eases off, and needn't lean" {
-  expect walk(quadruped(), along_x(0.1, 10s), level).halt?.time == 1s
+  expect walk(quadruped(), robot_motion(0.1, 10s), level).halt?.time == 1s
   plan = audited_along_x(quadruped(), 0.1, 10s, Leeway { longest_delay: 20s })
   expect plan.halt is none and plan.stop_time() <= 13s
   for count in 0..=1300 { expect plan.pose_at(0, 10ms * count).position.y == 0.0 }
@@ -73,10 +71,8 @@ test "a quadruped that only needs help to set off soon walks upright and at full
   for count in 500..=1500 { expect plan.lean_at(10ms * count) == Vec2.zero() }
 }
 
-pub fn wary_quadruped() -> Creature { Creature { ..quadruped(), support: :balanced(0.02) } }
-
 test "a quadruped leans to keep its margin, and ends upright" {
-  expect walk(wary_quadruped(), along_x(0.1, 10s), level).halt?.time == 790ms
+  expect walk(wary_quadruped(), robot_motion(0.1, 10s), level).halt?.time == 790ms
   plan = audited_along_x(wary_quadruped(), 0.1, 10s)
   expect plan.halt is none and plan.lean_at(plan.stop_time()) == Vec2.zero()
   expect plan.pose_at(0, plan.stop_time()) == Pose { position: vec3(1.0, 0.0, 0.1) }
@@ -105,12 +101,8 @@ test "a body that rises too fast slows down, so that its feet can move in under 
   expect plan.halt is none and plan.stop_time() > 1s
 }
 
-pub fn ditch(point: Vec2) -> F64? {
-  if 0.7 <= point.x <= 0.85 { none } else { 0.0 }
-}
-
 test "a quadruped crosses a ditch" {
-  expect walk(quadruped(), along_x(0.2, 8s), ditch).halt?.time == 500ms
+  expect walk(quadruped(), robot_motion(0.2, 8s), ditch).halt?.time == 500ms
   expect audited_along_x(quadruped(), 0.2, 8s, ground: ditch).halt is none
 }
 
@@ -149,14 +141,10 @@ test "a body can ease off even if that changes a tick's advance by less than a m
   expect plan.halt is none and plan.moment_at(2s) == 2.0
 }
 
-pub fn cliff(point: Vec2) -> F64? {
-  if point.x < 1.5 { 0.0 } else { none }
-}
-
 test "a hexapod halts at a cliff, and doesn't stand about" {
-  plan = audited_along_x(robot(), 0.1, 20s, Leeway { ..roomy, longest_delay: 1h }, ground: cliff)
+  plan = audited_along_x(robot(), 0.1, 20s, patient, ground: cliff)
   halt = plan.halt else panic("it walked on air")
-  today = walk(robot(), along_x(0.1, 20s), cliff).halt?.distance else panic("it walked on air")
+  today = walk(robot(), robot_motion(0.1, 20s), cliff).halt?.distance else panic("it walked on air")
   expect today.to_fixed(3) == "1.488" and today <= halt.distance <= 1.56
   expect halt.time <= 25s and halt.obstacle is :no_foothold(_)
   expect plan.pose_at(0, halt.time + 1m) == plan.pose_at(0, halt.time)
@@ -198,12 +186,6 @@ test "a hexapod that's slowed in a circle turns smoothly where its heading's num
     turn = plan.pose_at(0, 10ms * (count + 1)).heading - plan.pose_at(0, 10ms * count).heading
     expect turn.sin().atan2(turn.cos()).abs() <= 0.02 + 1e-12
   }
-}
-
-fn centipede() -> Creature {
-  Creature.paired(List.filled_by(20, segment => {
-    Leg { hip: vec3(0.0, 0.2, 0.0), reach: 1.0, spread: vec2(0.0, 0.5), segment }
-  }))
 }
 
 fn in_a_row(seconds: F64, segment: Int) -> Pose { heading_east(6.0 * seconds - 0.8 * F64(segment)) }

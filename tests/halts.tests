@@ -2,7 +2,7 @@ import footfalls { BadGround, CannotStand, Creature, CreatureProblem, Motion, Po
 import vectors { vec3 }
 
 import ./audit { audited }
-import ./zoo { biped, eased, heading_east, level, straight, with_pairs }
+import ./fixtures/zoo { biped, eased, heading_east, level, straight, with_pairs }
 
 fn cliff(point: Vec2) -> F64? {
   if point.x <= 3.0 { 0.0 } else { none }

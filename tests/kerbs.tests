@@ -1,9 +1,11 @@
-import footfalls { Creature, Footfall, Ground, Leg, Motion, Pose, Vec2, walk }
+import footfalls { Creature, Footfall, Ground, Leg, Pose, Vec2, walk }
 import math { tau }
 import vectors { vec2, vec3 }
 
 import ./audit { audited, graze }
-import ./zoo { eased, level, robot, robot_at, robot_leg }
+import ./fixtures/zoo {
+  biped, centipede, eased, level, quadruped, robot, robot_at, robot_leg, robot_motion, with_legs_at,
+}
 
 fn kerb_up(edge: F64, point: Vec2) -> F64? {
   if point.x < edge { 0.0 } else { 0.04 }
@@ -109,7 +111,7 @@ test "the robot crosses any kerb, stairs, block or ramp, and never touches it" (
 ) {
   set_time_limit(120s)
   creature = Creature { ..robot(), step_height: step_height.map(height => 0.004 * F64(height - 1)) }
-  motion = Motion.rigid(3s, seconds => robot_at(0.1 * seconds))
+  motion = robot_motion(0.1, 3s)
   corner = corner_of(hazard, walk(creature, motion, level).footfalls())
   plan = audited(
     creature,
@@ -144,8 +146,8 @@ pub data Stroll {
 
 pub fn creature_of(stroll: Stroll) -> Creature {
   creature = match stroll.species {
-    :biped => Creature { ..Creature.paired([robot_leg(0.0)]), support: :feet_down(1) }
-    :trotter => Creature { ..Creature.paired([0.1, -0.1].map(robot_leg)), support: :feet_down(2) }
+    :biped => Creature { ..with_legs_at([0.0]), support: :feet_down(1) }
+    :trotter => Creature { ..quadruped(), support: :feet_down(2) }
     :hexapod => robot()
     :centipede => Creature.paired(List.filled_by(5, segment => Leg { ..robot_leg(0.0), segment }))
   }

@@ -1,15 +1,13 @@
 // Footprints that are moved by hand.
 import footfalls {
-  BadGround, Creature, Ground, Leeway, Motion, MoveProblem, Pose, Vec2, Vec3, Walk, move_footprint,
-  walk, walk_with_leeway,
+  BadGround, Creature, Ground, Motion, MoveProblem, Pose, Vec2, Vec3, Walk, move_footprint, walk,
+  walk_with_leeway,
 }
 import vectors { vec2, vec3 }
 
-import ./zoo { level, robot, robot_at }
+import ./fixtures/zoo { cliff, level, robot, robot_motion, roomy }
 
-fn stroll(ground: Ground) -> Walk {
-  walk(robot(), Motion.rigid(20s, seconds => robot_at(0.1 * seconds)), ground)
-}
+fn stroll(ground: Ground) -> Walk { walk(robot(), robot_motion(0.1, 20s), ground) }
 
 fn is_near(a: Vec3, b: Vec3) -> Bool { (a - b).length() < 1e-9 }
 
@@ -75,10 +73,6 @@ test "a moved footprint is at the ground's height" {
   expect moved.footfalls_of(0)[3].to == vec3(0.76, 0.14, 0.76 / 10)
 }
 
-fn cliff(point: Vec2) -> F64? {
-  if point.x < 1.5 { 0.0 } else { none }
-}
-
 test "a move leaves a halt as it was" {
   plan = stroll(cliff)
   expect plan.halt is some(halt) and halt.time == 14.88s and (halt.distance - 1.488).abs() < 1e-9
@@ -88,9 +82,8 @@ test "a move leaves a halt as it was" {
 }
 
 test "a move leaves a body that gives way as it was" {
-  motion = Motion.rigid(5s, seconds => robot_at(seconds))
-  leeway = Leeway { longest_delay: 20s, greatest_lean: 0.06 }
-  plan = walk_with_leeway(robot(), motion, level, leeway)
+  motion = robot_motion(1.0, 5s)
+  plan = walk_with_leeway(robot(), motion, level, roomy)
   point = plan.footfalls_of(2)[10].to.xy() + vec2(0.0, 0.005)
   moved = move_footprint(plan, 2, 10, point, level)
   expect moved.footfalls_of(2)[10].to == Vec3.of(point, 0.0)
@@ -204,7 +197,7 @@ test "a move can't leave the body unsupported" {
   expect refusal_of(stroll(level), 2, 5, vec2(0.8, -0.02), level) is none
 
   // The same number of feet are down wherever they are.
-  motion = Motion.rigid(20s, seconds => robot_at(0.1 * seconds))
+  motion = robot_motion(0.1, 20s)
   nimble = walk(Creature { ..robot(), support: :feet_down(3) }, motion, level)
   expect refusal_of(nimble, 2, 5, inward, level) is none
 }

@@ -4,8 +4,7 @@ import footfalls { Creature, Ground, Leeway, Walk }
 import ./audit_leeway { audited_with_leeway }
 import ./generated { Anatomy, Land, Level, Route, creature_of, height_of, pose_on }
 import ./generated_leeway { Slack, leeway_of }
-import ./giving_way { cliff, ditch, roomy, wary_quadruped }
-import ./zoo { level, quadruped, robot, robot_at }
+import ./fixtures/zoo { cliff, ditch, level, quadruped, robot, robot_at, roomy, wary_quadruped }
 
 // The body goes at 0.1 m/s for `length` in all, and holds still for a minute from `start`.
 fn paused(creature: Creature, length: Duration, start: F64, ground: Ground) -> Walk {

@@ -2,7 +2,7 @@
 import footfalls { Motion, Pose, Vec2, walk }
 import vectors { vec3 }
 
-import ./zoo { level, robot, robot_at, straight, with_pairs }
+import ./fixtures/zoo { cliff, level, robot, robot_at, robot_motion, straight, with_pairs }
 
 test "a body that doesn't give way is on time, in the poses that it was given" {
   motion = Motion.rigid(2s, seconds => Pose { ..robot_at(0.1 * seconds), heading: 0.1 * seconds })
@@ -27,8 +27,8 @@ test "the body is in its first pose before the start, and in its last once it st
 }
 
 test "a body that halts stays at that moment" {
-  motion = Motion.rigid(20s, seconds => robot_at(0.1 * seconds))
-  plan = walk(robot(), motion, point => if point.x < 1.5 { 0.0 } else { none })
+  motion = robot_motion(0.1, 20s)
+  plan = walk(robot(), motion, cliff)
   expect plan.halt?.time == 14.88s and plan.stop_time() == 14.88s
   expect plan.moment_at(20s) == 14.88 and plan.pose_at(0, 20s) == robot_at(0.1 * 14.88)
 }

@@ -3,9 +3,7 @@
 import footfalls { Creature, GaitKind, Leg, Motion, Support, walk }
 
 import ./audit { audited }
-import ./zoo { level, robot, robot_at, robot_leg }
-
-fn quadruped() -> Creature { Creature.paired([robot_leg(0.1), robot_leg(-0.1)]) }
+import ./fixtures/zoo { level, quadruped, robot, robot_at, robot_leg }
 
 // The name that all of a steady walk's gaits have.
 fn name_at(creature: Creature, speed: F64, duration: Duration = 60s) -> GaitKind {

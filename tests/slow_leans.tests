@@ -3,8 +3,7 @@ import footfalls { Creature, Leeway, Motion, walk_with_leeway }
 
 import ./audit_leeway { audited_with_leeway }
 import ./generated { Level }
-import ./giving_way { cliff, roomy, wary_quadruped }
-import ./zoo { level, quadruped, robot, robot_at }
+import ./fixtures/zoo { cliff, level, quadruped, robot, robot_at, roomy, wary_quadruped }
 
 const year = 24h * 365
 const sluggish = Leeway { ..roomy, longest_delay: year, lean_speed: 1e-9 }

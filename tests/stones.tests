@@ -2,7 +2,7 @@
 import footfalls { CannotStand, Creature, Leg, Motion, Vec2, Vec3, Walk, walk }
 import vectors { vec2 }
 
-import ./zoo { robot_at }
+import ./fixtures/zoo { robot_at }
 
 // Its foot can be 0.1732 from under its hip.
 const pogo = Creature {

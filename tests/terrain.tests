@@ -1,8 +1,8 @@
-import footfalls { Creature, Pose, Vec2 }
+import footfalls { Pose, Vec2 }
 import vectors { vec3 }
 
 import ./audit { audited }
-import ./zoo { biped, eased, heading_east, level, ride_height, with_pairs }
+import ./fixtures/zoo { biped, eased, heading_east, level, ride_height, with_pairs }
 
 test "a hexapod can set off at full speed" {
   speed = each(1.0, 1.25, 1.5)

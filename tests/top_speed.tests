@@ -3,10 +3,7 @@ import footfalls { Creature, Leeway, Motion, walk_with_leeway }
 
 import ./audit_leeway { audited_with_leeway }
 import ./generated { Level }
-import ./giving_way { roomy }
-import ./zoo { eased, level, quadruped, robot, robot_at, robot_leg }
-
-const patient = Leeway { ..roomy, longest_delay: 1h }
+import ./fixtures/zoo { eased, level, patient, quadruped, robot, robot_at, robot_leg, roomy }
 
 // The robot's legs, in pairs that are 0.16 apart.
 fn with_robot_legs(pairs: Int) -> Creature {

@@ -4,7 +4,7 @@ import footfalls { Creature, Motion, Vec2, walk }
 
 import ./audit { audited }
 import ./kerbs { Stroll, creature_of, direction, pose_on }
-import ./zoo { robot, robot_at }
+import ./fixtures/zoo { robot, robot_at }
 
 fn wall(height: F64, point: Vec2) -> F64? {
   if 1.0 < point.x < 1.03 { height } else { 0.0 }

@@ -2,7 +2,7 @@ import footfalls { Creature, Pose, Walk }
 import vectors { vec3 }
 
 import ./audit { audited }
-import ./zoo { biped, heading_east, level, ride_height, with_pairs }
+import ./fixtures/zoo { biped, heading_east, level, ride_height, with_pairs }
 
 // Expects each of the leader's steps to be followed after a delay, once the walk has settled.
 fn expect_follows(plan: Walk, leader: Int, follower: Int, delay: Duration, slack: Duration = 0s) {
