@@ -1,8 +1,10 @@
 import footfalls { Creature, GaitKind, Leg, Pose, Walk }
-import vectors { vec3 }
+import vectors { vec2, vec3 }
 
 import ./audit { audited }
-import ./fixtures/zoo { biped, centipede, eased, heading_east, level, ride_height, with_pairs }
+import ./fixtures/zoo {
+  biped, centipede, eased, heading_east, level, ride_height, robot_at, with_pairs,
+}
 
 fn cruise(creature: Creature, speed: F64) -> Walk {
   plan = audited(creature, 20s, (seconds, _) => heading_east(speed * eased(seconds)), level)
@@ -50,6 +52,29 @@ test "a change of speed gives one gait and then another" {
   }, level)
 
   expect plan.gaits.first()?.kind == :wave and plan.gaits.last()?.kind == :tripod
+}
+
+// Each leg points outward from the center, and waits for the two beside it.
+fn round_hexapod() -> Creature {
+  outward = [(1.0, 0.0), (0.5, 0.866), (-0.5, 0.866), (-1.0, 0.0), (-0.5, -0.866), (0.5, -0.866)]
+  Creature {
+    legs: outward.map(((x, y)) => {
+      Leg { hip: vec3(x, y, 0.0) * 0.08, reach: 0.2, spread: vec2(x, y) * 0.06 }
+    }),
+    waits: List.filled_by(6, leg => (leg, (leg + 1) % 6)),
+  }
+}
+
+test "a round hexapod walks on tripods, but its gait has no name" {
+  plan = audited(round_hexapod(), 10s, (seconds, _) => robot_at(0.5 * eased(seconds)), level)
+  expect plan.halt is none
+  expect plan.gaits.map(gait => (gait.kind, gait.from, gait.until)) == [(:unnamed, 2.98s, 9.96s)]
+
+  // Phases go round, so 0.99 is near 0.
+  for leg, phase in plan.gaits[0].phases {
+    offset = phase - 0.5 * F64(leg % 2)
+    expect (offset - offset.round()).abs() <= 0.06
+  }
 }
 
 test "standing still isn't a gait" { expect cruise(with_pairs(3), 0.0).gaits.is_empty() }

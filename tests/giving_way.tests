@@ -52,6 +52,40 @@ test "a setting that makes no sense is refused by name, even if it isn't needed"
   expect refusal_of(Leeway { easing_time: 0s }) is none
 }
 
+test "a leeway with no delay and no lean gives just the walk that `walk` does" {
+  leeway = each(Leeway {}, Leeway { easing_time: 0s, lean_speed: 5.0 })
+  plan = audited_along_x(wary_quadruped(), 0.1, 10s, leeway)
+  plain = walk(wary_quadruped(), robot_motion(0.1, 10s), level)
+  expect plan.footfalls() == plain.footfalls() and plan.halt == plain.halt
+  expect plan.gaits == plain.gaits and plan.stop_time() == plain.stop_time()
+  expect plan.footfalls().map(step => (step.leg, step.lift, step.land)) == [(3, 500ms, 700ms)]
+
+  halt = plan.halt else panic("it kept its balance")
+  expect halt.time == 790ms and (halt.distance - 0.079).abs() < 1e-9
+  expect "{halt.obstacle}" == "the body would lose its balance"
+}
+
+fn failure_over_no_ground(creature: Creature, leeway: Leeway) -> Text? {
+  _ = walk_with_leeway(creature, robot_motion(0.1, 10s), _ => none, leeway) catch problem {
+    return "{problem}"
+  }
+
+  none
+}
+
+test "a bad leeway is reported first, then a bad creature, and then a lack of ground" {
+  legless = Creature { legs: [] }
+  negative = Leeway { longest_delay: -1s, greatest_lean: -1.0 }
+  expect failure_over_no_ground(legless, negative) == "the longest delay can't be negative"
+  expect failure_over_no_ground(legless, roomy) == "the creature has no legs"
+  expect failure_over_no_ground(robot(), roomy) == "leg 0 can't reach solid ground at the start"
+}
+
+test "a motion that takes no time has no steps and no halt, even with leeway" {
+  plan = audited_along_x(wary_quadruped(), 0.1, 0s)
+  expect plan.footfalls().is_empty() and plan.halt is none and plan.stop_time() == 0s
+}
+
 test "a creature can't lean to stand at the start" {
   tipping = Creature { ..quadruped(), center_of_mass: vec3(0.11, 0.0, 0.0) }
   motion = robot_motion(0.1, 1s)
@@ -148,6 +182,36 @@ test "a hexapod halts at a cliff, and doesn't stand about" {
   expect today.to_fixed(3) == "1.488" and today <= halt.distance <= 1.56
   expect halt.time <= 25s and halt.obstacle is :no_foothold(_)
   expect plan.pose_at(0, halt.time + 1m) == plan.pose_at(0, halt.time)
+}
+
+test "a hexapod that runs at a cliff keeps to tripods, and halts upright" {
+  plan = audited_along_x(robot(), 1.0, 5s, ground: cliff)
+  expect plan.footfalls().size == 35
+  expect plan.gaits.map(gait => (gait.kind, gait.from, gait.until)) == [(:tripod, 0s, 2s)]
+
+  halt = plan.halt else panic("it walked on air")
+  expect halt.time == 2.4s and "{halt.obstacle}" == "leg 0 can't reach a foothold"
+  expect plan.lean_at(halt.time) == Vec2.zero()
+  expect (plan.moment_at(halt.time) - 1.49692).abs() < 1e-9
+  expect (halt.distance - 1.49692).abs() < 1e-9
+}
+
+fn round_a_corner(seconds: F64, _segment: Int) -> Pose {
+  Pose { position: vec3(0.1 * min(seconds, 5.0), 0.1 * max(seconds - 5.0, 0.0), 0.1) }
+}
+
+fn cliff_to_the_left(point: Vec2) -> F64? {
+  if point.y < 0.6 { 0.0 } else { none }
+}
+
+test "a halt's distance is measured around a corner, with or without leeway" {
+  plain = walk(robot(), Motion.segmented(1, 20s, round_a_corner), cliff_to_the_left)
+  halt = plain.halt else panic("it walked on air")
+  expect halt.time == 10.98s and "{halt.obstacle}" == "leg 4 can't reach a foothold"
+  expect (halt.distance - 1.098).abs() < 1e-9
+
+  leeway = each(Leeway {}, roomy)
+  expect audited_with_leeway(robot(), 20s, round_a_corner, cliff_to_the_left, leeway).halt == halt
 }
 
 test "a body that's slow to ease doesn't crawl up to a dead end, to gain a centimeter or two" {

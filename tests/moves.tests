@@ -132,6 +132,26 @@ test "a move fails if the ground's height there isn't finite" {
   expect move_footprint(plan, 2, 5, vec2(0.8, 0.16), ground) fails BadGround(_)
 }
 
+fn endlessly_high_outside(from: F64, until: F64, point: Vec2) -> F64? {
+  if from <= point.x <= until { 0.0 } else { F64.infinity() }
+}
+
+// Moves leg 2's step 5, and returns the point at which the ground's height wasn't finite, if any.
+fn bad_ground_outside(from: F64, until: F64) -> Vec2? {
+  ground = endlessly_high_outside(from, until, _)
+  _ = move_footprint(stroll(level), 2, 5, vec2(0.81, 0.15), ground) catch BadGround(bad) {
+    return bad.at
+  }
+
+  none
+}
+
+test "a move also fails if the height at a footprint next to it isn't finite, but no further off" {
+  expect bad_ground_outside(-1.0, 0.9) is some(at) and (at - vec2(0.92, 0.14)).length() < 1e-9
+  expect bad_ground_outside(0.7, 3.0) is some(at) and (at - vec2(0.68, 0.14)).length() < 1e-9
+  expect bad_ground_outside(-1.0, 1.0) is none
+}
+
 fn raised(_point: Vec2) -> F64? { 0.01 }
 
 fn floor_between(from: F64, until: F64, point: Vec2) -> F64? {
@@ -175,6 +195,18 @@ test "a moved foot has to be within reach for as long as it stands" {
 
   // This is a last footprint, so the foot stands until the end.
   expect refusal_of(plan, 1, 15, vec2(2.0, -0.14), level) == :out_of_reach(19.82s)
+}
+
+test "a step that lands after the body has stopped is judged by where the body stays" {
+  plan = walk(robot(), robot_motion(0.1, 7.4s), level)
+  expect plan.footfalls_of(2).size == 6 and plan.stop_time() == 7.4s
+  last = plan.footfalls_of(2)[5]
+  expect last.lift == 7.3s and last.land == 7.5s and is_near(last.to, vec3(0.74, 0.14, 0.0))
+
+  moved = move_footprint(plan, 2, 5, vec2(0.75, 0.15), level)
+  expect moved.foot_at(2, 7.5s + 1h) == vec3(0.75, 0.15, 0.0)
+  expect refusal_of(plan, 2, 5, vec2(0.89, 0.14), level) is some(problem)
+    and "{problem}" == "the foot would be out of reach by 7.5s"
 }
 
 test "a foot has to be able to swing to its moved footprint, and on from it" {

@@ -1,5 +1,5 @@
 // Motions that hold still for a while, in walks that give way.
-import footfalls { Creature, Ground, Leeway, Walk }
+import footfalls { Creature, Ground, Leeway, Vec2, Walk }
 
 import ./audit_leeway { audited_with_leeway }
 import ./generated { Anatomy, Land, Level, Route, creature_of, height_of, pose_on }
@@ -43,6 +43,16 @@ test "a quadruped doesn't stir until it's about to set off" {
   plan = paused(wary_quadruped(), 10s, 0.0, level)
   expect_still(plan, 0.0, 55.0)
   expect plan.halt is none
+}
+
+test "a quadruped whose motion ends with a pause takes no step in it, and ends upright" {
+  plan = audited_with_leeway(wary_quadruped(), 70s, (seconds, _) => {
+    robot_at(0.1 * min(seconds, 10.0))
+  }, level, roomy)
+
+  expect plan.footfalls().size == 29 and plan.footfalls().last()?.lift == 9.83s
+  expect plan.stop_time() == 70.07s and plan.halt is none
+  expect plan.lean_at(plan.stop_time()) == Vec2.zero()
 }
 
 // A pause may come first or last, and there may be two of them.
