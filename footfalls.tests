@@ -1,18 +1,21 @@
 // A finished walk doesn't show the attempt that got stuck, so this looks at one as it was then.
-import ./tests/generated { Anatomy, Level, Route, creature_of, pose_on }
-import ./tests/geometry { is_surely_supported, placed }
+import ./tests/fixtures/dash { Dash }
+import ./tests/fixtures/oddities { Anatomy, Wander }
+import ./tests/fixtures/ranges { Level }
 import ./tests/fixtures/zoo { level }
+import ./tests/geometry { is_surely_supported, placed }
 
-fn poses_at(route: Route, count: Int, time: Duration) -> List<Pose> {
-  List.filled_by(count, segment => pose_on(route, time.float_seconds().powi(3), segment))
+// The body holds still once the dash is over.
+fn poses_at(dash: Dash, time: Duration) -> List<Pose> {
+  seconds = min(time, dash.duration).float_seconds()
+  List.filled_by(dash.segment_count, segment => dash.pose_at(seconds, segment))
 }
 
-// The body goes faster and faster over level ground.
-fn expect_true_obstacle(anatomy: Anatomy, route: Route) {
-  walker = creature_of(anatomy)
-  count = anatomy.joints + 1
-  tick = 20ms + 10ms * route.tick
-  path = Motion.segmented(count, 3s, (seconds, part) => pose_on(route, seconds.powi(3), part), tick)
+fn expect_true_obstacle(anatomy: Anatomy, wander: Wander) {
+  dash = Dash.gradual(anatomy, wander, none)
+  walker = dash.creature
+  tick = dash.tick
+  path = dash.motion()
   body = Body.new(walker, path)
   var timeline = Timeline.new(planner.first_stance(body, level), walker.waits)
   stuck = planner.advance(edit timeline, body, 0, level)
@@ -22,7 +25,7 @@ fn expect_true_obstacle(anatomy: Anatomy, route: Route) {
   course = Course.on_time(path, none)
   attempt = Walk { creature: walker, timeline, course, halt: none, gaits: [] }
   now = tick * stuck
-  next = poses_at(route, count, min(now + tick, 3s))
+  next = poses_at(dash, now + tick)
   stretched = List.filled_by(walker.legs.size, leg => leg).filter(leg => {
     hip = placed(next[walker.legs[leg].segment], walker.legs[leg].hip)
     (attempt.foot_at(leg, now + tick) - hip).length() > walker.legs[leg].reach
@@ -32,7 +35,7 @@ fn expect_true_obstacle(anatomy: Anatomy, route: Route) {
   match cause {
     :off_balance => {
       expect stretched.is_empty()
-      expect [poses_at(route, count, now), next].any(
+      expect [poses_at(dash, now), next].any(
         poses => not is_surely_supported(walker, attempt, poses, now)
       )
     }
@@ -48,13 +51,7 @@ fn expect_true_obstacle(anatomy: Anatomy, route: Route) {
       expect stretched.has(leg)
       expect last_swing.any(
         time => List.filled_by(body.swing_ticks + 1, on => time + tick * on).any(later => {
-          not is_surely_supported(
-            walker,
-            attempt,
-            poses_at(route, count, min(later, 3s)),
-            time,
-            without: leg,
-          )
+          not is_surely_supported(walker, attempt, poses_at(dash, later), time, without: leg)
         })
       )
     }
@@ -62,9 +59,9 @@ fn expect_true_obstacle(anatomy: Anatomy, route: Route) {
   }
 }
 
-test "what's said to have held a leg back really did" (anatomy: Anatomy, route: Route) {
+test "what's said to have held a leg back really did" (anatomy: Anatomy, wander: Wander) {
   set_time_limit(120s)
-  expect_true_obstacle(anatomy, route)
+  expect_true_obstacle(anatomy, wander)
 }
 
 test "a leg that can't keep up with a spin isn't blamed for another that's stuck" {
@@ -80,7 +77,7 @@ test "a leg that can't keep up with a spin isn't blamed for another that's stuck
       joints: 0,
       center: [0, 0, 0],
     },
-    Route { speed: 0, turn: 4, sway: 1, bob: 0, bend: 0, tick: 2, length: 0 },
+    Wander { speed: 0, turn: 4, sway: 1, bob: 0, bend: 0, tick: 2, length: 0 },
   )
 }
 
@@ -98,6 +95,6 @@ test "a center of mass that comes exactly to the edge of the feet may be said to
       joints: 0,
       center: [0, 0, 0],
     },
-    Route { speed: 2, turn: 0, sway: 0, bob: 1, bend: 0, tick: 1, length: 0 },
+    Wander { speed: 2, turn: 0, sway: 0, bob: 1, bend: 0, tick: 1, length: 0 },
   )
 }

@@ -4,8 +4,8 @@ import footfalls { Creature, Pose }
 import vectors { vec3 }
 
 import ./audit_leeway { audited_with_leeway }
-import ./geometry { is_supported, placed }
 import ./fixtures/zoo { level, quadruped, robot, roomy }
+import ./geometry { is_supported, placed }
 
 pub type Centimeters = Int where 0 <= it <= 6
 

@@ -4,42 +4,31 @@ import random
 import vectors { vec3 }
 
 import ./audit_leeway { audited_with_leeway }
-import ./generated {
-  Anatomy, Land, Level, Route, anatomy_from, creature_of, height_of, pose_on, route_from,
-}
+import ./fixtures/dash { Dash }
+import ./fixtures/oddities { Anatomy, Land, Slack, Wander, anatomy_from, leeway_of, wander_from }
+import ./fixtures/ranges { Level }
 
-pub data Slack { delay: Level, easing: Level, lean: Level, lean_speed: Level? }
-
-pub fn leeway_of(slack: Slack) -> Leeway {
-  Leeway {
-    longest_delay: [0s, 15ms, 333ms, 3s, 1h][slack.delay],
-    easing_time: [0s, 70ms, 500ms, 3s, 1h][slack.easing],
-    greatest_lean: [0.0, 0.01, 0.1, 0.3, 5.0][slack.lean],
-    lean_speed: slack.lean_speed.map(speed => [0.01, 0.1, 0.5, 3.0, 1e9][speed]),
-  }
-}
-
-// The motion's length isn't always a whole number of ticks.
-fn audited_dash(anatomy: Anatomy, route: Route, land: Land?, leeway: Leeway) -> Walk {
+fn audited_dash(anatomy: Anatomy, wander: Wander, land: Land?, leeway: Leeway) -> Walk {
+  dash = Dash.sudden(anatomy, wander, land)
   audited_with_leeway(
-    creature_of(anatomy),
-    1500ms + 125ms * route.length,
-    (seconds, segment) => pose_on(route, 3 * seconds.powi(3), segment),
-    point => if land is some(rough) { height_of(rough, point) } else { 0.0 },
+    dash.creature,
+    dash.duration,
+    (seconds, segment) => dash.pose_at(seconds, segment),
+    point => dash.height_at(point),
     leeway,
-    tick: 20ms + 10ms * route.tick,
-    has_slivers: land is not none,
+    dash.tick,
+    dash.has_slivers(),
   )
 }
 
 test "any walk that gives way keeps the rules" (
   anatomy: Anatomy,
-  route: Route,
+  wander: Wander,
   land: Land?,
   slack: Slack,
 ) {
   set_time_limit(120s)
-  _ = audited_dash(anatomy, route, land, leeway_of(slack))
+  _ = audited_dash(anatomy, wander, land, leeway_of(slack))
 }
 
 test "a leg that was held back in the last beat before a halt isn't said to lack a foothold" {
@@ -56,7 +45,7 @@ test "a leg that was held back in the last beat before a halt isn't said to lack
       joints: 2,
       center: [1, 1, 1],
     },
-    Route { speed: 1, turn: 1, sway: 2, bob: 4, bend: 2, tick: 4, length: 2 },
+    Wander { speed: 1, turn: 1, sway: 2, bob: 4, bend: 2, tick: 4, length: 2 },
     none,
     Leeway { longest_delay: 3s, easing_time: 3s },
   )
@@ -77,7 +66,7 @@ test "a leg may halt a body by running out of reach at a corner between two tick
       joints: 0,
       center: [0, 0, 1],
     },
-    Route { speed: 0, turn: 3, sway: 1, bob: 3, bend: 0, tick: 1, length: 3 },
+    Wander { speed: 0, turn: 3, sway: 1, bob: 3, bend: 0, tick: 1, length: 3 },
     none,
     Leeway { longest_delay: 333ms, easing_time: 0s, greatest_lean: 0.3 },
   )
@@ -91,10 +80,10 @@ test "most odd creatures get to the end of a dash if they may give way" {
   set_time_limit(120s)
   var rng = random.new(1), hurried = 0, finished = 0
   for _ in 0..100 {
-    (anatomy, route) = (anatomy_from(edit rng), route_from(edit rng))
+    (anatomy, wander) = (anatomy_from(edit rng), wander_from(edit rng))
     leeway = Leeway { longest_delay: 1m, greatest_lean: 0.3 }
-    if audited_dash(anatomy, route, none, Leeway {}).halt is none { hurried += 1 }
-    if audited_dash(anatomy, route, none, leeway).halt is none { finished += 1 }
+    if audited_dash(anatomy, wander, none, Leeway {}).halt is none { hurried += 1 }
+    if audited_dash(anatomy, wander, none, leeway).halt is none { finished += 1 }
   }
 
   expect hurried < 40 and finished >= 98

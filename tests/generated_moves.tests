@@ -7,11 +7,12 @@ import random
 
 import ./audit_move { Move, Setting, audited_move }
 import ./corners { Centimeters, zigzag }
-import ./generated { Anatomy, Land, Route, Swerve, anatomy_from, creature_of, pose_on, route_from }
-import ./generated_leeway { Slack, leeway_of }
+import ./fixtures/dash { Dash }
+import ./fixtures/oddities { Anatomy, Land, Slack, Wander, anatomy_from, leeway_of, wander_from }
+import ./fixtures/ranges { Swerve }
+import ./fixtures/zoo { level, quadruped, robot, robot_motion, roomy }
 import ./geometry { is_supported, placed }
 import ./kerbs { Digits, Hazard, Turn, corner_of, direction }
-import ./fixtures/zoo { level, quadruped, robot, robot_motion, roomy }
 
 type Tenths = Int where 0 <= it <= 10
 
@@ -40,46 +41,39 @@ fn expect_idle_moves(creature: Creature, plan: Walk, ground: Ground) {
   }
 }
 
-fn ground_of(land: Land?, point: Vec2) -> F64? {
-  if land is some(rough) { generated.height_of(rough, point) } else { 0.0 }
+fn walk_of(dash: Dash, leeway: Leeway) -> Walk {
+  walk_with_leeway(dash.creature, dash.motion(), point => dash.height_at(point), leeway)
 }
 
-// The body goes faster and faster, so it mostly halts or gives way.
-fn dash(anatomy: Anatomy, route: Route, land: Land?, leeway: Leeway) -> (Setting, Walk) {
-  setting = Setting {
-    creature: creature_of(anatomy),
-    segments: anatomy.joints + 1,
-    tick: 20ms + 10ms * route.tick,
-    has_slivers: land is not none,
+fn setting_of(dash: Dash) -> Setting {
+  Setting {
+    creature: dash.creature,
+    segments: dash.segment_count,
+    tick: dash.tick,
+    has_slivers: dash.has_slivers(),
   }
-
-  motion = Motion.segmented(setting.segments, 1500ms + 125ms * route.length, (seconds, segment) => {
-    pose_on(route, 3 * seconds.powi(3), segment)
-  }, setting.tick)
-
-  (setting, walk_with_leeway(setting.creature, motion, x => ground_of(land, x), leeway))
 }
 
 test "any moves keep the rules or are truly refused, and one to the same place changes nothing" (
   anatomy: Anatomy,
-  route: Route,
+  wander: Wander,
   land: Land?,
   slack: Slack?,
   nudges: [Nudge; 4],
 ) {
   set_time_limit(120s)
-  (setting, planned) = dash(anatomy, route, land, slack.map(leeway_of) else Leeway {})
-  ground = ground_of(land, _)
-  var plan = planned
+  dash = Dash.sudden(anatomy, wander, land)
+  ground = Dash.height_at(dash, _)
+  var plan = walk_of(dash, slack.map(leeway_of) else Leeway {})
   for nudge in nudges {
     move = move_of(nudge, plan, 1.0) else return
-    moved = audited_move(setting, plan, move, ground) else continue
+    moved = audited_move(setting_of(dash), plan, move, ground) else continue
     from = plan.footfalls_of(move.leg)[move.step].to.xy()
     expect move_footprint(moved, move.leg, move.step, from, ground).footfalls() == plan.footfalls()
     plan = moved
   }
 
-  expect_idle_moves(setting.creature, plan, ground)
+  expect_idle_moves(dash.creature, plan, ground)
 }
 
 // The floor is lower, higher or missing on one side of a line, but not at the point itself.
@@ -114,11 +108,12 @@ test "most small moves are made" {
   set_time_limit(120s)
   var rng = random.new(1), tried = 0, made = 0
   while tried < 100 {
-    (setting, plan) = dash(anatomy_from(edit rng), route_from(edit rng), none, Leeway {})
+    dash = Dash.sudden(anatomy_from(edit rng), wander_from(edit rng), none)
+    plan = walk_of(dash, Leeway {})
     nudge = Nudge { step: u8(rng.below(256)), turn: rng.below(24), length: 1 }
     move = move_of(nudge, plan, 0.5) else continue
     tried += 1
-    if audited_move(setting, plan, move, level) is not none { made += 1 }
+    if audited_move(setting_of(dash), plan, move, level) is not none { made += 1 }
   }
 
   expect made >= 90

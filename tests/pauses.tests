@@ -2,8 +2,9 @@
 import footfalls { Creature, Ground, Leeway, Vec2, Walk }
 
 import ./audit_leeway { audited_with_leeway }
-import ./generated { Anatomy, Land, Level, Route, creature_of, height_of, pose_on }
-import ./generated_leeway { Slack, leeway_of }
+import ./fixtures/dash { Dash }
+import ./fixtures/oddities { Anatomy, Land, Slack, Wander, leeway_of }
+import ./fixtures/ranges { Level }
 import ./fixtures/zoo { cliff, ditch, level, quadruped, robot, robot_at, roomy, wary_quadruped }
 
 // The body goes at 0.1 m/s for `length` in all, and holds still for a minute from `start`.
@@ -103,19 +104,20 @@ test "a quadruped rests in any pause around a ditch" (
 
 test "any creature rests in any pause in a dash" (
   anatomy: Anatomy,
-  route: Route,
+  wander: Wander,
   land: Land?,
   slack: Slack,
   pause: Pause,
 ) {
   set_time_limit(120s)
+  dash = Dash.sudden(anatomy, wander, land)
   _ = audited_with_leeway(
-    creature_of(anatomy),
+    dash.creature,
     duration_of([pause], 1.5),
-    (seconds, segment) => pose_on(route, 3 * time_moved([pause], 1.5, seconds).powi(3), segment),
-    point => if land is some(rough) { height_of(rough, point) } else { 0.0 },
+    (seconds, segment) => dash.pose_at(time_moved([pause], 1.5, seconds), segment),
+    point => dash.height_at(point),
     leeway_of(slack),
-    tick: 40ms + 10ms * route.tick,
-    has_slivers: land is not none,
+    dash.tick + 20ms,
+    dash.has_slivers(),
   )
 }

@@ -2,7 +2,7 @@
 import footfalls { Creature, Leeway, Motion, walk_with_leeway }
 
 import ./audit_leeway { audited_with_leeway }
-import ./generated { Level }
+import ./fixtures/ranges { Level }
 import ./fixtures/zoo { cliff, level, quadruped, robot, robot_at, roomy, wary_quadruped }
 
 const year = 24h * 365

@@ -2,7 +2,7 @@
 import footfalls { Creature, Leeway, Motion, walk_with_leeway }
 
 import ./audit_leeway { audited_with_leeway }
-import ./generated { Level }
+import ./fixtures/ranges { Level }
 import ./fixtures/zoo { eased, level, patient, quadruped, robot, robot_at, robot_leg, roomy }
 
 // The robot's legs, in pairs that are 0.16 apart.

@@ -3,8 +3,8 @@
 import footfalls { Creature, Motion, Vec2, walk }
 
 import ./audit { audited }
-import ./kerbs { Stroll, creature_of, direction, pose_on }
 import ./fixtures/zoo { robot, robot_at }
+import ./kerbs { Stroll, creature_of, direction, pose_on }
 
 fn wall(height: F64, point: Vec2) -> F64? {
   if 1.0 < point.x < 1.03 { height } else { 0.0 }
