@@ -1,6 +1,7 @@
 import vectors { vec3 }
 
 import ./track { Footfall }
+import /tests/fixtures/ranges { Pairs }
 import /tests/fixtures/zoo { with_pairs }
 
 // The phases are left and then right, for each pair from the head to the tail.
@@ -84,7 +85,6 @@ test "one cycle in which the legs aren't together costs a gait its name" {
   expect name_of_lifts(lifts) == :unnamed
 }
 
-type Pairs = Int where 1 <= it <= 4
 type Swings = Int where -2 <= it <= 2
 
 // A round of steps runs along each side, with `along` swings from each leg to the next, but one leg

@@ -7,7 +7,7 @@ import vectors { vec2 }
 import ./geometry { is_surely_supported, placed }
 
 // What the body was doing around a halt.
-data Scene {
+data Surroundings {
   // The ticks of the last two swings, up to and with the halt.
   before: List<Duration>,
   // Each segment's pose at the halt, and at the ticks of the next two swings had the body gone on.
@@ -53,7 +53,7 @@ pub fn expect_true_obstacle(
   // may be a little way ahead.
   swing_ticks = creature.swing_time.round_up(tick) / tick
   span = 2 * swing_ticks + 1
-  scene = Scene {
+  around = Surroundings {
     before: List.filled_by(span, count => max(halt.time - tick * count, 0s)),
     ahead: List.filled_by(span + 1, count => poses_at(halt.time + tick * count)),
     corners,
@@ -61,18 +61,18 @@ pub fn expect_true_obstacle(
 
   match halt.obstacle {
     :no_foothold(leg) => {
-      expect lacks_ground(creature, plan, scene, leg, ground)
-        or is_outrun(creature, scene, leg, swing_ticks)
+      expect lacks_ground(creature, plan, around, leg, ground)
+        or is_outrun(creature, around, leg, swing_ticks)
     }
     :kept_waiting(leg) => {
-      expect runs_out_of_reach(creature, plan, scene, leg)
+      expect runs_out_of_reach(creature, plan, around, leg)
       expect creature.waits.any(((a, b)) => a == leg or b == leg)
     }
     :needed_for_support(leg) => {
-      expect runs_out_of_reach(creature, plan, scene, leg) and creature.support != :feet_down(0)
+      expect runs_out_of_reach(creature, plan, around, leg) and creature.support != :feet_down(0)
     }
     :off_balance => {
-      expect creature.support is :balanced(_) and would_fall(creature, plan, scene)
+      expect creature.support is :balanced(_) and would_fall(creature, plan, around)
     }
   }
 }
@@ -81,37 +81,45 @@ fn hip_of(creature: Creature, leg: Int, poses: [Pose]) -> Vec3 {
   placed(poses[creature.legs[leg].segment], creature.legs[leg].hip)
 }
 
-fn runs_out_of_reach(creature: Creature, plan: Walk, scene: Scene, leg: Int) -> Bool {
-  scene.before.any(
-    time => not plan.is_up(leg, time) and (scene.ahead + scene.corners).any(poses => {
+fn runs_out_of_reach(creature: Creature, plan: Walk, around: Surroundings, leg: Int) -> Bool {
+  around.before.any(
+    time => not plan.is_up(leg, time) and (around.ahead + around.corners).any(poses => {
       (plan.foot_at(leg, time) - hip_of(creature, leg, poses)).length() > creature.legs[leg].reach
     })
   )
 }
 
-fn would_fall(creature: Creature, plan: Walk, scene: Scene) -> Bool {
-  scene.before.any(time => {
-    (scene.ahead + scene.corners).any(poses => not is_surely_supported(creature, plan, poses, time))
+fn would_fall(creature: Creature, plan: Walk, around: Surroundings) -> Bool {
+  around.before.any(time => {
+    (around.ahead + around.corners).any(
+      poses => not is_surely_supported(creature, plan, poses, time)
+    )
   })
 }
 
 // A leg can't lack ground if there's a level floor all around it, and its hip is well down.
-fn lacks_ground(creature: Creature, plan: Walk, scene: Scene, leg: Int, ground: Ground) -> Bool {
+fn lacks_ground(
+  creature: Creature,
+  plan: Walk,
+  around: Surroundings,
+  leg: Int,
+  ground: Ground,
+) -> Bool {
   reach = creature.legs[leg].reach
-  floor = plan.foot_at(leg, scene.before[0]).z
+  floor = plan.foot_at(leg, around.before[0]).z
   spiral = List.filled_by(400, count => {
     vec2((2.4 * F64(count)).cos(), (2.4 * F64(count)).sin()) * (reach * (F64(count) / 399).sqrt())
   })
 
-  scene.ahead.any(poses => {
+  around.ahead.any(poses => {
     hip = hip_of(creature, leg, poses)
     (hip.z - floor).abs() > 0.9 * reach or spiral.any(offset => ground(hip.xy() + offset) != floor)
   })
 }
 
 // Ground is no use to a leg whose hip would go further in one swing than the leg is long.
-fn is_outrun(creature: Creature, scene: Scene, leg: Int, swing_ticks: Int) -> Bool {
-  hips = scene.ahead.map(poses => hip_of(creature, leg, poses))
+fn is_outrun(creature: Creature, around: Surroundings, leg: Int, swing_ticks: Int) -> Bool {
+  hips = around.ahead.map(poses => hip_of(creature, leg, poses))
   List
     .filled_by(hips.size - 1, at => (hips[at + 1] - hips[at]).length())
     .any(move => move * F64(swing_ticks) > creature.legs[leg].reach)

@@ -1,25 +1,17 @@
 // A body that's late passes its motion's samples between ticks. If the route bends at one, the body
 // doesn't move straight from tick to tick, and the rules have to hold all the same.
-import footfalls { Creature, Pose }
-import vectors { vec3 }
+import footfalls { Creature }
 
 import ./audit_leeway { audited_with_leeway }
-import ./fixtures/zoo { level, quadruped, robot, roomy }
+import ./fixtures/ranges { Notch }
+import ./fixtures/zoo { level, quadruped, robot, roomy, zigzag }
 import ./geometry { is_supported, placed }
-
-pub type Centimeters = Int where 0 <= it <= 6
-
-// The body never turns, and it's on the other side of its way at each sample.
-pub fn zigzag(seconds: F64, speed: F64, width: F64) -> Pose {
-  side = (seconds * 10).round() % 2.0
-  Pose { position: vec3(speed * seconds, width * side, 0.1) }
-}
 
 test "reach and support hold between ticks, in the poses that a walk gives" (
   is_hexapod: Bool,
-  speed: Centimeters,
-  width: Centimeters,
-  margin: Centimeters,
+  speed: Notch,
+  width: Notch,
+  margin: Notch,
 ) {
   set_time_limit(120s)
   legs = if is_hexapod { robot() } else { quadruped() }

@@ -6,15 +6,12 @@ import footfalls {
 import random
 
 import ./audit_move { Move, Setting, audited_move }
-import ./corners { Centimeters, zigzag }
 import ./fixtures/dash { Dash }
+import ./fixtures/hazards { Hazard, MissDigits, corner_of, height_of }
 import ./fixtures/oddities { Anatomy, Land, Slack, Wander, anatomy_from, leeway_of, wander_from }
-import ./fixtures/ranges { Swerve }
-import ./fixtures/zoo { level, quadruped, robot, robot_motion, roomy }
+import ./fixtures/ranges { Notch, Swerve, Tenths, Turn, direction }
+import ./fixtures/zoo { level, quadruped, robot, robot_motion, roomy, zigzag }
 import ./geometry { is_supported, placed }
-import ./kerbs { Digits, Hazard, Turn, corner_of, direction }
-
-type Tenths = Int where 0 <= it <= 10
 
 // The steps are counted from the end, so that those around a halt are often picked.
 data Nudge { step: u8, turn: Turn, length: Tenths }
@@ -119,7 +116,7 @@ test "most small moves are made" {
   expect made >= 90
 }
 
-fn expect_sound_at_corners(is_hexapod: Bool, speed: Centimeters, width: Centimeters, nudge: Nudge) {
+fn expect_sound_at_corners(is_hexapod: Bool, speed: Notch, width: Notch, nudge: Nudge) {
   creature = if is_hexapod { robot() } else { quadruped() }
   motion = Motion.rigid(2s, seconds => zigzag(seconds, 0.2 * F64(speed), 0.02 * F64(width)), 100ms)
   var plan = walk_with_leeway(creature, motion, level, roomy)
@@ -143,8 +140,8 @@ fn expect_sound_at_corners(is_hexapod: Bool, speed: Centimeters, width: Centimet
 
 test "a moved foot keeps reach and support where a late body turns a corner between ticks" (
   is_hexapod: Bool,
-  speed: Centimeters,
-  width: Centimeters,
+  speed: Notch,
+  width: Notch,
   nudge: Nudge,
 ) {
   set_time_limit(120s)
@@ -161,12 +158,12 @@ type Spot = at_corner | on_last_footprint | on_next_footprint
 test "a foot clears a kerb, stairs, block or ramp, even if it's moved to the very edge" (
   hazard: Hazard,
   spot: Spot,
-  miss: (Turn, Digits)?,
+  miss: (Turn, MissDigits)?,
 ) {
   set_time_limit(120s)
   motion = robot_motion(0.1, 4s)
   corner = corner_of(hazard, walk(robot(), motion, level).footfalls())
-  ground = kerbs.height_of(hazard, corner, _)
+  ground = height_of(hazard, corner, _)
   plan = walk(robot(), motion, ground)
   step = plan.footfalls().min_by(step => (step.to.xy() - corner).length()) else panic("it walks")
   var move = move_to(plan, step, corner)

@@ -4,7 +4,7 @@ import footfalls { Creature, Ground, Leeway, Vec2, Walk }
 import ./audit_leeway { audited_with_leeway }
 import ./fixtures/dash { Dash }
 import ./fixtures/oddities { Anatomy, Land, Slack, Wander, leeway_of }
-import ./fixtures/ranges { Level }
+import ./fixtures/ranges { Level, Tenths }
 import ./fixtures/zoo { cliff, ditch, level, quadruped, robot, robot_at, roomy, wary_quadruped }
 
 // The body goes at 0.1 m/s for `length` in all, and holds still for a minute from `start`.
@@ -57,7 +57,6 @@ test "a quadruped whose motion ends with a pause takes no step in it, and ends u
 }
 
 // A pause may come first or last, and there may be two of them.
-type Tenths = Int where 0 <= it <= 10
 data Pause { start: Tenths, length: Level }
 
 fn seconds_of(pause: Pause) -> F64 { [0.3, 1.0, 4.0, 9.0, 20.0][pause.length] }

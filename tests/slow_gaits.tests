@@ -3,6 +3,7 @@
 import footfalls { Creature, GaitKind, Leg, Motion, Support, walk }
 
 import ./audit { audited }
+import ./fixtures/ranges { Pairs }
 import ./fixtures/zoo { level, quadruped, robot, robot_at, robot_leg }
 
 // The name that all of a steady walk's gaits have.
@@ -41,7 +42,6 @@ test "a slow pace and a slow hop keep their names" {
   expect name_at(Creature { ..quadruped(), support: :feet_down(0), waits: [] }, 0.02) == :hop
 }
 
-type Pairs = Int where 1 <= it <= 4
 type Slowness = Int where 0 <= it <= 5
 
 // `dropped` takes away some of the usual waits, and `added` makes other legs wait.
@@ -61,11 +61,11 @@ fn creature_with(habits: Habits) -> Creature {
 
 test "legs that are said to step together do, at any speed" (habits: Habits, slowness: Slowness) {
   set_time_limit(120s)
-  stretch = 2.pow(slowness)
+  slowdown = 2.pow(slowness)
   _ = audited(
     creature_with(habits),
-    3s * stretch,
-    (seconds, _) => robot_at(0.25 * seconds / F64(stretch)),
+    3s * slowdown,
+    (seconds, _) => robot_at(0.25 * seconds / F64(slowdown)),
     level,
     tick: 50ms,
   )

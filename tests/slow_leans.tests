@@ -31,11 +31,11 @@ test "a quadruped that can't do without such a lean halts" {
   expect plan.halt is not none and plan.stop_time() < 1h
 }
 
-type Digits = Int where 0 <= it <= 15
+type LeanDigits = Int where 0 <= it <= 15
 
 // Every tick costs time and memory, so a body may only be late by a few leans of an hour each.
 test "however slow the lean and long the delay, a short motion gets a walk of a few hours at most" (
-  digits: Digits,
+  digits: LeanDigits,
   delay: Level,
   margin: Level,
   easing: Level,

@@ -50,12 +50,12 @@ test "an octopod in a steady run slows down for a ditch" {
 data Runner { pairs: Level, keeps_balance: Bool, stride: Level, swing: Level }
 
 // The speed grows evenly, or else holds near the top until a last burst.
-data Run { length: Level, is_steady: Bool, speed: Level }
+data Sprint { length: Level, is_steady: Bool, speed: Level }
 
 // Any of these creatures can walk on a bare floor if it's slow enough, so none may halt.
 test "a creature that may slow down gets to the end of any run on a bare floor" (
   runner: Runner,
-  run: Run,
+  sprint: Sprint,
   easing: Level,
 ) {
   set_time_limit(120s)
@@ -68,14 +68,14 @@ test "a creature that may slow down gets to the end of any run on a bare floor" 
   }
 
   // The legs can cover about 0.2 in a swing, and the run is measured in swings.
-  length = 60 + 30 * run.length
-  pace = 0.16 + 0.02 * F64(run.speed)
+  length = 60 + 30 * sprint.length
+  speed = 0.16 + 0.02 * F64(sprint.speed)
   motion = Motion.rigid(creature.swing_time * length, seconds => {
     swings = seconds / creature.swing_time.float_seconds()
     burst = max(swings - F64(length - 10), 0.0)
     robot_at(
-      pace
-        * if run.is_steady {
+      speed
+        * if sprint.is_steady {
           5 * eased(swings / 5) + burst
         } else {
           0.75 * swings * swings / F64(length)

@@ -3,8 +3,9 @@
 import footfalls { Creature, Motion, Vec2, walk }
 
 import ./audit { audited }
+import ./fixtures/ranges { direction }
+import ./fixtures/stroll { Stroll, creature_of, pose_on }
 import ./fixtures/zoo { robot, robot_at }
-import ./kerbs { Stroll, creature_of, direction, pose_on }
 
 fn wall(height: F64, point: Vec2) -> F64? {
   if 1.0 < point.x < 1.03 { height } else { 0.0 }
@@ -39,18 +40,18 @@ test "a robot that's stopped by a wall is told that a leg has no foothold" {
 
 type Centimeters = Int where 10 <= it <= 40
 type Ticks = Int where 1 <= it <= 8
-type Pace = Int where 1 <= it <= 4
+type ApproachSpeed = Int where 1 <= it <= 4
 
 test "a walk up to any wall keeps the rules, however few ticks a swing takes" (
   height: Centimeters,
   swing: Ticks,
-  pace: Pace,
+  speed: ApproachSpeed,
 ) {
   set_time_limit(120s)
   _ = audited(
     robot(),
-    16s / pace,
-    (seconds, _) => robot_at(0.08 * F64(pace) * seconds),
+    16s / speed,
+    (seconds, _) => robot_at(0.08 * F64(speed) * seconds),
     point => wall(0.01 * F64(height), point),
     tick: 200ms / swing,
   )
@@ -88,7 +89,7 @@ test "whatever bars the way is blamed for the halt just as a cliff would be" (
   creature = creature_of(stroll)
   motion = Motion.segmented(
     (creature.legs.map(leg => leg.segment).max() else 0) + 1,
-    1s + 20s / stroll.pace,
+    1s + 20s / stroll.speed,
     (seconds, segment) => pose_on(stroll, seconds, segment),
     40ms,
   )
