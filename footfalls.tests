@@ -1,9 +1,9 @@
 // A finished walk doesn't show the attempt that got stuck, so this looks at one as it was then.
+import ./tests/audits/geometry { is_surely_supported, placed }
 import ./tests/fixtures/dash { Dash }
 import ./tests/fixtures/oddities { Anatomy, Wander }
 import ./tests/fixtures/ranges { Level }
 import ./tests/fixtures/zoo { level }
-import ./tests/geometry { is_surely_supported, placed }
 
 // The body holds still once the dash is over.
 fn poses_at(dash: Dash, time: Duration) -> List<Pose> {

@@ -1,7 +1,7 @@
 import math { pi }
 import vectors { vec3 }
 
-import /tests/geometry { placed }
+import /tests/audits/geometry { placed }
 
 fn is_near(a: Vec3, b: Vec3) -> Bool { (a - b).length() < 1e-12 }
 

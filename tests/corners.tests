@@ -2,10 +2,10 @@
 // doesn't move straight from tick to tick, and the rules have to hold all the same.
 import footfalls { Creature }
 
-import ./audit_leeway { audited_with_leeway }
+import ./audits/geometry { is_supported, placed }
+import ./audits/leeway_audit { audited_with_leeway }
 import ./fixtures/ranges { Notch }
 import ./fixtures/zoo { level, quadruped, robot, roomy, zigzag }
-import ./geometry { is_supported, placed }
 
 test "reach and support hold between ticks, in the poses that a walk gives" (
   is_hexapod: Bool,

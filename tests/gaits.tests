@@ -1,7 +1,7 @@
 import footfalls { Creature, GaitKind, Leg, Pose, Walk }
 import vectors { vec2, vec3 }
 
-import ./audit { audited }
+import ./audits/walk_audit { audited }
 import ./fixtures/zoo {
   biped, centipede, eased, heading_east, level, ride_height, robot_at, with_pairs,
 }

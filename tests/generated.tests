@@ -3,7 +3,7 @@ import footfalls { Creature, Leg, Motion, Pose, Walk, walk }
 import random
 import vectors { vec3 }
 
-import ./audit { audited }
+import ./audits/walk_audit { audited }
 import ./fixtures/dash { Dash }
 import ./fixtures/oddities {
   Anatomy, Land, Wander, anatomy_from, creature_of, height_of, pose_on, tick_of, wander_from,

@@ -3,7 +3,7 @@ import footfalls { Creature, Leeway, Leg, Motion, Pose, Walk, walk_with_leeway }
 import random
 import vectors { vec3 }
 
-import ./audit_leeway { audited_with_leeway }
+import ./audits/leeway_audit { audited_with_leeway }
 import ./fixtures/dash { Dash }
 import ./fixtures/oddities { Anatomy, Land, Slack, Wander, anatomy_from, leeway_of, wander_from }
 import ./fixtures/ranges { Level }

@@ -5,13 +5,13 @@ import footfalls {
 }
 import random
 
-import ./audit_move { Move, Setting, audited_move }
+import ./audits/geometry { is_supported, placed }
+import ./audits/move_audit { Move, Setting, audited_move }
 import ./fixtures/dash { Dash }
 import ./fixtures/hazards { Hazard, MissDigits, corner_of, height_of }
 import ./fixtures/oddities { Anatomy, Land, Slack, Wander, anatomy_from, leeway_of, wander_from }
 import ./fixtures/ranges { Notch, Swerve, Tenths, Turn, direction }
 import ./fixtures/zoo { level, quadruped, robot, robot_motion, roomy, zigzag }
-import ./geometry { is_supported, placed }
 
 // The steps are counted from the end, so that those around a halt are often picked.
 data Nudge { step: u8, turn: Turn, length: Tenths }

@@ -6,7 +6,7 @@ import footfalls {
 import random
 import vectors { vec3 }
 
-import ./audit_leeway { audited_with_leeway }
+import ./audits/leeway_audit { audited_with_leeway }
 import ./fixtures/zoo {
   centipede, cliff, ditch, eased, heading_east, level, patient, quadruped, robot, robot_at,
   robot_motion, roomy, wary_quadruped,

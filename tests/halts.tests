@@ -1,7 +1,7 @@
 import footfalls { BadGround, CannotStand, Creature, CreatureProblem, Motion, Pose, Vec2, walk }
 import vectors { vec3 }
 
-import ./audit { audited }
+import ./audits/walk_audit { audited }
 import ./fixtures/zoo { biped, eased, heading_east, level, straight, with_pairs }
 
 fn cliff(point: Vec2) -> F64? {

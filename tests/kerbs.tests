@@ -1,6 +1,6 @@
 import footfalls { Creature, Ground, Vec2, walk }
 
-import ./audit { audited, graze }
+import ./audits/walk_audit { audited, graze }
 import ./fixtures/hazards { Hazard, corner_of, height_of }
 import ./fixtures/ranges { Height }
 import ./fixtures/stroll { Stroll, creature_of, pose_on }

@@ -1,7 +1,7 @@
 // Motions that hold still for a while, in walks that give way.
 import footfalls { Creature, Ground, Leeway, Vec2, Walk }
 
-import ./audit_leeway { audited_with_leeway }
+import ./audits/leeway_audit { audited_with_leeway }
 import ./fixtures/dash { Dash }
 import ./fixtures/oddities { Anatomy, Land, Slack, Wander, leeway_of }
 import ./fixtures/ranges { Level, Tenths }

@@ -2,7 +2,7 @@
 // nearly the same phase.
 import footfalls { Creature, GaitKind, Leg, Motion, Support, walk }
 
-import ./audit { audited }
+import ./audits/walk_audit { audited }
 import ./fixtures/ranges { Pairs }
 import ./fixtures/zoo { level, quadruped, robot, robot_at, robot_leg }
 

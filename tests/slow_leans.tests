@@ -1,7 +1,7 @@
 // Bodies that are very slow to lean, and may take as long as they like.
 import footfalls { Creature, Leeway, Motion, walk_with_leeway }
 
-import ./audit_leeway { audited_with_leeway }
+import ./audits/leeway_audit { audited_with_leeway }
 import ./fixtures/ranges { Level }
 import ./fixtures/zoo { cliff, level, quadruped, robot, robot_at, roomy, wary_quadruped }
 

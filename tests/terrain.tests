@@ -1,7 +1,7 @@
 import footfalls { Pose, Vec2 }
 import vectors { vec3 }
 
-import ./audit { audited }
+import ./audits/walk_audit { audited }
 import ./fixtures/zoo { biped, eased, heading_east, level, ride_height, with_pairs }
 
 test "a hexapod can set off at full speed" {

@@ -1,7 +1,7 @@
 // Creatures that have run near their top speed for a while before they have to give way.
 import footfalls { Creature, Leeway, Motion, walk_with_leeway }
 
-import ./audit_leeway { audited_with_leeway }
+import ./audits/leeway_audit { audited_with_leeway }
 import ./fixtures/ranges { Level }
 import ./fixtures/zoo { eased, level, patient, quadruped, robot, robot_at, robot_leg, roomy }
 

@@ -2,7 +2,7 @@
 // foot to get there.
 import footfalls { Creature, Motion, Vec2, walk }
 
-import ./audit { audited }
+import ./audits/walk_audit { audited }
 import ./fixtures/ranges { direction }
 import ./fixtures/stroll { Stroll, creature_of, pose_on }
 import ./fixtures/zoo { robot, robot_at }

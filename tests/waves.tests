@@ -1,7 +1,7 @@
 import footfalls { Creature, Pose, Walk }
 import vectors { vec3 }
 
-import ./audit { audited }
+import ./audits/walk_audit { audited }
 import ./fixtures/zoo { biped, heading_east, level, ride_height, with_pairs }
 
 // Expects each of the leader's steps to be followed after a delay, once the walk has settled.

@@ -4,8 +4,8 @@ import footfalls { Creature, Footfall, Gait, GaitKind, Ground, Motion, Pose, Vec
 import math { tau }
 import vectors { vec2 }
 
-import ./audit_halt { expect_true_halt }
 import ./geometry { is_supported, placed }
+import ./halt_audit { expect_true_halt }
 
 // The audit and the planner round differently, so their lengths may differ by this share.
 const rounding = 1e-12

@@ -1,9 +1,9 @@
 // Checks a move against the rules in NOTES.md, from what a caller can see.
 import footfalls { Creature, Footfall, Ground, MoveProblem, Vec2, Vec3, Walk, move_footprint }
 
-import ./audit { expect_sound }
-import ./audit_leeway { poses_of }
 import ./geometry { feet_down, is_surely_held_by, placed }
+import ./leeway_audit { poses_of }
+import ./walk_audit { expect_sound }
 
 // The audit finds a corner's time only to within a microsecond, so a foot that's within this share
 // of its reach may be judged either way.

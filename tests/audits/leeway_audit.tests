@@ -3,8 +3,8 @@ import footfalls {
   Creature, Ground, Leeway, Motion, Pose, Vec2, Vec3, Walk, walk, walk_with_leeway,
 }
 
-import ./audit { expect_sound }
-import ./audit_halt { expect_true_obstacle }
+import ./halt_audit { expect_true_obstacle }
+import ./walk_audit { expect_sound }
 
 // Moments are in seconds, so they and all that's worked out from them are rounded.
 const rounding = 1e-9
