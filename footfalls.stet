@@ -1,5 +1,9 @@
 // Plans the steps of a creature with any number of legs, from local rules about when a leg may
-// lift. Describe a `Creature`, sample its body's `Motion`, and call `walk`.
+// lift. Describe a `Creature`, sample its body's `Motion`, and give a test for solid ground. There
+// are three calls, and each returns a `Walk`:
+// - `walk` plans the steps for a body that keeps exactly to its motion.
+// - `walk_with_leeway` also lets the body slow down and lean, so that its legs can keep up.
+// - `move_footprint` moves one footprint of a walk, if every rule then still holds.
 
 pub module
 

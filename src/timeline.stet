@@ -104,10 +104,3 @@ pub spec fn is_in_order(steps: [Footfall]) -> Bool {
       or (steps[i - 1].lift == steps[i].lift and steps[i - 1].leg <= steps[i].leg)
   }
 }
-
-// Two legs that wait for each other are never up together.
-pub proof fn waiting_legs_take_turns(timeline: Timeline, a: Int, b: Int, time: Duration) {
-  require timeline.waits.has((a, b))
-
-  claim not (timeline.tracks[a].is_up(time) and timeline.tracks[b].is_up(time))
-}

@@ -189,11 +189,3 @@ pub proof fn rewinding_keeps_the_past(part: Track, whole: Track, cut: Duration, 
   claim identical(part.position_at(time), whole.position_at(time))
   claim time == cut or part.is_up(time) == whole.is_up(time)
 }
-
-// A planted foot never moves: it's in the same place at any two times with no swing between them.
-pub proof fn planted_foot_never_moves(track: Track, earlier: Duration, later: Duration) {
-  require earlier <= later
-  require every step in track.steps { step.land <= earlier or later <= step.lift }
-
-  claim identical(track.position_at(earlier), track.position_at(later))
-}
