@@ -1,7 +1,8 @@
 // Moves one footprint of a finished walk, if every rule then still holds. The checks are the
 // planner's own, so a footprint can always be put where it already is.
+import ./arcs { is_swing, swing }
 import ./body { Body, is_held_up, is_in_reach }
-import ./footholds { Ground, height_at, is_solid, is_swing, swing }
+import ./footholds { Ground, height_at, is_solid }
 import ./motion { Vec2, Vec3 }
 import ./rules { are_in_reach, are_on_ground, are_on_ticks, are_supporting, planted_at }
 import ./timeline { Timeline, is_moved }

@@ -1,6 +1,7 @@
 // Goes through a motion tick by tick, and lifts each leg that wants to lift and safely can.
+import ./arcs { has_way_across, is_swing, swing }
 import ./body { Body, is_held_up, is_in_reach }
-import ./footholds { Ground, has_way_across, is_solid, is_swing, nearest_foothold, swing }
+import ./footholds { Ground, is_solid, nearest_foothold }
 import ./motion { Vec2, Vec3 }
 import ./rules {
   adding_keeps_sound, are_on_ground, can_reach_next, has_no_lift_after, is_sound,

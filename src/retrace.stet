@@ -1,7 +1,8 @@
 // Takes the steps that a search proposed, under the same checks as the local rules' own. So what's
 // proved of a walk that gives way doesn't depend on how it was found.
+import ./arcs { swing }
 import ./body { Body }
-import ./footholds { Ground, swing }
+import ./footholds { Ground }
 import ./motion { Vec3 }
 import ./planner { can_move_on }
 import ./rules {

@@ -1,9 +1,10 @@
 // What the planner keeps true of the tracks, however it chooses, rewinds and retries their steps.
 // The first four rules are what `walk` promises. `is_sound` is what holds along the way, and
 // there's a lemma for each thing that the planner does to the tracks or the body.
+import ./arcs { is_swing }
 import ./body { Body, is_held_up, is_in_reach }
 import ./creature { Creature }
-import ./footholds { Ground, is_solid, is_swing }
+import ./footholds { Ground, is_solid }
 import ./motion { Motion, Vec2 }
 import ./timeline { is_extended, is_rewound }
 import ./track { Footfall, Track, rewinding_keeps_the_past }
