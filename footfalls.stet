@@ -8,6 +8,7 @@
 pub module
 
 import ./src/allowance { is_allowed }
+import ./src/blame
 import ./src/body { Body, is_held_up, is_in_reach }
 import ./src/course { Course }
 import ./src/creature
@@ -41,7 +42,7 @@ pub type Footfall = track.Footfall
 pub type Gait = gait.Gait
 pub type GaitKind = gait.GaitKind
 pub type Halt = journey.Halt
-pub type Obstacle = planner.Obstacle
+pub type Obstacle = blame.Obstacle
 
 pub type MotionProblem = motion.MotionProblem
 pub type CreatureProblem = creature.CreatureProblem

@@ -21,7 +21,7 @@ fn expect_true_obstacle(anatomy: Anatomy, wander: Wander) {
   stuck = planner.advance(edit timeline, body, 0, level)
   if stuck == body.last_tick { return }
 
-  cause = planner.obstacle(timeline, body, stuck, level)
+  cause = blame.obstacle(timeline, body, stuck, level)
   course = Course.on_time(path, none)
   attempt = Walk { creature: walker, timeline, course, halt: none, gaits: [] }
   now = tick * stuck

@@ -1,8 +1,9 @@
 // Takes the body as far along its motion as it can go, and leaves it standing there.
+import ./blame { Obstacle, obstacle }
 import ./body { Body }
 import ./footholds { Ground }
 import ./motion { Motion }
-import ./planner { Obstacle, advance, obstacle }
+import ./planner { advance }
 import ./rules {
   are_in_reach, are_on_ground, are_on_ticks, are_supporting, is_sound, rewinding_keeps_sound,
   sound_is_on_ticks, sound_to_the_end, stopping_keeps_sound,

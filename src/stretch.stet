@@ -1,5 +1,6 @@
 // A part of a walk that gives way. Each part is planned as a short walk of its own, which starts
 // with every foot down, so trying one costs the same however long the whole motion is.
+import ./blame { Obstacle }
 import ./body { Body }
 import ./course { Course, Mark, motion_along }
 import ./footholds { Ground }
@@ -8,7 +9,6 @@ import ./leeway { Leeway }
 import ./motion { Motion, Vec2, Vec3 }
 import ./pace { Limits, Pace }
 import ./pause { Pauses }
-import ./planner { Obstacle }
 import ./retrace { retrace }
 import ./route { Route, whole_tick }
 import ./track { Footfall }
