@@ -20,6 +20,7 @@ import ./src/journey { is_on_the_way, stop_of }
 import ./src/leeway as settings
 import ./src/motion
 import ./src/planner
+import ./src/pose
 import ./src/retrace { retrace }
 import ./src/route as given
 import ./src/rules
@@ -28,9 +29,9 @@ import ./src/support
 import ./src/timeline { Timeline, is_in_order, is_moved }
 import ./src/track
 
-pub type Vec2 = motion.Vec2
-pub type Vec3 = motion.Vec3
-pub type Pose = motion.Pose
+pub type Vec2 = pose.Vec2
+pub type Vec3 = pose.Vec3
+pub type Pose = pose.Pose
 pub type Motion = motion.Motion
 pub type Leg = creature.Leg
 pub type Creature = creature.Creature

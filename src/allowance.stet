@@ -2,7 +2,7 @@
 import ./course { Course, Mark }
 import ./creature { Creature }
 import ./leeway { Leeway }
-import ./motion { Vec2 }
+import ./pose { Vec2 }
 import ./route { whole_tick }
 
 pub fn is_allowed(course: Course, leeway: Leeway, creature: Creature) -> Bool {

@@ -1,7 +1,7 @@
 // Shapes the arc of a step so that it clears the ground, and checks that it stays within reach.
 import ./body { Body, is_in_reach }
 import ./footholds { Ground, height_at }
-import ./motion { Vec2, Vec3 }
+import ./pose { Vec2, Vec3 }
 import ./track { Footfall }
 
 const arc_samples = 32  // An arc is tested against the ground in this many pieces.

@@ -1,7 +1,8 @@
 import vectors { vec2, vec3 }
 
 import ./creature { Creature, Leg }
-import ./motion { Motion, Pose }
+import ./motion { Motion }
+import ./pose { Pose }
 import /tests/fixtures/pogo { gliding, pogo }
 
 fn log_on_the_path(point: Vec2) -> F64? {

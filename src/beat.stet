@@ -5,9 +5,9 @@ import ./body { Body }
 import ./course { Mark }
 import ./footholds { Ground }
 import ./lean { Haven, haven_of }
-import ./motion { Vec2, Vec3 }
 import ./pace { Pace, Shift }
 import ./planner { can_move_on, least_gain, nearest_step }
+import ./pose { Vec2, Vec3 }
 import ./route { whole_tick }
 import ./stretch { Lift, Scene, Stance, can_end_on, feet_after }
 import ./timeline { Timeline }

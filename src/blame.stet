@@ -2,8 +2,8 @@
 import ./arcs { has_way_across }
 import ./body { Body }
 import ./footholds { Ground, nearest_foothold }
-import ./motion { Vec2, Vec3 }
 import ./planner { aim_for, can_spare, find_step, least_gain, overstretched_leg }
+import ./pose { Vec2, Vec3 }
 import ./timeline { Timeline }
 import ./track { Track }
 import ./urges { Urge, urges }

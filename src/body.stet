@@ -1,6 +1,7 @@
 // A creature carried along a motion: where its hips and its weight are at each tick.
 import ./creature { Creature, CreatureProblem, Leg }
-import ./motion { Corner, Motion, Vec2, Vec3, latest_micros }
+import ./motion { Corner, Motion, latest_micros }
+import ./pose { Vec2, Vec3 }
 
 pub type Body {
   pub readonly creature: read Creature,

@@ -1,5 +1,6 @@
 // How the body really moves: where it is on its route at each tick, until it stops.
-import ./motion { Corner, Motion, Pose, Vec2, Vec3 }
+import ./motion { Corner, Motion }
+import ./pose { Pose, Vec2, Vec3 }
 import ./route { Route, whole_tick }
 
 // A moment of the route, and how far the body is shifted off the route there.

@@ -1,6 +1,6 @@
 // The description of a creature. Lengths are in any one unit, and a leg is known by its position in
 // the list of legs.
-import ./motion { Vec2, Vec3 }
+import ./pose { Vec2, Vec3 }
 import ./support { Support }
 
 pub data Leg {

@@ -1,8 +1,8 @@
 // Takes a walk that halts, and has its body give way around each trouble in turn.
 import ./body { Body }
 import ./footholds { Ground }
-import ./motion { Vec3 }
 import ./pace { Pace, Shift }
+import ./pose { Vec3 }
 import ./route { whole_tick }
 import ./search { Breadth, is_better_halt, least_progress, search }
 import ./stretch { Scene, Stance, Stretch, can_end_on, feet_after, step_along }

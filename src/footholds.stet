@@ -2,7 +2,7 @@
 import math { tau }
 
 import ./body { Body }
-import ./motion { Vec2, Vec3 }
+import ./pose { Vec2, Vec3 }
 
 // The caller's test for solid ground. It returns the height at a point, or none where a foot can't
 // stand.

@@ -3,7 +3,7 @@
 import ./arcs { is_swing, swing }
 import ./body { Body, is_held_up, is_in_reach }
 import ./footholds { Ground, height_at, is_solid }
-import ./motion { Vec2, Vec3 }
+import ./pose { Vec2, Vec3 }
 import ./rules { are_in_reach, are_on_ground, are_on_ticks, are_supporting, planted_at }
 import ./timeline { Timeline, is_moved }
 import ./track { Footfall, Track, is_same_turn }

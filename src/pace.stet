@@ -2,7 +2,8 @@
 import ./body { Body }
 import ./course { Mark }
 import ./leeway { Leeway }
-import ./motion { Vec2, latest_micros }
+import ./motion { latest_micros }
+import ./pose { Vec2 }
 import ./route { Route, whole_tick }
 
 // A lean only uses this share of what's allowed, so that rounding can't take it over.

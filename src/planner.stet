@@ -2,7 +2,7 @@
 import ./arcs { is_swing, swing }
 import ./body { Body, is_held_up, is_in_reach }
 import ./footholds { Ground, is_solid, nearest_foothold }
-import ./motion { Vec2, Vec3 }
+import ./pose { Vec2, Vec3 }
 import ./rules {
   adding_keeps_sound, are_on_ground, can_reach_next, has_no_lift_after, is_sound,
   moving_on_keeps_sound, planted_at, sound_is_on_ticks,

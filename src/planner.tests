@@ -1,7 +1,8 @@
 import vectors { vec3 }
 
 import ./creature { Creature }
-import ./motion { Motion, Pose }
+import ./motion { Motion }
+import ./pose { Pose }
 import /tests/fixtures/zoo { biped, level, straight, with_pairs }
 
 // Returns the steps in order, and the tick that the body got to.

@@ -3,8 +3,8 @@
 import ./arcs { swing }
 import ./body { Body }
 import ./footholds { Ground }
-import ./motion { Vec3 }
 import ./planner { can_move_on }
+import ./pose { Vec3 }
 import ./rules {
   adding_keeps_sound, are_on_ground, is_sound, moving_on_keeps_sound, sound_is_on_ticks,
   standing_is_sound,

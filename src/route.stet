@@ -4,7 +4,8 @@
 // of 1 ms a gentle change of tempo adds less than one to each tick's advance.
 import math { tau }
 
-import ./motion { Motion, Pose }
+import ./motion { Motion }
+import ./pose { Pose }
 
 // How far the moment advances in a tick at full tempo.
 pub const whole_tick = 1_000_000_000

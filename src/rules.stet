@@ -5,7 +5,8 @@ import ./arcs { is_swing }
 import ./body { Body, is_held_up, is_in_reach }
 import ./creature { Creature }
 import ./footholds { Ground, is_solid }
-import ./motion { Motion, Vec2 }
+import ./motion { Motion }
+import ./pose { Vec2 }
 import ./timeline { is_extended, is_rewound }
 import ./track { Footfall, Track, rewinding_keeps_the_past }
 

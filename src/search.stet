@@ -4,8 +4,8 @@
 import ./beat { Beat, Outcome, Proposal, paces_of, perform, proposals }
 import ./course { Mark }
 import ./footholds { Ground }
-import ./motion { Vec2, Vec3 }
 import ./pace { Pace, Shift }
+import ./pose { Vec2, Vec3 }
 import ./route { whole_tick }
 import ./stretch { Lift, Scene, Stance, Stretch, coast }
 

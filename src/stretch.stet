@@ -6,9 +6,10 @@ import ./course { Course, Mark, motion_along }
 import ./footholds { Ground }
 import ./journey
 import ./leeway { Leeway }
-import ./motion { Motion, Vec2, Vec3 }
+import ./motion { Motion }
 import ./pace { Limits, Pace }
 import ./pause { Pauses }
+import ./pose { Vec2, Vec3 }
 import ./retrace { retrace }
 import ./route { Route, whole_tick }
 import ./track { Footfall }

@@ -1,5 +1,5 @@
 // Decides whether the planted feet hold the body up. All points are as seen from above.
-import ./motion { Vec2 }
+import ./pose { Vec2 }
 
 // `balanced` keeps the center of mass over the polygon of the planted feet, and at least that far
 // inside its edges. `feet_down` only asks for that many planted feet, which suits a creature that

@@ -1,6 +1,6 @@
 // The tracks of all of a creature's feet. Whatever proposes the steps, legs that wait for each
 // other can't be recorded as up together.
-import ./motion { Vec3 }
+import ./pose { Vec3 }
 import ./track { Footfall, Track }
 
 pub type Timeline { pub readonly tracks: List<Track>, pub readonly waits: List<(Int, Int)> }

@@ -1,6 +1,6 @@
 // Where one foot is over time. A foot only moves along the arc of a footfall, and each footfall
 // starts where the last one ended.
-import ./motion { Vec3 }
+import ./pose { Vec3 }
 
 // A steep step only moves up or down for this share of its time, at each end.
 const upright_share = 0.125
