@@ -22,7 +22,6 @@ import ./src/motion
 import ./src/planner
 import ./src/pose
 import ./src/retrace { retrace }
-import ./src/route as given
 import ./src/rules
 import ./src/stretch { Scene, Stretch }
 import ./src/support
@@ -135,8 +134,7 @@ pub fn walk_with_leeway(walker: Creature, path: Motion, ground: Ground, leeway: 
     fails LeewayProblem | CreatureProblem | CannotStand | BadGround uses nothing {
   // The body keeps to its route, and never lags, leans or changes tempo by more than it may.
   claim if succeeds {
-    identical(result.course.route, given.Route.of(path))
-      and is_allowed(result.course, leeway, walker)
+    result.course.follows(path) and is_allowed(result.course, leeway, walker)
   }
 
   // A walk that doesn't halt stops at the motion's end, with no lean.

@@ -1,7 +1,6 @@
 import vectors { vec2 }
 
 import ./motion { Motion }
-import ./route { Route }
 import /tests/fixtures/zoo { robot, robot_at }
 
 // A tick is 100 ms, so the tempo may change by 20% and the lean by 0.02. The motion takes 3.5
@@ -10,7 +9,7 @@ const tight = Leeway { longest_delay: 100ms, greatest_lean: 0.03 }
 
 // Moments are in hundredths of a tick, and leans are along y.
 fn allows(moments: [Int], leans: [F64] = [0.0; 9], limits: Leeway = tight) -> Bool {
-  route = Route.of(Motion.rigid(350ms, seconds => robot_at(seconds), 100ms))
+  route = Motion.rigid(350ms, seconds => robot_at(seconds), 100ms).route
   marks = List.filled_by(moments.size, tick => {
     Mark { moment: moments[tick] * whole_tick / 100, lean: vec2(0.0, leans[tick]) }
   })

@@ -31,7 +31,7 @@ pub fn motion_along(route: Route, marks: [Mark]) -> Motion {
     }
   }
 
-  Motion.of_poses(route.tick, count, poses, corners)
+  Motion.along(Route.new(route.tick, route.tick * (marks.size - 1), count, poses), corners)
 }
 
 // A tick's advance is too short to pass more than one sample.
@@ -49,11 +49,13 @@ pub data Course { route: Route, marks: List<Mark> } where not marks.is_empty()
 // The course of a body that keeps to its motion until it halts or gets to the end.
 pub fn Course.on_time(motion: Motion, halt: Duration?) -> Course {
   stop = if halt is some(time) { time / motion.tick } else { motion.last_tick() }
-  route = Route.of(motion)
+  route = motion.route
   marks =
     List.filled_by(stop + 1, tick => Mark { moment: route.moment_of(tick), lean: Vec2.zero() })
   Course { route, marks }
 }
+
+pub spec fn Course.follows(self, motion: Motion) -> Bool { identical(@route, motion.route) }
 
 pub fn Course.last_tick(self) -> Int { @marks.size - 1 }
 

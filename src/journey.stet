@@ -28,7 +28,7 @@ pub spec fn is_on_the_way(halt: Halt, motion: Motion) -> Bool {
   tick = motion.tick_at(halt.time)
   0 <= tick < motion.last_tick()
     and halt.time == motion.time_at(tick)
-    and identical(halt.distance, motion.distance_to(tick))
+    and identical(halt.distance, motion.route.distance_to(motion.route.moment_of(tick)))
 }
 
 // Adds all of a walk's steps from the tick `from` on. Returns none if the body gets to the end.
@@ -76,7 +76,9 @@ pub fn travel(edit timeline: Timeline, take body: Body, from: Int, ground: Groun
   }
 
   proof sound_to_the_end(timeline.tracks, body)
-  Halt { time: body.time_of(reached), distance: body.motion.distance_to(reached), obstacle: cause }
+  route = body.motion.route
+  distance = route.distance_to(route.moment_of(reached))
+  Halt { time: body.time_of(reached), distance, obstacle: cause }
 }
 
 // Adds steps from the tick `from` on, and returns the tick that the body gets to. Local rules can

@@ -1,5 +1,10 @@
 // The body's motion, sampled at even ticks. The planner works from these samples alone.
 import ./pose { Axes, Pose, Vec3 }
+import ./route { Route }
+
+// Sampling is quicker with room made in advance. It's only made for this many poses, so that a
+// motion that's too long to fit in memory can still be refused for a bad one.
+const most_reserved = 1 << 20
 
 pub type MotionProblem = no_segments | negative_duration | tick_not_positive | not_finite(Duration)
 
@@ -26,11 +31,12 @@ internal fn Corner.locate(self, segment: Int, point: Vec3) -> Vec3 {
   @poses[segment].to_world(point)
 }
 
-// `samples` holds each segment's pose at tick 0, then each segment's at tick 1, and so on. The last
-// are the poses at `duration`, even if that's between two ticks.
+// A route, made ready for the planner to place points on. `samples` has the axes of each of the
+// route's poses.
 pub type Motion {
+  internal readonly route: Route,
+  // Callers can't see the route, so they read these two here.
   pub readonly tick: Duration,
-  internal readonly duration: Duration,
   pub readonly segment_count: Size,
   samples: List<Axes>,
   // One for each tick of a body that gives way, and otherwise none.
@@ -55,31 +61,31 @@ pub fn Motion.segmented(
   if duration < 0s { fail :negative_duration }
   if tick <= 0s { fail :tick_not_positive }
 
-  var samples = List<Axes>()
-  for count in 0..=duration.round_up(tick) / tick {
+  last_tick = duration.round_up(tick) / tick
+  room = min(last_tick + 1, most_reserved / segment_count) * segment_count
+  var poses = List<Pose>(), samples = List<Axes>()
+  poses.reserve(room)
+  samples.reserve(room)
+  for count in 0..=last_tick {
     time = min(tick * count, duration)
     for segment in 0..segment_count {
       pose = pose_at(time.float_seconds(), segment)
       if not pose.is_finite() { fail :not_finite(time) }
+      poses.push(pose)
       samples.push(pose.axes())
     }
   }
 
-  Motion { tick, duration, segment_count, samples }
+  Motion { route: Route.new(tick, duration, segment_count, poses), tick, segment_count, samples }
 }
 
-// Makes a motion of whole ticks from its samples' poses.
-internal fn Motion.of_poses(
-  tick: Duration,
-  segment_count: Size,
-  poses: [Pose],
-  take corners: List<Corner?>,
-) -> Motion {
-  claim result.segment_count == segment_count and result.samples.size == poses.size
-  claim every at, pose in poses { identical(result.samples[at], pose.axes()) }
+internal fn Motion.along(take route: Route, take corners: List<Corner?>) -> Motion {
+  claim result.segment_count == old route.segment_count
+  claim result.samples.size == old route.poses.size
+  claim every at, pose in old route.poses { identical(result.samples[at], pose.axes()) }
 
-  duration = tick * (poses.size / segment_count - 1)
-  Motion { tick, duration, segment_count, samples: poses.map(pose => pose.axes()), corners }
+  samples = route.poses.map(pose => pose.axes())
+  Motion { tick: route.tick, segment_count: route.segment_count, route, samples, corners }
 }
 
 internal spec fn Motion.is_in_pose(self, tick: Int, segment: Int, pose: Pose) -> Bool {
@@ -91,8 +97,6 @@ internal spec fn Motion.is_in_pose(self, tick: Int, segment: Int, pose: Pose) ->
 internal fn Motion.corner_after(self, tick: Int) -> read Corner? {
   if tick < @corners.size and @corners[tick] is some(corner) { corner } else { none }
 }
-
-internal fn Motion.poses(self) -> List<Pose> { @samples.map(sample => sample.pose) }
 
 internal fn Motion.last_tick(self) -> Int { @samples.size / @segment_count - 1 }
 
@@ -153,16 +157,4 @@ internal spec fn Motion.place_of(self, tick: Int, segment: Int, point: Vec3) -> 
   opaque
   at = tick * @segment_count + segment
   if 0 <= at < @samples.size { @samples[at].to_world(point) } else { none }
-}
-
-// Returns the length of the head's path from the start up to a tick.
-internal fn Motion.distance_to(self, tick: Int) -> F64 {
-  var distance = 0.0
-  for at in 0..tick {
-    from = @samples[at * @segment_count].pose.position
-    to = @samples[(at + 1) * @segment_count].pose.position
-    distance += (to - from).length()
-  }
-
-  distance
 }

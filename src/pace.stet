@@ -4,7 +4,7 @@ import ./course { Mark }
 import ./leeway { Leeway }
 import ./motion { latest_micros }
 import ./pose { Vec2 }
-import ./route { Route, whole_tick }
+import ./route { whole_tick }
 
 // A lean only uses this share of what's allowed, so that rounding can't take it over.
 const lean_share = 0.999999
@@ -34,10 +34,11 @@ pub data Limits {
   lean_ticks: Int,
 }
 
-pub fn Limits.new(leeway: Leeway, body: Body, route: Route) -> Limits {
+pub fn Limits.new(leeway: Leeway, body: Body) -> Limits {
+  route = body.motion.route
   tick = route.tick.micros()
   latest = latest_micros / tick - body.swing_ticks
-  allowed = (body.motion.duration + leeway.longest_delay) / route.tick
+  allowed = (route.duration + leeway.longest_delay) / route.tick
   deadline = max(body.last_tick, min(allowed, latest))
   delay = i128(leeway.longest_delay.micros()) * whole_tick / tick
   tempo_step = whole_tick.mul_div(tick, max(leeway.easing_time.micros(), tick), :floor)

@@ -6,7 +6,7 @@ import /tests/fixtures/zoo { straight, with_pairs }
 fn limits_of(leeway: Leeway, duration: Duration = 10s) -> Limits {
   motion = straight(1.0, duration)
   creature = with_pairs(3)
-  Limits.new(leeway, Body.new(creature, motion), Route.of(motion))
+  Limits.new(leeway, Body.new(creature, motion))
 }
 
 fn setting_off(tempo: Int, lean: Vec2 = Vec2.zero()) -> Pace {

@@ -5,7 +5,7 @@ import ./pose { Pose }
 
 // A tick is a second and a swing takes one, so each end of a pause is 12 s long.
 fn pauses_of(pose_at: fn(F64) -> Pose) -> Pauses {
-  Pauses.of(Route.of(Motion.rigid(100s, pose_at, 1s)), 1, 1.0)
+  Pauses.of(Motion.rigid(100s, pose_at, 1s).route, 1, 1.0)
 }
 
 fn holding(from: F64, until: F64) -> Pauses {

@@ -13,18 +13,18 @@ pub data Pose { position: Vec3, heading: F64 = 0.0, pitch: F64 = 0.0, roll: F64 
 pub fn Pose.to_world(self, point: Vec3) -> Vec3 { @axes().to_world(point) }
 
 // A pose with its sines and cosines already worked out.
-pub type Axes { pub readonly pose: Pose, forward: Vec3, left: Vec3, up: Vec3 }
+pub type Axes { origin: Vec3, forward: Vec3, left: Vec3, up: Vec3 }
 
 internal fn Pose.axes(self) -> Axes {
   ahead = Vec3 { x: @heading.cos(), y: @heading.sin(), z: 0.0 }
   level_left = Vec3 { x: -ahead.y, y: ahead.x, z: 0.0 }
   forward = ahead * @pitch.cos() + Vec3 { x: 0.0, y: 0.0, z: @pitch.sin() }
   left = level_left * @roll.cos() + forward.cross(level_left) * @roll.sin()
-  Axes { pose: self, forward, left, up: forward.cross(left) }
+  Axes { origin: @position, forward, left, up: forward.cross(left) }
 }
 
 pub fn Axes.to_world(self, point: Vec3) -> Vec3 {
-  @pose.position + @forward * point.x + @left * point.y + @up * point.z
+  @origin + @forward * point.x + @left * point.y + @up * point.z
 }
 
 internal fn Pose.is_finite(self) -> Bool {

@@ -1,34 +1,35 @@
-// The poses that the caller gave, read at any moment and not just at ticks.
+// The poses that a motion goes through, read at any moment and not just at ticks. A walk keeps the
+// route that the caller gave, which is much smaller than the whole motion.
 //
 // A moment is counted in billionths of a tick. Microseconds would be too coarse, since with a tick
 // of 1 ms a gentle change of tempo adds less than one to each tick's advance.
 import math { tau }
 
-import ./motion { Motion }
 import ./pose { Pose }
 
 // How far the moment advances in a tick at full tempo.
 pub const whole_tick = 1_000_000_000
 
-// `poses` is in the same order as a motion's samples.
+// `poses` holds each segment's pose at tick 0, then each segment's at tick 1, and so on. The last
+// are the poses at `duration`, even if that's between two ticks.
 pub type Route {
   pub readonly tick: Duration,
   pub readonly segment_count: Size,
   // The moment at which the motion ends.
   pub readonly end: Int,
-  duration: Duration,
-  poses: List<Pose>,
+  pub readonly duration: Duration,
+  pub readonly poses: List<Pose>,
 } where tick > 0s and 1 <= segment_count <= poses.size
 
-pub fn Route.of(motion: Motion) -> Route {
-  end = motion.duration.micros().mul_div(whole_tick, motion.tick.micros(), :ceiling)
-  Route {
-    tick: motion.tick,
-    segment_count: motion.segment_count,
-    end: end else panic("a motion has a sample for each of its ticks"),
-    duration: motion.duration,
-    poses: motion.poses(),
-  }
+pub fn Route.new(
+  tick: Duration,
+  duration: Duration,
+  segment_count: Size,
+  take poses: List<Pose>,
+) -> Route {
+  end = duration.micros().mul_div(whole_tick, tick.micros(), :ceiling)
+    else panic("a route has a pose for each of its ticks")
+  Route { tick, segment_count, end, duration, poses }
 }
 
 // Returns the moment of a sample. The last may be less than a tick after the one before.
@@ -67,14 +68,15 @@ pub fn Route.pose_at(self, segment: Int, moment: Int) -> Pose {
 
 // Returns the length of the head's path from the start up to a moment.
 pub fn Route.distance_to(self, moment: Int) -> F64 {
-  var distance = 0.0, from = @pose_at(0, 0).position
-  for sample in 1..=moment.ceil_div(whole_tick) {
-    to = @pose_at(0, min(@moment_of(sample), moment)).position
+  (last, _) = @locate(moment)
+  var distance = 0.0, from = @poses[0].position
+  for sample in 1..=last {
+    to = @poses[sample * @segment_count].position
     distance += (to - from).length()
     from = to
   }
 
-  distance
+  distance + (@pose_at(0, moment).position - from).length()
 }
 
 // Turns a share of the way from one angle to another, the short way round.

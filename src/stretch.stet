@@ -20,7 +20,7 @@ const first_horizon = 16
 // What stays the same throughout a walk. `planned` is the body as it would move with no leeway.
 pub data Scene {
   planned: read Body,
-  route: Route,
+  route: read Route,
   limits: Limits,
   // A length that suits the legs, whatever stride the creature asks for.
   step_length: F64,
@@ -28,10 +28,10 @@ pub data Scene {
 }
 
 pub fn Scene.new(planned: Body, leeway: Leeway) -> Scene {
-  route = Route.of(planned.motion)
+  route = planned.motion.route
   step_length = planned.creature.shortest_reach() / 2
   pauses = Pauses.of(route, planned.swing_ticks, step_length)
-  Scene { planned, limits: Limits.new(leeway, planned, route), route, step_length, pauses }
+  Scene { planned, limits: Limits.new(leeway, planned), route, step_length, pauses }
 }
 
 // Returns how far the body has traveled along its route by a moment, as `Body.travel_at` does.
