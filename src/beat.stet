@@ -224,11 +224,11 @@ fn aims_at(scene: Scene, pace: Pace, lead: F64) -> List<Aim> {
     scene.limits.after(pace, steady, scene.planned.swing_ticks / 2).mark.moment,
   )
 
-  poses = scene.poses_at(Mark { moment, lean: Vec2.zero() })
+  axes = Mark { moment, lean: Vec2.zero() }.axes(scene.route)
   hips = scene.hips_at(scene.limits.after(pace, steady, scene.planned.swing_ticks).mark)
   List.filled_by(hips.size, index => {
     leg = scene.planned.creature.legs[index]
-    Aim { foot: poses.locate(0, leg.segment, leg.rest()).xy(), hip: hips[index] }
+    Aim { foot: axes[leg.segment].to_world(leg.rest()).xy(), hip: hips[index] }
   })
 }
 

@@ -1,6 +1,6 @@
 // How the body really moves: where it is on its route at each tick, until it stops.
 import ./motion { Corner, Motion }
-import ./pose { Pose, Vec2, Vec3 }
+import ./pose { Axes, Pose, Vec2, Vec3 }
 import ./route { Route, whole_tick }
 
 // A moment of the route, and how far the body is shifted off the route there.
@@ -9,6 +9,11 @@ pub data Mark { moment: Int, lean: Vec2 }
 pub fn Mark.pose(self, route: Route, segment: Int) -> Pose {
   pose = route.pose_at(segment, @moment)
   Pose { ..pose, position: pose.position + Vec3.of(@lean, 0.0) }
+}
+
+// Returns each segment's axes, which place its points in the world.
+pub fn Mark.axes(self, route: Route) -> List<Axes> {
+  List.filled_by(route.segment_count, segment => @pose(route, segment).axes())
 }
 
 // Returns the real motion of a body that's at each of these marks in turn.
@@ -40,7 +45,7 @@ fn corner_between(route: Route, from: Mark, to: Mark) -> Corner? {
   if moment >= to.moment { return none }
   share = F64(moment - from.moment) / F64(to.moment - from.moment)
   mark = Mark { moment, lean: from.lean + (to.lean - from.lean) * share }
-  Corner.new(share, List.filled_by(route.segment_count, segment => mark.pose(route, segment)))
+  Corner { share, axes: mark.axes(route) }
 }
 
 // There's a mark for each tick, up to the one from which the body holds still.

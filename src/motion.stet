@@ -20,15 +20,11 @@ MotionProblem is Shown {
 }
 
 // A body that's late passes a sample of its route between two ticks, and the route may bend there.
-// `share` is how much of the tick has gone by then, and there's a pose for each segment.
-internal type Corner { internal readonly share: F64, poses: List<Axes> }
-
-internal fn Corner.new(share: F64, poses: [Pose]) -> Corner {
-  Corner { share, poses: poses.map(pose => pose.axes()) }
-}
+// `share` is how much of the tick has gone by then, and there are axes for each segment.
+internal data Corner { share: F64, axes: List<Axes> }
 
 internal fn Corner.locate(self, segment: Int, point: Vec3) -> Vec3 {
-  @poses[segment].to_world(point)
+  @axes[segment].to_world(point)
 }
 
 // A route, made ready for the planner to place points on. `samples` has the axes of each of the

@@ -53,12 +53,9 @@ pub fn Scene.moment_after(self, moment: Int, distance: F64) -> Int {
   from + (share * F64(span)).to_int_clamped(0, span)
 }
 
-// Returns a motion that only has a tick 0, at which the body is at this mark.
-pub fn Scene.poses_at(self, mark: Mark) -> Motion { motion_along(@route, [mark]) }
-
 pub fn Scene.hips_at(self, mark: Mark) -> List<Vec3> {
-  poses = @poses_at(mark)
-  @planned.creature.legs.map(leg => poses.locate(0, leg.segment, leg.hip))
+  axes = mark.axes(@route)
+  @planned.creature.legs.map(leg => axes[leg.segment].to_world(leg.hip))
 }
 
 // Returns the center of mass, as seen from above.
