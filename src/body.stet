@@ -2,6 +2,7 @@
 import ./creature { Creature, CreatureProblem, Leg }
 import ./motion { Corner, Motion, latest_micros }
 import ./pose { Vec2, Vec3 }
+import ./support { center_of }
 
 pub type Body {
   pub readonly creature: read Creature,
@@ -158,26 +159,15 @@ pub fn Body.keeps_support(self, feet: [Vec2], tick: Int) -> Bool {
 
   if not @is_supported(feet, tick, tick + 1) { return false }
   corner = @corner_after(tick) else return true
-  var sum = Vec2.zero()
-  for segment in 0..@motion.segment_count {
-    sum += corner.locate(segment, @creature.center_of_mass).xy()
-  }
-
-  center = sum / F64(@motion.segment_count)
+  center =
+    center_of(@motion.segment_count, segment => corner.locate(segment, @creature.center_of_mass))
   @creature.support.holds(feet, center, center)
 }
 
 fn Body.center_of_mass(self, tick: Int) -> Vec2 {
   claim identical(result, center_at(@creature, @motion, min(tick, @last_tick)))
 
-  var sum = Vec2.zero()
-  for segment in 0..@motion.segment_count {
-    invariant identical(sum, sum_of_centers(@creature, @motion, min(tick, @last_tick), segment))
-
-    sum += @locate(tick, segment, @creature.center_of_mass).xy()
-  }
-
-  sum / F64(@motion.segment_count)
+  center_of(@motion.segment_count, segment => @locate(tick, segment, @creature.center_of_mass))
 }
 
 pub fn Body.travel_at(self, tick: Int) -> F64 { @travel[min(tick, @last_tick)] }

@@ -12,6 +12,7 @@ import ./pause { Pauses }
 import ./pose { Vec2, Vec3 }
 import ./retrace { retrace }
 import ./route { Route, whole_tick }
+import ./support { center_of }
 import ./track { Footfall }
 
 // The local rules first look this many swings ahead.
@@ -60,12 +61,8 @@ pub fn Scene.hips_at(self, mark: Mark) -> List<Vec3> {
 
 // Returns the center of mass, as seen from above.
 pub fn Scene.center_at(self, mark: Mark) -> Vec2 {
-  var sum = Vec2.zero()
-  for segment in 0..@route.segment_count {
-    sum += mark.pose(@route, segment).to_world(@planned.creature.center_of_mass).xy()
-  }
-
-  sum / F64(@route.segment_count)
+  center = @planned.creature.center_of_mass
+  center_of(@route.segment_count, segment => mark.pose(@route, segment).to_world(center))
 }
 
 // The real motion of a body that goes through these paces.

@@ -1,10 +1,17 @@
 // Decides whether the planted feet hold the body up. All points are as seen from above.
-import ./pose { Vec2 }
+import ./pose { Vec2, Vec3 }
 
 // `balanced` keeps the center of mass over the polygon of the planted feet, and at least that far
 // inside its edges. `feet_down` only asks for that many planted feet, which suits a creature that
 // keeps its balance by moving, such as a biped or a horse at a trot.
 pub type Support = balanced(F64) | feet_down(Int)
+
+// Returns the body's center of mass, given each segment's. All the segments weigh the same.
+pub fn center_of(segment_count: Int, of_segment: fn(Int) -> Vec3) -> Vec2 {
+  var sum = Vec2.zero()
+  for segment in 0..segment_count { sum += of_segment(segment).xy() }
+  sum / F64(segment_count)
+}
 
 // Whether these feet hold the body up while its center of mass moves straight from one point to
 // another. The polygon is convex, so it's enough to test the two ends.
