@@ -10,6 +10,7 @@ import ./planner { can_move_on, least_gain, nearest_step }
 import ./pose { Vec2, Vec3 }
 import ./route { whole_tick }
 import ./stretch { Lift, Scene, Stance, can_end_on, feet_after }
+import ./support { planted_feet }
 import ./timeline { Timeline }
 import ./track { Footfall }
 
@@ -49,7 +50,7 @@ pub fn proposals(scene: Scene, from: Stance) -> List<Proposal> {
   var leaders: List<Int?> = [none], found = List<Proposal>()
   for leg in queue.first_items(leader_count) { leaders.push(leg) }
   for leader in leaders {
-    others = planted(from.feet, leg => leg != leader)
+    others = planted_feet(from.feet.size, leg => if leg == leader { none } else { from.feet[leg] })
     support = scene.planned.creature.support
     haven = haven_of(support, others, balance_slack * scene.step_length) else continue
     order = joining_order(scene, leader, queue)
@@ -196,23 +197,14 @@ fn can_join(
   centers: (Vec2, Vec2),
 ) -> Bool {
   body = scene.planned
-  need >= least_step(scene)
-    and not group.has(leg)
-    and not body.neighbors[leg].any(other => group.has(other))
-    and body.creature.support.holds(
-      planted(feet, other => other != leg and not group.has(other)),
-      centers.0,
-      centers.1,
-    )
-}
+  if not (need >= least_step(scene)) or group.has(leg) { return false }
+  if body.neighbors[leg].any(other => group.has(other)) { return false }
 
-fn planted(feet: [Vec3], is_down: fn(Int) -> Bool) -> List<Vec2> {
-  var down = List<Vec2>()
-  for leg, foot in feet {
-    if is_down(leg) { down.push(foot.xy()) }
-  }
+  others = planted_feet(feet.size, other => {
+    if other == leg or group.has(other) { none } else { feet[other] }
+  })
 
-  down
+  body.creature.support.holds(others, centers.0, centers.1)
 }
 
 // Returns the aims of feet that land at this pace. As in the local rules, they look at least half a

@@ -6,6 +6,7 @@ import ./pose { Vec3 }
 import ./route { whole_tick }
 import ./search { Breadth, is_better_halt, least_progress, search }
 import ./stretch { Scene, Stance, Stretch, can_end_on, feet_after, step_along }
+import ./support { planted_feet }
 
 // `span` is how far before a halt a search starts, in half steps or swings, whichever is longer.
 data Effort { span: Int, breadth: Breadth, braking: Braking? = none, is_last_resort: Bool = false }
@@ -149,9 +150,12 @@ fn settle(scene: Scene, draft: Stretch, stance: [Vec3], tick: Int) -> Stance? {
   motion = scene.motion_of(draft.paces[tick..=last])
   body = Body.new(scene.planned.creature, motion)
   for at in 0..body.last_tick {
-    down = List.filled_by(feet.size, leg => leg).filter(leg => landings[leg] <= tick + at)
-    if not down.all(leg => body.keeps_reach(leg, at, feet[leg])) { return none }
-    if not body.keeps_support(down.map(leg => feet[leg].xy()), at) { return none }
+    for leg, foot in feet {
+      if landings[leg] <= tick + at and not body.keeps_reach(leg, at, foot) { return none }
+    }
+
+    down = planted_feet(feet.size, leg => if landings[leg] <= tick + at { feet[leg] } else { none })
+    if not body.keeps_support(down, at) { return none }
   }
 
   if can_end_on(body, feet) { Stance { pace: draft.paces[last], feet } } else { none }

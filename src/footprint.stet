@@ -3,6 +3,7 @@
 import ./arcs { is_swing, swing }
 import ./body { Body, is_held_up, is_in_reach }
 import ./footholds { Ground, height_at, is_solid }
+import ./planner { feet_down_at }
 import ./pose { Vec2, Vec3 }
 import ./rules { are_in_reach, are_on_ground, are_on_ticks, are_supporting, planted_at }
 import ./timeline { Timeline, is_moved }
@@ -140,21 +141,10 @@ fn check_support(body: Body, tracks: [Track], from: Int, until: Int) {
   claim if succeeds { hold_up(tracks, body, from, until) }
 
   for tick in from..until {
-    if not body.keeps_support(feet_down_at(tracks, body.time_of(tick)), tick) {
+    if not body.keeps_support(feet_down_at(body, tracks, tick), tick) {
       fail MoveProblem.unsupported(body.time_of(tick + 1))
     }
   }
-}
-
-fn feet_down_at(tracks: [Track], time: Duration) -> List<Vec2> {
-  claim identical(result, planted_at(tracks, time))
-
-  var feet = List<Vec2>()
-  for track in tracks {
-    if not track.is_up(time) { feet.push(track.position_at(time).xy()) }
-  }
-
-  feet
 }
 
 // The feet are within reach and support the body, and they only lift and land on ticks.

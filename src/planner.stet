@@ -7,6 +7,7 @@ import ./rules {
   adding_keeps_sound, are_on_ground, can_reach_next, has_no_lift_after, is_sound,
   moving_on_keeps_sound, planted_at, sound_is_on_ticks,
 }
+import ./support { planted_feet }
 import ./timeline { Timeline }
 import ./track { Footfall, Track }
 import ./urges { Urge, urges }
@@ -105,7 +106,7 @@ pub fn can_move_on(body: Body, tracks: [Track], tick: Int) -> Bool {
   }
 
   overstretched_leg(body, tracks, tick) is none
-    and body.keeps_support(planted_feet(body, tracks, tick), tick)
+    and body.keeps_support(feet_down_at(body, tracks, tick), tick)
 }
 
 // Returns a leg whose planted foot would be out of reach at the next tick.
@@ -124,25 +125,24 @@ pub fn overstretched_leg(body: Body, tracks: [Track], tick: Int) -> Int? {
 // Whether the other feet would support the body for all of a swing that this leg begins now.
 pub fn can_spare(body: Body, tracks: [Track], leg: Int, tick: Int) -> Bool {
   for at in tick..tick + body.swing_ticks {
-    if not body.keeps_support(planted_feet(body, tracks, at, leg), at) { return false }
+    if not body.keeps_support(feet_down_at(body, tracks, at, leg), at) { return false }
   }
 
   true
 }
 
-// The tick can't be before the latest lift.
-fn planted_feet(body: Body, tracks: [Track], tick: Int, without: Int? = none) -> List<Vec2> {
-  spec time = body.motion.time_at(tick)
-  spec is_exact = without is none and has_no_lift_after(tracks, time)
-
-  claim if is_exact { identical(result, planted_at(tracks, time)) }
-
-  var feet = List<Vec2>()
-  for leg, track in tracks {
-    if without != leg and track.is_done_by(body.time_of(tick)) { feet.push(track.end().xy()) }
+// Returns the feet that are down at a tick, but for one leg's.
+pub fn feet_down_at(body: Body, tracks: [Track], tick: Int, without: Int? = none) -> List<Vec2> {
+  claim if without is none {
+    identical(result, planted_at(tracks, body.motion.time_at(tick)))
   }
 
-  feet
+  time = body.time_of(tick)
+  planted_feet(tracks.size, leg => if without == leg {
+    none
+  } else {
+    tracks[leg].planted_foot(time)
+  })
 }
 
 // Returns the best step that a leg could begin at this tick, or none if it's better off where it

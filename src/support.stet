@@ -6,6 +6,17 @@ import ./pose { Vec2, Vec3 }
 // keeps its balance by moving, such as a biped or a horse at a trot.
 pub type Support = balanced(F64) | feet_down(Int)
 
+// Gathers the feet that are down. `planted_foot` gives a leg's foot, or none if it's up.
+pub fn planted_feet(leg_count: Int, planted_foot: fn(Int) -> Vec3?) -> List<Vec2> {
+  var feet = List<Vec2>()
+  feet.reserve(leg_count)
+  for leg in 0..leg_count {
+    if planted_foot(leg) is some(foot) { feet.push(foot.xy()) }
+  }
+
+  feet
+}
+
 // Returns the body's center of mass, given each segment's. All the segments weigh the same.
 pub fn center_of(segment_count: Int, of_segment: fn(Int) -> Vec3) -> Vec2 {
   var sum = Vec2.zero()

@@ -171,6 +171,19 @@ pub fn Track.position_at(self, time: Duration) -> Vec3 {
   if begun == 0 { @start } else { @steps[begun - 1].position_at(time) }
 }
 
+// Returns where the foot stands at this time, or none if it's up.
+pub fn Track.planted_foot(self, time: Duration) -> Vec3? {
+  claim if result is some(foot) {
+    not @is_up(time) and identical(foot, @position_at(time))
+  } else {
+    @is_up(time)
+  }
+
+  // The planner only asks about the latest step, and often, so that's answered without a search.
+  if @is_done_by(time) { return @end() }
+  if @steps[@steps.size - 1].lift <= time or @is_up(time) { none } else { @position_at(time) }
+}
+
 // Returns the first lift that's after this time.
 pub fn Track.next_lift(self, time: Duration) -> Duration? { @steps.get(@count_begun(time))?.lift }
 

@@ -26,6 +26,11 @@ test "a foot is up from its lift until just before it lands" {
   expect [999ms, 1s, 1999ms, 2s].map(time => two_steps().is_up(time)) == [false, true, true, false]
 }
 
+test "a foot is planted before, between and after its steps, and not during them" {
+  expect [999ms, 1s, 2s, 3s, 3999ms, 4s].map(time => two_steps().planted_foot(time))
+    == [at(0.0), none, at(4.0), none, none, at(6.0)]
+}
+
 test "an arc leaves and meets the ground vertically" {
   step = two_steps().steps[0]
   expect step.arc(0.0) == step.from and step.arc(1.0) == step.to
