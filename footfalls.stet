@@ -23,7 +23,8 @@ import ./src/planner
 import ./src/pose
 import ./src/retrace { retrace }
 import ./src/rules
-import ./src/stretch { Scene, Stretch }
+import ./src/scene { Scene }
+import ./src/stretch { Stretch }
 import ./src/support
 import ./src/timeline { Timeline, is_in_order, is_moved }
 import ./src/track

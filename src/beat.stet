@@ -9,7 +9,9 @@ import ./pace { Pace, Shift }
 import ./planner { can_move_on, least_gain, nearest_step }
 import ./pose { Vec2, Vec3 }
 import ./route { whole_tick }
-import ./stretch { Lift, Scene, Stance, can_end_on, feet_after }
+import ./scene { Scene }
+import ./stance { Stance, can_end_on }
+import ./stretch { Lift, feet_after }
 import ./support { planted_feet }
 import ./timeline { Timeline }
 import ./track { Footfall }

@@ -1,11 +1,14 @@
 // Takes a walk that halts, and has its body give way around each trouble in turn.
 import ./body { Body }
+import ./coast { step_along }
 import ./footholds { Ground }
 import ./pace { Pace, Shift }
 import ./pose { Vec3 }
 import ./route { whole_tick }
+import ./scene { Scene }
 import ./search { Breadth, is_better_halt, least_progress, search }
-import ./stretch { Scene, Stance, Stretch, can_end_on, feet_after, step_along }
+import ./stance { Stance, can_end_on }
+import ./stretch { Stretch, feet_after }
 import ./support { planted_feet }
 
 // `span` is how far before a halt a search starts, in half steps or swings, whichever is longer.

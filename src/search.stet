@@ -2,12 +2,15 @@
 // by side, at different speeds, since the one that's ahead now may not be able to slow down in
 // time.
 import ./beat { Beat, Outcome, Proposal, paces_of, perform, proposals }
+import ./coast { coast }
 import ./course { Mark }
 import ./footholds { Ground }
 import ./pace { Pace, Shift }
 import ./pose { Vec2, Vec3 }
 import ./route { whole_tick }
-import ./stretch { Lift, Scene, Stance, Stretch, coast }
+import ./scene { Scene }
+import ./stance { Stance }
+import ./stretch { Lift, Stretch }
 
 // The runs are spread over bands by their rush, and these are the limits between them. The least
 // rushed have one more band to themselves, since it may take many beats to slow down to the next.
