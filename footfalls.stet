@@ -12,19 +12,19 @@ import ./src/blame
 import ./src/body { Body, is_held_up, is_in_reach }
 import ./src/course { Course }
 import ./src/creature
-import ./src/detours
 import ./src/footholds { is_solid }
 import ./src/footprint
 import ./src/gait
+import ./src/giving_way/detours
+import ./src/giving_way/retrace { retrace }
+import ./src/giving_way/scene { Scene }
+import ./src/giving_way/stretch { Stretch }
 import ./src/journey { is_on_the_way, stop_of }
 import ./src/leeway as settings
 import ./src/motion
 import ./src/planner
 import ./src/pose
-import ./src/retrace { retrace }
 import ./src/rules
-import ./src/scene { Scene }
-import ./src/stretch { Stretch }
 import ./src/support
 import ./src/timeline { Timeline, is_in_order, is_moved }
 import ./src/track

@@ -1,16 +1,16 @@
 // Takes the steps that a search proposed, under the same checks as the local rules' own. So what's
 // proved of a walk that gives way doesn't depend on how it was found.
-import ./arcs { swing }
-import ./body { Body }
-import ./footholds { Ground }
-import ./planner { can_move_on }
-import ./pose { Vec3 }
-import ./rules {
+import ../arcs { swing }
+import ../body { Body }
+import ../footholds { Ground }
+import ../planner { can_move_on }
+import ../pose { Vec3 }
+import ../rules {
   adding_keeps_sound, are_on_ground, is_sound, moving_on_keeps_sound, sound_is_on_ticks,
   standing_is_sound,
 }
+import ../timeline { Timeline }
 import ./stretch { Stretch }
-import ./timeline { Timeline }
 
 // Returns the tracks of feet that start here and take the stretch's steps, or none if they would
 // break a rule before its end. The body's tick 0 is the stretch's first.

@@ -1,10 +1,10 @@
 // Has the local rules carry a stretch on. Each stretch is planned as a short walk of its own, which
 // starts with every foot down, so trying one costs the same however long the whole motion is.
-import ./body { Body }
-import ./footholds { Ground }
-import ./journey
+import ../body { Body }
+import ../footholds { Ground }
+import ../journey
+import ../pose { Vec3 }
 import ./pace { Pace }
-import ./pose { Vec3 }
 import ./retrace { retrace }
 import ./scene { Scene }
 import ./stretch { Stretch, lifts_of }

@@ -1,8 +1,8 @@
 import vectors { vec2 }
 
-import ./course { Mark }
-import ./planner { first_stance }
-import ./route { whole_tick }
+import ../course { Mark }
+import ../planner { first_stance }
+import ../route { whole_tick }
 import /tests/fixtures/zoo { cliff, level, robot, robot_motion, roomy }
 
 // The robot has stood still until tick 300, and leans to its left.

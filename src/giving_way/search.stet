@@ -1,13 +1,13 @@
 // Searches for a run of beats that gets the body past some trouble. It keeps a few runs going side
 // by side, at different speeds, since the one that's ahead now may not be able to slow down in
 // time.
+import ../course { Mark }
+import ../footholds { Ground }
+import ../pose { Vec2, Vec3 }
+import ../route { whole_tick }
 import ./beat { Beat, Outcome, Proposal, paces_of, perform, proposals }
 import ./coast { coast }
-import ./course { Mark }
-import ./footholds { Ground }
 import ./pace { Pace, Shift }
-import ./pose { Vec2, Vec3 }
-import ./route { whole_tick }
 import ./scene { Scene }
 import ./stance { Stance }
 import ./stretch { Lift, Stretch }

@@ -1,7 +1,7 @@
 import vectors { vec3 }
 
-import ./motion { Motion }
-import ./pose { Pose }
+import ../motion { Motion }
+import ../pose { Pose }
 
 // A tick is a second and a swing takes one, so each end of a pause is 12 s long.
 fn pauses_of(pose_at: fn(F64) -> Pose) -> Pauses {

@@ -1,10 +1,10 @@
 // How the body's tempo and lean can change from tick to tick, within its leeway.
-import ./body { Body }
-import ./course { Mark }
-import ./leeway { Leeway }
-import ./motion { latest_micros }
-import ./pose { Vec2 }
-import ./route { whole_tick }
+import ../body { Body }
+import ../course { Mark }
+import ../leeway { Leeway }
+import ../motion { latest_micros }
+import ../pose { Vec2 }
+import ../route { whole_tick }
 
 // A lean only uses this share of what's allowed, so that rounding can't take it over.
 const lean_share = 0.999999

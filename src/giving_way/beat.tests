@@ -1,8 +1,8 @@
 import vectors { vec2 }
 
-import ./creature { Creature }
-import ./leeway { Leeway }
-import ./planner { first_stance }
+import ../creature { Creature }
+import ../leeway { Leeway }
+import ../planner { first_stance }
 import /tests/fixtures/zoo { level, quadruped, robot, robot_motion }
 
 const upright = Leeway { longest_delay: 20s }

@@ -1,7 +1,7 @@
 // Where a search starts from, and where each of its beats starts and ends.
-import ./body { Body }
+import ../body { Body }
+import ../pose { Vec3 }
 import ./pace { Pace }
-import ./pose { Vec3 }
 
 // A tick at which every foot is down.
 pub data Stance { pace: Pace, feet: List<Vec3> }

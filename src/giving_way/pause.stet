@@ -1,6 +1,6 @@
 // The times in which a motion holds still. A creature may finish what it was doing at the start of
 // one, and get ready to go on at the end. In between, it rests.
-import ./route { Route, whole_tick }
+import ../route { Route, whole_tick }
 
 // A pose is held while it stays within this many step lengths and radians, since a caller's
 // arithmetic may round.

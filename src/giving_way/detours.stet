@@ -1,15 +1,15 @@
 // Takes a walk that halts, and has its body give way around each trouble in turn.
-import ./body { Body }
+import ../body { Body }
+import ../footholds { Ground }
+import ../pose { Vec3 }
+import ../route { whole_tick }
+import ../support { planted_feet }
 import ./coast { step_along }
-import ./footholds { Ground }
 import ./pace { Pace, Shift }
-import ./pose { Vec3 }
-import ./route { whole_tick }
 import ./scene { Scene }
 import ./search { Breadth, is_better_halt, least_progress, search }
 import ./stance { Stance, can_end_on }
 import ./stretch { Stretch, feet_after }
-import ./support { planted_feet }
 
 // `span` is how far before a halt a search starts, in half steps or swings, whichever is longer.
 data Effort { span: Int, breadth: Breadth, braking: Braking? = none, is_last_resort: Bool = false }

@@ -1,10 +1,10 @@
 // A part of a walk that gives way: where the body is at each tick, and the steps that it takes.
-import ./blame { Obstacle }
-import ./course { Course }
+import ../blame { Obstacle }
+import ../course { Course }
+import ../pose { Vec3 }
+import ../route { whole_tick }
+import ../track { Footfall }
 import ./pace { Pace }
-import ./pose { Vec3 }
-import ./route { whole_tick }
-import ./track { Footfall }
 
 // A step, timed by the real clock of the whole walk.
 pub data Lift { tick: Int, leg: Int, to: Vec3 }

@@ -1,7 +1,7 @@
 // Finds the lean that puts the body's weight over its planted feet. All points are as seen from
 // above.
-import ./pose { Vec2 }
-import ./support { Support, convex_hull }
+import ../pose { Vec2 }
+import ../support { Support, convex_hull }
 
 // Where the center of mass may be. A polygon's corners go counterclockwise.
 pub type Haven = anywhere | polygon(List<Vec2>)

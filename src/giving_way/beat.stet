@@ -1,20 +1,20 @@
 // How the legs step while the body gives way. The local rules only react to the body, so they can't
 // make it wait for them. Here the body and the legs move in beats: the body shifts with every foot
 // down, and then a group of legs swings together.
-import ./body { Body }
-import ./course { Mark }
-import ./footholds { Ground }
+import ../body { Body }
+import ../course { Mark }
+import ../footholds { Ground }
+import ../planner { can_move_on, least_gain, nearest_step }
+import ../pose { Vec2, Vec3 }
+import ../route { whole_tick }
+import ../support { planted_feet }
+import ../timeline { Timeline }
+import ../track { Footfall }
 import ./lean { Haven, haven_of }
 import ./pace { Pace, Shift }
-import ./planner { can_move_on, least_gain, nearest_step }
-import ./pose { Vec2, Vec3 }
-import ./route { whole_tick }
 import ./scene { Scene }
 import ./stance { Stance, can_end_on }
 import ./stretch { Lift, feet_after }
-import ./support { planted_feet }
-import ./timeline { Timeline }
-import ./track { Footfall }
 
 // How many of the legs that most need a step are each tried as the first of a group.
 const leader_count = 4

@@ -1,13 +1,13 @@
 // What stays the same while the body gives way, and the measures that are taken along its route.
-import ./body { Body }
-import ./course { Mark, motion_along }
-import ./leeway { Leeway }
-import ./motion { Motion }
+import ../body { Body }
+import ../course { Mark, motion_along }
+import ../leeway { Leeway }
+import ../motion { Motion }
+import ../pose { Vec2, Vec3 }
+import ../route { Route }
+import ../support { center_of }
 import ./pace { Limits, Pace }
 import ./pause { Pauses }
-import ./pose { Vec2, Vec3 }
-import ./route { Route }
-import ./support { center_of }
 
 // `planned` is the body as it would move with no leeway.
 pub data Scene {
