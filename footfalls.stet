@@ -98,7 +98,7 @@ pub fn walk(walker: Creature, path: Motion, ground: Ground) -> Walk
   }
 
   // The feet that are down support the body from each tick to the next, until it stops. Tick -1 is
-  // the stance that it starts in.
+  // how it stands at the start.
   claim if succeeds {
     every tick in -1..stop_of(result.halt, path) {
       feet = rules.planted_at(result.timeline.tracks, path.time_at(tick))
@@ -120,9 +120,9 @@ pub fn walk(walker: Creature, path: Motion, ground: Ground) -> Walk
   claim if succeeds { identical(result.creature, walker) }
 
   body = Body.new(walker, path)
-  stance = planner.first_stance(body, ground)
-  var timeline = Timeline.new(stance, walker.waits)
-  proof rules.standing_is_sound(timeline.tracks, body, stance.map(foot => foot.xy()))
+  feet = planner.first_feet(body, ground)
+  var timeline = Timeline.new(feet, walker.waits)
+  proof rules.standing_is_sound(timeline.tracks, body, feet.map(foot => foot.xy()))
   halt = journey.travel(edit timeline, body, 0, ground)
   course = Course.on_time(path, halt?.time)
   gaits = gait.find_gaits(walker.legs, timeline.tracks, path.tick)
@@ -167,13 +167,12 @@ pub fn walk_with_leeway(walker: Creature, path: Motion, ground: Ground, leeway: 
   var plan = walk(walker, path, ground)
   if plan.halt is some(halt) and (leeway.longest_delay > 0s or leeway.greatest_lean > 0.0) {
     planned = Body.new(walker, path)
-    scene = Scene.new(planned, leeway)
-    stance = plan.timeline.tracks.map(track => track.start)
+    scene = Scene.new(planned, plan.timeline.tracks.map(track => track.start), leeway)
     draft = Stretch.on_time(plan.course, plan.footfalls(), halt.obstacle)
-    found = detours.give_way(scene, draft, stance, ground)
+    found = detours.give_way(scene, draft, ground)
     course = Course { route: plan.course.route, marks: found.paces.map(pace => pace.mark) }
     if course.last_moment() > plan.course.last_moment() {
-      plan = walk_along(walker, course, stance, found, ground)
+      plan = walk_along(walker, course, scene.first_feet, found, ground)
     }
   }
 
@@ -198,11 +197,11 @@ spec fn halts_where_it_stops(plan: Walk) -> Bool {
   halt.time == plan.stop_time() and identical(halt.distance, plan.course.distance())
 }
 
-// Makes the walk that a search found, for feet that start in this stance.
+// Makes the walk that a search found, for feet that start here.
 fn walk_along(
   walker: Creature,
   take course: Course,
-  stance: [Vec3],
+  feet: [Vec3],
   found: Stretch,
   ground: Ground,
 ) -> Walk {
@@ -219,7 +218,7 @@ fn walk_along(
 
   real = course.motion()
   body = Body.new(walker, real)
-  timeline = retrace(body, stance, found, ground) else panic("a search's steps break a rule")
+  timeline = retrace(body, feet, found, ground) else panic("a search's steps break a rule")
   if body.last_tick != found.paces.size - 1 { panic("there's a mark for each tick") }
   proof rules.sound_to_the_end(timeline.tracks, body)
   halt = found.obstacle.map(cause => Halt {

@@ -17,7 +17,7 @@ fn expect_true_obstacle(anatomy: Anatomy, wander: Wander) {
   tick = dash.tick
   path = dash.motion()
   body = Body.new(walker, path)
-  var timeline = Timeline.new(planner.first_stance(body, level), walker.waits)
+  var timeline = Timeline.new(planner.first_feet(body, level), walker.waits)
   stuck = planner.advance(edit timeline, body, 0, level)
   if stuck == body.last_tick { return }
 

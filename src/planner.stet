@@ -28,7 +28,7 @@ CannotStand is Shown {
 }
 
 // Plants each foot as near to its resting place as the ground allows.
-pub fn first_stance(body: Body, ground: Ground) -> List<Vec3> {
+pub fn first_feet(body: Body, ground: Ground) -> List<Vec3> {
   claim if succeeds { result.size == body.creature.legs.size }
   claim if succeeds {
     every leg, foot in result {
@@ -40,14 +40,14 @@ pub fn first_stance(body: Body, ground: Ground) -> List<Vec3> {
     is_held_up(body.creature, body.motion, result.map(foot => foot.xy()), 0, 0)
   }
 
-  var stance = List<Vec3>()
+  var feet = List<Vec3>()
   for leg in 0..body.creature.legs.size {
     foothold = nearest_foothold(body, leg, 0, body.rest(leg, 0), ground, _ => true)
-    stance.push(foothold else fail CannotStand.no_foothold(leg))
+    feet.push(foothold else fail CannotStand.no_foothold(leg))
   }
 
-  if not body.is_supported(stance.map(foot => foot.xy()), 0, 0) { fail CannotStand.unsupported }
-  stance
+  if not body.is_supported(feet.map(foot => foot.xy()), 0, 0) { fail CannotStand.unsupported }
+  feet
 }
 
 // Adds steps from the tick `from` on, and returns the tick that the body gets to. The legs hurry

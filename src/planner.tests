@@ -8,7 +8,7 @@ import /tests/fixtures/zoo { biped, level, straight, with_pairs }
 // Returns the steps in order, and the tick that the body got to.
 fn run(creature: Creature, motion: Motion) -> (List<Footfall>, Int) {
   body = Body.new(creature, motion)
-  var timeline = Timeline.new(first_stance(body, level), creature.waits)
+  var timeline = Timeline.new(first_feet(body, level), creature.waits)
   reached = advance(edit timeline, body, 0, level)
   (timeline.footfalls(), reached)
 }
@@ -63,8 +63,8 @@ test "a creature has to be able to stand at the start" {
   motion = straight(1.0, 1s)
   hexapod = with_pairs(3)
   two_legs = with_pairs(1)
-  expect first_stance(Body.new(two_legs, motion), level) fails CannotStand.unsupported
-  expect first_stance(Body.new(hexapod, motion), point => if point.x > 0.5 {
+  expect first_feet(Body.new(two_legs, motion), level) fails CannotStand.unsupported
+  expect first_feet(Body.new(hexapod, motion), point => if point.x > 0.5 {
     0.0
   } else {
     none

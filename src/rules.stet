@@ -34,7 +34,7 @@ pub spec fn are_in_reach(tracks: [Track], creature: Creature, motion: Motion, st
 }
 
 // The feet that are down hold the body up from each tick to the next, until the tick `stop`.
-// Tick -1 is the stance before the walk begins.
+// Tick -1 is how it stands before the walk begins.
 pub spec fn are_supporting(tracks: [Track], creature: Creature, motion: Motion, stop: Int) -> Bool {
   every tick in -1..stop {
     is_held_up(creature, motion, planted_at(tracks, motion.time_at(tick)), max(tick, 0), tick + 1)
@@ -177,14 +177,14 @@ pub proof fn stopping_keeps_sound(tracks: [Track], moving: Body, stopped: Body, 
   claim is_sound(tracks, stopped, reached)
 }
 
-pub proof fn standing_is_sound(tracks: [Track], body: Body, stance: [Vec2]) {
+pub proof fn standing_is_sound(tracks: [Track], body: Body, feet: [Vec2]) {
   require tracks.size == body.creature.legs.size
   require every leg, track in tracks {
     track.steps.is_empty() and is_in_reach(body.creature.legs[leg], body.motion, 0, track.start)
   }
 
-  require identical(stance, tracks.map(track => track.start.xy()))
-    and is_held_up(body.creature, body.motion, stance, 0, 0)
+  require identical(feet, tracks.map(track => track.start.xy()))
+    and is_held_up(body.creature, body.motion, feet, 0, 0)
 
   claim is_sound(tracks, body, 0)
 

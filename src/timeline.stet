@@ -21,15 +21,15 @@ spec fn take_turns(a: Track, b: Track) -> Bool {
   }
 }
 
-pub fn Timeline.new(stance: [Vec3], waits: [(Int, Int)]) -> Timeline {
-  require waits.all(((a, b)) => 0 <= a < stance.size and 0 <= b < stance.size and a != b)
+pub fn Timeline.new(feet: [Vec3], waits: [(Int, Int)]) -> Timeline {
+  require waits.all(((a, b)) => 0 <= a < feet.size and 0 <= b < feet.size and a != b)
 
-  claim result.waits == waits and result.tracks.size == stance.size
+  claim result.waits == waits and result.tracks.size == feet.size
   claim every leg, track in result.tracks {
-    identical(track.start, stance[leg]) and track.steps.is_empty()
+    identical(track.start, feet[leg]) and track.steps.is_empty()
   }
 
-  Timeline { tracks: stance.map(foot => Track.new(foot)), waits }
+  Timeline { tracks: feet.map(foot => Track.new(foot)), waits }
 }
 
 // Whether the leg and all those that it waits for have finished their steps by this time.

@@ -27,7 +27,7 @@ pub fn urges(body: Body, tracks: [Track], tick: Int, is_hurried: Bool) -> List<U
     // A body that shakes may take a foot out of reach only briefly, so the next tick counts too.
     is_urgent = not body.reaches(leg, tick + head_start(body), track.end())
       or not body.keeps_reach(leg, tick, track.end())
-    lag = stretch(body, track, leg, tick)
+    lag = strides_behind(body, track, leg, tick)
     is_due = lag > 0.0 and (is_hurried or lag >= overdue or has_cue(body, tracks, leg, tick))
     if is_urgent or is_due {
       found.push(Urge { leg, ticks_left: ticks_left(body, track, leg, tick), is_urgent })
@@ -92,9 +92,9 @@ fn opposite_leg(body: Body, leg: Int, tick: Int) -> Int? {
 // That leaves it at least a quarter of a swing to spare.
 fn head_start(body: Body) -> Int { body.swing_ticks.ceil_div(4) + 1 }
 
-// Returns, in strides, how far a planted foot is from its resting place. It's 0 unless the body is
+// Returns how far a planted foot is from its resting place. It's 0 unless the body is
 // moving away from the foot, since otherwise the leg needn't step.
-fn stretch(body: Body, track: Track, leg: Int, tick: Int) -> F64 {
+fn strides_behind(body: Body, track: Track, leg: Int, tick: Int) -> F64 {
   lag = body.rest(leg, tick) - track.end().xy()
   if lag.dot(body.drift(leg, tick)) > 0.0 { lag.length() / body.stride } else { 0.0 }
 }

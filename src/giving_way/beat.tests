@@ -2,7 +2,7 @@ import vectors { vec2 }
 
 import ../creature { Creature }
 import ../leeway { Leeway }
-import ../planner { first_stance }
+import ../planner { first_feet }
 import /tests/fixtures/zoo { level, quadruped, robot, robot_motion }
 
 const upright = Leeway { longest_delay: 20s }
@@ -15,9 +15,9 @@ fn first_beats(
 ) -> List<(Beat, List<Lift>)> {
   motion = robot_motion(0.2, 5s)
   body = Body.new(creature, motion)
-  scene = Scene.new(body, leeway)
+  scene = Scene.new(body, first_feet(body, ground), leeway)
   pace = Pace { tick: 0, mark: Mark { moment: 0, lean: Vec2.zero() }, tempo: whole_tick }
-  from = Stance { pace, feet: first_stance(body, ground) }
+  from = Stance { pace, feet: scene.first_feet }
   proposals(scene, from).filter_map(proposal => {
     (proposal.beat, try perform(scene, from, proposal.beat, ground)?.lifts)
   })
@@ -52,7 +52,7 @@ test "only the ticks in which the body just leans are skipped" {
   motion = robot_motion(0.2, 5s)
   creature = quadruped()
   body = Body.new(creature, motion)
-  scene = Scene.new(body, upright)
+  scene = Scene.new(body, first_feet(body, level), upright)
   from = Pace { tick: 0, mark: Mark { moment: 0, lean: Vec2.zero() }, tempo: whole_tick }
   before = Shift { tempo: 0, lean: vec2(0.01, 0.0), ticks: 1000 }
   beat = Beat { before, during: Shift { ..before, ticks: 20 }, legs: [0], lead: 0.05 }

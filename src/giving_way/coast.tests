@@ -1,7 +1,7 @@
 import vectors { vec2 }
 
 import ../course { Mark }
-import ../planner { first_stance }
+import ../planner { first_feet }
 import ../route { whole_tick }
 import /tests/fixtures/zoo { cliff, level, robot, robot_motion, roomy }
 
@@ -10,9 +10,9 @@ fn coast_for(duration: Duration, ground: Ground) -> Stretch {
   creature = robot()
   motion = robot_motion(0.1, duration)
   body = Body.new(creature, motion)
-  scene = Scene.new(body, roomy)
+  scene = Scene.new(body, first_feet(body, ground), roomy)
   pace = Pace { tick: 300, mark: Mark { moment: 0, lean: vec2(0.0, 0.019) }, tempo: 0 }
-  coast(scene, first_stance(body, ground), Stretch.at(pace), ground)
+  coast(scene, scene.first_feet, Stretch.at(pace), ground)
 }
 
 test "a body that coasts goes back to full tempo and no lean, and on to the end" {

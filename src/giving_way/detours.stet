@@ -1,7 +1,6 @@
 // Takes a walk that halts, and has its body give way around each trouble in turn.
 import ../body { Body }
 import ../footholds { Ground }
-import ../pose { Vec3 }
 import ../route { whole_tick }
 import ../support { planted_feet }
 import ./coast { step_along }
@@ -34,17 +33,15 @@ const first_tempos = 24
 // The stances that a search may start from, and the stretch that leads to them from the draft.
 data Opening { approach: Stretch, starts: List<Stance> }
 
-// Returns the draft with as many detours as help it. `stance` has the feet that it starts with.
-pub fn give_way(scene: Scene, take draft: Stretch, stance: [Vec3], ground: Ground) -> Stretch {
-  while draft.obstacle is not none {
-    draft.splice(find_detour(scene, draft, stance, ground) else break)
-  }
+// Returns the draft with as many detours as help it.
+pub fn give_way(scene: Scene, take draft: Stretch, ground: Ground) -> Stretch {
+  while draft.obstacle is not none { draft.splice(find_detour(scene, draft, ground) else break) }
 
   draft
 }
 
 // Returns a stretch that starts before the draft's halt, and finishes or gets clearly further.
-fn find_detour(scene: Scene, draft: Stretch, stance: [Vec3], ground: Ground) -> Stretch? {
+fn find_detour(scene: Scene, draft: Stretch, ground: Ground) -> Stretch? {
   trouble = draft.last().mark.moment
   for effort in efforts {
     // A lack of footholds is seldom down to the order of the steps, and is costly to search.
@@ -52,12 +49,12 @@ fn find_detour(scene: Scene, draft: Stretch, stance: [Vec3], ground: Ground) -> 
 
     tick = rewound(scene, draft, effort)
     slower = if effort.braking is some(braking) {
-      braked(scene, draft, stance, tick, braking, ground)
+      braked(scene, draft, tick, braking, ground)
     } else {
       none
     }
 
-    opening = slower else opening_by(scene, draft, stance, tick)
+    opening = slower else opening_by(scene, draft, tick)
     var detour = opening.approach
     detour.splice(search(scene, opening.starts, trouble, effort.breadth, ground))
     if detour.obstacle is none { return detour }
@@ -85,16 +82,19 @@ fn rewound(scene: Scene, draft: Stretch, effort: Effort) -> Int {
 }
 
 // Keeps the draft's steps before a tick, which is as late as it can be up to `latest`.
-fn opening_by(scene: Scene, draft: Stretch, stance: [Vec3], latest: Int) -> Opening {
+fn opening_by(scene: Scene, draft: Stretch, latest: Int) -> Opening {
   for tick in reverse 1..=latest {
-    start = settle(scene, draft, stance, tick) else continue
+    start = settle(scene, draft, tick) else continue
     approach = Stretch { paces: draft.paces[tick..=start.pace.tick], lifts: [] }
     return Opening { approach, starts: [start] }
   }
 
   var starts = List<Stance>(), pace = Pace { ..draft.paces[0], tempo: whole_tick }
   for _ in 0..first_tempos {
-    if scene.limits.recovery(pace) is not none { starts.push(Stance { pace, feet: stance }) }
+    if scene.limits.recovery(pace) is not none {
+      starts.push(Stance { pace, feet: scene.first_feet })
+    }
+
     pace.tempo = pace.tempo * 4 / 5
   }
 
@@ -103,14 +103,7 @@ fn opening_by(scene: Scene, draft: Stretch, stance: [Vec3], latest: Int) -> Open
 
 // Near their top speed, legs can't wait for each other to land, and are too stretched to start on
 // beats. So this has the local rules carry on from `tick`, while the body eases off.
-fn braked(
-  scene: Scene,
-  draft: Stretch,
-  stance: [Vec3],
-  tick: Int,
-  braking: Braking,
-  ground: Ground,
-) -> Opening? {
+fn braked(scene: Scene, draft: Stretch, tick: Int, braking: Braking, ground: Ground) -> Opening? {
   // The feet that are in the air were aimed for the draft's paces, so they land before it brakes.
   swing_ticks = scene.planned.swing_ticks
   pace = try draft.paces.get(tick + swing_ticks)
@@ -128,21 +121,21 @@ fn braked(
     origin = lift.tick
   }
 
-  feet = try settle(scene, draft, stance, origin)?.feet
+  feet = try settle(scene, draft, origin)?.feet
   var slowed = draft
   slowed.splice(step_along(scene, feet, draft.part(origin, tick, tick), paces, ground))
   cut = slowed.last().tick - swing_ticks
   if slowed.obstacle is not none or cut < tick { return none }
 
-  start = try settle(scene, slowed, stance, cut)
+  start = try settle(scene, slowed, cut)
   Opening { approach: slowed.part(origin, start.pace.tick, cut), starts: [start] }
 }
 
 // Returns the stance that the draft comes to if no leg lifts from this tick on, or none if one has
 // to before the others have landed. The tick is at least a swing before the halt.
-fn settle(scene: Scene, draft: Stretch, stance: [Vec3], tick: Int) -> Stance? {
+fn settle(scene: Scene, draft: Stretch, tick: Int) -> Stance? {
   lifts = draft.lifts_before(tick)
-  feet = feet_after(stance, lifts)
+  feet = feet_after(scene.first_feet, lifts)
   var landings = List.filled(feet.size, tick)
   for lift in lifts {
     landings[lift.leg] = max(lift.tick + scene.planned.swing_ticks, tick)

@@ -13,17 +13,19 @@ import ./pause { Pauses }
 pub data Scene {
   planned: read Body,
   route: read Route,
+  // Where the feet are at tick 0.
+  first_feet: List<Vec3>,
   limits: Limits,
   // A length that suits the legs, whatever stride the creature asks for.
   step_length: F64,
   pauses: Pauses,
 }
 
-pub fn Scene.new(planned: Body, leeway: Leeway) -> Scene {
+pub fn Scene.new(planned: Body, take first_feet: List<Vec3>, leeway: Leeway) -> Scene {
   route = planned.motion.route
   step_length = planned.creature.shortest_reach() / 2
   pauses = Pauses.of(route, planned.swing_ticks, step_length)
-  Scene { planned, limits: Limits.new(leeway, planned), route, step_length, pauses }
+  Scene { planned, route, first_feet, limits: Limits.new(leeway, planned), step_length, pauses }
 }
 
 // Returns how far the body has traveled along its route by a moment, as `Body.travel_at` does.
