@@ -36,4 +36,4 @@ Each of these builds on the one before.
 - scene.stet has the `Scene`, which is all that stays the same meanwhile.
 - coast.stet hands a stretch back to the local rules.
 - lean.stet finds the lean that puts the weight over the feet.
-- pause.stet finds where the motion holds still.
+- pause.stet finds where the motion holds still, and decides what the search may do there.

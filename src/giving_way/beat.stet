@@ -40,7 +40,7 @@ data Aim { foot: Vec2, hip: Vec3 }
 
 // Returns the beats that are worth trying from a stance. It doesn't look at the ground.
 pub fn proposals(scene: Scene, from: Stance) -> List<Proposal> {
-  if scene.pauses.phase_at(from.pace.mark.moment) == :resting { return rests(scene, from) }
+  if scene.pauses.must_rest(from.pace.mark.moment) { return rests(scene, from) }
 
   needs = needs_of(scene, from.feet, aims_at(scene, from.pace, usual_lead(scene)))
   queue = List.filled_by(needs.size, leg => leg).sorted_by(leg => -needs[leg])

@@ -70,11 +70,9 @@ fn rewound(scene: Scene, draft: Stretch, effort: Effort) -> Int {
   span = effort.span
   halt = draft.last()
   travel = scene.travel_at(halt.mark.moment) - F64(span) * scene.step_length / 2
-
-  // The end of a pause leaves time to get ready, so there's seldom need to search through it.
-  rested = if effort.is_last_resort { 0 } else { scene.pauses.rested_until(halt.mark.moment) }
+  earliest = if effort.is_last_resort { 0 } else { scene.pauses.earliest_start(halt.mark.moment) }
   by_travel = draft.paces.partition_point(pace => {
-    pace.mark.moment < rested or scene.travel_at(pace.mark.moment) < travel
+    pace.mark.moment < earliest or scene.travel_at(pace.mark.moment) < travel
   })
 
   easing = whole_tick / max(scene.limits.tempo_step, 1)

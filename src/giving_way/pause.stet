@@ -1,5 +1,10 @@
 // The times in which a motion holds still. A creature may finish what it was doing at the start of
 // one, and get ready to go on at the end. In between, it rests.
+//
+// The search counts time as progress, so left to itself it would have a leg go to and fro. All that
+// a pause forbids it is decided here.
+import ../course { Mark }
+import ../pose { Vec2 }
 import ../route { Route, whole_tick }
 
 // A pose is held while it stays within this many step lengths and radians, since a caller's
@@ -10,13 +15,46 @@ const stillness = 0.001
 const shortest_swings = 4
 const stirring_swings = 12
 
+// The most steps that a leg takes at either end of a pause.
+const stirring_steps = 2
+
 // `stirring` is either end of a pause, and has the moment at which that end begins.
-pub type Phase = moving | stirring(Int) | resting
+type Phase = moving | stirring(Int) | resting
 
 // A phase lasts from this moment until the next one's.
 data Change { moment: Int, phase: Phase }
 
 pub type Pauses { changes: List<Change> }
+
+// In a rest, the feet and the lean stay as they are, and only the tempo may change.
+pub fn Pauses.must_rest(self, moment: Int) -> Bool { @phase_at(moment) == :resting }
+
+// Whether a leg may step in a beat that starts at this moment. `steps_since` is given an earlier
+// moment, and returns how many steps the leg has taken from then on.
+pub fn Pauses.allows_step(self, moment: Int, steps_since: fn(Int) -> Int) -> Bool {
+  match @phase_at(moment) {
+    :moving => true
+    :stirring(start) => steps_since(start) < stirring_steps
+    :resting => false
+  }
+}
+
+// Whether the local rules may take over here. They bring the body upright, which would break a
+// rest.
+pub fn Pauses.allows_hand_over(self, mark: Mark) -> Bool {
+  mark.lean == Vec2.zero() or not @must_rest(mark.moment)
+}
+
+// Returns the earliest moment that a search should go back to from this one. That's the end of the
+// last rest, if any, since what follows it leaves time to get ready.
+pub fn Pauses.earliest_start(self, moment: Int) -> Int {
+  changes = @changes_by(moment)
+  for at in reverse 1..changes.size {
+    if changes[at - 1].phase == :resting { return changes[at].moment }
+  }
+
+  0
+}
 
 pub fn Pauses.of(route: Route, swing_ticks: Int, step_length: F64) -> Pauses {
   last = route.end.ceil_div(whole_tick)
@@ -62,16 +100,4 @@ fn Pauses.changes_by(self, moment: Int) -> [Change] {
   @changes[..@changes.partition_point(change => change.moment <= moment)]
 }
 
-pub fn Pauses.phase_at(self, moment: Int) -> Phase {
-  @changes_by(moment).last()?.phase else :moving
-}
-
-// Returns the end of the last rest that's over by this moment, or else 0.
-pub fn Pauses.rested_until(self, moment: Int) -> Int {
-  changes = @changes_by(moment)
-  for at in reverse 1..changes.size {
-    if changes[at - 1].phase == :resting { return changes[at].moment }
-  }
-
-  0
-}
+fn Pauses.phase_at(self, moment: Int) -> Phase { @changes_by(moment).last()?.phase else :moving }

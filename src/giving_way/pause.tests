@@ -1,4 +1,4 @@
-import vectors { vec3 }
+import vectors { vec2, vec3 }
 
 import ../motion { Motion }
 import ../pose { Pose }
@@ -24,8 +24,31 @@ test "a pause has a rest between its two ends" {
   end: Phase = :stirring(58 * whole_tick)
   expect phases_of(pauses, [9, 10, 21, 22, 57, 58, 69, 70])
     == [:moving, start, start, :resting, :resting, end, end, :moving]
-  expect pauses.rested_until(57 * whole_tick) == 0
-  expect pauses.rested_until(each(58, 100) * whole_tick) == 58 * whole_tick
+  expect pauses.earliest_start(57 * whole_tick) == 0
+  expect pauses.earliest_start(each(58, 100) * whole_tick) == 58 * whole_tick
+}
+
+test "a leg takes two steps at either end of a pause, none in its rest and any number outside it" {
+  pauses = holding(10.0, 70.0)
+  (second, start) = each((21, 10), (69, 58))
+  for taken in 0..=2 {
+    allows = pauses.allows_step(second * whole_tick, since => {
+      if since == start * whole_tick { taken } else { 9 }
+    })
+
+    expect allows == (taken < 2)
+  }
+
+  expect not pauses.allows_step(22 * whole_tick, _ => 0)
+  expect pauses.allows_step(70 * whole_tick, _ => 9)
+}
+
+test "the local rules may take over anywhere, but from a body that leans in a rest" {
+  (second, is_rest) = each((9, false), (21, false), (22, true), (58, false))
+  pauses = holding(10.0, 70.0)
+  upright = Mark { moment: second * whole_tick, lean: Vec2.zero() }
+  expect pauses.must_rest(upright.moment) == is_rest and pauses.allows_hand_over(upright)
+  expect pauses.allows_hand_over(Mark { ..upright, lean: vec2(0.0, 0.01) }) != is_rest
 }
 
 test "a motion that begins with a pause begins with a rest" {

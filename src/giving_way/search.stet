@@ -22,9 +22,6 @@ const braking_pieces = 16
 // Less progress than this is standing about.
 pub const least_progress = 0.125
 
-// The most steps that a leg takes at either end of a pause.
-const stirring_steps = 2
-
 // How many swings later the body may be at a halt, for the sake of getting a little further.
 const patience_swings = 10
 
@@ -127,10 +124,7 @@ pub fn search(
 fn hand_over(scene: Scene, links: [Link], runs: [Run], trouble: Int, ground: Ground) -> Stretch? {
   past = runs.filter(run => run.stance.pace.mark.moment > trouble)
   run = try past.min_by(run => -run.stance.pace.tempo)
-
-  // The body would come upright, which mustn't break a rest.
-  Mark { moment, lean } = run.stance.pace.mark
-  if lean != Vec2.zero() and scene.pauses.phase_at(moment) == :resting { return none }
+  if not scene.pauses.allows_hand_over(run.stance.pace.mark) { return none }
 
   trial = handover_swings * scene.planned.swing_ticks
   easing = (whole_tick - run.stance.pace.tempo) / max(scene.limits.tempo_step, 1)
@@ -242,10 +236,11 @@ fn carry_on(
   is_idle = progress < run.milestone + least_progress
   if is_idle and run.idle_beats > 2 * scene.planned.creature.legs.size { return none }
 
-  // In a pause, time alone counts as progress, so that wouldn't keep a leg from going to and fro.
-  if scene.pauses.phase_at(run.stance.pace.mark.moment) is :stirring(since)
-      and proposal.beat.legs.any(leg => steps_since(links, run, leg, since) >= stirring_steps) {
-    return none
+  moment = run.stance.pace.mark.moment
+  for leg in proposal.beat.legs {
+    if not scene.pauses.allows_step(moment, since => steps_since(links, run, leg, since)) {
+      return none
+    }
   }
 
   Outcome { stance, lifts } = try perform(scene, run.stance, proposal.beat, ground)
