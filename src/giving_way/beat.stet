@@ -2,7 +2,7 @@
 // make it wait for them. Here the body and the legs move in beats: the body shifts with every foot
 // down, and then a group of legs swings together.
 import ../body { Body }
-import ../course { Mark }
+import ../course { Mark, motion_along }
 import ../footholds { Ground }
 import ../planner { can_move_on, least_gain, nearest_step }
 import ../pose { Vec2, Vec3 }
@@ -243,40 +243,58 @@ fn will_reach(scene: Scene, leg: Int, aim: Aim, foot: Vec3) -> Bool {
   (foot - aim.hip).length() <= scene.planned.creature.legs[leg].reach
 }
 
-// Returns where the body is at each tick of a beat, unless it finishes the walk sooner. If it waits
-// for a lean before the lift, `skips_wait` leaves out all but the two ends of that.
-pub fn paces_of(scene: Scene, from: Pace, beat: Beat, skips_wait: Bool = false) -> List<Pace> {
+// Returns where the body is at each tick of a beat, unless it finishes the walk sooner.
+pub fn paces_of(scene: Scene, from: Pace, beat: Beat) -> List<Pace> {
   lift = scene.limits.after(from, beat.before, beat.before.ticks)
   var paces = List<Pace>(), pace = from
-  while pace.tick < lift.tick and not (pace.mark == lift.mark and scene.limits.is_finished(pace)) {
+  while is_on_way_to(scene, pace, lift) {
     paces.push(pace)
-    pace = if skips_wait and pace.mark.moment == lift.mark.moment {
-      lift
-    } else {
-      scene.limits.after(from, beat.before, paces.size)
-    }
+    pace = scene.limits.after(from, beat.before, paces.size)
   }
 
   paces + scene.limits.follow(pace, beat.during, beat.during.ticks)
 }
 
+// Whether the body has yet to get to a beat's lift. It never does if it finishes the walk first.
+fn is_on_way_to(scene: Scene, pace: Pace, lift: Pace) -> Bool {
+  pace.tick < lift.tick and not (pace.mark == lift.mark and scene.limits.is_finished(pace))
+}
+
+// The marks that a beat is checked at: those before its lift, and then one for each tick from the
+// lift to the `end`.
+data Checkpoints { before: List<Mark>, during: List<Mark>, end: Pace }
+
+// A body that only leans moves straight. So if it keeps its reach and its support at both ends of
+// a wait for a lean, it does in between, however many ticks that takes.
+fn checkpoints_of(scene: Scene, from: Pace, beat: Beat) -> Checkpoints {
+  lift = scene.limits.after(from, beat.before, beat.before.ticks)
+  var before = List<Mark>(), pace = from
+  while is_on_way_to(scene, pace, lift) {
+    before.push(pace.mark)
+    only_leans = pace.mark.moment == lift.mark.moment
+    pace = if only_leans { lift } else { scene.limits.after(from, beat.before, before.size) }
+  }
+
+  swing = scene.limits.follow(pace, beat.during, beat.during.ticks)
+  Checkpoints { before, during: swing.map(each_pace => each_pace.mark), end: swing[swing.size - 1] }
+}
+
 // Finds a beat's steps, and returns none unless it then keeps every rule. A leg with no better
 // foothold stays down, but the leader has to step.
 pub fn perform(scene: Scene, from: Stance, beat: Beat, ground: Ground) -> Outcome? {
-  // A body that only leans moves straight. So if it keeps its reach and its support at both ends of
-  // the wait, it does in between, however many ticks that takes.
-  paces = paces_of(scene, from.pace, beat, skips_wait: true)
-  motion = scene.motion_of(paces)
+  // Each checkpoint is a tick of this body.
+  Checkpoints { before, during, end } = checkpoints_of(scene, from.pace, beat)
+  motion = motion_along(scene.route, before + during)
   body = Body.new(scene.planned.creature, motion)
-  aims = aims_at(scene, paces[paces.size - 1], beat.lead)
+  aims = aims_at(scene, end, beat.lead)
   var timeline = Timeline.new(from.feet, body.creature.waits), lifts = List<Lift>()
   for tick in 0..body.last_tick {
-    if paces[tick].tick == from.pace.tick + beat.before.ticks {
+    if tick == before.size {
       for leg in beat.legs {
         if not timeline.may_lift(leg, body.time_of(tick)) { return none }
         if better_step(scene, body, leg, tick, from.feet[leg], aims[leg], ground) is some(step) {
           timeline.add(step)
-          lifts.push(Lift { tick: paces[tick].tick, leg, to: step.to })
+          lifts.push(Lift { tick: from.pace.tick + beat.before.ticks, leg, to: step.to })
         }
 
         if lifts.is_empty() { return none }
@@ -288,7 +306,7 @@ pub fn perform(scene: Scene, from: Stance, beat: Beat, ground: Ground) -> Outcom
 
   feet = feet_after(from.feet, lifts)
   if not can_end_on(body, feet) { return none }
-  Outcome { stance: Stance { pace: paces[paces.size - 1], feet }, lifts }
+  Outcome { stance: Stance { pace: end, feet }, lifts }
 }
 
 // Returns a step that takes a foot nearer to its aim, or to where it will stay within reach.

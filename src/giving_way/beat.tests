@@ -60,5 +60,7 @@ test "only the ticks in which the body just leans are skipped" {
   // The moment last advances in tick 49, since easing off takes half a second.
   all = paces_of(scene, from, beat)
   expect all.map(pace => pace.tick) == List.filled_by(1021, tick => tick)
-  expect paces_of(scene, from, beat, skips_wait: true) == all[..=49] + all[1000..]
+  marks = all.map(pace => pace.mark)
+  expect checkpoints_of(scene, from, beat)
+    == Checkpoints { before: marks[..=49], during: marks[1000..], end: all[1020] }
 }
