@@ -33,6 +33,7 @@ Each of these builds on the one before.
 
 ## The other files
 - detours.stet is the way in. It tries harder and harder searches at each halt.
+- opening.stet finds the stance that a search starts from, and may brake the body first.
 - scene.stet has the `Scene`, which is all that stays the same meanwhile.
 - coast.stet hands a stretch back to the local rules.
 - lean.stet finds the lean that puts the weight over the feet.

@@ -77,6 +77,9 @@ fn Limits.ease(self, from: Int, to: Int, ticks: Int) -> (i128, Int) {
   (advance, if easing < ticks { to } else { eased })
 }
 
+// Returns about how many ticks it takes to change the tempo by this much.
+pub fn Limits.ticks_to_ease(self, change: Int) -> Int { change / max(@tempo_step, 1) }
+
 // Returns where the body is at the start of a shift and at each of its next ticks, unless it
 // finishes sooner.
 pub fn Limits.follow(self, pace: Pace, shift: Shift, ticks: Int) -> List<Pace> {

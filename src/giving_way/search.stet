@@ -116,7 +116,7 @@ pub fn search(
     if hand_over(scene, links, runs, trouble, ground) is some(stretch) { return stretch }
   }
 
-  joined(stretch_of(scene, links, furthest), coast_from(scene, links, furthest, ground))
+  stretch_of(scene, links, furthest).then(coast_from(scene, links, furthest, ground))
 }
 
 // Returns the fastest run that's past the trouble and what follows it, if the local rules can take
@@ -127,7 +127,7 @@ fn hand_over(scene: Scene, links: [Link], runs: [Run], trouble: Int, ground: Gro
   if not scene.pauses.allows_hand_over(run.stance.pace.mark) { return none }
 
   trial = handover_swings * scene.planned.swing_ticks
-  easing = (whole_tick - run.stance.pace.tempo) / max(scene.limits.tempo_step, 1)
+  easing = scene.limits.ticks_to_ease(whole_tick - run.stance.pace.tempo)
   if easing > trial { return none }
 
   rest = coast_from(scene, links, run, ground)
@@ -135,7 +135,7 @@ fn hand_over(scene: Scene, links: [Link], runs: [Run], trouble: Int, ground: Gro
     return none
   }
 
-  joined(stretch_of(scene, links, run), rest)
+  stretch_of(scene, links, run).then(rest)
 }
 
 // Returns the progress for each tick from one pace to another.
@@ -153,7 +153,7 @@ fn rush_of(scene: Scene, from: Pace) -> F64 {
 
   // A body that brakes averages at least half its tempo, so it may get to the end first.
   to_end = 2 * (scene.route.end - from.mark.moment) / max(from.tempo, 1)
-  braking = min(from.tempo / max(scene.limits.tempo_step, 1), to_end)
+  braking = min(scene.limits.ticks_to_ease(from.tempo), to_end)
   piece = max(braking / braking_pieces, swing_ticks)
   for count in 1..=braking.ceil_div(piece) {
     next = scene.limits.after(from, Shift { ..steady, tempo: 0 }, count * piece)
@@ -287,9 +287,4 @@ fn Link.stretch(self, scene: Scene) -> Stretch {
 fn coast_from(scene: Scene, links: [Link], run: Run, ground: Ground) -> Stretch {
   start = if run.link is some(at) { links[at].stretch(scene) } else { Stretch.at(run.stance.pace) }
   coast(scene, run.earlier_feet, start, ground)
-}
-
-fn joined(take first: Stretch, second: Stretch) -> Stretch {
-  first.splice(second)
-  first
 }

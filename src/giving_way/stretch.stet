@@ -38,12 +38,22 @@ pub fn Stretch.lifts_before(self, tick: Int) -> [Lift] {
   @lifts[..@lifts.partition_point(lift => lift.tick < tick)]
 }
 
-// Returns the paces from one tick to another, and the steps among them that lift before `cut`.
-pub fn Stretch.part(self, from: Int, until: Int, cut: Int) -> Stretch {
+// Returns the latest tick up to this one at which no earlier step is still in the air.
+pub fn Stretch.last_all_down(self, latest: Int, swing_ticks: Int) -> Int {
+  var tick = latest
+  while @lifts_before(tick).last() is some(lift) and lift.tick + swing_ticks > tick {
+    tick = lift.tick
+  }
+
+  tick
+}
+
+// Returns the paces from one tick to another, and the steps that lift on the way.
+pub fn Stretch.part(self, from: Int, until: Int) -> Stretch {
   first = @paces[0].tick
   Stretch {
     paces: @paces[from - first..=until - first],
-    lifts: @lifts_before(cut)[@lifts_before(from).size..],
+    lifts: @lifts_before(until)[@lifts_before(from).size..],
   }
 }
 
@@ -55,6 +65,12 @@ pub fn Stretch.splice(edit self, next: Stretch) {
   @lifts.truncate(@lifts_before(from).size)
   @lifts.extend(next.lifts)
   @obstacle = next.obstacle
+}
+
+// Returns this stretch with another spliced in.
+pub fn Stretch.then(take self, next: Stretch) -> Stretch {
+  @splice(next)
+  self
 }
 
 // `steps` are timed from the tick `start`.
