@@ -19,8 +19,13 @@ const band_limits = [0.2, 0.45, 0.8, 1.2, 1.6]
 // The way to a standstill is looked at in up to this many pieces.
 const braking_pieces = 16
 
-// Less progress than this is standing about.
+// Less progress than this is standing about, so a detour that halts has to gain as much.
 pub const least_progress = 0.125
+
+// A run has to gain this much to replace the furthest so far. It's well under `least_progress`, so
+// that the one that's kept is nearly the best, but a run can't win by creeping on for a hair's
+// gain.
+const least_improvement = least_progress / 4
 
 // How many swings later the body may be at a halt, for the sake of getting a little further.
 const patience_swings = 10
@@ -107,7 +112,7 @@ pub fn search(
     round += 1
     for run in runs {
       if scene.limits.is_finished(run.stance.pace) { return stretch_of(scene, links, run) }
-      if is_better_halt(scene, run.stance.pace, furthest.stance.pace, least_progress / 4) {
+      if is_better_halt(scene, run.stance.pace, furthest.stance.pace, least_improvement) {
         furthest = run
       }
     }
