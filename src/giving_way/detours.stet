@@ -2,7 +2,6 @@
 import ../footholds { Ground }
 import ../route { whole_tick }
 import ./opening { Braking, braked, opening_by }
-import ./pace
 import ./scene { Scene }
 import ./search { Breadth, is_better_halt, least_progress, search }
 import ./stretch { Stretch }
