@@ -1,10 +1,24 @@
 # footfalls
-Plans the steps of a creature with any number of legs. You describe the legs, the body's motion and
-the ground, and get back timed footfalls, swing arcs and the gaits that they fall into. No gait is
-scripted. A leg lifts when it's stretched and its neighbors allow it, so a hexapod walks in waves
-when it's slow and on alternating tripods when it's fast.
+This Stet package plans the steps of a creature with any number of legs, so that you needn't animate a
+six-legged robot or a forty-legged centipede by hand. You describe the legs, the body's motion and the
+ground. You get back when and where each foot lands, the arc that it swings along, and the gaits that
+the steps fall into.
 
-Add the package with `stet add DIR anylegs/footfalls`, where DIR is this folder.
+No gait is scripted. A leg lifts when it's stretched and its neighbors allow it, so a hexapod walks in
+waves when it's slow and on alternating tripods when it's fast. If the legs can't carry the body all the
+way, you're told where it has to stop, and why.
+
+The main rules about feet are proved: a planted foot never moves, legs that wait for each other take
+turns, and at every tick the feet are within reach and support the body. That arcs clear the ground,
+that gaits are named correctly and that the body gets as far as it should are only tested.
+[How sure it is](#how-sure-it-is) goes through each rule.
+
+## Planning a walk
+In your own project, run `stet add DIR anylegs/footfalls`, where DIR is this folder. Then make a
+`Creature`, sample its body's `Motion`, and pass both to `walk` with a function that tests the ground.
+
+This program walks a six-legged robot toward a cliff that's 1.5 m away. Save it as src/main.stet, and
+run it with `stet run src/main.stet`.
 
 ```stet
 import anylegs/footfalls { Creature, Leg, Motion, Pose, walk }
@@ -16,6 +30,7 @@ fn main() {
     Leg { hip: vec3(x, 0.04, 0.0), reach: 0.2, spread: vec2(0.0, 0.1) }
   }))
 
+  // For 20 s, the body goes along x at 0.1 m/s, and is 0.1 m above the floor.
   motion = Motion.rigid(20s, seconds => Pose { position: vec3(0.1 * seconds, 0.0, 0.1) })
 
   // The ground's test returns its height, or none where a foot can't stand.
@@ -30,54 +45,68 @@ fn main() {
 }
 ```
 
-There are two demos. `stet run demo/main.stet` prints a robot's step chart, and
+It prints the first three steps, the gait that the robot settles into, and where it has to stop:
+
+```text
+leg 5 lifts at 500ms, and lands at x = -0.04
+leg 3 lifts at 700ms, and lands at x = 0.14
+leg 4 lifts at 750ms, and lands at x = -0.02
+wave gait from 3.9s
+stop at 14.88s: leg 1 can't reach a foothold
+```
+
+There are two more calls. [`walk_with_leeway`](#letting-the-body-give-way) lets the body slow down and
+lean where its legs can't keep up, and [`move_footprint`](#moving-a-footprint) adjusts one step of a
+finished walk.
+
+This folder also has two demos. `stet run demo/main.stet` prints a robot's step chart, and
 `stet run demo/centipede.stet > centipede.svg` makes an animation to open in a browser.
 
 ## What you give it
 Lengths are in any one unit, angles are in radians, and z is up. On the body, x is forward and y is
 left. A leg is known by its position in `legs`.
 
-| `Leg` | |
-|-|-|
-| `hip`, `reach` | Where it attaches, and the greatest distance from there to the foot. |
-| `spread` | Where the foot rests, seen from above and measured from the hip. By default, right under it. |
-| `segment` | The part of a bending body that it's on. By default 0, the head. |
-
-| `Creature` | | Default |
+| `Leg` | What it is | Default |
 |-|-|-|
-| `legs`, `waits` | The legs, and the pairs of them that wait for each other. `Creature.paired` fills in both. | No waits |
-| `stride` | How far the body moves over a planted foot. | Half the shortest reach |
-| `swing_time` | How long a foot is in the air. | 200 ms |
-| `step_height` | How high a foot rises on level ground. | A fifth of the stride, or of the shortest reach if that's less |
-| `support` | `:balanced(margin)` keeps the center of mass that far inside the planted feet. `:feet_down(n)` only keeps n feet down, and is what a biped, a hopper or a trot needs. | `:balanced(0.0)` |
-| `center_of_mass` | Where each segment's weight is. | Its origin |
-| `search_spacing` | How finely the ground is searched. A round stone that's 1.5 times as wide as this, and wholly within reach, is never missed. A smaller one may be. | A sixteenth of the reach |
+| `hip` | This is where the leg attaches to the body. | |
+| `reach` | This is the greatest distance from the hip to the foot. | |
+| `spread` | This is where the foot rests, seen from above and measured from the hip. | Right under the hip |
+| `segment` | This is the part of a bending body that the leg is on. | 0, the head |
+
+| `Creature` | What it is | Default |
+|-|-|-|
+| `legs`, `waits` | These are the legs, and the pairs of them that wait for each other. `Creature.paired` fills in both. | No waits |
+| `stride` | The body moves this far over a planted foot. | Half the shortest reach |
+| `swing_time` | A foot is in the air for this long, which is called a swing. | 200 ms |
+| `step_height` | A foot rises this high on level ground. | A fifth of the stride, or of the shortest reach if that's less |
+| `support` | `:balanced(margin)` keeps the center of mass at least that far inside the planted feet. `:feet_down(n)` only keeps n feet down, and is what a biped, a hopper or a trot needs. | `:balanced(0.0)` |
+| `center_of_mass` | This is where each segment's weight is. | Its origin |
+| `search_spacing` | The ground is searched at points that are this far apart. A round stone that's 1.5 times as wide, and wholly within reach, is never missed. A smaller one may be. | A sixteenth of the reach |
 
 To change a setting, write `Creature { ..Creature.paired(left_legs), stride: 0.08 }`.
 
-`Motion.rigid(duration, seconds => pose)` samples the body every 10 ms, or every `tick` that you
-give. `Motion.segmented(count, duration, (seconds, segment) => pose)` does so for a body that bends.
+`Motion.rigid(duration, seconds => pose)` samples the body once in every tick, which is 10 ms unless you
+give another `tick`. For a body that bends, use
+`Motion.segmented(count, duration, (seconds, segment) => pose)`.
 A `Pose` has a `position`, and may have a `heading`, a `pitch` and a `roll`. `walk` never slows or
 sways the body for you, so either ease it into a high speed or let it give way.
 
 ## What you get
-| `Walk` | |
+| `Walk` | What it gives you |
 |-|-|
-| `footfalls()`, `footfalls_of(leg)` | The steps in order. Each has its `leg`, its `lift` and `land` times, its `from` and `to` points, and `arc(fraction)` for its swing. |
-| `foot_at(leg, time)`, `is_up(leg, time)` | A foot's place and state at any time, for your inverse kinematics. `Pose.to_world(leg.hip)` gives the hip. |
-| `pose_at(segment, time)` | A segment's real pose at any time. A rigid body is segment 0. |
-| `moment_at(time)`, `lean_at(time)` | The moment of its motion that the body is at, in seconds, and how far it's shifted along the world's x and y. |
-| `stop_time()` | When the body stops, at a halt or at the end. From then on those three stay as they are, and before the start they're the first. |
-| `gaits` | Each stretch that repeats, with its `kind`, `period`, `phases` and `duty_factor`. The kinds are hop, alternating, trot, pace, bound, four_beat, tripod, tetrapod, wave and unnamed. |
-| `halt` | None if the body gets to the end. Otherwise the `time` and `distance` at which it has to stop, and the `obstacle`. Hold the body still from then on, and the steps leave it standing. |
+| `footfalls()`, `footfalls_of(leg)` | These list the steps in order. Each has its `leg`, its `lift` and `land` times, its `from` and `to` points, and `arc(fraction)` for its swing. |
+| `foot_at(leg, time)`, `is_up(leg, time)` | These give a foot's place and state at any time, for your inverse kinematics. `Pose.to_world(leg.hip)` gives the hip. |
+| `pose_at(segment, time)` | This gives a segment's real pose at any time. A rigid body is segment 0. |
+| `moment_at(time)`, `lean_at(time)` | These give the moment of its motion that the body is at, in seconds, and how far it's shifted along the world's x and y. |
+| `stop_time()` | The body stops at this time, at a halt or at the end. From then on its pose, moment and lean stay as they are, and before the start they're the first ones. |
+| `gaits` | This lists each part of the walk that repeats, with its `kind`, `period`, `phases` and `duty_factor`. The kinds are hop, alternating, trot, pace, bound, four_beat, tripod, tetrapod, wave and unnamed. |
+| `halt` | This is none if the body gets to the end. Otherwise it has the `time` and `distance` at which the body has to stop, and the `obstacle`. Hold the body still from then on, and the steps leave it standing. |
 
-With no leeway, a halt is as far as the local rules get at the given speed. Another order of steps might get further.
+`walk` halts where its rules for when to lift a leg can go no further at your speed. Another order of
+steps might get further.
 
-An arc clears kerbs, stairs, blocks and ramps at every moment, between ticks too. Where an edge is close, the
-step `is_steep`: the foot goes straight up before it moves across, and comes straight down. Something
-that's thinner than a sixteenth of the step's length, such as a wire, may be missed. So may the very
-tip of a corner that's sharper than a right angle, and the top edge of a slope that's steeper than
-45 degrees but isn't upright.
+An arc clears kerbs, stairs, blocks and ramps at every moment, between ticks too. Where an edge is
+close, the step `is_steep`: the foot goes straight up before it moves across, and comes straight down.
 
 Five names say that legs step together: hop (all the legs), pace (each side), bound (each pair), and
 trot and tripod (each of their two sets). A gait only gets one of them if, in every cycle, each group
@@ -112,18 +141,27 @@ fn main() {
 }
 ```
 
-| `Leeway` | | Default |
+This time it gets to the end, 70 ms late:
+
+```text
+at 1s, x = 0.090 and y = -0.000
+at 2s, x = 0.189 and y = -0.006
+at 3s, x = 0.313 and y = -0.010
+at 10.07s, x = 1.000 and y = 0.000
+```
+
+| `Leeway` | What it allows | Default |
 |-|-|-|
-| `longest_delay` | How far the body may fall behind its motion. | 0 |
-| `easing_time` | The least time from full speed to a standstill, or back. Zero allows any change. | 500 ms |
-| `greatest_lean` | How far the body may shift off its route, in any level direction. | 0 |
-| `lean_speed` | How far that shift may change in a second. | The shortest reach |
+| `longest_delay` | The body may fall this far behind its motion. | 0 |
+| `easing_time` | It takes at least this long to go from full speed to a standstill, or back. Zero allows any change. | 500 ms |
+| `greatest_lean` | The body may shift this far off its route, in any level direction. | 0 |
+| `lean_speed` | That shift may change by this much in a second. | The shortest reach |
 
 A setting that's negative or not finite, or a lean speed of zero, fails with a `LeewayProblem` that
 names it.
 
 If `walk` gets to the end, you get exactly that walk. Otherwise the body gives way around the trouble,
-and goes back to full tempo and no lean where the local rules can carry on.
+and goes back to full tempo and no lean where its legs can carry on as they do in `walk`.
 - **Slowing.** In each tick, the moment advances by the tick times a tempo from 0 to 1. So the body may
   wait, but never goes back or makes up lost time. It may start at any tempo, and stop at once at the
   end or a halt. Between two samples its pose is blended, turning the short way round.
@@ -165,6 +203,12 @@ fn main() {
 }
 ```
 
+It prints:
+
+```text
+at 8s, the foot is on (0.81, 0.15)
+```
+
 That step lands at exactly your point, at the ground's height there. The leg's next step starts from
 there and lands where it did, and both get their arcs as any step does. All the other steps, every
 time, the body's poses, the gaits and any halt are as before. It works on any walk, including one
@@ -184,9 +228,14 @@ Give it the ground that the walk was planned on, since one that only differs els
 
 ## Limits
 The figures are for the robot above, whose legs are 0.2 m long.
-- **Thin things don't stop a foot.** The ground is only tested at points. The robot walks through a
-  fence that's 5 mm thick and 3 m high, with no halt, and a foot cuts 5 mm into the top of a slope of
-  72 degrees.
+- **Thin things don't stop a foot.** The ground is only tested at points. Something that's thinner than
+  a sixteenth of the step's length, such as a wire, may be missed. So may the very tip of a corner
+  that's sharper than a right angle, and the top edge of a slope that's steeper than 45 degrees but
+  isn't upright. The robot walks through a fence that's 5 mm thick and 3 m high, with no halt, and a
+  foot cuts 5 mm into the top of a slope of 72 degrees.
+- **A swerve between two samples isn't seen.** The hips and the center of mass are taken to move
+  straight from one tick to the next. If the body swerves there, it may lose its reach or its support,
+  so choose a tick that's short enough to follow it.
 - **A wall stops the feet, and not the body.** The robot halts with its front hips 15 cm past the face
   of a wall, and walks through one that's higher than its hips if its feet can get over. Two feet may
   share a spot. Knees, joint limits and legs that hit each other aren't modeled.
@@ -208,99 +257,83 @@ The figures are for the robot above, whose legs are 0.2 m long.
   kept within. No test has seen speed alone halt one that has delay to spare, however long it had been
   running. Near its top speed, it may go on leaning when it needn't.
 - **A body that creeps or sways isn't in a pause.** If it's giving way, it may take needless steps. The
-  robot marches on the spot if it edges toward a cliff at half a millimeter a second.
+  robot marches on the spot if it edges toward a cliff at half a millimeter a second. An idle bob of
+  2 mm can also set a creature marching beside a cliff or a ditch, so hold the pose quite still in the
+  motion that you plan with.
+- **A lean that has begun may run on into a pause.** A body that's slow to lean finishes the lean before
+  it stands still.
 - **Giving way is slower to plan.** Ten minutes of the quadruped take about 2 s, and ten times as long
   with a 1 ms tick. Forty legs take about 6 s for each minute of real time in which they give way. A
-  dead end is searched several times: about 0.5 s for the robot at a cliff, and 4 s at a wall. Time and
-  memory go by how long the walk really takes, waits and all. That's about 100 MB for each hour of the
-  quadruped, so a long motion that needs many slow leans can still use gigabytes.
+  dead end is searched several times: about 0.5 s for the robot at a cliff, and 4 s at a wall.
+- **A walk's memory grows with its real time,** waits and all, and so does the time to plan it. That's
+  about 100 MB for each hour of the quadruped, so a long motion that needs many slow leans can use
+  gigabytes.
 - **A move takes longer in a longer walk,** since it makes a whole new one. That's about 0.1 ms for
   the robot's 20 s, and 30 ms for five minutes of forty legs.
 
 ## How sure it is
-Proved, for every walk that `walk` returns:
-- A planted foot never moves. It's in the same place at any two times with none of its steps between
-  them, and each step starts where the last one ended.
-- Two legs that wait for each other are never up together.
-- A foot that isn't up is on solid ground, at just the height that the ground's test gives there.
-- At every tick, every foot is within its leg's reach, whether it's planted or in the air. That goes
-  on after the body has stopped.
-- The feet that are down support the body at the start, and at both ends of every tick until it
-  stops. No foot lifts after that, and none lifts or lands between ticks. For `:feet_down(n)`, at
-  least n feet are down. For `:balanced(margin)`, three or more of them, in different places, make
-  a ring that has the center of mass at least that far inside each edge.
-- A halt is at a tick before the motion's end, and its distance is the one that's worked out for
-  that tick.
-- `footfalls()` has just the legs' steps, in order of lift and then of leg.
+A rule that's *proved* holds for every walk that's returned, within the bounds that follow the table.
+One that's *checked* is tested again on every call, which would panic rather than break it. One that's
+*only tested* has held in examples and in generated walks.
 
-Reach and support hold because the planner checks them at every tick, and halts if it can't keep
-them. What's proved is that no step, retry or halt gets past those checks.
+The rules about feet are for the body as it really moves, with or without leeway. Those marked † are
+proved of a moved footprint too, provided that you give the move the ground that the walk was planned on.
 
-Proved, for every walk that `walk_with_leeway` returns:
-- It's exactly the walk that `walk` returns, unless that one halts and this one gets to a later moment
-  of the motion.
-- The rules above about planted feet, waits, ground, reach, support, ticks and order hold for the body
-  as it really moves. If the body gives way and still halts, the halt's time is `stop_time()`.
+| Rule | How sure it is |
+|-|-|
+| **Feet** | |
+| A planted foot never moves, and each step starts where the last one ended. | This is proved, after a move too. |
+| Two legs that wait for each other are never up together. | This is proved for the pairs in `waits`, after a move too. That `Creature.paired` lists the right pairs is only tested. |
+| A foot that isn't up is on solid ground, at just the height that your test gives there. | This is proved.† |
+| Every foot is within its leg's reach, whether it's planted or in the air. | This is proved at every tick, even after the body stops.† Between ticks it's only tested, including where a late body passes one of your samples. |
+| The feet that are down support the body. With `:feet_down(n)`, at least n are down. With `:balanced(margin)`, three or more in different places make a ring that has the center of mass at least that far inside each edge. | This is proved at the start, and at both ends of every tick until the body stops.† Where a late body passes one of your samples between ticks, it's only tested. |
+| No foot lifts or lands between ticks, and none lifts once the body has stopped. | This is proved.† |
+| `footfalls()` has just the legs' steps, in order of lift and then of leg. | This is proved. |
+| An arc clears the ground, including one to or from a moved footprint. | This is only tested. |
+| A round stone that's 1.5 times as wide as `search_spacing` is found. | This is only tested. |
+| Gaits are found and named correctly. | This is only tested. |
+| **Halts** | |
+| A halt from `walk` is at a tick before the motion's end, and has that tick's distance. | This is proved. The sum that measures a distance is only tested. |
+| A halt's time is `stop_time()`. | This is proved if the body gave way, and otherwise only tested. |
+| A halt's obstacle is true, and a halt at a cliff comes no sooner than it should. | This is only tested. |
+| The body gets anywhere at all, and a call ends and doesn't panic. | This is only tested. The proofs would allow a planner that always failed or halted at once. |
+| **Giving way** | |
+| You get exactly the walk that `walk` returns, unless that one halts and this one gets to a later moment. | This is proved. |
+| The body starts at the first moment with no lean. At every tick it's at a moment of your motion, and hasn't gone back, hurried, lagged, leaned, or changed its tempo or its lean by more than you allowed. If it doesn't halt, it stops at the last moment with no lean. | This is checked. The check itself is only tested. |
+| The steps that the search finds keep the rules about feet. | This is checked, and the proofs above rest on that check. The search itself isn't proved. |
+| A body gives way when that helps. One that's only too fast slows down, and gets to the end if it has delay to spare. | This is only tested. |
+| A body only gives way around its trouble, and doesn't stand about at a dead end. | This is only tested. |
+| A creature takes only a few steps in a pause, and stands still in the middle of it. | This is only tested. |
+| `pose_at`, `moment_at` and `lean_at` truly report how the body moves. | This is only tested, and so are blending two poses and adding the lean. |
+| **Moving a footprint** | |
+| The step lands at exactly your point. It and the leg's next step both start and land on the ground that you gave, at just its height. | This is proved. |
+| Only those two steps change. The first starts where it did, and the second lands where it did. The body's poses, the gaits and the halt stay as they were. | This is proved. |
+| No step's times change. | This is checked for those two steps, and proved for the rest. |
+| A move is made when it can be, and the reason for refusing one is true. A move to the same place changes nothing. | This is only tested. The proofs would allow every move to be refused. |
 
-Checked on every call of `walk_with_leeway`, which would otherwise panic:
-- The body starts at the first moment with no lean. At every tick it's at a moment of your motion, and
-  hasn't gone back, hurried, lagged, leaned, or changed its tempo or its lean by more than you allowed.
-  If it doesn't halt, it stops at the last moment with no lean.
-- The steps that the search found pass the planner's checks. The search itself isn't proved.
+Reach and support hold because the planner tests them at every tick, and halts if it can't keep them.
+What's proved is that no step, retry or halt gets past those tests. Lengths are compared in floating
+point, so a margin or a reach may be out by a rounding error.
 
-Proved, for every walk that `move_footprint` returns:
-- The step lands at exactly your point, at the height that the ground's test gives there.
-- That step and the leg's next one both start and land on the ground that you gave, at just its height.
-- Only that step and the leg's next one change. The moved step starts where it did, and the next one
-  lands where it did. No step's times change, and nor do the body's poses, the gaits or the halt.
-- A planted foot never moves, and two legs that wait for each other are never up together.
-- If the walk that you gave keeps the rules above about ground, reach, support and ticks, then so does
-  the new one. That needs the ground that the walk was planned on, and a move only checks that at the
-  two footprints next to yours.
+The proofs are about the poses that a walk records at each tick, and they place the hips and the center
+of mass by the package's own sampling and turning of those poses. That geometry is only tested. So is
+that a walk which doesn't give way records the poses that you gave, and a move in such a walk is judged
+by that record. Stet has only run the proofs for the grounds in the demos and scripts, though no proof
+step relies on those. To have a rule proved for your ground, claim it on your own function that calls
+`walk`.
 
-That the two new steps keep their old times is checked on every call, which would otherwise panic.
+The tests audit generated walks against every rule, with geometry of their own. The creatures bend, are
+lopsided, pause, and speed up until they halt, with any leeway. They meet kerbs, stairs, blocks, ramps,
+ridges, ditches, pits and walls, and have their footprints moved to the very edges. Fixed samples show
+that they get through: at least 93 of 100 odd walks get to the end, and with leeway so do at least 98 of
+100 dashes and all of 40 quadrupeds at ditches.
 
-Where the proofs stop:
-- They're about calls that return a walk. So they'd allow a planner that always failed, halted at once
-  or never gave way, and they'd allow every move to be refused. That the body gets anywhere, that a move
-  is made when it can be, and that a call ends and doesn't panic are only tested.
-- They're about the poses that a walk records at each tick. That `pose_at`, `moment_at` and `lean_at`
-  report those truly is only tested. So are blending two poses, adding the lean, and the check of the
-  leeway itself.
-- For a walk that doesn't give way, it's only tested that it records the poses that you gave, and that
-  `stop_time()` is the time of its halt. A move in such a walk is judged by that record, so its reach
-  and support rest on those tests.
-- They take the hips and the center of mass from the package's own sampling and turning of the poses,
-  and a halt's distance from its own sum. Those are only tested, against geometry of the tests' own.
-- They take the waits from `waits`. That `Creature.paired` lists the right ones is only tested.
-- Lengths are compared in floating point, so a margin or a reach may be out by a rounding error.
-- Between ticks, the hips and the center of mass are taken to move straight. If the body swerves
-  there, it may lose its reach or its support, so choose a tick that's short enough to follow it. A
-  body that's late passes your samples between ticks. Reach and support are kept there too, but that's
-  only tested.
-- Stet has only run the proofs for the grounds in the demos and scripts, though no proof step relies on
-  those. To have a rule proved for your ground, claim it on your own function that calls `walk`.
+## Working on the package
+footfalls.stet has the three calls and what's claimed of them, and NOTES.md has the finer rules. In src/,
+urges.stet says when a leg wants to lift, planner.stet lifts it if that's safe, and journey.stet tries
+again where the body gets stuck. [src/giving_way/](src/giving_way/README.md) has the search that slows
+and leans the body, with a page on its words.
 
-Also only tested:
-- Arcs clear the ground and stay within reach between ticks, including a moved footprint's.
-- A halt's obstacle is true, and a halt comes no sooner than it should at a cliff.
-- Gaits are found and named correctly.
-- A round stone that's 1.5 times as wide as `search_spacing` is found.
-- A body only gives way around its trouble, and doesn't stand about at a dead end.
-- A creature that's only too fast slows down, and gets to the end if it has delay to spare.
-- A creature takes only a few steps in a pause, and stands still in the middle of it.
-- The reason for refusing a move is true, and a move to the same place changes nothing.
-
-Besides the examples, the tests:
-- audit the walks of generated creatures over generated ground, against every rule. The creatures
-  bend, are lopsided, and walk for up to 19 s or speed up until they halt.
-- take a fixed sample of 100 of those, and see that at least 93 get to the end.
-- lay generated kerbs, stairs, blocks, ramps and ridges in the way of four creatures, at several
-  speeds and in any direction, and look at 2,000 points of each arc.
-- bar their way with pits and walls, and compare each halt with the one at a cliff.
-- audit generated dashes with any leeway against their route, their leeway and every rule. A fixed
-  sample of 100 dashes, and one of 40 quadrupeds at ditches, show that giving way gets them through.
-- run generated creatures up to their top speed and past it, and see that each gets to the end.
-- put generated pauses into dashes and ditch crossings, and audit the steps and leans in each.
-- move footprints of generated dashes, with and without leeway, and audit each new walk or refusal.
-  They also move them to the very edges of kerbs, and as far as they'll go under a body that zigzags.
+[tests/](tests/README.md) has the tests of whole walks, and [test/](test/README.md) has the scripts that
+plan very large ones. To check a change, run `stet prove --thorough` and then
+`stet test --thorough --scripts`.
