@@ -53,7 +53,7 @@ pub type CannotStand = planner.CannotStand
 pub type BadGround = footholds.BadGround
 
 // The steps that carry a creature along a motion. If it can't go the whole way, `halt` says where
-// the body has to stop, and the steps leave it standing there. `gaits` has each stretch in which
+// the body has to stop, and the steps leave it standing there. `gaits` has each part in which
 // the steps repeat, in order.
 pub type Walk {
   creature: Creature,

@@ -20,7 +20,7 @@ pub type GaitKind =
   | wave         // Steps run along each side with some other even delay.
   | unnamed
 
-// A stretch of a walk in which every leg steps once in each cycle, for at least three cycles. A
+// A part of a walk in which every leg steps once in each cycle, for at least three cycles. A
 // cycle begins when leg 0 lifts.
 pub data Gait {
   kind: GaitKind,

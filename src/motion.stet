@@ -27,13 +27,13 @@ internal fn Corner.locate(self, segment: Int, point: Vec3) -> Vec3 {
   @axes[segment].to_world(point)
 }
 
-// A route, made ready for the planner to place points on. `samples` has the axes of each of the
-// route's poses.
+// The body's pose at each tick. Make one with `Motion.rigid` or `Motion.segmented`.
 pub type Motion {
   internal readonly route: Route,
   // Callers can't see the route, so they read these two here.
   pub readonly tick: Duration,
   pub readonly segment_count: Size,
+  // The axes of each of the route's poses, which the planner places points by.
   samples: List<Axes>,
   // One for each tick of a body that gives way, and otherwise none.
   corners: List<Corner?> = [],

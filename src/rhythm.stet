@@ -1,4 +1,4 @@
-// Finds the stretches of a walk in which the steps repeat. It looks only at when each leg lifts.
+// Finds the parts of a walk in which the steps repeat. It looks only at when each leg lifts.
 
 // Fewer cycles than this could be a coincidence.
 const least_cycles = 3
@@ -6,7 +6,7 @@ const least_cycles = 3
 // A lift may be off its beat by a tick, and by one part in this many of the cycle.
 const slack_parts = 25
 
-// A stretch in which every leg steps once in each cycle. A cycle begins when leg 0 lifts, and each
+// A part in which every leg steps once in each cycle. A cycle begins when leg 0 lifts, and each
 // leg's phase is the average share of the cycle that has passed when it lifts, from 0 up to 1.
 pub data Rhythm { from: Duration, until: Duration, period: Duration, phases: List<F64> }
 
