@@ -284,12 +284,13 @@ fn checkpoints_of(scene: Scene, from: Pace, beat: Beat) -> Checkpoints {
 pub fn perform(scene: Scene, from: Stance, beat: Beat, ground: Ground) -> Outcome? {
   // Each checkpoint is a tick of this body.
   Checkpoints { before, during, end } = checkpoints_of(scene, from.pace, beat)
+  lifting = before.size
   motion = motion_along(scene.route, before + during)
   body = Body.new(scene.planned.creature, motion)
   aims = aims_at(scene, end, beat.lead)
   var timeline = Timeline.new(from.feet, body.creature.waits), lifts = List<Lift>()
   for tick in 0..body.last_tick {
-    if tick == before.size {
+    if tick == lifting {
       for leg in beat.legs {
         if not timeline.may_lift(leg, body.time_of(tick)) { return none }
         if better_step(scene, body, leg, tick, from.feet[leg], aims[leg], ground) is some(step) {
